@@ -1,0 +1,26 @@
+// Spots on the ice, and a value for each of them.
+
+pub const largest_side = 8
+
+pub type Coordinate = Int where 0 <= it < largest_side
+
+// Rows count down from the top, and columns across from the left.
+pub data Spot { row: Coordinate, column: Coordinate }
+
+pub fn Spot.shares_side(self, other: Spot) -> Bool {
+  claim result == ((@row - other.row).abs() + (@column - other.column).abs() == 1)
+
+  (@row == other.row and (@column - other.column).abs() == 1)
+    or (@column == other.column and (@row - other.row).abs() == 1)
+}
+
+// Every grid has room for the largest rink, so no spot is ever out of range.
+pub type Grid<T> { rows: [[T; largest_side]; largest_side] }
+
+pub fn Grid.filled<T: Copy>(value: T) -> Grid<T> {
+  Grid { rows: [[value; largest_side]; largest_side] }
+}
+
+pub fn Grid.at(self, spot: Spot) -> read T { @rows[spot.row][spot.column] }
+
+pub fn Grid.set(edit self, spot: Spot, take value: T) { @rows[spot.row][spot.column] = value }
