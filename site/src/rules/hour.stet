@@ -27,3 +27,10 @@ pub fn Hour.quarters_to(self, other: Hour) -> Int {
 
   (Int(other) - Int(self) + 1).floor_mod(4) - 1
 }
+
+// All four hours in the order that they come, starting with this one.
+pub fn Hour.day_ahead(self) -> [Hour; 4] {
+  claim every hour: Hour { result.has(hour) }
+
+  [self, @next(), @next().next(), @next().next().next()]
+}
