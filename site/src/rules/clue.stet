@@ -1,0 +1,35 @@
+// The counts that a puzzle gives, and what it takes to satisfy them.
+import ./grid { Grid, Spot }
+import ./hour { Hour }
+import ./rink { Line, Rink }
+
+// Whether there's a skater on each spot.
+pub type Seating = Grid<Bool>
+
+// A count is either on a sign by the shore, or is the number of skaters in all.
+pub type Source = sign(hour: Hour, line: Line) | total
+
+pub data Clue { source: Source, spots: List<Spot>, count: Int }
+
+// The count that someone watching these skaters would note down.
+pub fn Clue.noted(rink: Rink, source: Source, seating: Seating) -> Clue {
+  claim result.holds_for(seating)
+
+  spots = match source {
+    :sign(hour, line) => rink.spots_in(line, hour)
+    :total => rink.spots()
+  }
+
+  Clue { source, count: spots.count(spot => seating.at(spot)), spots }
+}
+
+pub fn Clue.hour(self) -> Hour? {
+  if @source is :sign(hour, _) { hour } else { none }
+}
+
+// Whether someone who only ever looked at this hour would know the clue.
+pub fn Clue.is_known_at(self, hour: Hour) -> Bool { @source is :total or @hour() == hour }
+
+pub fn Clue.holds_for(self, seating: Seating) -> Bool {
+  @spots.count(spot => seating.at(spot)) == @count
+}
