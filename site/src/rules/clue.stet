@@ -33,3 +33,25 @@ pub fn Clue.is_known_at(self, hour: Hour) -> Bool { @source is :total or @hour()
 pub fn Clue.holds_for(self, seating: Seating) -> Bool {
   @spots.count(spot => seating.at(spot)) == @count
 }
+
+// Whether these skaters stay apart all day, and satisfy every clue.
+pub fn is_answer(rink: Rink, clues: [Clue], seating: Seating) -> Bool {
+  claim result == answers(rink, clues, seating)
+
+  if not clues.all(clue => clue.holds_for(seating)) { return false }
+  rink.stay_apart(rink.spots().filter(spot => seating.at(spot)))
+}
+
+pub spec fn answers(rink: Rink, clues: [Clue], seating: Seating) -> Bool {
+  is_spaced(rink, seating) and every clue in clues { clue.holds_for(seating) }
+}
+
+pub spec fn is_spaced(rink: Rink, seating: Seating) -> Bool {
+  every a: Spot {
+    every b: Spot {
+      if rink.has(a) and rink.has(b) and seating.at(a) and seating.at(b) {
+        not rink.ever_meet(a, b)
+      }
+    }
+  }
+}

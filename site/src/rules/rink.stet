@@ -83,6 +83,10 @@ pub fn Rink.ever_meet(self, a: Spot, b: Spot) -> Bool {
   Hour.all.any(hour => @meet_at(a, b, hour))
 }
 
+pub fn Rink.stay_apart(self, skaters: [Spot]) -> Bool {
+  skaters.all(a => skaters.all(b => not @ever_meet(a, b)))
+}
+
 // Where one clockwise quarter turn takes whatever is at a place.
 pub fn Rink.turned(self, place: Spot) -> Spot { @place_of(place, :noon) }
 
