@@ -1,0 +1,38 @@
+// What things on the ice are called.
+import ./clue { Clue }
+import ./grid { Coordinate, Spot }
+import ./rink { Line }
+
+const column_letters = ["A", "B", "C", "D", "E", "F", "G", "H"]
+
+// Rows have numbers, and columns have letters.
+pub fn line_label(line: Line) -> Text {
+  match line {
+    :row(row) => "{row + 1}"
+    :column(column) => column_letters[column]
+  }
+}
+
+pub fn line_name(line: Line) -> Text {
+  "{if line is :row(_) { "row" } else { "column" }} {line_label(line)}"
+}
+
+pub fn place_name(place: Spot) -> Text {
+  line_label(:column(place.column)) + line_label(:row(place.row))
+}
+
+pub fn clue_name(clue: Clue) -> Text {
+  match clue.source {
+    :sign(hour, line) => "{line_name(line)} at {hour.name}"
+    :total => "the whole rink"
+  }
+}
+
+pub fn capitalized(words: Str) -> Text { words[..1].upper_ascii() + words[1..] }
+
+pub fn listed(items: [Text]) -> Text {
+  if items.size < 2 { return items.join("") }
+  "{items[..items.size - 1].join(", ")} and {items[items.size - 1]}"
+}
+
+expect listed(["dawn"]) == "dawn" and listed(["dawn", "noon", "dusk"]) == "dawn, noon and dusk"
