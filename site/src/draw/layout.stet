@@ -1,0 +1,59 @@
+// Where things are in the picture. Its origin is the middle of the disk, and spots are 1 apart.
+import math { tau }
+import ../rules/grid { Spot }
+import ../rules/rink { Line, Rink }
+
+pub const quarter_turn: F64 = tau / 4.0
+
+pub data Point { x: F64 = 0.0, y: F64 = 0.0 }
+
+pub fn Point.new(x: F64, y: F64) -> Point { Point { x, y } }
+
+// The point at this distance from the origin, and this many radians clockwise from the right.
+pub fn Point.polar(distance: F64, angle: F64) -> Point {
+  Point(distance * angle.cos(), distance * angle.sin())
+}
+
+pub fn Point.moved(self, x: F64, y: F64) -> Point { Point(@x + x, @y + y) }
+
+pub fn half_side(rink: Rink) -> F64 { F64(rink.side) / 2.0 }
+
+pub fn disk_radius(rink: Rink) -> F64 { F64(rink.diameter_squared).sqrt() / 2.0 }
+
+fn from_middle(rink: Rink, coordinate: Int) -> F64 { F64(coordinate) + 0.5 - half_side(rink) }
+
+pub fn place_point(rink: Rink, place: Spot) -> Point {
+  Point(from_middle(rink, place.column), from_middle(rink, place.row))
+}
+
+// A point on a line, which is `along` to the right of its middle, or below it.
+pub fn line_point(rink: Rink, line: Line, along: F64) -> Point {
+  match line {
+    :row(row) => Point(along, from_middle(rink, row))
+    :column(column) => Point(from_middle(rink, column), along)
+  }
+}
+
+pub fn sign_point(rink: Rink, line: Line) -> Point {
+  line_point(rink, line, -half_side(rink) - 0.75)
+}
+
+// How the picture fits on a canvas: the pixel that its origin is at, and the pixels between spots.
+pub data Camera { origin: Point, scale: F64, width: F64, height: F64 }
+
+// Whole pixels keep the lines sharp. The origin is off center to leave room for the signs.
+pub fn Camera.new(rink: Rink, width: F64, height: F64) -> Camera {
+  scale = max((min(width, height) / (F64(rink.side) + 2.4)).floor(), 1.0)
+  origin = Point((width / 2.0 + 0.2 * scale).round(), (height / 2.0 + 0.2 * scale).round())
+  Camera { origin, scale, width, height }
+}
+
+pub fn Camera.point_at(self, x: F64, y: F64) -> Point {
+  Point((x - @origin.x) / @scale, (y - @origin.y) / @scale)
+}
+
+// A number from 0 to 1 that looks random, but is the same in every frame.
+pub fn scatter(item: Int, salt: Int) -> F64 {
+  wave = (F64(item) * 12.9898 + F64(salt) * 78.233).sin() * 43758.5453
+  wave - wave.floor()
+}

@@ -1,0 +1,32 @@
+// Draws the whole picture, from back to front.
+import math { pi }
+import ../rules/board { Board }
+import ../rules/knowledge { Knowledge }
+import ../rules/puzzle { Puzzle }
+import ../rules/sign { signs_at }
+import ./ice { draw_disk, draw_lake }
+import ./layout { Camera, Point, half_side, place_point, sign_point }
+import ./light { Light }
+import ./pen { Pen }
+import ./signs { draw_sign }
+
+// `quarters` is how far the disk is drawn past dawn, which isn't whole while it's moving.
+pub data Scene { puzzle: read Puzzle, board: read Board, known: read Knowledge, quarters: F64 }
+
+pub fn draw_scene(pen: Pen, scene: Scene, camera: Camera) {
+  rink = scene.board.rink
+  light = Light { quarters: scene.quarters }
+  pen.box(Point {}, 1000.0, 1000.0)
+    .shade(Point {}, half_side(rink) * 2.6, light.on(:snow), light.on(:far_snow))
+  draw_lake(pen, rink, light)
+  draw_disk(pen, rink, light)
+  draw_signs(pen, scene, light)
+}
+
+fn draw_signs(pen: Pen, scene: Scene, light: Light) {
+  hour = light.nearest_hour()
+  facing = (scene.quarters * pi).cos().abs()
+  for sign in signs_at(scene.puzzle, scene.known, hour) {
+    pen.at(sign_point(scene.board.rink, sign.line), () => draw_sign(pen, sign, hour, light, facing))
+  }
+}
