@@ -10,7 +10,7 @@
   --panel-edge: #2e3b70;
 }
 
-body { background: var(--night) }
+html, body, .carousel { background: var(--night) }
 
 .carousel {
   display: grid;
@@ -34,4 +34,27 @@ main {
 
 .stage { grid-area: stage; position: relative }
 
-#ice { position: absolute; inset: 0; width: 100%; height: 100%; border-radius: 18px }
+#ice { position: absolute; inset: 0; width: 100%; height: 100%; border-radius: 18px; touch-action: none; cursor: pointer }
+
+.toolbar { grid-area: toolbar; display: flex; flex-wrap: wrap; justify-content: space-between; gap: 8px }
+.toolbar button { min-height: 44px }
+.toolbar .segmented button { min-height: 38px }
+
+.segmented { background: var(--panel) }
+.segmented [aria-pressed="true"] { background: #e8f1ff; color: var(--night) }
+
+aside { grid-area: side; display: flex; flex-direction: column; gap: 12px; min-height: 0 }
+
+.message {
+  flex: 1;
+  display: flex;
+  flex-direction: column;
+  gap: 8px;
+  overflow-y: auto;
+  padding: 14px 16px;
+  border-radius: 16px;
+  background: var(--panel);
+}
+
+.message h2 { margin: 0; font-size: 1.3rem }
+.message p { margin: 0; color: #d3ddf7; font-size: 0.95rem; line-height: 1.45 }

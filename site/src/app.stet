@@ -1,5 +1,7 @@
 // The Ice Carousel: a logic puzzle on a frozen lake whose middle turns.
+import ./views/message { Message }
 import ./views/stage { Stage }
+import ./views/toolbar { Toolbar }
 
 view Page() {
   <div class="carousel dark">
@@ -8,6 +10,10 @@ view Page() {
     </header>
     <main>
       <div class="stage"><Stage/></div>
+      <Toolbar/>
+      <aside>
+        <Message/>
+      </aside>
     </main>
   </div>
 }

@@ -1,5 +1,8 @@
 import test_tabs { BrowserTab, wait }
-import ./helpers { color, drawn_signs, hex_at, ice, open_game, pixel, sign_middles }
+import ./helpers {
+  color, drawn_crosses, drawn_notes, drawn_open_spots, drawn_signs, drawn_skaters, hex_at, ice,
+  message, open_game, pixel, point_to, sign_middles, tap,
+}
 
 with test_tabs
 
@@ -23,4 +26,45 @@ test "signs have the same numeral just when they have the same count" {
   wait(1s)
   (one, two) = (numeral(tab, 1), numeral(tab, 9))
   expect one != two and numeral(tab, 6) == one
+}
+
+test "a tap seats a skater and closes the spots that they'll meet, and another takes them off" {
+  tab = open_game()
+  tap(tab, "B1")
+  expect drawn_skaters(tab) == "B1" and drawn_signs(tab) == "-a--- -+--a"
+  expect drawn_open_spots(tab) == "D1 E1 A2 C2 E2 A3 B3 C3 D3 E3 A4 C4 E4 A5 B5 C5 D5 E5"
+  expect message(tab)[0] == "1 of 6 skaters seated"
+  tap(tab, "B5")
+  expect drawn_signs(tab) == "-a--- -!--a"
+  tap(tab, "B1 B5")
+  expect drawn_skaters(tab) == "" and message(tab)[0] == "0 of 6 skaters seated"
+}
+
+test "a skater who would meet another is refused, with the hour and the places" {
+  tab = open_game()
+  tap(tab, "C2 E3")
+  expect drawn_skaters(tab) == "C2"
+  expect message(tab)
+    == ["Too close", "At noon, that skater would be on E3, right beside the one on D3."]
+  tap(tab, "A1")
+  expect message(tab)[0] == "2 of 6 skaters seated"
+}
+
+test "crosses come from their tool or the right button, and a pencil doesn't write over them" {
+  tab = open_game()
+  point_to(tab, "A2")
+  tab.right_click(ice())
+  tab.click("Cross")
+  tap(tab, "C3")
+  tab.click("Pencil")
+  tap(tab, "C3 A5 B5 B5 C5 C5 C5")
+  expect drawn_crosses(tab) == "A2 C3" and drawn_notes(tab) == "A5 B5"
+}
+
+test "it says when everyone is seated wrongly, and when there are too many" {
+  tab = open_game()
+  tap(tab, "A1 C1 E1 A3 E3 A5")
+  expect message(tab)[1].starts_with("Everyone is on the ice, but not every sign agrees.")
+  tap(tab, "E5")
+  expect message(tab)[1].starts_with("That's too many skaters.")
 }

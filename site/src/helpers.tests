@@ -49,3 +49,58 @@ pub fn drawn_signs(tab: BrowserTab) -> Text {
   symbols = sign_middles().map(((x, y)) => sign_symbol(color(tab, x - 0.24, y)))
   symbols.chunks(5).map(half => half.join("")).join(" ")
 }
+
+// Where a place such as "B3" is, from the middle of a rink.
+fn offset_of(place: Str, side: F64) -> (F64, F64) {
+  (F64(place[0] - 'A') - (side - 1.0) / 2.0, F64(place[1] - '1') - (side - 1.0) / 2.0)
+}
+
+pub fn pixel_of(tab: BrowserTab, place: Str, side: F64 = 5.0) -> (F64, F64) {
+  (x, y) = offset_of(place, side)
+  pixel(tab, x, y, side: side)
+}
+
+pub fn point_to(tab: BrowserTab, place: Str, side: F64 = 5.0) {
+  (x, y) = pixel_of(tab, place, side: side)
+  tab.point_at(ice(), x, y)
+}
+
+pub fn tap(tab: BrowserTab, places: Str, side: F64 = 5.0) {
+  for place in places.words() {
+    point_to(tab, place, side: side)
+    tab.pointer_down()
+    tab.pointer_up()
+  }
+}
+
+pub fn message(tab: BrowserTab) -> List<Text> { tab.texts(css(".message h2, .message p")) }
+
+pub const coats = ["#e2484d", "#14a08a", "#f29a1f", "#8f55e0", "#e8559f", "#2f7df0", "#5fa828"]
+
+// The places on the pond that have one of these colors, at a pixel this far right of their middle.
+fn places_colored(tab: BrowserTab, colors: [Str], right: F64 = 0.0) -> Text {
+  wait(2s)
+  (left, top) = pixel_of(tab, "A1")
+  step = pixel_of(tab, "B1").0 - left
+  var found = List<Text>()
+  for row in 0..5 {
+    for column, letter in ["A", "B", "C", "D", "E"] {
+      seen = hex_at(tab, ice(), left + (F64(column) + right) * step, top + F64(row) * step)
+      if colors.has(seen) { found.push("{letter}{row + 1}") }
+    }
+  }
+
+  found.join(" ")
+}
+
+pub fn drawn_skaters(tab: BrowserTab) -> Text { places_colored(tab, coats) }
+
+pub fn drawn_crosses(tab: BrowserTab) -> Text {
+  places_colored(tab, ["#2c3c6c", "#17446c", "#2b2460", "#cfe2ff"])
+}
+
+pub fn drawn_notes(tab: BrowserTab) -> Text { places_colored(tab, ["#fff0b8"], right: 0.11) }
+
+pub fn drawn_open_spots(tab: BrowserTab) -> Text {
+  places_colored(tab, ["#fffbf8", "#ffffff", "#fff0ee", "#7ba3d6"])
+}

@@ -16,6 +16,12 @@ pub fn Point.polar(distance: F64, angle: F64) -> Point {
 
 pub fn Point.moved(self, x: F64, y: F64) -> Point { Point(@x + x, @y + y) }
 
+pub fn Point.distance_to(self, other: Point) -> F64 { (@x - other.x).hypot(@y - other.y) }
+
+fn Point.rotated(self, angle: F64) -> Point {
+  Point(@x * angle.cos() - @y * angle.sin(), @x * angle.sin() + @y * angle.cos())
+}
+
 pub fn half_side(rink: Rink) -> F64 { F64(rink.side) / 2.0 }
 
 pub fn disk_radius(rink: Rink) -> F64 { F64(rink.diameter_squared).sqrt() / 2.0 }
@@ -24,6 +30,18 @@ fn from_middle(rink: Rink, coordinate: Int) -> F64 { F64(coordinate) + 0.5 - hal
 
 pub fn place_point(rink: Rink, place: Spot) -> Point {
   Point(from_middle(rink, place.column), from_middle(rink, place.row))
+}
+
+// Where a spot is when the disk is this many quarter turns past dawn.
+pub fn spot_point(rink: Rink, spot: Spot, quarters: F64) -> Point {
+  at_dawn = place_point(rink, spot)
+  if rink.is_on_disk(spot) { at_dawn.rotated(quarters * quarter_turn) } else { at_dawn }
+}
+
+// This goes by where spots are drawn, so a tap finds the right one even in the middle of a turn.
+pub fn spot_near(rink: Rink, point: Point, quarters: F64) -> Spot? {
+  if max(point.x.abs(), point.y.abs()) > half_side(rink) { return none }
+  rink.spots().min_by(spot => spot_point(rink, spot, quarters).distance_to(point))
 }
 
 // A point on a line, which is `along` to the right of its middle, or below it.

@@ -10,6 +10,7 @@ pub table Surface | dawn: u32 | noon: u32 | dusk: u32 | midnight: u32 {
   deep_ice        | 0x93b2dc  | 0x6fbde2  | 0x8280c6  | 0x12234c
   disk            | 0xeef2fb  | 0xe6f8fd  | 0xe9d6ee  | 0x39649c
   disk_rim        | 0xcfe0f4  | 0xc0e9f7  | 0xc6bbe8  | 0x2a4f86
+  swept           | 0xfffbf8  | 0xffffff  | 0xfff0ee  | 0x7ba3d6
   water           | 0x2f4a7c  | 0x155583  | 0x2d2866  | 0x040a1e
   ink             | 0x2c3c6c  | 0x17446c  | 0x2b2460  | 0xcfe2ff
 }

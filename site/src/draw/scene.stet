@@ -1,17 +1,28 @@
 // Draws the whole picture, from back to front.
 import math { pi }
 import ../rules/board { Board }
+import ../rules/grid { Spot }
 import ../rules/knowledge { Knowledge }
 import ../rules/puzzle { Puzzle }
 import ../rules/sign { signs_at }
 import ./ice { draw_disk, draw_lake }
-import ./layout { Camera, Point, half_side, place_point, sign_point }
+import ./layout { Camera, Point, half_side, place_point, sign_point, spot_point }
 import ./light { Light }
+import ./marks { draw_spot }
 import ./pen { Pen }
 import ./signs { draw_sign }
+import ./skater { draw_skater }
 
 // `quarters` is how far the disk is drawn past dawn, which isn't whole while it's moving.
-pub data Scene { puzzle: read Puzzle, board: read Board, known: read Knowledge, quarters: F64 }
+pub data Scene {
+  puzzle: read Puzzle,
+  board: read Board,
+  known: read Knowledge,
+  quarters: F64,
+  seconds: F64,
+}
+
+fn Scene.point_of(self, spot: Spot) -> Point { spot_point(@board.rink, spot, @quarters) }
 
 pub fn draw_scene(pen: Pen, scene: Scene, camera: Camera) {
   rink = scene.board.rink
@@ -21,6 +32,20 @@ pub fn draw_scene(pen: Pen, scene: Scene, camera: Camera) {
   draw_lake(pen, rink, light)
   draw_disk(pen, rink, light)
   draw_signs(pen, scene, light)
+  for spot in rink.spots() {
+    pen.at(
+      scene.point_of(spot),
+      () => draw_spot(pen, scene.board.marks.at(spot), scene.known.at(spot), light),
+    )
+  }
+
+  draw_skaters(pen, scene, light)
+}
+
+fn draw_skaters(pen: Pen, scene: Scene, light: Light) {
+  for spot in scene.board.skaters().sorted_by(it => scene.point_of(it).y) {
+    pen.at(scene.point_of(spot), () => draw_skater(pen, spot, light, scene.seconds))
+  }
 }
 
 fn draw_signs(pen: Pen, scene: Scene, light: Light) {

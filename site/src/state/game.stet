@@ -1,9 +1,26 @@
 // The puzzle that's being played, and the player's work on it.
-import ../rules/board { Board }
+import ../rules/board { Board, Collision }
 import ../rules/generator { generate }
+import ../rules/grid { Spot }
 import ../rules/knowledge { Knowledge }
+import ../rules/tool { Tool, mark_after }
+
+// What the page has to say. It goes back to the progress whenever a mark changes.
+pub type Notice = progress | refusal(Spot, Collision)
 
 pub var puzzle = generate(:pond, 1)
 pub var board = Board(:pond)
+pub var tool = Tool.skater
+pub var notice = Notice.progress
 
 pub live known = Knowledge.from_board(@board)
+pub live quarters = F64(Int(@board.hour))
+
+pub fn pick_up(chosen: Tool) { @tool = chosen }
+
+pub fn use_tool(used: Tool, spot: Spot) {
+  @notice = :progress
+  @board.mark(spot, mark_after(used, @board.marks.at(spot))) catch collision {
+    @notice = :refusal(spot, collision)
+  }
+}

@@ -5,6 +5,8 @@ import ../draw/pen { Pen }
 import ../draw/scene { Scene, draw_scene }
 import ../rules/sign { read_aloud, signs_at }
 import ../state/game
+import ../state/motion
+import ../state/pointer
 
 pub view Stage() {
   live signs = signs_at(game.puzzle, game.known, game.board.hour)
@@ -14,13 +16,23 @@ pub view Stage() {
     role="img"
     aria-label="The ice at {game.board.hour.name}. {read_aloud(@signs)}"
     on.mount={await animate(element)}
+    on.pointerdown={pointer.press(event)}
+    on.pointermove={pointer.move(event)}
+    on.pointerup={pointer.lift(event)}
+    on.pointercancel={pointer.cancel(event)}
+    on.contextmenu={event.prevent_default()}
   ></canvas>
 }
 
 fn animate(canvas: HTMLCanvasElement) {
+  var last_frame = await Window.next_frame()
   loop {
     paint(canvas)
-    _ = await Window.next_frame()
+    now = await Window.next_frame()
+
+    // A hidden tab gets no frames, so a long gap counts as a short one.
+    motion.advance(min(now - last_frame, 500.0) / 1000.0)
+    last_frame = now
   }
 }
 
@@ -32,7 +44,8 @@ fn paint(canvas: HTMLCanvasElement) {
     puzzle: game.puzzle,
     board: game.board,
     known: game.known,
-    quarters: F64(Int(game.board.hour)),
+    quarters: game.quarters,
+    seconds: motion.seconds,
   }
 
   draw_scene(pen, scene, camera)

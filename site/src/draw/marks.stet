@@ -1,0 +1,42 @@
+// Draws what lies flat on a spot. Each of these is centered on the origin.
+import ../rules/board { Mark }
+import ../rules/knowledge { Fact }
+import ./layout { Point }
+import ./light { Light }
+import ./pen { Pen }
+
+const pencil_color = "#8a5a14"
+
+// A spot that's still open is swept clear. One that a skater rules out shrinks to a dot.
+pub fn draw_spot(pen: Pen, mark: Mark, fact: Fact, light: Light) {
+  if fact == :open {
+    pen.circle(Point {}, 0.225).fill(light.on(:swept))
+    pen.stroke(light.on(:ink, opacity: 0.35), 0.02)
+  }
+
+  match mark {
+    :blank if fact == :empty => pen.circle(Point {}, 0.05).fill(light.on(:ink, opacity: 0.45))
+    :blank | :skater => {}
+    :cross => draw_cross(pen, 0.13, light.on(:ink))
+    :maybe_skater | :maybe_cross => draw_note(pen, mark)
+  }
+}
+
+pub fn draw_cross(pen: Pen, arm: F64, color: Str) {
+  for slope in [-1.0, 1.0] {
+    pen.path([Point(-arm, -arm * slope), Point(arm, arm * slope)]).stroke(color, 0.45 * arm)
+  }
+}
+
+// A pencil note is on a scrap of paper, which can be read in any light.
+fn draw_note(pen: Pen, mark: Mark) {
+  pen.at(Point {}, () => {
+    pen.rotate(-0.14)
+    pen.box(Point {}, 0.3, 0.32, corner: 0.03).fill("#fff0b8")
+    pen.stroke("#c9a552", 0.014)
+    if mark == :maybe_cross { return draw_cross(pen, 0.075, pencil_color) }
+    pen.circle(Point(0.0, -0.075), 0.04).stroke(pencil_color, 0.024)
+    neck = Point(0.0, -0.03)
+    pen.path([neck, Point(0.08, 0.11), Point(-0.08, 0.11), neck]).stroke(pencil_color, 0.024)
+  })
+}

@@ -1,0 +1,41 @@
+// The panel that says how things stand.
+import ../rules/board { Collision }
+import ../rules/grid { Spot }
+import ../rules/wording { place_name }
+import ../state/game
+
+pub view Message() {
+  <section class="message" aria-live="polite">
+    match game.notice {
+      :progress => <Progress/>
+      :refusal(spot, collision) => <Refusal spot={spot} collision={collision}/>
+    }
+  </section>
+}
+
+view Progress() {
+  live seated = game.board.skaters().size
+  live wanted = game.puzzle.skater_count()
+
+  <h2>"{@seated} of {@wanted} skaters seated"</h2>
+  <p>
+    if @seated > @wanted {
+      "That's too many skaters. Some of them will have to go home."
+    } else if @seated == @wanted {
+      "Everyone is on the ice, but not every sign agrees. Look at all four hours."
+    } else {
+      "Each sign counts the skaters in its row or column. One seating has to fit all four hours,"
+      " and nobody may ever stand directly beside anyone else."
+    }
+  </p>
+}
+
+view Refusal(spot: Spot, collision: Collision) {
+  live here = place_name(game.board.rink.place_of(spot, collision.hour))
+  live there = place_name(game.board.rink.place_of(collision.other, collision.hour))
+
+  <h2>"Too close"</h2>
+  <p>
+    "At {collision.hour.name}, that skater would be on {@here}, right beside the one on {@there}."
+  </p>
+}

@@ -1,0 +1,21 @@
+// The controls under the ice.
+import icons { Icon }
+import ../rules/tool { Tool }
+import ../state/game
+
+pub view Toolbar() {
+  <div class="toolbar">
+    <div class="segmented tools" role="group" aria-label="What a tap does">
+      for tool in Tool.all {
+        <button aria-pressed={game.tool == tool} on.click={game.pick_up(tool)}>
+          match tool {
+            :skater => <Icon name={icons.person_standing}/>
+            :cross => <Icon name={icons.x}/>
+            :pencil => <Icon name={icons.pencil}/>
+          }
+          {tool.title}
+        </button>
+      }
+    </div>
+  </div>
+}
