@@ -2,12 +2,21 @@
 
 @palette { color: #5aa9e6; gray: cool }
 
-:root {
+:root, .carousel {
   --radius: 10px;
   --font-heading: "Iowan Old Style", "Palatino Linotype", Palatino, Georgia, serif;
   --night: #0e1530;
   --panel: #19234a;
   --panel-edge: #2e3b70;
+  --background: var(--night);
+  --card: var(--panel);
+  --popover: var(--panel);
+  --secondary: var(--panel);
+  --muted: #222e5c;
+  --accent: var(--panel-edge);
+  --border: var(--panel-edge);
+  --input: #46548f;
+  --muted-foreground: #aab7de;
 }
 
 html, body, .carousel { background: var(--night) }
@@ -35,10 +44,14 @@ main {
 .stage { grid-area: stage; position: relative }
 
 #ice { position: absolute; inset: 0; width: 100%; height: 100%; border-radius: 18px; touch-action: none; cursor: pointer }
+#ice.dragging { cursor: grabbing }
 
 .toolbar { grid-area: toolbar; display: flex; flex-wrap: wrap; justify-content: space-between; gap: 8px }
 .toolbar button { min-height: 44px }
 .toolbar .segmented button { min-height: 38px }
+
+.turning { display: flex; align-items: center; gap: 4px }
+.turning strong { width: 6rem; font: 600 1.25rem var(--font-heading); text-align: center }
 
 .segmented { background: var(--panel) }
 .segmented [aria-pressed="true"] { background: #e8f1ff; color: var(--night) }
@@ -56,5 +69,9 @@ aside { grid-area: side; display: flex; flex-direction: column; gap: 12px; min-h
   background: var(--panel);
 }
 
-.message h2 { margin: 0; font-size: 1.3rem }
+.message h2 { margin: 0; font: 600 1.35rem var(--font-heading) }
 .message p { margin: 0; color: #d3ddf7; font-size: 0.95rem; line-height: 1.45 }
+
+.choices { display: flex; flex-wrap: wrap; gap: 6px }
+.hour-button { border: 1px solid var(--hour); background: none; color: var(--hour) }
+.hour-button[aria-pressed="true"] { background: var(--hour); color: var(--night) }

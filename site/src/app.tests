@@ -1,7 +1,7 @@
 import test_tabs { BrowserTab, wait }
 import ./helpers {
-  color, drawn_crosses, drawn_notes, drawn_open_spots, drawn_signs, drawn_skaters, hex_at, ice,
-  message, open_game, pixel, point_to, sign_middles, tap,
+  color, drawn_crosses, drawn_notes, drawn_open_spots, drawn_rings, drawn_signs, drawn_skaters,
+  hex_at, ice, message, open_game, pixel, point_to, sign_middles, tap,
 }
 
 with test_tabs
@@ -46,6 +46,8 @@ test "a skater who would meet another is refused, with the hour and the places" 
   expect drawn_skaters(tab) == "C2"
   expect message(tab)
     == ["Too close", "At noon, that skater would be on E3, right beside the one on D3."]
+  tab.click("See noon")
+  expect drawn_skaters(tab) == "D3" and drawn_rings(tab, "#c81e3a") == "D3 E3"
   tap(tab, "A1")
   expect message(tab)[0] == "2 of 6 skaters seated"
 }
@@ -67,4 +69,31 @@ test "it says when everyone is seated wrongly, and when there are too many" {
   expect message(tab)[1].starts_with("Everyone is on the ice, but not every sign agrees.")
   tap(tab, "E5")
   expect message(tab)[1].starts_with("That's too many skaters.")
+}
+
+test "each turn carries the disk's marks to that hour's signs, and four restore them" {
+  set_time_limit(120s)
+  tab = open_game()
+  tap(tab, "B2 E5")
+  tab.click("Cross")
+  tap(tab, "C4")
+  tab.click("Pencil")
+  tap(tab, "C1 D4")
+  for expected in [
+    ["D2 E5", "B3", "C1 B4", "-+--+ ---+-"],
+    ["D4 E5", "C2", "C1 B2", "uuu-- -----"],
+    ["B4 E5", "D3", "C1 D2", "-m-!- +----"],
+    ["B2 E5", "C4", "C1 D4", "-+--- -+--a"],
+  ] {
+    tab.click("Turn")
+    expect [drawn_skaters(tab), drawn_crosses(tab), drawn_notes(tab), drawn_signs(tab)] == expected
+  }
+}
+
+test "quick turns all count, in either direction" {
+  tab = open_game()
+  tap(tab, "B2")
+  for button in ["Turn back", "Turn back", "Turn back", "Turn"] { tab.click(button) }
+  expect drawn_skaters(tab) == "D4"
+  expect tab.name_of(ice()) == "The ice at dusk. Row 1: 2. Row 2: 2. Row 3: 1."
 }

@@ -5,7 +5,7 @@ pub fn ice() -> Text { css("#ice") }
 
 pub fn open_game() -> BrowserTab {
   tab = open_tab("/")
-  tab.set_frame_rate(4)
+  tab.set_frame_rate(2)
   tab
 }
 
@@ -45,7 +45,7 @@ table sign_symbol(face: Str) -> Text {
 // Reads the pond's signs by their colors. One that's met is "+", broken "!" and smudged "-". The
 // rest have a letter for their hour: dAwn, Noon, dUsk or Midnight.
 pub fn drawn_signs(tab: BrowserTab) -> Text {
-  wait(1s)
+  wait(2s)
   symbols = sign_middles().map(((x, y)) => sign_symbol(color(tab, x - 0.24, y)))
   symbols.chunks(5).map(half => half.join("")).join(" ")
 }
@@ -103,4 +103,8 @@ pub fn drawn_notes(tab: BrowserTab) -> Text { places_colored(tab, ["#fff0b8"], r
 
 pub fn drawn_open_spots(tab: BrowserTab) -> Text {
   places_colored(tab, ["#fffbf8", "#ffffff", "#fff0ee", "#7ba3d6"])
+}
+
+pub fn drawn_rings(tab: BrowserTab, ring_color: Str) -> Text {
+  places_colored(tab, [ring_color], right: 0.42)
 }

@@ -18,6 +18,11 @@ pub fn Point.moved(self, x: F64, y: F64) -> Point { Point(@x + x, @y + y) }
 
 pub fn Point.distance_to(self, other: Point) -> F64 { (@x - other.x).hypot(@y - other.y) }
 
+// The clockwise angle round the origin from this point to another, in quarter turns.
+pub fn Point.quarters_to(self, other: Point) -> F64 {
+  (@x * other.y - @y * other.x).atan2(@x * other.x + @y * other.y) / quarter_turn
+}
+
 fn Point.rotated(self, angle: F64) -> Point {
   Point(@x * angle.cos() - @y * angle.sin(), @x * angle.sin() + @y * angle.cos())
 }

@@ -22,7 +22,7 @@ pub data Scene {
   seconds: F64,
 }
 
-fn Scene.point_of(self, spot: Spot) -> Point { spot_point(@board.rink, spot, @quarters) }
+pub fn Scene.point_of(self, spot: Spot) -> Point { spot_point(@board.rink, spot, @quarters) }
 
 pub fn draw_scene(pen: Pen, scene: Scene, camera: Camera) {
   rink = scene.board.rink

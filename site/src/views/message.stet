@@ -3,6 +3,7 @@ import ../rules/board { Collision }
 import ../rules/grid { Spot }
 import ../rules/wording { place_name }
 import ../state/game
+import ./hour_button { HourButton }
 
 pub view Message() {
   <section class="message" aria-live="polite">
@@ -38,4 +39,5 @@ view Refusal(spot: Spot, collision: Collision) {
   <p>
     "At {collision.hour.name}, that skater would be on {@here}, right beside the one on {@there}."
   </p>
+  <div class="choices"><HourButton hour={collision.hour}/></div>
 }

@@ -1,6 +1,7 @@
 // The canvas on which the puzzle is played.
 import browser
 import ../draw/layout { Camera }
+import ../draw/overlays { draw_refusal }
 import ../draw/pen { Pen }
 import ../draw/scene { Scene, draw_scene }
 import ../rules/sign { read_aloud, signs_at }
@@ -13,6 +14,7 @@ pub view Stage() {
 
   <canvas
     id="ice"
+    class.dragging={pointer.is_dragging}
     role="img"
     aria-label="The ice at {game.board.hour.name}. {read_aloud(@signs)}"
     on.mount={await animate(element)}
@@ -31,9 +33,14 @@ fn animate(canvas: HTMLCanvasElement) {
     now = await Window.next_frame()
 
     // A hidden tab gets no frames, so a long gap counts as a short one.
-    motion.advance(min(now - last_frame, 500.0) / 1000.0)
+    advance(min(now - last_frame, 500.0) / 1000.0)
     last_frame = now
   }
+}
+
+fn advance(elapsed: F64) {
+  motion.advance(elapsed)
+  if not pointer.is_dragging { motion.settle_disk(elapsed) }
 }
 
 fn paint(canvas: HTMLCanvasElement) {
@@ -49,4 +56,5 @@ fn paint(canvas: HTMLCanvasElement) {
   }
 
   draw_scene(pen, scene, camera)
+  if game.notice is :refusal(spot, collision) { draw_refusal(pen, scene, spot, collision) }
 }

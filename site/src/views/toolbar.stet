@@ -1,5 +1,6 @@
 // The controls under the ice.
 import icons { Icon }
+import ../draw/light { hour_color }
 import ../rules/tool { Tool }
 import ../state/game
 
@@ -16,6 +17,13 @@ pub view Toolbar() {
           {tool.title}
         </button>
       }
+    </div>
+    <div class="turning">
+      <button aria-label="Turn back" on.click={game.turn(-1)}>
+        <Icon name={icons.rotate_ccw}/>
+      </button>
+      <strong style.color={hour_color(game.board.hour)}>{game.board.hour.title}</strong>
+      <button on.click={game.turn(1)}><Icon name={icons.rotate_cw}/>"Turn"</button>
     </div>
   </div>
 }
