@@ -58,6 +58,30 @@ main {
 
 aside { grid-area: side; display: flex; flex-direction: column; gap: 12px; min-height: 0 }
 
+.hours { display: grid; grid-template-columns: repeat(2, minmax(0, 1fr)); gap: 8px }
+
+.hour {
+  display: grid;
+  grid-template-columns: auto auto;
+  justify-content: stretch;
+  align-items: baseline;
+  gap: 2px 4px;
+  padding: 5px 9px 9px;
+  border: 2px solid transparent;
+  border-radius: 16px;
+  background: var(--panel);
+  transition: border-color 0.2s;
+}
+
+.hour:hover { border-color: var(--panel-edge) }
+.hour[aria-pressed="true"] { border-color: var(--hour) }
+.hour strong { color: var(--hour); font: 600 1.1rem var(--font-heading) }
+.hour small { color: var(--muted-foreground); text-align: end; white-space: nowrap }
+.hour small.broken { color: #ff8b9a; font-weight: 600 }
+
+/* Containment keeps a canvas's own pixel size from feeding back into the layout. */
+.hour canvas { grid-column: span 2; width: 100%; aspect-ratio: 1; contain: size }
+
 .message {
   flex: 1;
   display: flex;

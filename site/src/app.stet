@@ -1,4 +1,5 @@
 // The Ice Carousel: a logic puzzle on a frozen lake whose middle turns.
+import ./views/hours { Hours }
 import ./views/message { Message }
 import ./views/stage { Stage }
 import ./views/toolbar { Toolbar }
@@ -12,6 +13,7 @@ view Page() {
       <div class="stage"><Stage/></div>
       <Toolbar/>
       <aside>
+        <Hours/>
         <Message/>
       </aside>
     </main>

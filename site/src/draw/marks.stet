@@ -5,6 +5,7 @@ import ./layout { Point }
 import ./light { Light }
 import ./pen { Pen }
 
+pub const paper_color = "#fff0b8"
 const pencil_color = "#8a5a14"
 
 // A spot that's still open is swept clear. One that a skater rules out shrinks to a dot.
@@ -32,7 +33,7 @@ pub fn draw_cross(pen: Pen, arm: F64, color: Str) {
 fn draw_note(pen: Pen, mark: Mark) {
   pen.at(Point {}, () => {
     pen.rotate(-0.14)
-    pen.box(Point {}, 0.3, 0.32, corner: 0.03).fill("#fff0b8")
+    pen.box(Point {}, 0.3, 0.32, corner: 0.03).fill(paper_color)
     pen.stroke("#c9a552", 0.014)
     if mark == :maybe_cross { return draw_cross(pen, 0.075, pencil_color) }
     pen.circle(Point(0.0, -0.075), 0.04).stroke(pencil_color, 0.024)

@@ -13,11 +13,15 @@ pub fn draw_refusal(pen: Pen, scene: Scene, spot: Spot, collision: Collision) {
   for each in [spot, collision.other] { draw_ring(pen, scene, each, broken_color) }
 }
 
+pub fn draw_cursor(pen: Pen, scene: Scene, spot: Spot, color: Str, width: F64 = 0.09) {
+  pen.box(scene.point_of(spot), 0.88, 0.88, corner: 0.24).stroke(color, width)
+}
+
 fn draw_ghost(pen: Pen, scene: Scene, spot: Spot) {
   pen.at(scene.point_of(spot), () => {
     pen.fade(0.5)
     pen.scale(0.75, 0.75)
-    draw_skater(pen, spot, Light { quarters: scene.quarters }, scene.seconds)
+    draw_skater(pen, spot, scene.light(), scene.seconds)
   })
 }
 

@@ -14,19 +14,15 @@ import ./signs { draw_sign }
 import ./skater { draw_skater }
 
 // `quarters` is how far the disk is drawn past dawn, which isn't whole while it's moving.
-pub data Scene {
-  puzzle: read Puzzle,
-  board: read Board,
-  known: read Knowledge,
-  quarters: F64,
-  seconds: F64,
-}
+pub data Scene { puzzle: Puzzle, board: Board, known: Knowledge, quarters: F64, seconds: F64 }
+
+pub fn Scene.light(self) -> Light { Light { quarters: @quarters } }
 
 pub fn Scene.point_of(self, spot: Spot) -> Point { spot_point(@board.rink, spot, @quarters) }
 
 pub fn draw_scene(pen: Pen, scene: Scene, camera: Camera) {
   rink = scene.board.rink
-  light = Light { quarters: scene.quarters }
+  light = scene.light()
   pen.box(Point {}, 1000.0, 1000.0)
     .shade(Point {}, half_side(rink) * 2.6, light.on(:snow), light.on(:far_snow))
   draw_lake(pen, rink, light)

@@ -15,6 +15,14 @@ var pointers = gestures.Pointers()
 var grip: Point? = none
 pub var is_dragging = false
 
+var hover_point: Point? = none
+
+pub live hovered = if @hover_point is some(point) and not @is_dragging {
+  spot_near(game.board.rink, point, game.quarters)
+} else {
+  none
+}
+
 fn point_of(event: PointerEvent) -> Point {
   Camera(game.board.rink, event.width, event.height).point_at(event.x, event.y)
 }
@@ -29,6 +37,7 @@ pub fn press(event: PointerEvent) {
 
 pub fn move(event: PointerEvent) {
   point = point_of(event)
+  @hover_point = if event.touch { none } else { point }
   if @pointers.move(event) is none or point.distance_to(Point {}) < hub_radius { return }
   from = @grip else return
   @is_dragging = true
@@ -45,6 +54,8 @@ pub fn cancel(event: PointerEvent) {
   let_go()
   @pointers.cancel(event)
 }
+
+pub fn leave() { @hover_point = none }
 
 fn let_go() {
   @grip = none

@@ -1,7 +1,7 @@
 // The canvas on which the puzzle is played.
 import browser
 import ../draw/layout { Camera }
-import ../draw/overlays { draw_refusal }
+import ../draw/overlays { draw_cursor, draw_refusal }
 import ../draw/pen { Pen }
 import ../draw/scene { Scene, draw_scene }
 import ../rules/sign { read_aloud, signs_at }
@@ -22,6 +22,7 @@ pub view Stage() {
     on.pointermove={pointer.move(event)}
     on.pointerup={pointer.lift(event)}
     on.pointercancel={pointer.cancel(event)}
+    on.pointerleave={pointer.leave()}
     on.contextmenu={event.prevent_default()}
   ></canvas>
 }
@@ -47,14 +48,22 @@ fn paint(canvas: HTMLCanvasElement) {
   box = canvas.get_bounding_client_rect()
   camera = Camera(game.board.rink, box.width, box.height)
   pen = Pen.begin(canvas, camera) else return
-  scene = Scene {
+  scene = scene_at(game.quarters)
+
+  draw_scene(pen, scene, camera)
+  if pointer.hovered is some(spot) {
+    draw_cursor(pen, scene, spot, scene.light().on(:ink), width: 0.03)
+  }
+
+  if game.notice is :refusal(spot, collision) { draw_refusal(pen, scene, spot, collision) }
+}
+
+pub fn scene_at(quarters: F64) -> Scene {
+  Scene {
     puzzle: game.puzzle,
     board: game.board,
     known: game.known,
-    quarters: game.quarters,
+    quarters,
     seconds: motion.seconds,
   }
-
-  draw_scene(pen, scene, camera)
-  if game.notice is :refusal(spot, collision) { draw_refusal(pen, scene, spot, collision) }
 }

@@ -1,0 +1,59 @@
+// Draws a small chart of the ice at one hour, so that all four can be compared at a glance.
+import ../rules/grid { Spot }
+import ../rules/hour { Hour }
+import ../rules/rink { Rink }
+import ../rules/sign { Sign, signs_at }
+import ./layout { Camera, Point, disk_radius, half_side, line_point }
+import ./light { hour_color }
+import ./marks { draw_cross, paper_color }
+import ./pen { Pen }
+import ./scene { Scene }
+import ./signs { broken_color, numeral_color }
+import ./skater { coat_color }
+
+pub fn chart_camera(rink: Rink, width: F64) -> Camera {
+  scale = width / (F64(rink.side) + 1.2)
+  middle = (1.15 + half_side(rink)) * scale
+  Camera { origin: Point(middle, middle), scale, width, height: width }
+}
+
+pub fn draw_chart(pen: Pen, scene: Scene) {
+  rink = scene.board.rink
+  hour = scene.light().nearest_hour()
+  pen.box(Point {}, F64(rink.side), F64(rink.side), corner: 0.4).fill("#27376b")
+  pen.circle(Point {}, disk_radius(rink)).fill("#3b5492")
+  pen.stroke("#0e1530", 0.08)
+  for sign in signs_at(scene.puzzle, scene.known, hour) {
+    pen.at(line_point(rink, sign.line, -half_side(rink) - 0.62), () => draw_chip(pen, sign, hour))
+  }
+
+  for spot in rink.spots() {
+    pen.at(scene.point_of(spot), () => draw_dot(pen, scene, spot))
+  }
+}
+
+fn draw_chip(pen: Pen, sign: Sign, hour: Hour) {
+  count = sign.count else return pen.oval(Point {}, 0.2, 0.1).fill("#ffffff1c")
+  (face, numeral) = match sign.standing {
+    :unmet => (hour_color(hour), numeral_color)
+    :met => ("#222e5c", "#8f9fcf")
+    :broken => (broken_color, "white")
+  }
+
+  pen.box(Point {}, 0.88, 0.88, corner: 0.2).fill(face)
+  pen.write("{count}", Point {}, 0.7, numeral)
+}
+
+fn draw_dot(pen: Pen, scene: Scene, spot: Spot) {
+  match scene.board.marks.at(spot) {
+    :skater => {
+      pen.circle(Point {}, 0.31).fill(coat_color(spot))
+      pen.stroke("white", 0.07)
+    }
+    :cross => draw_cross(pen, 0.13, "#8497cc")
+    :maybe_skater => pen.circle(Point {}, 0.2).stroke(paper_color, 0.07)
+    :maybe_cross => draw_cross(pen, 0.15, paper_color)
+    :blank if scene.known.at(spot) == :open => pen.circle(Point {}, 0.16).fill("#dbe7ff")
+    :blank => pen.circle(Point {}, 0.06).fill("#8497cc")
+  }
+}
