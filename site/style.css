@@ -37,7 +37,7 @@ html, body, .carousel { background: var(--night) }
 
 main {
   display: grid;
-  grid-template: "stage side" minmax(0, 1fr) "toolbar side" auto / minmax(0, 1fr) clamp(19rem, 47dvh, 30rem);
+  grid-template: "stage side" minmax(0, 1fr) "toolbar side" auto / minmax(0, 1fr) clamp(19rem, 52dvh, 30rem);
   gap: 12px 16px;
 }
 
@@ -50,7 +50,7 @@ main {
 .toolbar button { min-height: 44px }
 .toolbar .segmented button { min-height: 38px }
 
-.turning { display: flex; align-items: center; gap: 4px }
+.turning, .actions { display: flex; align-items: center; gap: 4px }
 .turning strong { width: 6rem; font: 600 1.25rem var(--font-heading); text-align: center }
 
 .segmented { background: var(--panel) }

@@ -6,6 +6,7 @@ import ../rules/sign { Sign, signs_at }
 import ./layout { Camera, Point, disk_radius, half_side, line_point }
 import ./light { hour_color }
 import ./marks { draw_cross, paper_color }
+import ./overlays { draw_bands }
 import ./pen { Pen }
 import ./scene { Scene }
 import ./signs { broken_color, numeral_color }
@@ -26,6 +27,11 @@ pub fn draw_chart(pen: Pen, scene: Scene) {
   for sign in signs_at(scene.puzzle, scene.known, hour) {
     pen.at(line_point(rink, sign.line, -half_side(rink) - 0.62), () => draw_chip(pen, sign, hour))
   }
+
+  pen.at(Point {}, () => {
+    pen.fade(0.5)
+    draw_bands(pen, scene)
+  })
 
   for spot in rink.spots() {
     pen.at(scene.point_of(spot), () => draw_dot(pen, scene, spot))

@@ -89,6 +89,12 @@ pub fn Pen.stroke(self, color: Str, width: F64) {
 
 pub fn Pen.clip(self) { @context.clip() }
 
+// Leaves the shape out of all that's drawn next.
+pub fn Pen.clip_outside(self) {
+  @context.rect(-100, -100, 200, 200)
+  @context.clip(:evenodd)
+}
+
 // Browsers round tiny fonts, so this writes large and scales the result down.
 pub fn Pen.write(self, words: Str, center: Point, size: F64, color: Str) {
   @at(center, () => {

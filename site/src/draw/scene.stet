@@ -1,6 +1,7 @@
 // Draws the whole picture, from back to front.
 import math { pi }
 import ../rules/board { Board }
+import ../rules/clue { Clue }
 import ../rules/grid { Spot }
 import ../rules/knowledge { Knowledge }
 import ../rules/puzzle { Puzzle }
@@ -9,12 +10,20 @@ import ./ice { draw_disk, draw_lake }
 import ./layout { Camera, Point, half_side, place_point, sign_point, spot_point }
 import ./light { Light }
 import ./marks { draw_spot }
+import ./overlays { draw_bands }
 import ./pen { Pen }
 import ./signs { draw_sign }
 import ./skater { draw_skater }
 
 // `quarters` is how far the disk is drawn past dawn, which isn't whole while it's moving.
-pub data Scene { puzzle: Puzzle, board: Board, known: Knowledge, quarters: F64, seconds: F64 }
+pub data Scene {
+  puzzle: Puzzle,
+  board: Board,
+  known: Knowledge,
+  quarters: F64,
+  seconds: F64,
+  lit_clues: List<Clue>,
+}
 
 pub fn Scene.light(self) -> Light { Light { quarters: @quarters } }
 
@@ -28,6 +37,7 @@ pub fn draw_scene(pen: Pen, scene: Scene, camera: Camera) {
   draw_lake(pen, rink, light)
   draw_disk(pen, rink, light)
   draw_signs(pen, scene, light)
+  draw_bands(pen, scene)
   for spot in rink.spots() {
     pen.at(
       scene.point_of(spot),

@@ -1,14 +1,16 @@
 // The puzzle that's being played, and the player's work on it.
-import ../rules/board { Board, Collision }
+import ../rules/board { Board, Collision, Mark }
+import ../rules/clue { Clue }
 import ../rules/generator { generate }
 import ../rules/grid { Spot }
+import ../rules/hint { Hint, hint_for }
 import ../rules/hour { Hour }
 import ../rules/knowledge { Knowledge }
 import ../rules/tool { Tool, mark_after }
 import ./motion
 
 // What the page has to say. It goes back to the progress whenever a mark changes.
-pub type Notice = progress | refusal(Spot, Collision)
+pub type Notice = progress | refusal(Spot, Collision) | hint(Hint)
 
 pub var puzzle = generate(:pond, 1)
 pub var board = Board(:pond)
@@ -18,13 +20,39 @@ pub var notice = Notice.progress
 pub live known = Knowledge.from_board(@board)
 pub live quarters = F64(Int(@board.hour)) + motion.lead
 
+pub live lit_clues: List<Clue> = match @notice {
+  :hint(hint) => hint.clues
+  else => []
+}
+
 pub fn pick_up(chosen: Tool) { @tool = chosen }
 
 pub fn use_tool(used: Tool, spot: Spot) {
-  @notice = :progress
-  @board.mark(spot, mark_after(used, @board.marks.at(spot))) catch collision {
-    @notice = :refusal(spot, collision)
+  make_marks([(spot, mark_after(used, @board.marks.at(spot)))])
+}
+
+// Makes all of these marks, or none of them if one is refused.
+fn make_marks(changes: [(Spot, Mark)]) {
+  var marked = copy @board
+  for (spot, mark) in changes {
+    marked.mark(spot, mark) catch collision {
+      @notice = :refusal(spot, collision)
+      return
+    }
   }
+
+  @board = marked
+  @notice = :progress
+}
+
+pub fn ask_for_hint() {
+  hint = hint_for(@puzzle, @board) else return
+  if hint.hours.first() is some(hour) { turn_to(hour) }
+  @notice = :hint(hint)
+}
+
+pub fn follow_hint() {
+  if @notice is :hint(hint) { make_marks(hint.changes) }
 }
 
 // The board turns at once, and the picture catches up.

@@ -47,7 +47,7 @@ view Chart(hour: Hour) {
   }
 
   task paint {
-    restart on @width, game.puzzle, game.board, pointer.hovered
+    restart on @width, game.puzzle, game.board, game.notice, pointer.hovered
 
     element = @canvas else return
     pen = Pen.begin(element, chart_camera(game.board.rink, @width)) else return

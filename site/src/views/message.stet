@@ -1,6 +1,7 @@
 // The panel that says how things stand.
 import ../rules/board { Collision }
 import ../rules/grid { Spot }
+import ../rules/hint { Hint }
 import ../rules/wording { place_name }
 import ../state/game
 import ./hour_button { HourButton }
@@ -9,6 +10,7 @@ pub view Message() {
   <section class="message" aria-live="polite">
     match game.notice {
       :progress => <Progress/>
+      :hint(hint) => <Advice hint={hint}/>
       :refusal(spot, collision) => <Refusal spot={spot} collision={collision}/>
     }
   </section>
@@ -40,4 +42,19 @@ view Refusal(spot: Spot, collision: Collision) {
     "At {collision.hour.name}, that skater would be on {@here}, right beside the one on {@there}."
   </p>
   <div class="choices"><HourButton hour={collision.hour}/></div>
+}
+
+view Advice(hint: Hint) {
+  live is_mistake = hint.changes is [(_, :blank)]
+
+  <h2>
+    if @is_mistake { "Something's amiss" } else { "A hint" }
+  </h2>
+  <p>{hint.text}</p>
+  <div class="choices">
+    for hour in hint.hours { <HourButton hour={hour}/> }
+    <button class="small primary" on.click={game.follow_hint()}>
+      if @is_mistake { "Take it off" } else { "Mark it" }
+    </button>
+  </div>
 }

@@ -1,7 +1,7 @@
 // The canvas on which the puzzle is played.
 import browser
 import ../draw/layout { Camera }
-import ../draw/overlays { draw_cursor, draw_refusal }
+import ../draw/overlays { draw_cursor, draw_hint, draw_refusal }
 import ../draw/pen { Pen }
 import ../draw/scene { Scene, draw_scene }
 import ../rules/sign { read_aloud, signs_at }
@@ -55,6 +55,7 @@ fn paint(canvas: HTMLCanvasElement) {
     draw_cursor(pen, scene, spot, scene.light().on(:ink), width: 0.03)
   }
 
+  if game.notice is :hint(hint) { draw_hint(pen, scene, hint) }
   if game.notice is :refusal(spot, collision) { draw_refusal(pen, scene, spot, collision) }
 }
 
@@ -65,5 +66,6 @@ pub fn scene_at(quarters: F64) -> Scene {
     known: game.known,
     quarters,
     seconds: motion.seconds,
+    lit_clues: game.lit_clues,
   }
 }

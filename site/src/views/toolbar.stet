@@ -25,5 +25,8 @@ pub view Toolbar() {
       <strong style.color={hour_color(game.board.hour)}>{game.board.hour.title}</strong>
       <button on.click={game.turn(1)}><Icon name={icons.rotate_cw}/>"Turn"</button>
     </div>
+    <div class="actions">
+      <button on.click={game.ask_for_hint()}><Icon name={icons.lightbulb}/>"Hint"</button>
+    </div>
   </div>
 }

@@ -1,0 +1,45 @@
+import test_tabs { BrowserTab, wait }
+import ../helpers {
+  drawn_crosses, drawn_rings, drawn_skaters, ice, message, open_game, pixel_of, tap,
+}
+
+with test_tabs
+
+test "a hint turns to its hour, rings its spots, and marks them only when asked" {
+  set_time_limit(120s)
+  tab = open_game()
+  tab.click("Hint")
+  expect message(tab)[1].starts_with("Row 4 at midnight has no skaters")
+  expect tab.name_of(ice()).starts_with("The ice at midnight.")
+  expect drawn_rings(tab, "#1d5fe0") == "A4 B4 C4 D4 E4" and drawn_crosses(tab) == ""
+  tab.click("See dawn")
+  tab.click("Mark it")
+  expect drawn_crosses(tab) == "B2 B3 A4 B4 E4" and drawn_rings(tab, "#1d5fe0") == ""
+}
+
+// Dawn's band is the only thing on the ice that's more red than blue.
+fn is_in_dawn_band(tab: BrowserTab, place: Str) -> Bool {
+  (x, y) = pixel_of(tab, place)
+  seen = tab.color_at(ice(), x + 18.0, y + 18.0)
+  seen.r > seen.b
+}
+
+test "the disk carries its part of a hint's line to other hours" {
+  tab = open_game()
+  tab.click("Hint")
+  tab.click("Noon")
+  wait(2s)
+  lit = ["B1", "B2", "C2", "D2", "B3", "D3", "B5"].filter(place => is_in_dawn_band(tab, place))
+  expect lit == ["B1", "B2", "C2", "D2", "B5"]
+}
+
+test "a hint goes away at the next mark, and the next one finds the mistake" {
+  tab = open_game()
+  tab.click("Hint")
+  tap(tab, "A1")
+  expect not tab.is_visible("Mark it")
+  tab.click("Hint")
+  expect message(tab)[0] == "Something's amiss" and drawn_rings(tab, "#c81e3a") == "A1"
+  tab.click("Take it off")
+  expect drawn_skaters(tab) == ""
+}
