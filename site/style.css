@@ -47,7 +47,7 @@ main {
 #ice.dragging { cursor: grabbing }
 
 .toolbar { grid-area: toolbar; display: flex; flex-wrap: wrap; justify-content: space-between; gap: 8px }
-.toolbar button { min-height: 44px }
+.toolbar button { min-width: 44px; min-height: 44px }
 .toolbar .segmented button { min-height: 38px }
 
 .turning, .actions { display: flex; align-items: center; gap: 4px }

@@ -1,4 +1,5 @@
 // The Ice Carousel: a logic puzzle on a frozen lake whose middle turns.
+import widgets/tooltips
 import ./views/hours { Hours }
 import ./views/message { Message }
 import ./views/stage { Stage }
@@ -17,5 +18,6 @@ view Page() {
         <Message/>
       </aside>
     </main>
+    <tooltips.Tooltips/>
   </div>
 }

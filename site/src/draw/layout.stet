@@ -61,6 +61,10 @@ pub fn sign_point(rink: Rink, line: Line) -> Point {
   line_point(rink, line, -half_side(rink) - 0.75)
 }
 
+pub fn sign_near(rink: Rink, point: Point) -> Line? {
+  rink.lines().first_where(line => sign_point(rink, line).distance_to(point) < 0.5)
+}
+
 // How the picture fits on a canvas: the pixel that its origin is at, and the pixels between spots.
 pub data Camera { origin: Point, scale: F64, width: F64, height: F64 }
 

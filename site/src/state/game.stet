@@ -1,4 +1,5 @@
 // The puzzle that's being played, and the player's work on it.
+import extra/undo
 import ../rules/board { Board, Collision, Mark }
 import ../rules/clue { Clue }
 import ../rules/generator { generate }
@@ -6,22 +7,26 @@ import ../rules/grid { Spot }
 import ../rules/hint { Hint, hint_for }
 import ../rules/hour { Hour }
 import ../rules/knowledge { Knowledge }
+import ../rules/rink { Line }
 import ../rules/tool { Tool, mark_after }
 import ./motion
 
 // What the page has to say. It goes back to the progress whenever a mark changes.
-pub type Notice = progress | refusal(Spot, Collision) | hint(Hint)
+pub type Notice = progress | refusal(Spot, Collision) | hint(Hint) | sign(Clue) | smudge
 
 pub var puzzle = generate(:pond, 1)
 pub var board = Board(:pond)
+pub var history = undo.History<Board>.new()
 pub var tool = Tool.skater
 pub var notice = Notice.progress
 
 pub live known = Knowledge.from_board(@board)
+pub live is_blank = @board.marks == Board(@board.rink).marks
 pub live quarters = F64(Int(@board.hour)) + motion.lead
 
 pub live lit_clues: List<Clue> = match @notice {
   :hint(hint) => hint.clues
+  :sign(clue) => [clue]
   else => []
 }
 
@@ -41,9 +46,46 @@ fn make_marks(changes: [(Spot, Mark)]) {
     }
   }
 
-  @board = marked
+  if marked != @board { @history.record(@board) }
+  show_marks_of(marked)
+}
+
+// Changing the marks never turns the disk.
+fn show_marks_of(other: Board) {
+  @board = other.turned(other.hour.quarters_to(@board.hour))
   @notice = :progress
 }
+
+pub fn undo_move() {
+  var earlier = copy @board
+  if @history.undo(edit earlier) { show_marks_of(earlier) }
+}
+
+pub fn redo_move() {
+  var later = copy @board
+  if @history.redo(edit later) { show_marks_of(later) }
+}
+
+pub fn clear() {
+  make_marks(@board.rink.spots().map(spot => (spot, Mark.blank)))
+}
+
+// Lights up a sign's line, and crosses out the rest of it if it has all of its skaters.
+pub fn choose_sign(line: Line) {
+  clue = @puzzle.sign(@board.hour, line) else {
+    @notice = :smudge
+    return
+  }
+
+  if @notice == :sign(clue) { return dismiss_notice() }
+  if @known.standing_of(clue) == :met {
+    make_marks(@known.open_in(clue).map(spot => (spot, Mark.cross)))
+  }
+
+  @notice = :sign(clue)
+}
+
+pub fn dismiss_notice() { @notice = :progress }
 
 pub fn ask_for_hint() {
   hint = hint_for(@puzzle, @board) else return

@@ -1,6 +1,6 @@
 // Turns what a mouse or a finger does on the canvas into moves.
 import extra/gestures
-import ../draw/layout { Camera, Point, disk_radius, spot_near }
+import ../draw/layout { Camera, Point, disk_radius, sign_near, spot_near }
 import ./game
 
 const main_button = 0
@@ -66,5 +66,7 @@ fn act_on_tap(event: PointerEvent) {
   if event.button != main_button and event.button != right_button { return }
   if spot_near(game.board.rink, point_of(event), game.quarters) is some(spot) {
     game.use_tool(if event.button == right_button { :cross } else { game.tool }, spot)
+  } else if sign_near(game.board.rink, point_of(event)) is some(line) {
+    game.choose_sign(line)
   }
 }

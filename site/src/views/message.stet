@@ -1,15 +1,18 @@
 // The panel that says how things stand.
 import ../rules/board { Collision }
+import ../rules/clue { Clue }
 import ../rules/grid { Spot }
 import ../rules/hint { Hint }
-import ../rules/wording { place_name }
+import ../rules/wording { capitalized, clue_name, place_name }
 import ../state/game
-import ./hour_button { HourButton }
+import ./buttons { HourButton }
 
 pub view Message() {
   <section class="message" aria-live="polite">
     match game.notice {
       :progress => <Progress/>
+      :sign(clue) => <SignReport clue={clue}/>
+      :smudge => <Smudge/>
       :hint(hint) => <Advice hint={hint}/>
       :refusal(spot, collision) => <Refusal spot={spot} collision={collision}/>
     }
@@ -57,4 +60,27 @@ view Advice(hint: Hint) {
       if @is_mistake { "Take it off" } else { "Mark it" }
     </button>
   </div>
+}
+
+view SignReport(clue: Clue) {
+  live need = game.known.need_of(clue)
+  live room = game.known.open_in(clue).size.with_noun("open spot", "open spots")
+
+  <h2>{capitalized(clue_name(clue))}</h2>
+  <p>
+    "The sign counts {clue.count.with_noun("skater", "skaters")}. "
+    if @need > 0 {
+      "That leaves {@need} to seat, on {@room}."
+    } else if @need < 0 {
+      "You've seated {-@need} too many."
+    } else {
+      "That's met, so no spot in its line is left open."
+    }
+  </p>
+  <p>"Turn the disk to see where its spots go at other hours."</p>
+}
+
+view Smudge() {
+  <h2>"Smudged out"</h2>
+  <p>"That count could have been anything, even 0. Other signs can be read at other hours."</p>
 }

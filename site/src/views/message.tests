@@ -1,6 +1,7 @@
 import test_tabs { BrowserTab, wait }
 import ../helpers {
-  drawn_crosses, drawn_rings, drawn_skaters, ice, message, open_game, pixel_of, tap,
+  drawn_crosses, drawn_rings, drawn_skaters, ice, message, open_game, pixel, pixel_of, sign_middles,
+  tap,
 }
 
 with test_tabs
@@ -42,4 +43,31 @@ test "a hint goes away at the next mark, and the next one finds the mistake" {
   expect message(tab)[0] == "Something's amiss" and drawn_rings(tab, "#c81e3a") == "A1"
   tab.click("Take it off")
   expect drawn_skaters(tab) == ""
+}
+
+fn tap_sign(tab: BrowserTab, index: Int) {
+  (x, y) = pixel(tab, sign_middles()[index].0, sign_middles()[index].1)
+  tab.point_at(ice(), x, y)
+  tab.pointer_down()
+  tab.pointer_up()
+}
+
+test "a tapped sign says what it needs, and a met one crosses out the rest of its line" {
+  tab = open_game()
+  tap(tab, "E1")
+  tap_sign(tab, 9)
+  expect message(tab)[..2]
+    == ["Column E at dawn", "The sign counts 2 skaters. That leaves 1 to seat, on 3 open spots."]
+  tap_sign(tab, 9)
+  expect message(tab)[0] == "1 of 6 skaters seated"
+  tap_sign(tab, 0)
+  expect message(tab)[0] == "Smudged out"
+
+  tab.click("Turn")
+  tap(tab, "A5")
+  tap_sign(tab, 4)
+  expect drawn_crosses(tab) == "C5 D5 E5"
+  tap(tab, "E5")
+  tap_sign(tab, 4)
+  expect message(tab)[1] == "The sign counts 1 skater. You've seated 1 too many."
 }

@@ -3,6 +3,7 @@ import icons { Icon }
 import ../draw/light { hour_color }
 import ../rules/tool { Tool }
 import ../state/game
+import ./buttons { IconButton }
 
 pub view Toolbar() {
   <div class="toolbar">
@@ -19,13 +20,22 @@ pub view Toolbar() {
       }
     </div>
     <div class="turning">
-      <button aria-label="Turn back" on.click={game.turn(-1)}>
+      <IconButton label="Turn back" on.click={game.turn(-1)}>
         <Icon name={icons.rotate_ccw}/>
-      </button>
+      </IconButton>
       <strong style.color={hour_color(game.board.hour)}>{game.board.hour.title}</strong>
       <button on.click={game.turn(1)}><Icon name={icons.rotate_cw}/>"Turn"</button>
     </div>
     <div class="actions">
+      <IconButton label="Undo" disabled={not game.history.can_undo()} on.click={game.undo_move()}>
+        <Icon name={icons.undo_2}/>
+      </IconButton>
+      <IconButton label="Redo" disabled={not game.history.can_redo()} on.click={game.redo_move()}>
+        <Icon name={icons.redo_2}/>
+      </IconButton>
+      <IconButton label="Clear the ice" disabled={game.is_blank} on.click={game.clear()}>
+        <Icon name={icons.eraser}/>
+      </IconButton>
       <button on.click={game.ask_for_hint()}><Icon name={icons.lightbulb}/>"Hint"</button>
     </div>
   </div>

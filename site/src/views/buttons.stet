@@ -1,3 +1,4 @@
+// Buttons that are used in more than one place.
 import ../draw/light { hour_color }
 import ../rules/hour { Hour }
 import ../state/game
@@ -12,4 +13,8 @@ pub view HourButton(hour: Hour) {
   >
     "See {hour.name}"
   </button>
+}
+
+pub view IconButton(label: Str, children: view(), ...button) {
+  <button class="icon" aria-label={label} data-tip={label} ...>children()</button>
 }
