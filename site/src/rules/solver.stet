@@ -94,9 +94,13 @@ fn by_counting(gaps: [Gap]) -> Step? {
 
 fn by_comparing(gaps: [Gap]) -> Step? {
   for first in gaps {
+    // Most of the time that it takes to make a puzzle goes here, so a grid stands in for a search.
+    var is_in_first = Grid.filled(false)
+    for spot in first.open { is_in_first.set(spot, true) }
     for second in gaps {
-      extra = first.need - second.need
-      if extra < 0 or first.open.count(spot => not second.open.has(spot)) != extra { continue }
+      if second.need > first.need { continue }
+      shared = second.open.count(spot => is_in_first.at(spot))
+      if first.need - second.need != first.open.size - shared { continue }
       taken = first.open.filter(spot => not second.open.has(spot))
       empty = second.open.filter(spot => not first.open.has(spot))
       if taken.is_empty() and empty.is_empty() { continue }
