@@ -35,6 +35,10 @@ html, body, .carousel { background: var(--night) }
 .masthead { display: flex; flex-wrap: wrap; align-items: center; gap: 8px 16px }
 .masthead h1 { margin: 0 auto 0 0; font-size: 1.7rem; font-weight: 600 }
 
+.rinks small { color: inherit; opacity: 0.75 }
+.numbers { display: flex; align-items: center }
+.numbers span { min-width: 4.2rem; text-align: center; font-variant-numeric: tabular-nums }
+
 main {
   display: grid;
   grid-template: "stage side" minmax(0, 1fr) "toolbar side" auto / minmax(0, 1fr) clamp(19rem, 52dvh, 30rem);

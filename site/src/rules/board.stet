@@ -32,6 +32,8 @@ pub fn Board.skaters(self) -> List<Spot> {
   @rink.spots().filter(spot => @marks.at(spot) == :skater)
 }
 
+pub fn Board.is_blank(self) -> Bool { @marks == Grid.filled(Mark.blank) }
+
 // The board after some clockwise quarter turns.
 pub fn Board.turned(self, quarters: Int) -> Board {
   Board { ..self, hour: Hour.after(Int(@hour) + quarters.floor_mod(4)) }

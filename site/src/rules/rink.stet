@@ -2,6 +2,7 @@
 //
 // A *spot* is a piece of ice, which is named for where it lies at dawn. A *place* is a row and a
 // column as they're seen from the shore. On the fixed ice, the two are always the same.
+import json { Json }
 import ./grid { Coordinate, Spot }
 import ./hour { Hour }
 
@@ -12,6 +13,8 @@ pub table Rink | title: Str | side: Int | diameter_squared: Int {
   lake         | "Lake"     | 7         | 26
   fjord        | "Fjord"    | 8         | 42
 }
+
+pub Rink is Json
 
 pub type Line = row(Coordinate) | column(Coordinate)
 

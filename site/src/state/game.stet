@@ -1,4 +1,5 @@
 // The puzzle that's being played, and the player's work on it.
+import storage
 import extra/undo
 import ../rules/board { Board, Collision, Mark }
 import ../rules/clue { Clue }
@@ -7,27 +8,57 @@ import ../rules/grid { Spot }
 import ../rules/hint { Hint, hint_for }
 import ../rules/hour { Hour }
 import ../rules/knowledge { Knowledge }
-import ../rules/rink { Line }
+import ../rules/logbook { Logbook, PuzzleNumber }
+import ../rules/rink { Line, Rink }
 import ../rules/tool { Tool, mark_after }
 import ./motion
 
 // What the page has to say. It goes back to the progress whenever a mark changes.
 pub type Notice = progress | refusal(Spot, Collision) | hint(Hint) | sign(Clue) | smudge
 
-pub var puzzle = generate(:pond, 1)
-pub var board = Board(:pond)
+live saved = storage.slot("logbook", Logbook(), on.outside_change: follow_other_tab())
+
+pub var number = @saved.value.latest_number(@saved.value.latest_rink())
+pub var puzzle = generate(@saved.value.latest_rink(), @number)
+pub var board = @saved.value.board_for(@puzzle.rink, @number)
 pub var history = undo.History<Board>.new()
 pub var tool = Tool.skater
 pub var notice = Notice.progress
 
 pub live known = Knowledge.from_board(@board)
-pub live is_blank = @board.marks == Board(@board.rink).marks
+pub live is_solved = @puzzle.is_solved_by(@board)
 pub live quarters = F64(Int(@board.hour)) + motion.lead
 
 pub live lit_clues: List<Clue> = match @notice {
   :hint(hint) => hint.clues
   :sign(clue) => [clue]
   else => []
+}
+
+pub fn go_to_rink(rink: Rink) {
+  if rink != @board.rink { open(rink, @saved.value.latest_number(rink)) }
+}
+
+pub fn leaf(step: Int) {
+  if PuzzleNumber.of(@number + step) is some(next) { open(@board.rink, next) }
+}
+
+fn open(rink: Rink, chosen: PuzzleNumber) {
+  @number = chosen
+  @puzzle = generate(rink, chosen)
+  @board = @saved.value.board_for(rink, chosen).turned(Int(@board.hour))
+  @history.clear()
+  @notice = :progress
+  turn_to(:dawn)
+  @saved.change(it => it.note_opened(rink, chosen))
+}
+
+// The history has to go, or Undo would erase what was done in the other tab.
+fn follow_other_tab() {
+  theirs = @saved.value.board_for(@board.rink, @number)
+  if theirs.marks == @board.marks { return }
+  @history.clear()
+  show_marks_of(theirs)
 }
 
 pub fn pick_up(chosen: Tool) { @tool = chosen }
@@ -47,7 +78,13 @@ fn make_marks(changes: [(Spot, Mark)]) {
   }
 
   if marked != @board { @history.record(@board) }
-  show_marks_of(marked)
+  keep_marks_of(marked)
+}
+
+fn keep_marks_of(other: Board) {
+  show_marks_of(other)
+  (current, has_won) = (@number, @is_solved)
+  @saved.change(it => it.note_marks(current, other, has_won))
 }
 
 // Changing the marks never turns the disk.
@@ -58,12 +95,12 @@ fn show_marks_of(other: Board) {
 
 pub fn undo_move() {
   var earlier = copy @board
-  if @history.undo(edit earlier) { show_marks_of(earlier) }
+  if @history.undo(edit earlier) { keep_marks_of(earlier) }
 }
 
 pub fn redo_move() {
   var later = copy @board
-  if @history.redo(edit later) { show_marks_of(later) }
+  if @history.redo(edit later) { keep_marks_of(later) }
 }
 
 pub fn clear() {

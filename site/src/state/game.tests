@@ -1,5 +1,5 @@
-import test_tabs
-import ../helpers { drawn_notes, drawn_skaters, message, open_game, tap }
+import test_tabs { wait }
+import ../helpers { drawn_notes, drawn_skaters, ice, message, open_game, tap }
 
 with test_tabs
 
@@ -30,4 +30,45 @@ test "clearing the ice takes the notes too, and can be undone" {
   expect drawn_notes(tab) == "" and tab.is_disabled("Clear the ice")
   tab.click("Undo")
   expect drawn_skaters(tab) == "A1" and drawn_notes(tab) == "C3"
+}
+
+test "each puzzle keeps its own marks, through a reload too" {
+  tab = open_game()
+  expect tab.is_disabled("Previous puzzle")
+  tap(tab, "A1 C3")
+  tab.click("Cove 6×6")
+  expect tab.is_disabled("Undo") and message(tab)[0] == "0 of 9 skaters seated"
+  tab.click("Next puzzle")
+  tap(tab, "F6", side: 6.0)
+  tab.reload()
+  expect tab.is_visible("No. 2") and message(tab)[0] == "1 of 9 skaters seated"
+  expect tab.name_of(ice()) == "The ice at dawn. Row 1: 2. Row 2: 3. Row 3: 2. Column B: 2."
+  tab.click("Pond 5×5")
+  expect tab.is_visible("No. 1") and drawn_skaters(tab) == "A1 C3"
+}
+
+test "a hint doesn't outlive its puzzle" {
+  tab = open_game()
+  tab.click("Fjord 8×8")
+  tab.click("Hint")
+  expect tab.is_visible("Mark it")
+  tab.click("Pond 5×5")
+  expect not tab.is_visible("Mark it")
+}
+
+test "two tabs share their marks, and neither can undo the other's" {
+  (first, second) = (open_game(), open_game())
+  tap(first, "A1")
+  wait(1s)
+  tap(second, "E5")
+  expect drawn_skaters(first) == "A1 E5" and first.is_disabled("Undo")
+}
+
+test "the game goes on when nothing can be saved, or what was saved is nonsense" {
+  tab = open_game()
+  tab.store(:local, "logbook", "nonsense")
+  tab.reload()
+  tab.set_storage_full(true)
+  tap(tab, "A1 C3")
+  expect message(tab)[0] == "2 of 6 skaters seated"
 }

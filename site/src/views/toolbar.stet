@@ -33,7 +33,7 @@ pub view Toolbar() {
       <IconButton label="Redo" disabled={not game.history.can_redo()} on.click={game.redo_move()}>
         <Icon name={icons.redo_2}/>
       </IconButton>
-      <IconButton label="Clear the ice" disabled={game.is_blank} on.click={game.clear()}>
+      <IconButton label="Clear the ice" disabled={game.board.is_blank()} on.click={game.clear()}>
         <Icon name={icons.eraser}/>
       </IconButton>
       <button on.click={game.ask_for_hint()}><Icon name={icons.lightbulb}/>"Hint"</button>

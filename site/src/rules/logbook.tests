@@ -1,0 +1,31 @@
+import ./grid { Spot }
+import ./helpers { spot, spots }
+
+test "every mark and note comes back from a save" (rink: Rink, marks: List<(Spot, Mark)>) {
+  var board = Board(rink), logbook = Logbook()
+  for (each, mark) in marks {
+    if rink.has(each) {
+      board.mark(each, mark) catch _ {}
+    }
+  }
+
+  logbook.note_marks(7, board.turned(1), false)
+  logbook.note_opened(rink, 8)
+  expect json.decode<Logbook>(json.encode(logbook)).board_for(rink, 7) == board
+}
+
+test "a save that has been tampered with gives a lawful board" {
+  logbook = Logbook { entries: [Entry { rink: :pond, number: 1, marks: "SS?S" }] }
+  expect logbook.board_for(:pond, 1).skaters() == spots("A1 D1")
+}
+
+test "a puzzle counts as solved once, and stays so after it's cleared" {
+  var logbook = Logbook(), board = Board(:cove)
+  board.mark(spot("A1"), :skater)
+  logbook.note_marks(1, board, true)
+  logbook.note_marks(1, board, true)
+  logbook.note_marks(1, Board(:cove), false)
+  for number in 2..=20 { logbook.note_opened(:cove, number) }
+  expect Rink.all.map(rink => logbook.solved_count(rink)) == [0, 1, 0, 0]
+  expect logbook.entries.size == 2
+}

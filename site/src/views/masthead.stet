@@ -1,0 +1,34 @@
+// The title, and the choice of puzzle.
+import icons { Icon }
+import ../rules/logbook { PuzzleNumber }
+import ../rules/rink { Rink }
+import ../state/game
+import ./buttons { IconButton }
+
+pub view Masthead() {
+  <header class="masthead">
+    <h1>"The Ice Carousel"</h1>
+    <div class="segmented rinks" role="group" aria-label="Rink">
+      for rink in Rink.all {
+        <button aria-pressed={game.board.rink == rink} on.click={game.go_to_rink(rink)}>
+          "{rink.title} " <small>"{rink.side}×{rink.side}"</small>
+        </button>
+      }
+    </div>
+    <div class="numbers">
+      <Leaf label="Previous puzzle" step={-1}><Icon name={icons.chevron_left}/></Leaf>
+      <span>"No. {game.number}"</span>
+      <Leaf label="Next puzzle" step={1}><Icon name={icons.chevron_right}/></Leaf>
+    </div>
+  </header>
+}
+
+view Leaf(label: Str, step: Int, children: view()) {
+  <IconButton
+    label={label}
+    disabled={PuzzleNumber.of(game.number + step) is none}
+    on.click={game.leaf(step)}
+  >
+    children()
+  </IconButton>
+}
