@@ -103,3 +103,9 @@ aside { grid-area: side; display: flex; flex-direction: column; gap: 12px; min-h
 .choices { display: flex; flex-wrap: wrap; gap: 6px }
 .hour-button { border: 1px solid var(--hour); background: none; color: var(--hour) }
 .hour-button[aria-pressed="true"] { background: var(--hour); color: var(--night) }
+
+.help { width: min(40rem, 100% - 24px); max-width: none; line-height: 1.45 }
+.help h2 { font: 600 1.6rem var(--font-heading); outline: none }
+.help ul { margin: 0; padding-left: 1.2rem }
+.help strong { color: #ffd95e }
+.help .shortcuts { display: grid; grid-template-columns: repeat(auto-fit, minmax(11rem, 1fr)); gap: 0 24px }

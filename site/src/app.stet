@@ -1,5 +1,6 @@
 // The Ice Carousel: a logic puzzle on a frozen lake whose middle turns.
 import widgets/tooltips
+import ./state/keys
 import ./views/hours { Hours }
 import ./views/masthead { Masthead }
 import ./views/message { Message }
@@ -7,7 +8,7 @@ import ./views/stage { Stage }
 import ./views/toolbar { Toolbar }
 
 view Page() {
-  <div class="carousel dark">
+  <div class="carousel dark" on.keydown={keys.press(event)}>
     <Masthead/>
     <main>
       <div class="stage"><Stage/></div>

@@ -1,4 +1,5 @@
 // What things on the ice are called.
+import ./board { Board }
 import ./clue { Clue }
 import ./grid { Coordinate, Spot }
 import ./rink { Line }
@@ -26,6 +27,21 @@ pub fn clue_name(clue: Clue) -> Text {
     :sign(hour, line) => "{line_name(line)} at {hour.name}"
     :total => "the whole rink"
   }
+}
+
+// All that the picture shows of a spot, for someone who can't see it.
+pub fn spot_report(board: Board, spot: Spot) -> Text {
+  ice = if board.rink.is_on_disk(spot) { "the disk" } else { "fixed ice" }
+  state = if board.collision_at(spot) is none { "open" } else { "ruled out" }
+  shown: Text = match board.marks.at(spot) {
+    :blank => state
+    :skater => "skater"
+    :cross => "cross"
+    :maybe_skater => "{state}, pencilled skater"
+    :maybe_cross => "{state}, pencilled cross"
+  }
+
+  "{place_name(board.rink.place_of(spot, board.hour))}, on {ice}: {shown}"
 }
 
 pub fn capitalized(words: Str) -> Text { words[..1].upper_ascii() + words[1..] }

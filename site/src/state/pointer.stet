@@ -1,6 +1,7 @@
 // Turns what a mouse or a finger does on the canvas into moves.
 import extra/gestures
 import ../draw/layout { Camera, Point, disk_radius, sign_near, spot_near }
+import ./cursor
 import ./game
 
 const main_button = 0
@@ -14,14 +15,6 @@ var pointers = gestures.Pointers()
 // Where the pointer last was, if it went down on the disk.
 var grip: Point? = none
 pub var is_dragging = false
-
-var hover_point: Point? = none
-
-pub live hovered = if @hover_point is some(point) and not @is_dragging {
-  spot_near(game.board.rink, point, game.quarters)
-} else {
-  none
-}
 
 fn point_of(event: PointerEvent) -> Point {
   Camera(game.board.rink, event.width, event.height).point_at(event.x, event.y)
@@ -37,7 +30,7 @@ pub fn press(event: PointerEvent) {
 
 pub fn move(event: PointerEvent) {
   point = point_of(event)
-  @hover_point = if event.touch { none } else { point }
+  if event.touch or @is_dragging { cursor.hide() } else { cursor.hover(point) }
   if @pointers.move(event) is none or point.distance_to(Point {}) < hub_radius { return }
   from = @grip else return
   @is_dragging = true
@@ -54,8 +47,6 @@ pub fn cancel(event: PointerEvent) {
   let_go()
   @pointers.cancel(event)
 }
-
-pub fn leave() { @hover_point = none }
 
 fn let_go() {
   @grip = none

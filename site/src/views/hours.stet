@@ -6,6 +6,7 @@ import ../draw/overlays { draw_cursor }
 import ../draw/pen { Pen }
 import ../rules/hour { Hour }
 import ../rules/sign { read_aloud, signs_at }
+import ../state/cursor
 import ../state/game
 import ../state/pointer
 import ./stage { scene_at }
@@ -47,13 +48,13 @@ view Chart(hour: Hour) {
   }
 
   task paint {
-    restart on @width, game.puzzle, game.board, game.notice, pointer.hovered
+    restart on @width, game.puzzle, game.board, game.notice, cursor.spot
 
     element = @canvas else return
     pen = Pen.begin(element, chart_camera(game.board.rink, @width)) else return
     scene = scene_at(F64(Int(hour)))
     draw_chart(pen, scene)
-    if pointer.hovered is some(spot) { draw_cursor(pen, scene, spot, "white") }
+    if cursor.spot is some(spot) { draw_cursor(pen, scene, spot, "white") }
   }
 
   <canvas class="chart-{hour.name}" aria-hidden="true" on.mount={watch_size(element)}></canvas>

@@ -4,6 +4,7 @@ import ../rules/logbook { PuzzleNumber }
 import ../rules/rink { Rink }
 import ../state/game
 import ./buttons { IconButton }
+import ./help { Help }
 
 pub view Masthead() {
   <header class="masthead">
@@ -20,6 +21,7 @@ pub view Masthead() {
       <span>"No. {game.number}"</span>
       <Leaf label="Next puzzle" step={1}><Icon name={icons.chevron_right}/></Leaf>
     </div>
+    <div class="extras"><Help/></div>
   </header>
 }
 

@@ -5,7 +5,10 @@ import ../draw/overlays { draw_cursor, draw_hint, draw_refusal }
 import ../draw/pen { Pen }
 import ../draw/scene { Scene, draw_scene }
 import ../rules/sign { read_aloud, signs_at }
+import ../rules/wording { spot_report }
+import ../state/cursor
 import ../state/game
+import ../state/keys
 import ../state/motion
 import ../state/pointer
 
@@ -15,16 +18,21 @@ pub view Stage() {
   <canvas
     id="ice"
     class.dragging={pointer.is_dragging}
-    role="img"
+    role="application"
+    tabindex="0"
     aria-label="The ice at {game.board.hour.name}. {read_aloud(@signs)}"
     on.mount={await animate(element)}
     on.pointerdown={pointer.press(event)}
     on.pointermove={pointer.move(event)}
     on.pointerup={pointer.lift(event)}
     on.pointercancel={pointer.cancel(event)}
-    on.pointerleave={pointer.leave()}
+    on.pointerleave={cursor.hide()}
+    on.keydown={keys.press_on_ice(event)}
     on.contextmenu={event.prevent_default()}
   ></canvas>
+  <p id="cursor" class="sr-only" role="status">
+    if cursor.spot is some(spot) { {spot_report(game.board, spot)} }
+  </p>
 }
 
 fn animate(canvas: HTMLCanvasElement) {
@@ -51,7 +59,7 @@ fn paint(canvas: HTMLCanvasElement) {
   scene = scene_at(game.quarters)
 
   draw_scene(pen, scene, camera)
-  if pointer.hovered is some(spot) {
+  if cursor.spot is some(spot) {
     draw_cursor(pen, scene, spot, scene.light().on(:ink), width: 0.03)
   }
 

@@ -1,0 +1,62 @@
+// The keyboard's shortcuts.
+import widgets/shortcuts { Command }
+import ../rules/tool { Tool }
+import ./cursor
+import ./game
+
+pub type Action =
+  | step(right: Int, down: Int)
+  | mark(Tool)
+  | turn(Int)
+  | hint
+  | follow_hint
+  | dismiss
+  | undo
+  | redo
+
+pub const listed: List<Command<Action>> = [
+  Command { id: :mark(:skater), label: "Skater", keys: "s" },
+  Command { id: :mark(:cross), label: "Cross", keys: "x" },
+  Command { id: :mark(:pencil), label: "Pencil note", keys: "p" },
+  Command { id: :turn(1), label: "Turn", keys: "t" },
+  Command { id: :turn(-1), label: "Turn back", keys: "r" },
+  Command { id: :hint, label: "Hint", keys: "h" },
+  Command { id: :follow_hint, label: "Mark the hint", keys: "m" },
+  Command { id: :dismiss, label: "Hide the hint", keys: "escape" },
+  Command { id: :undo, label: "Undo", keys: "mod+z" },
+  Command { id: :redo, label: "Redo", keys: "mod+shift+z" },
+]
+
+// The help covers these in one sentence.
+const arrows: List<Command<Action>> = [
+  Command { id: :step(-1, 0), label: "Left", keys: "left" },
+  Command { id: :step(1, 0), label: "Right", keys: "right" },
+  Command { id: :step(0, -1), label: "Up", keys: "up" },
+  Command { id: :step(0, 1), label: "Down", keys: "down" },
+]
+
+var listener = shortcuts.Listener()
+
+pub fn press(event: KeyEvent) {
+  chosen = @listener.press(event, listed + arrows) else return
+
+  // A key that's held would otherwise make its mark flicker, or whirl the disk.
+  if event.repeat and chosen is :mark(_) | :turn(_) { return }
+  match chosen {
+    :step(right, down) => cursor.step(right, down)
+    :mark(tool) => cursor.use_tool(tool)
+    :turn(quarters) => game.turn(quarters)
+    :hint => game.ask_for_hint()
+    :follow_hint => game.follow_hint()
+    :dismiss => game.dismiss_notice()
+    :undo => game.undo_move()
+    :redo => game.redo_move()
+  }
+}
+
+// Space and Enter belong to whichever button has the focus, so only the ice itself passes them on.
+pub fn press_on_ice(event: KeyEvent) {
+  if event.key != " " and event.key != "Enter" { return }
+  event.prevent_default()
+  if not event.repeat { cursor.use_tool(game.tool) }
+}

@@ -1,0 +1,56 @@
+// The rules and the controls, behind a button.
+import icons { Icon }
+import widgets/dialog
+import widgets/shortcuts
+import ../state/keys
+import ./buttons { IconButton }
+
+pub view Help() {
+  var is_open = false
+
+  <IconButton label="How to play" on.click={@is_open = true}>
+    <Icon name={icons.circle_question_mark}/>
+  </IconButton>
+  if @is_open {
+    <dialog.Dialog class="help" aria-label="The rules" on.close={@is_open = false}>
+      <h2 tabindex="-1" autofocus>"How to play"</h2>
+      <Rules/>
+      <Controls/>
+      <button class="primary" on.click={@is_open = false}>"Back to the ice"</button>
+    </dialog.Dialog>
+  }
+}
+
+view Rules() {
+  <p>
+    "A circle has been cut in the lake, and it goes round once a day. Some skaters ride on it, and"
+    " the rest stand on the fixed ice. Work out where they all are."
+  </p>
+  <ul>
+    <li>
+      <strong>"Each sign counts the skaters in its row or column"</strong>
+      " at one hour. A smudged sign could have said anything."
+    </li>
+    <li>
+      <strong>"One seating has to fit all four hours."</strong>
+      " There's just one that does, and no single hour gives it away."
+    </li>
+    <li>
+      <strong>"Skaters never share a side,"</strong>
+      " even as the disk carries them past. Corners may touch. A spot that a skater rules out"
+      " shrinks to a dot."
+    </li>
+  </ul>
+}
+
+view Controls() {
+  <h3>"Controls"</h3>
+  <ul>
+    <li>"Tap a spot to mark it, or right-click to cross it out. Drag the disk to turn it."</li>
+    <li>"The pencil notes a possible skater, and then a possible cross. Notes never count."</li>
+    <li>"Tap a sign to light up its line. If it's met, the rest of the line is crossed out."</li>
+    <li>"A red sign has too many skaters, or too little room left."</li>
+    <li>"The arrow keys move over the ice, and Space marks a spot."</li>
+  </ul>
+  <shortcuts.Sheet commands={keys.listed}/>
+}
