@@ -100,7 +100,7 @@ aside { grid-area: side; display: flex; flex-direction: column; gap: 12px; min-h
 .message h2 { margin: 0; font: 600 1.35rem var(--font-heading) }
 .message p { margin: 0; color: #d3ddf7; font-size: 0.95rem; line-height: 1.45 }
 
-.choices { display: flex; flex-wrap: wrap; gap: 6px }
+.choices { display: flex; flex-wrap: wrap; gap: 6px; margin-top: 4px; --secondary: var(--panel-edge) }
 .hour-button { border: 1px solid var(--hour); background: none; color: var(--hour) }
 .hour-button[aria-pressed="true"] { background: var(--hour); color: var(--night) }
 

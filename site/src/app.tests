@@ -1,4 +1,4 @@
-import test_tabs { BrowserTab, wait }
+import test_tabs { BrowserTab, css, wait }
 import ./helpers {
   color, drawn_crosses, drawn_notes, drawn_open_spots, drawn_rings, drawn_signs, drawn_skaters,
   hex_at, ice, message, open_game, pixel, point_to, sign_middles, tap,
@@ -96,4 +96,49 @@ test "quick turns all count, in either direction" {
   for button in ["Turn back", "Turn back", "Turn back", "Turn"] { tab.click(button) }
   expect drawn_skaters(tab) == "D4"
   expect tab.name_of(ice()) == "The ice at dusk. Row 1: 2. Row 2: 2. Row 3: 1."
+}
+
+const first_answer = "B1 D1 E2 D3 C4 E5"
+
+fn hour_shown(tab: BrowserTab) -> Text { tab.texts(css(".turning strong"))[0] }
+
+test "the right seating wins, and the disk goes round until it's stopped" {
+  set_time_limit(120s)
+  tab = open_game()
+  tap(tab, first_answer)
+  expect message(tab)[1].ends_with("You've solved 1 puzzle on the pond.")
+  expect tab.texts(css(".hour small")) == List.filled(4, "3 of 3 met")
+  wait(7s)
+  expect hour_shown(tab) == "Dusk"
+  tab.click("Stop the disk")
+  tap(tab, "A5 B1")
+  expect drawn_skaters(tab) == "B1 D1 C2 E2 B3 E5"
+  tab.click("Start the disk")
+  tab.click("Play another")
+  wait(4s)
+  expect tab.is_visible("No. 2") and hour_shown(tab) == "Dawn"
+}
+
+test "undoing the winning move stops the disk, and winning again doesn't count twice" {
+  tab = open_game()
+  tap(tab, first_answer)
+  tab.click("Undo")
+  wait(4s)
+  expect message(tab)[0] == "5 of 6 skaters seated" and hour_shown(tab) == "Dawn"
+  tab.click("Redo")
+  expect message(tab)[1].ends_with("You've solved 1 puzzle on the pond.")
+  tab.click("Try the cove")
+  expect message(tab)[0] == "0 of 9 skaters seated"
+}
+
+test "hints alone solve the largest rink" {
+  set_time_limit(120s)
+  tab = open_game()
+  tab.click("Fjord 8×8")
+  while tab.is_enabled("Hint") {
+    tab.click("Hint")
+    tab.click("Mark it")
+  }
+
+  expect message(tab)[1].starts_with("All 16 skaters fit every sign")
 }

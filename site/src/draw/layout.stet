@@ -81,6 +81,7 @@ pub fn Camera.point_at(self, x: F64, y: F64) -> Point {
 
 // A number from 0 to 1 that looks random, but is the same in every frame.
 pub fn scatter(item: Int, salt: Int) -> F64 {
-  wave = (F64(item) * 12.9898 + F64(salt) * 78.233).sin() * 43758.5453
-  wave - wave.floor()
+  fraction((F64(item) * 12.9898 + F64(salt) * 78.233).sin() * 43758.5453)
 }
+
+pub fn fraction(number: F64) -> F64 { number - number.floor() }

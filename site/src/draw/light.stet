@@ -1,6 +1,6 @@
 // The colors of each hour, which blend into one another as the disk turns.
 import ../rules/hour { Hour }
-import ./layout { Point, quarter_turn }
+import ./layout { Point, fraction, quarter_turn }
 
 pub table Surface | dawn: u32 | noon: u32 | dusk: u32 | midnight: u32 {
   snow            | 0xfff0ea  | 0xfbfdff  | 0xf0c2b8  | 0x3b4d82
@@ -35,7 +35,7 @@ pub fn Light.nearest_hour(self) -> Hour { hour_before(@quarters + 0.5) }
 pub fn Light.on(self, surface: Surface, opacity: F64 = 1.0) -> Text {
   colors = [surface.dawn, surface.noon, surface.dusk, surface.midnight]
   hour = hour_before(@quarters)
-  share = @quarters - @quarters.floor()
+  share = fraction(@quarters)
   channels = [16, 8, 0].map(shift => {
     from = F64(u8.wrap(colors[Int(hour)] >> shift))
     to = F64(u8.wrap(colors[Int(hour.next())] >> shift))

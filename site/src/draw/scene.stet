@@ -6,6 +6,7 @@ import ../rules/grid { Spot }
 import ../rules/knowledge { Knowledge }
 import ../rules/puzzle { Puzzle }
 import ../rules/sign { signs_at }
+import ./festival { draw_fireworks, draw_lanterns }
 import ./ice { draw_disk, draw_lake }
 import ./layout { Camera, Point, half_side, place_point, sign_point, spot_point }
 import ./light { Light }
@@ -23,6 +24,8 @@ pub data Scene {
   quarters: F64,
   seconds: F64,
   lit_clues: List<Clue>,
+  is_solved: Bool,
+  is_running: Bool,
 }
 
 pub fn Scene.light(self) -> Light { Light { quarters: @quarters } }
@@ -38,19 +41,24 @@ pub fn draw_scene(pen: Pen, scene: Scene, camera: Camera) {
   draw_disk(pen, rink, light)
   draw_signs(pen, scene, light)
   draw_bands(pen, scene)
-  for spot in rink.spots() {
-    pen.at(
-      scene.point_of(spot),
-      () => draw_spot(pen, scene.board.marks.at(spot), scene.known.at(spot), light),
-    )
-  }
-
+  if scene.is_solved { draw_lanterns(pen, scene) } else { draw_spots(pen, scene, light) }
   draw_skaters(pen, scene, light)
+  if scene.is_running { draw_fireworks(pen, scene) }
+}
+
+fn draw_spots(pen: Pen, scene: Scene, light: Light) {
+  for spot in scene.board.rink.spots() {
+    mark = scene.board.marks.at(spot)
+    pen.at(scene.point_of(spot), () => draw_spot(pen, mark, scene.known.at(spot), light))
+  }
 }
 
 fn draw_skaters(pen: Pen, scene: Scene, light: Light) {
   for spot in scene.board.skaters().sorted_by(it => scene.point_of(it).y) {
-    pen.at(scene.point_of(spot), () => draw_skater(pen, spot, light, scene.seconds))
+    pen.at(
+      scene.point_of(spot),
+      () => draw_skater(pen, spot, light, scene.seconds, is_leaping: scene.is_running),
+    )
   }
 }
 

@@ -1,6 +1,7 @@
 // Draws a skater, who stands upright with their coat over the origin.
+import math { pi, tau }
 import ../rules/grid { Spot }
-import ./layout { Point }
+import ./layout { Point, fraction }
 import ./light { Light }
 import ./pen { Pen }
 
@@ -24,17 +25,19 @@ fn outfit_of(spot: Spot) -> Outfit { outfits[(spot.row * 3 + spot.column) % outf
 
 pub fn coat_color(spot: Spot) -> Literal { outfit_of(spot).coat }
 
-pub fn draw_skater(pen: Pen, spot: Spot, light: Light, seconds: F64) {
+pub fn draw_skater(pen: Pen, spot: Spot, light: Light, seconds: F64, is_leaping: Bool = false) {
   number = spot.row * 7 + spot.column
   sway = (1.7 * seconds + F64(number)).sin()
+  facing = if number % 3 == 0 { -1.0 } else { 1.0 }
+  leap = if is_leaping { leap_at(seconds + 0.83 * F64(number)) } else { 0.0 }
   outfit = outfit_of(spot)
   tip = light.shadow_tip()
   pen.oval(Point(0.16 * tip.x, 0.29), 0.2 + 0.12 * tip.x.abs(), 0.07)
     .fill(light.on(:shadow, opacity: 0.3))
 
   // From here on, the origin is where the skate meets the ice.
-  pen.at(Point(0.0, 0.28), () => {
-    pen.scale(if number % 3 == 0 { -1.0 } else { 1.0 }, 1.0)
+  pen.at(Point(0.0, 0.28 - 0.2 * (leap * pi).sin()), () => {
+    pen.scale(facing * (leap * tau).cos(), 1.0)
     pen.rotate(0.05 + 0.05 * sway)
     draw_leg(pen, 0.0)
     draw_leg(pen, 0.95 + 0.2 * sway)
@@ -42,6 +45,9 @@ pub fn draw_skater(pen: Pen, spot: Spot, light: Light, seconds: F64) {
     pen.at(Point(0.02, -0.58), () => draw_head(pen, outfit, complexions[number % complexions.size]))
   })
 }
+
+// How far through a spinning jump a skater is, from 0 to 1. There's one every four seconds.
+fn leap_at(seconds: F64) -> F64 { min(fraction(seconds / 4.0) * 6.0, 1.0) }
 
 fn draw_leg(pen: Pen, lift: F64) {
   pen.at(Point(0.02 - 0.07 * lift, -0.24), () => {
@@ -77,7 +83,7 @@ fn draw_head(pen: Pen, outfit: Outfit, complexion: Str) {
   pen.circle(Point {}, 0.11).fill(complexion)
   for x in [-0.015, 0.06] { pen.circle(Point(x, 0.02), 0.013).fill(trousers) }
   pen.arc(Point(0.022, 0.04), 0.03, 0.6, 2.5).stroke(trousers, 0.01)
-  pen.arc(Point(0.0, -0.035), 0.115, -3.14, 0.0).fill(outfit.coat)
+  pen.arc(Point(0.0, -0.035), 0.115, -pi, 0.0).fill(outfit.coat)
   pen.path([Point(-0.1, -0.035), Point(0.1, -0.035)]).stroke(outfit.wool, 0.045)
   pen.circle(Point(-0.03, -0.165), 0.04).fill(outfit.wool)
 }

@@ -25,8 +25,12 @@ pub var history = undo.History<Board>.new()
 pub var tool = Tool.skater
 pub var notice = Notice.progress
 
+// Once a puzzle is solved, the disk goes round by itself until it's turned to an hour.
+pub var is_running = false
+
 pub live known = Knowledge.from_board(@board)
 pub live is_solved = @puzzle.is_solved_by(@board)
+pub live solved_count = @saved.value.solved_count(@board.rink)
 pub live quarters = F64(Int(@board.hour)) + motion.lead
 
 pub live lit_clues: List<Clue> = match @notice {
@@ -64,6 +68,7 @@ fn follow_other_tab() {
 pub fn pick_up(chosen: Tool) { @tool = chosen }
 
 pub fn use_tool(used: Tool, spot: Spot) {
+  if @is_solved { return }
   make_marks([(spot, mark_after(used, @board.marks.at(spot)))])
 }
 
@@ -91,6 +96,7 @@ fn keep_marks_of(other: Board) {
 fn show_marks_of(other: Board) {
   @board = other.turned(other.hour.quarters_to(@board.hour))
   @notice = :progress
+  @is_running = @is_solved and not motion.is_reduced()
 }
 
 pub fn undo_move() {
@@ -109,6 +115,7 @@ pub fn clear() {
 
 // Lights up a sign's line, and crosses out the rest of it if it has all of its skaters.
 pub fn choose_sign(line: Line) {
+  if @is_solved { return }
   clue = @puzzle.sign(@board.hour, line) else {
     @notice = :smudge
     return
@@ -134,8 +141,15 @@ pub fn follow_hint() {
   if @notice is :hint(hint) { make_marks(hint.changes) }
 }
 
-// The board turns at once, and the picture catches up.
+pub fn set_running(is_on: Bool) { @is_running = is_on }
+
 pub fn turn(count: Int) {
+  @is_running = false
+  change_hour(count)
+}
+
+// The board turns at once, and the picture catches up.
+fn change_hour(count: Int) {
   @board = @board.turned(count)
   motion.push_disk(-F64(count))
 }
@@ -146,6 +160,6 @@ pub fn turn_to(hour: Hour) { turn(@board.hour.quarters_to(hour)) }
 pub fn spin(part: F64) {
   motion.push_disk(part)
   while motion.lead.abs() > 0.5 {
-    turn(if motion.lead > 0.0 { 1 } else { -1 })
+    change_hour(if motion.lead > 0.0 { 1 } else { -1 })
   }
 }

@@ -12,9 +12,7 @@ pub fn push_disk(quarters: F64) { @lead += quarters }
 
 pub fn is_reduced() -> Bool { Window.matches_media("(prefers-reduced-motion: reduce)") }
 
-pub fn advance(elapsed: F64) {
-  if not is_reduced() { @seconds += elapsed }
-}
+pub fn advance(elapsed: F64) { @seconds += elapsed }
 
 // This is the exact motion of a critically damped spring, so a long frame can't upset it.
 pub fn settle_disk(elapsed: F64) {

@@ -6,7 +6,7 @@ import ../state/game
 // Turns the disk to an hour that a message has mentioned.
 pub view HourButton(hour: Hour) {
   <button
-    class="small hour-button"
+    class="hour-button"
     style.--hour={hour_color(hour)}
     aria-pressed={game.board.hour == hour}
     on.click={game.turn_to(hour)}

@@ -3,6 +3,8 @@ import ../rules/board { Collision }
 import ../rules/clue { Clue }
 import ../rules/grid { Spot }
 import ../rules/hint { Hint }
+import ../rules/logbook { PuzzleNumber }
+import ../rules/rink { Rink }
 import ../rules/wording { capitalized, clue_name, place_name }
 import ../state/game
 import ./buttons { HourButton }
@@ -10,6 +12,7 @@ import ./buttons { HourButton }
 pub view Message() {
   <section class="message" aria-live="polite">
     match game.notice {
+      :progress if game.is_solved => <Triumph/>
       :progress => <Progress/>
       :sign(clue) => <SignReport clue={clue}/>
       :smudge => <Smudge/>
@@ -36,6 +39,27 @@ view Progress() {
   </p>
 }
 
+view Triumph() {
+  live rink = game.board.rink
+
+  <h2>"Solved! Light the lanterns"</h2>
+  <p>
+    "All {game.puzzle.skater_count()} skaters fit every sign, from dawn to midnight."
+    " You've solved {game.solved_count.with_noun("puzzle", "puzzles")} on the {@rink.name}."
+  </p>
+  <div class="choices">
+    if PuzzleNumber.of(game.number + 1) is not none {
+      <button class="primary" on.click={game.leaf(1)}>"Play another"</button>
+    }
+    if Rink.all.get(Int(@rink) + 1) is some(larger) {
+      <button on.click={game.go_to_rink(larger)}>"Try the {larger.name}"</button>
+    }
+    <button on.click={game.set_running(not game.is_running)}>
+      if game.is_running { "Stop the disk" } else { "Start the disk" }
+    </button>
+  </div>
+}
+
 view Refusal(spot: Spot, collision: Collision) {
   live here = place_name(game.board.rink.place_of(spot, collision.hour))
   live there = place_name(game.board.rink.place_of(collision.other, collision.hour))
@@ -56,7 +80,7 @@ view Advice(hint: Hint) {
   <p>{hint.text}</p>
   <div class="choices">
     for hour in hint.hours { <HourButton hour={hour}/> }
-    <button class="small primary" on.click={game.follow_hint()}>
+    <button class="primary" on.click={game.follow_hint()}>
       if @is_mistake { "Take it off" } else { "Mark it" }
     </button>
   </div>

@@ -12,6 +12,8 @@ import ../state/keys
 import ../state/motion
 import ../state/pointer
 
+const seconds_an_hour = 3.5
+
 pub view Stage() {
   live signs = signs_at(game.puzzle, game.known, game.board.hour)
 
@@ -48,8 +50,9 @@ fn animate(canvas: HTMLCanvasElement) {
 }
 
 fn advance(elapsed: F64) {
-  motion.advance(elapsed)
-  if not pointer.is_dragging { motion.settle_disk(elapsed) }
+  if game.is_running or not motion.is_reduced() { motion.advance(elapsed) }
+  if pointer.is_dragging { return }
+  if game.is_running { game.spin(elapsed / seconds_an_hour) } else { motion.settle_disk(elapsed) }
 }
 
 fn paint(canvas: HTMLCanvasElement) {
@@ -75,5 +78,7 @@ pub fn scene_at(quarters: F64) -> Scene {
     quarters,
     seconds: motion.seconds,
     lit_clues: game.lit_clues,
+    is_solved: game.is_solved,
+    is_running: game.is_running,
   }
 }

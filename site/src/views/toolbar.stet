@@ -36,7 +36,9 @@ pub view Toolbar() {
       <IconButton label="Clear the ice" disabled={game.board.is_blank()} on.click={game.clear()}>
         <Icon name={icons.eraser}/>
       </IconButton>
-      <button on.click={game.ask_for_hint()}><Icon name={icons.lightbulb}/>"Hint"</button>
+      <button disabled={game.is_solved} on.click={game.ask_for_hint()}>
+        <Icon name={icons.lightbulb}/>"Hint"
+      </button>
     </div>
   </div>
 }
