@@ -15,7 +15,7 @@ pub fn draw_lake(pen: Pen, rink: Rink, light: Light) {
   pen.at(Point {}, () => {
     pen.path(shore).shade(Point {}, half * 1.4, light.on(:ice), light.on(:deep_ice))
     pen.clip()
-    draw_skate_tracks(pen, half, seed: 1)
+    draw_skate_tracks(pen, half, light, seed: 1)
     draw_lines(pen, rink, light)
 
     // The bank casts a shadow along the top of the ice.
@@ -42,7 +42,7 @@ pub fn draw_disk(pen: Pen, rink: Rink, light: Light) {
     pen.circle(Point {}, radius).shade(Point {}, radius, light.on(:disk), light.on(:disk_rim))
     pen.clip()
     pen.stroke("#ffffff99", 0.05)
-    draw_skate_tracks(pen, radius, seed: 2)
+    draw_skate_tracks(pen, radius, light, seed: 2)
     draw_lines(pen, rink, light)
 
     // This notch points straight up at dawn, and shows how far the disk has turned.
@@ -69,11 +69,11 @@ fn draw_lines(pen: Pen, rink: Rink, light: Light) {
   }
 }
 
-fn draw_skate_tracks(pen: Pen, reach: F64, seed: Int = 0) {
+fn draw_skate_tracks(pen: Pen, reach: F64, light: Light, seed: Int = 0) {
   for track in seed * 100..seed * 100 + 16 {
     center = Point.polar(reach * scatter(track, 1), tau * scatter(track, 2))
     from = tau * scatter(track, 3)
     pen.arc(center, reach * (0.3 + 0.5 * scatter(track, 4)), from, from + 1.8)
-      .stroke("#ffffff2e", 0.016)
+      .stroke(light.on(:snowcap, opacity: 0.25), 0.016)
   }
 }

@@ -13,6 +13,11 @@ pub table Surface | dawn: u32 | noon: u32 | dusk: u32 | midnight: u32 {
   swept           | 0xfffbf8  | 0xffffff  | 0xfff0ee  | 0x7ba3d6
   water           | 0x2f4a7c  | 0x155583  | 0x2d2866  | 0x040a1e
   ink             | 0x2c3c6c  | 0x17446c  | 0x2b2460  | 0xcfe2ff
+  pine            | 0x3c6673  | 0x25705f  | 0x3a3f72  | 0x0e1c38
+  snowcap         | 0xfff8f4  | 0xfdfeff  | 0xffe0d2  | 0x7488bd
+  timber          | 0x5d4044  | 0x5d4034  | 0x432a44  | 0x141630
+  paint           | 0xbf4d52  | 0xc4433c  | 0x9c3a55  | 0x552a48
+  lamp            | 0xffedc2  | 0xdff1fb  | 0xffd583  | 0xffc65c
 }
 
 // The color that stands for an hour, on its signs and wherever else it's mentioned.
@@ -45,5 +50,5 @@ pub fn Light.on(self, surface: Surface, opacity: F64 = 1.0) -> Text {
   "rgb({channels.join(" ")} / {opacity})"
 }
 
-// Where the tip of the shadow falls, for a thing that's 1 high. The sun rises on the right.
-pub fn Light.shadow_tip(self) -> Point { Point(-0.9 * (@quarters * quarter_turn).cos(), 0.12) }
+// How far to the right shadows lean, from -1 at dawn to 1 at dusk.
+pub fn Light.slant(self) -> F64 { -(@quarters * quarter_turn).cos() }

@@ -11,8 +11,7 @@ pub const numeral_color = "#231c3d"
 
 // `facing` is 1 when the sign faces us, and 0 when it's edge on, halfway between two hours.
 pub fn draw_sign(pen: Pen, sign: Sign, hour: Hour, light: Light, facing: F64) {
-  pen.oval(Point(0.15 * light.shadow_tip().x, 0.43), 0.26, 0.05)
-    .fill(light.on(:shadow, opacity: 0.2))
+  pen.oval(Point(0.15 * light.slant(), 0.43), 0.26, 0.05).fill(light.on(:shadow, opacity: 0.2))
   pen.path([Point {}, Point(0.0, 0.4)]).stroke("#7a5744", 0.07)
   pen.scale(max(facing, 0.05), 1.0)
   count = sign.count else {

@@ -31,8 +31,8 @@ pub fn draw_skater(pen: Pen, spot: Spot, light: Light, seconds: F64, is_leaping:
   facing = if number % 3 == 0 { -1.0 } else { 1.0 }
   leap = if is_leaping { leap_at(seconds + 0.83 * F64(number)) } else { 0.0 }
   outfit = outfit_of(spot)
-  tip = light.shadow_tip()
-  pen.oval(Point(0.16 * tip.x, 0.29), 0.2 + 0.12 * tip.x.abs(), 0.07)
+  slant = light.slant()
+  pen.oval(Point(0.16 * slant, 0.29), 0.2 + 0.12 * slant.abs(), 0.07)
     .fill(light.on(:shadow, opacity: 0.3))
 
   // From here on, the origin is where the skate meets the ice.
