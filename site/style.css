@@ -47,7 +47,8 @@ main {
 
 .stage { grid-area: stage; position: relative }
 
-#ice { position: absolute; inset: 0; width: 100%; height: 100%; border-radius: 18px; touch-action: none; cursor: pointer }
+.stage canvas { position: absolute; inset: 0; width: 100%; height: 100%; border-radius: 18px }
+#ice { touch-action: none; cursor: pointer }
 #ice.dragging { cursor: grabbing }
 
 .toolbar { grid-area: toolbar; display: flex; flex-wrap: wrap; justify-content: space-between; gap: 8px }

@@ -13,7 +13,7 @@ import ./light { Light }
 import ./marks { draw_spot }
 import ./overlays { draw_bands }
 import ./pen { Pen }
-import ./shore { draw_shore, draw_snowfall }
+import ./shore { draw_weather }
 import ./signs { draw_sign }
 import ./skater { draw_skater }
 
@@ -36,10 +36,9 @@ pub fn Scene.point_of(self, spot: Spot) -> Point { spot_point(@board.rink, spot,
 pub fn draw_scene(pen: Pen, scene: Scene, camera: Camera) {
   rink = scene.board.rink
   light = scene.light()
-  draw_shore(pen, rink, camera, light, scene.seconds)
 
   // No snow falls in front of the ice, where a flake could be taken for a mark.
-  draw_snowfall(pen, camera, scene.seconds)
+  draw_weather(pen, rink, camera, light, scene.seconds)
   draw_lake(pen, rink, light)
   draw_disk(pen, rink, light)
   draw_signs(pen, scene, light)

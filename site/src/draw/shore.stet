@@ -10,15 +10,28 @@ const lake_reach = 4.0
 
 const sauna_at = Point(4.35, 2.3)
 
-pub fn draw_shore(pen: Pen, rink: Rink, camera: Camera, light: Light, seconds: F64) {
-  zoom = (half_side(rink) + 1.2) / lake_reach
+// The part of the shore that changes only with the light.
+pub fn draw_backdrop(pen: Pen, rink: Rink, camera: Camera, light: Light) {
   corner = camera.point_at(0.0, 0.0)
-  pen.at(Point(-0.2, -0.2), () => {
-    pen.scale(zoom, zoom)
+  on_shore(pen, rink, () => {
     pen.box(Point {}, 200.0, 200.0)
       .shade(Point {}, 2.0 * lake_reach, light.on(:snow), light.on(:far_snow))
-    draw_woods(pen, Point(-corner.x / zoom, -corner.y / zoom), light)
-    pen.at(sauna_at, () => draw_sauna(pen, light, seconds))
+    draw_woods(pen, Point(-corner.x / zoom_for(rink), -corner.y / zoom_for(rink)), light)
+  })
+}
+
+// The part of the shore that's always moving.
+pub fn draw_weather(pen: Pen, rink: Rink, camera: Camera, light: Light, seconds: F64) {
+  on_shore(pen, rink, () => pen.at(sauna_at, () => draw_sauna(pen, light, seconds)))
+  draw_snowfall(pen, camera, seconds)
+}
+
+fn zoom_for(rink: Rink) -> F64 { (half_side(rink) + 1.2) / lake_reach }
+
+fn on_shore(pen: Pen, rink: Rink, draw: fn()) {
+  pen.at(Point(-0.2, -0.2), () => {
+    pen.scale(zoom_for(rink), zoom_for(rink))
+    draw()
   })
 }
 
@@ -83,7 +96,7 @@ fn draw_sauna(pen: Pen, light: Light, seconds: F64) {
   }
 }
 
-pub fn draw_snowfall(pen: Pen, camera: Camera, seconds: F64) {
+fn draw_snowfall(pen: Pen, camera: Camera, seconds: F64) {
   for flake in 0..90 {
     nearness = scatter(flake, 5)
     across = scatter(flake, 6) + 0.012 * (0.7 * seconds + F64(flake)).sin()

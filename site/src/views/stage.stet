@@ -1,9 +1,11 @@
 // The canvas on which the puzzle is played.
 import browser
 import ../draw/layout { Camera }
+import ../draw/light { Light }
 import ../draw/overlays { draw_cursor, draw_hint, draw_refusal }
 import ../draw/pen { Pen }
 import ../draw/scene { Scene, draw_scene }
+import ../draw/shore { draw_backdrop }
 import ../rules/sign { read_aloud, signs_at }
 import ../rules/wording { spot_report }
 import ../state/cursor
@@ -17,6 +19,7 @@ const seconds_an_hour = 3.5
 pub view Stage() {
   live signs = signs_at(game.puzzle, game.known, game.board.hour)
 
+  <canvas id="backdrop" aria-hidden="true" on.mount={await keep_backdrop_painted(element)}></canvas>
   <canvas
     id="ice"
     class.dragging={pointer.is_dragging}
@@ -35,6 +38,23 @@ pub view Stage() {
   <p id="cursor" class="sr-only" role="status">
     if cursor.spot is some(spot) { {spot_report(game.board, spot)} }
   </p>
+}
+
+fn camera_for(canvas: HTMLCanvasElement) -> Camera {
+  box = canvas.get_bounding_client_rect()
+  Camera(game.board.rink, box.width, box.height)
+}
+
+// The woods are slow to draw, so they have a canvas of their own, which is seldom repainted.
+fn keep_backdrop_painted(canvas: HTMLCanvasElement) {
+  loop {
+    (camera, light) = (camera_for(canvas), Light { quarters: game.quarters })
+    pen = Pen.begin(canvas, camera) else return
+    draw_backdrop(pen, game.board.rink, camera, light)
+    while camera_for(canvas) == camera and game.quarters == light.quarters {
+      _ = await Window.next_frame()
+    }
+  }
 }
 
 fn animate(canvas: HTMLCanvasElement) {
@@ -56,8 +76,7 @@ fn advance(elapsed: F64) {
 }
 
 fn paint(canvas: HTMLCanvasElement) {
-  box = canvas.get_bounding_client_rect()
-  camera = Camera(game.board.rink, box.width, box.height)
+  camera = camera_for(canvas)
   pen = Pen.begin(canvas, camera) else return
   scene = scene_at(game.quarters)
 
