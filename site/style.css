@@ -2,12 +2,16 @@
 
 @palette { color: #5aa9e6; gray: cool }
 
-:root, .carousel {
+:root {
   --radius: 10px;
   --font-heading: "Iowan Old Style", "Palatino Linotype", Palatino, Georgia, serif;
   --night: #0e1530;
   --panel: #19234a;
   --panel-edge: #2e3b70;
+}
+
+/* The page is always dark, so these tint the look's dark colors to match the night. */
+.carousel {
   --background: var(--night);
   --card: var(--panel);
   --popover: var(--panel);
@@ -36,12 +40,12 @@ html, body, .carousel { background: var(--night) }
 .masthead h1 { margin: 0 auto 0 0; font-size: 1.7rem; font-weight: 600 }
 
 .rinks small { color: inherit; opacity: 0.75 }
-.numbers { display: flex; align-items: center }
+.numbers, .extras { display: flex; align-items: center; gap: 4px }
 .numbers span { min-width: 4.2rem; text-align: center; font-variant-numeric: tabular-nums }
 
 main {
   display: grid;
-  grid-template: "stage side" minmax(0, 1fr) "toolbar side" auto / minmax(0, 1fr) clamp(19rem, 52dvh, 30rem);
+  grid-template: "stage side" minmax(0, 1fr) "toolbar side" auto / minmax(0, 1fr) clamp(19rem, min(52dvh, 34vw), 30rem);
   gap: 12px 16px;
 }
 
@@ -108,5 +112,48 @@ aside { grid-area: side; display: flex; flex-direction: column; gap: 12px; min-h
 .help { width: min(40rem, 100% - 24px); max-width: none; line-height: 1.45 }
 .help h2 { font: 600 1.6rem var(--font-heading); outline: none }
 .help ul { margin: 0; padding-left: 1.2rem }
-.help strong { color: #ffd95e }
+.help strong, .message strong { color: #ffd95e }
 .help .shortcuts { display: grid; grid-template-columns: repeat(auto-fit, minmax(11rem, 1fr)); gap: 0 24px }
+
+@media (max-height: 760px) {
+  main { grid-template-columns: minmax(0, 1fr) clamp(19rem, min(49dvh, 34vw), 30rem) }
+  .hour strong { font-size: 1rem }
+  .hour small { font-size: 0.75rem }
+  .message { gap: 4px; padding: 10px 14px }
+  .message h2 { font-size: 1.15rem }
+  .message p { font-size: 0.875rem; line-height: 1.35 }
+  .choices button { padding-inline: 8px }
+}
+
+/* On a narrow screen everything is in one column, and the page scrolls. */
+@media (max-width: 860px), (max-aspect-ratio: 1) {
+  .carousel { height: auto; gap: 8px; padding: 8px }
+  main { grid-template: "stage" "toolbar" "side" / minmax(0, 1fr); gap: 8px }
+  .stage { height: min(100vw - 16px, max(58dvh, 18rem)) }
+  aside { gap: 8px }
+  .hours { grid-template-columns: repeat(4, minmax(0, 1fr)); gap: 4px }
+  .message { flex: none; min-height: 9rem }
+
+  /* A message that points at the ice has to be in sight along with it. */
+  .message:has(.choices) { order: -1 }
+}
+
+@media (max-width: 640px) {
+  .masthead { gap: 6px 4px }
+  .masthead h1 { font-size: 1.2rem }
+  .masthead .icon { background: none }
+  .numbers, .extras { gap: 0 }
+  .numbers span { min-width: 2.6rem }
+  .rinks { order: 1; width: 100% }
+  .rinks button { flex: 1; padding-inline: 4px }
+
+  .toolbar { gap: 6px }
+  .tools { width: 100% }
+  .tools button { flex: 1 }
+  .turning strong { display: none }
+
+  .hour { grid-template-columns: minmax(0, 1fr); gap: 0; padding: 3px 3px 4px; border-radius: 12px }
+  .hour strong { font-size: 0.95rem; text-align: center }
+  .hour small { font-size: 0.7rem; text-align: center }
+  .hour canvas { grid-column: auto }
+}

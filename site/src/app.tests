@@ -1,7 +1,7 @@
 import test_tabs { BrowserTab, css, wait }
 import ./helpers {
   color, drawn_crosses, drawn_notes, drawn_open_spots, drawn_rings, drawn_signs, drawn_skaters,
-  hex_at, ice, message, open_game, pixel, point_to, sign_middles, tap,
+  hex_at, ice, message, open_game, pixel, pixel_of, point_to, sign_middles, tap,
 }
 
 with test_tabs
@@ -141,4 +141,13 @@ test "hints alone solve the largest rink" {
   }
 
   expect message(tab)[1].starts_with("All 16 skaters fit every sign")
+}
+
+test "it fits a phone, where a finger seats a skater" {
+  tab = open_game()
+  tab.resize(360, 740, pixel_ratio: 2.0)
+  (x, y) = pixel_of(tab, "D4")
+  tab.finger_down(ice(), x, y)
+  tab.finger_up()
+  expect drawn_skaters(tab) == "D4" and not tab.overflows_horizontally(css("html"))
 }

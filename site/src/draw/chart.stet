@@ -9,7 +9,7 @@ import ./marks { draw_cross, paper_color }
 import ./overlays { draw_bands }
 import ./pen { Pen }
 import ./scene { Scene }
-import ./signs { broken_color, numeral_color }
+import ./signs { broken_color, met_color, met_face, numeral_color }
 import ./skater { coat_color }
 
 pub fn chart_camera(rink: Rink, width: F64) -> Camera {
@@ -42,6 +42,8 @@ fn draw_chip(pen: Pen, sign: Sign, hour: Hour) {
   count = sign.count else return pen.oval(Point {}, 0.2, 0.1).fill("#ffffff1c")
   (face, numeral) = match sign.standing {
     :unmet => (hour_color(hour), numeral_color)
+    :met if sign.has_open_spots => (met_face, met_color)
+    // This one has nothing more to tell.
     :met => ("#222e5c", "#8f9fcf")
     :broken => (broken_color, "white")
   }

@@ -38,7 +38,8 @@ fn draw_band(pen: Pen, scene: Scene, clue: Clue, breadth: F64) {
       }
 
       pen.box(line_point(rink, line, 0.0), width, height, corner: breadth / 2.0)
-        .stroke(hour_color(hour), 0.045)
+        .stroke("#231c3d55", 0.08)
+      pen.stroke(hour_color(hour), 0.045)
       pen.fade(0.6)
       pen.fill(hour_color(hour))
     })

@@ -5,6 +5,7 @@ import ./layout { Point }
 import ./light { Light, hour_color }
 import ./pen { Pen }
 
+pub const met_face = "#f2f7f4"
 pub const met_color = "#1f8a5b"
 pub const broken_color = "#c81e3a"
 pub const numeral_color = "#231c3d"
@@ -22,7 +23,7 @@ pub fn draw_sign(pen: Pen, sign: Sign, hour: Hour, light: Light, facing: F64) {
   match sign.standing {
     :unmet => draw_count(pen, count, hour_color(hour), numeral_color)
     :met => {
-      draw_count(pen, count, "#f2f7f4", met_color)
+      draw_count(pen, count, met_face, met_color)
       draw_badge(pen, met_color, [Point(-0.05, 0.0), Point(-0.015, 0.04), Point(0.05, -0.04)])
     }
     :broken => {

@@ -92,8 +92,8 @@ fn Position.explain_full(self, clue: Clue, emptied: [Spot]) -> Hint {
 fn Position.explain_just_enough(self, clue: Clue) -> Hint {
   var hint = Hint.about([clue], "{capitalized(@needs(clue))}.")
   closed = clue.spots.filter(spot => @known.at(spot) == :empty)
-  full = @signs_at_other_hours(clue, closed).first_where(other => @known.need_of(other) == 0)
-  if full is some(other) {
+  others = @signs_at_other_hours(clue, closed)
+  if others.first_where(it => @known.need_of(it) == 0) is some(other) {
     count = closed.count(spot => other.spots.has(spot))
     hint.say("{clue_name(other)} rules out {count} of its spots.")
     hint.cite(other)

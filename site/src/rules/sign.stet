@@ -6,12 +6,22 @@ import ./rink { Line }
 import ./wording { capitalized, line_name }
 
 // A sign that has been smudged out has no count.
-pub data Sign { line: Line, count: Int? = none, standing: Standing = :unmet }
+pub data Sign {
+  line: Line,
+  count: Int? = none,
+  standing: Standing = :unmet,
+  has_open_spots: Bool = false,
+}
 
 pub fn signs_at(puzzle: Puzzle, known: Knowledge, hour: Hour) -> List<Sign> {
   puzzle.rink.lines().map(line => {
     clue = puzzle.sign(hour, line) else return Sign { line }
-    Sign { line, count: clue.count, standing: known.standing_of(clue) }
+    Sign {
+      line,
+      count: clue.count,
+      standing: known.standing_of(clue),
+      has_open_spots: not known.open_in(clue).is_empty(),
+    }
   })
 }
 

@@ -29,6 +29,7 @@ test "each chart has the skaters where they are at its hour, and that hour's sig
   expect charted(tab, coats) == ["B2 E5", "D2 E5", "D4 E5", "B4 E5"]
   unmet = charted(tab, ["#ffab9e", "#ffd95e", "#cfa6ff", "#7fe6c8"], right: -0.34)
   expect unmet == ["E", "", "1 2 3", "2"]
+  expect charted(tab, ["#c81e3a"], right: -0.34) == ["", "", "", "4"]
   expect tab.texts(css(".hour small")) == ["2 of 3 met", "3 of 3 met", "0 of 3 met", "1 broken"]
 }
 

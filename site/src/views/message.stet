@@ -37,6 +37,14 @@ view Progress() {
       " and nobody may ever stand directly beside anyone else."
     }
   </p>
+  if @seated == 0 {
+    <p>
+      <strong>"Tap a spot"</strong>
+      " to seat a skater. "
+      <strong>"Drag the disk"</strong>
+      " to turn it and read the next hour's signs."
+    </p>
+  }
 }
 
 view Triumph() {
