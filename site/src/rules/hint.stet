@@ -129,9 +129,8 @@ fn Position.explain_compared(self, first: Clue, second: Clue, step: Step) -> Hin
     hint.say("All the open spots of the first are in the second too.")
   } else {
     own = step.taken.size.with_noun("other open spot", "other open spots")
-    hint.say(
-      "So the spots that they share hold just {@known.need_of(second)}, and the first must fill its {own}."
-    )
+    hint.say("The spots that they share can take at most {@known.need_of(second)}.")
+    hint.say("The first needs that many there, and must also fill its {own}.")
   }
 
   if not step.empty.is_empty() {

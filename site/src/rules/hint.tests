@@ -79,6 +79,7 @@ test "a hint compares the counts of two hours" {
       + " That leaves nobody for the rest of column C at noon."
   expect hints[5].text
     == "Row 6 at dawn needs 2 skaters, and row 6 at dusk needs 1 skater."
-      + " So the spots that they share hold just 1, and the first must fill its 1 other open spot."
+      + " The spots that they share can take at most 1."
+      + " The first needs that many there, and must also fill its 1 other open spot."
       + " That leaves nobody for the rest of row 6 at dusk."
 }
