@@ -9,16 +9,22 @@ pub type Seating = Grid<Bool>
 // A count is either on a sign by the shore, or is the number of skaters in all.
 pub type Source = sign(hour: Hour, line: Line) | total
 
+pub fn Source.spots_on(self, rink: Rink) -> List<Spot> {
+  claim every spot in result { rink.has(spot) }
+
+  match self {
+    :sign(hour, line) => rink.spots_in(line, hour)
+    :total => rink.spots()
+  }
+}
+
 pub data Clue { source: Source, spots: List<Spot>, count: Int }
 
 // The count that someone watching these skaters would note down.
 pub fn Clue.noted(rink: Rink, source: Source, seating: Seating) -> Clue {
   claim result.holds_for(seating)
 
-  spots = match source {
-    :sign(hour, line) => rink.spots_in(line, hour)
-    :total => rink.spots()
-  }
+  spots = source.spots_on(rink)
 
   Clue { source, count: spots.count(spot => seating.at(spot)), spots }
 }

@@ -1,6 +1,7 @@
 // A puzzle, and what's true of every one that can be made.
 import ./board { Board }
 import ./clue { Clue, Seating, answers, is_answer, is_spaced }
+import ./grid { Spot }
 import ./hour { Hour }
 import ./rink { Line, Rink }
 import ./solver { Step }
@@ -11,6 +12,8 @@ pub type Puzzle {
   pub readonly clues: List<Clue>,
   pub readonly answer: Seating,
 }
+  // Each clue counts just the spots that are in its line at its hour.
+  claim every clue in @clues { clue.spots == clue.source.spots_on(@rink) }
   claim answers(@rink, @clues, @answer)
   claim is_only_answer(@answer, @rink, @clues)
   // No hour's clues are enough by themselves, so it takes evidence from at least two.
@@ -29,6 +32,7 @@ spec fn misleads(rink: Rink, clues: [Clue], hour: Hour, decoy: Seating) -> Bool 
 
 // This is the only way to make a puzzle. It gives none unless the proposal passes every check.
 pub fn Puzzle.checked(rink: Rink, clues: [Clue], answer: Seating, steps: [Step]) -> Puzzle? {
+  if not clues.all(clue => clue.spots == clue.source.spots_on(rink)) { return none }
   if not is_answer(rink, clues, answer) { return none }
   if not Hour.all.all(hour => has_decoy(rink, clues, answer, hour)) { return none }
   if not rules_out_all_but(answer, rink, clues, steps) { return none }
@@ -66,4 +70,16 @@ pub fn Puzzle.skater_count(self) -> Int { @rink.spots().count(spot => @answer.at
 
 pub fn Puzzle.is_solved_by(self, board: Board) -> Bool {
   @rink.spots().all(spot => (board.marks.at(spot) == :skater) == @answer.at(spot))
+}
+
+// Comparing with the answer is a fair test: the player wins just when their skaters fit every clue.
+pub proof fn winning_is_fitting_the_clues(puzzle: Puzzle, board: Board, seating: Seating) {
+  require every spot: Spot { seating.at(spot) == (board.marks.at(spot) == :skater) }
+  claim puzzle.is_solved_by(board) == answers(puzzle.rink, puzzle.clues, seating)
+
+  if puzzle.is_solved_by(board) {
+    prove every clue in puzzle.clues { clue.holds_for(seating) } by {
+      count_same(clue.spots, spot => seating.at(spot), spot => puzzle.answer.at(spot))
+    }
+  }
 }

@@ -29,10 +29,23 @@ pub fn Rink.has(self, spot: Spot) -> Bool { spot.row < @side and spot.column < @
 
 pub fn Rink.spots(self) -> List<Spot> {
   claim every spot: Spot { result.has(spot) == @has(spot) }
+  claim every later in 0..result.size {
+    every earlier in 0..later { result[earlier] != result[later] }
+  }
 
   var spots = List<Spot>()
   for row in 0..@side {
-    for column in 0..@side { spots.push(Spot { row, column }) }
+    invariant every spot: Spot { spots.has(spot) == (spot.column < @side and spot.row < row) }
+
+    for column in 0..@side {
+      invariant every spot: Spot {
+        spots.has(spot)
+          == ((spot.column < @side and spot.row < row)
+            or (spot.row == row and spot.column < column))
+      }
+
+      spots.push(Spot { row, column })
+    }
   }
 
   spots
