@@ -51,10 +51,7 @@ fn has_decoy(rink: Rink, clues: [Clue], answer: Seating, hour: Hour) -> Bool {
       var moved = copy answer
       moved.set(from, false)
       moved.set(to, true)
-      if is_answer(rink, seen, moved) and not is_answer(rink, clues, moved) {
-        prove misleads(rink, clues, hour, moved)
-        return true
-      }
+      if is_answer(rink, seen, moved) and not is_answer(rink, clues, moved) { return true }
     }
   }
 

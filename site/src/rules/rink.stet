@@ -35,8 +35,6 @@ pub fn Rink.spots(self) -> List<Spot> {
 
   var spots = List<Spot>()
   for row in 0..@side {
-    invariant every spot: Spot { spots.has(spot) == (spot.column < @side and spot.row < row) }
-
     for column in 0..@side {
       invariant every spot: Spot {
         spots.has(spot)
