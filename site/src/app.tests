@@ -1,7 +1,7 @@
 import test_tabs { BrowserTab, css, wait }
 import ./helpers {
   color, drawn_crosses, drawn_notes, drawn_open_spots, drawn_rings, drawn_signs, drawn_skaters,
-  hex_at, ice, message, open_game, pixel, pixel_of, point_to, sign_middles, tap,
+  hex_at, ice, message, open_game, pixel, pixel_of, places_colored, point_to, sign_middles, tap,
 }
 
 with test_tabs
@@ -26,6 +26,15 @@ test "signs have the same numeral just when they have the same count" {
   wait(1s)
   (one, two) = (numeral(tab, 1), numeral(tab, 9))
   expect one != two and numeral(tab, 6) == one
+}
+
+test "a count of 1 is drawn with a stem, and a count of 0 with a hole" {
+  tab = open_game()
+  wait(1s)
+  expect color(tab, -3.25, -1.0) == "#231c3d"
+  tab.click("Midnight")
+  wait(2s)
+  expect [0.95, 1.0, 1.05].all(y => color(tab, -3.25, y) == "#f2f7f4")
 }
 
 test "a tap seats a skater and closes the spots that they'll meet, and another takes them off" {
@@ -61,6 +70,9 @@ test "crosses come from their tool or the right button, and a pencil doesn't wri
   tab.click("Pencil")
   tap(tab, "C3 A5 B5 B5 C5 C5 C5")
   expect drawn_crosses(tab) == "A2 C3" and drawn_notes(tab) == "A5 B5"
+
+  // Only a pencilled cross has pencil in its very middle.
+  expect places_colored(tab, ["#8a5a14"]) == "B5"
 }
 
 test "it says when everyone is seated wrongly, and when there are too many" {
@@ -150,4 +162,23 @@ test "it fits a phone, where a finger seats a skater" {
   tab.finger_down(ice(), x, y)
   tab.finger_up()
   expect drawn_skaters(tab) == "D4" and not tab.overflows_horizontally(css("html"))
+}
+
+test "with reduced motion, a turn takes one frame and a win doesn't start the disk" {
+  tab = open_game()
+  tab.set_reduced_motion(true)
+  tab.click("Turn")
+  tab.set_frame_rate(60)
+  wait(600ms)
+  tab.click("Turn back")
+  wait(40ms)
+
+  // These taps would land on the wrong spots if the disk were still on its way.
+  tap(tab, first_answer)
+  expect tab.is_visible("Start the disk")
+}
+
+test "random use never panics" {
+  set_time_limit(120s)
+  open_game().run_random_steps(60)
 }

@@ -78,7 +78,7 @@ pub fn message(tab: BrowserTab) -> List<Text> { tab.texts(css(".message h2, .mes
 pub const coats = ["#e2484d", "#14a08a", "#f29a1f", "#8f55e0", "#e8559f", "#2f7df0", "#5fa828"]
 
 // The places on the pond that have one of these colors, at a pixel this far right of their middle.
-fn places_colored(tab: BrowserTab, colors: [Str], right: F64 = 0.0) -> Text {
+pub fn places_colored(tab: BrowserTab, colors: [Str], right: F64 = 0.0) -> Text {
   wait(2s)
   (left, top) = pixel_of(tab, "A1")
   step = pixel_of(tab, "B1").0 - left
