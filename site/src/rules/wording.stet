@@ -25,7 +25,7 @@ pub fn place_name(place: Spot) -> Text {
 pub fn clue_name(clue: Clue) -> Text {
   match clue.source {
     :sign(hour, line) => "{line_name(line)} at {hour.name}"
-    :total => "the whole rink"
+    :total => "the rink"
   }
 }
 
