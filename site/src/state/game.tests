@@ -14,6 +14,14 @@ test "undo and redo change the marks, and leave the disk where it is" {
   expect drawn_skaters(tab) == "A1 D4" and tab.is_disabled("Redo")
 }
 
+test "an undo is saved like any other move" {
+  tab = open_game()
+  tap(tab, "A1 E5")
+  tab.click("Undo")
+  tab.reload()
+  expect message(tab)[0] == "1 of 6 skaters seated"
+}
+
 test "a refused skater isn't a move to undo" {
   tab = open_game()
   tap(tab, "A1 B1")

@@ -18,8 +18,8 @@ test "a hint turns to its hour, rings its spots, and marks them only when asked"
   expect drawn_crosses(tab) == "B2 B3 A4 B4 E4" and drawn_rings(tab, "#1d5fe0") == ""
 }
 
-// Dawn's band is the only thing on the ice that's more red than blue.
-fn is_in_dawn_band(tab: BrowserTab, place: Str) -> Bool {
+// The bands of dawn and noon are all of the ice that's more red than blue.
+fn is_in_warm_band(tab: BrowserTab, place: Str) -> Bool {
   (x, y) = pixel_of(tab, place)
   seen = tab.color_at(ice(), x + 18.0, y + 18.0)
   seen.r > seen.b
@@ -30,7 +30,7 @@ test "the disk carries its part of a hint's line to other hours" {
   tab.click("Hint")
   tab.click("Noon")
   wait(2s)
-  lit = ["B1", "B2", "C2", "D2", "B3", "D3", "B5"].filter(place => is_in_dawn_band(tab, place))
+  lit = ["B1", "B2", "C2", "D2", "B3", "D3", "B5"].filter(place => is_in_warm_band(tab, place))
   expect lit == ["B1", "B2", "C2", "D2", "B5"]
 }
 
@@ -70,4 +70,14 @@ test "a tapped sign says what it needs, and a met one crosses out the rest of it
   tap(tab, "E5")
   tap_sign(tab, 4)
   expect message(tab)[1] == "The sign counts 1 skater. You've seated 1 too many."
+}
+
+test "a tapped sign's line stays lit as the disk turns" {
+  tab = open_game()
+  tab.click("Noon")
+  tap_sign(tab, 1)
+  tab.click("Dusk")
+  wait(2s)
+  lit = ["A2", "B2", "B3", "D2", "D3", "D4", "E2"].filter(place => is_in_warm_band(tab, place))
+  expect lit == ["A2", "D2", "D3", "D4", "E2"]
 }
