@@ -1,12 +1,56 @@
 # The Ice Carousel
 
-A web page, written in Stet. Its tests and `stet run` need Node 22.15 or later.
+A logic puzzle on a frozen lake. A disk has been cut in the ice, and it goes round once a day: dawn, noon, dusk, midnight. Signs on the shore count the skaters in each row and column at each of those hours, but many are smudged out. Find the one seating that fits them all, with nobody ever directly beside anyone else.
 
-    stet run --watch    # serves it at http://127.0.0.1:8080, and shows each change that you save
-    stet test           # checks the code and runs its tests
+- **Tap a spot** to mark a skater, a cross or a pencil note. A right click crosses it out.
+- **Drag the disk,** or press Turn, to reach another hour. Four small charts show every hour at once.
+- **Tap a sign** to light up its line, and watch the disk carry part of that line away.
+- **Hint** gives the next step, and shows which hours' evidence it comes from.
+
+There are four rinks, from 5×5 to 8×8, with 9,999 numbered puzzles each. The pond takes nothing but counting. Marks are kept in the browser. The ? button has the rules and the keys.
+
+It's written in Stet, whose web pages are experimental, and it has been tried only in Chromium. It needs Node 22.15 or later, and its page tests need Chromium.
+
+    stet run --watch    # serves the page
+    stet test           # runs the tests
+    stet prove          # proves the claims
     stet release        # writes the site to site/dist
 
-- site/ is the page. There, src/app.stet is its code, src/app.tests has its tests, index.html has its title and style.css has its styles.
-- `stet new src server` adds a server, if you need one. `stet run --watch` then serves the app at http://127.0.0.1:8081, and the release is out/main.
-- package.stet limits what the page can access.
-- AGENTS.md has instructions for coding agents. `stet doc first page` prints the guide to the language and to pages.
+## The rules that it keeps
+
+These are proved, in site/src/rules:
+
+- **A turn carries every mark and pencil note, and four quarter turns restore them exactly** (board.stet).
+- **Skaters never share a side, in any of the four positions.** That holds for the player's marks as well as for the answer. A skater is refused just when they'd meet another at some hour, and a refusal changes nothing (board.stet, puzzle.stet).
+- **The clues need evidence from at least two positions.** For each hour, there's a wrong seating that has the right number of skaters, keeps them apart all day, and fits every sign of that hour (puzzle.stet).
+- **Each puzzle has exactly one answer,** and a board counts as solved just when its skaters fit every clue (uniqueness.stet, puzzle.stet).
+
+The last two hold because every puzzle is checked as it's made, and thrown away if it fails. What's proved is that those checks let no bad puzzle through.
+
+These are only tested:
+
+- The generator finds a puzzle that passes. That's tried on a sample of the numbers, and not on all of them.
+- The disk covers the spots that it should, and turns clockwise.
+- Hints are right, point out mistakes first, and reach the answer with no guessing.
+- Saving, undo, two tabs at once, and the mouse, touch and keys.
+- What's drawn. Page tests read the pond's skaters, crosses, notes, signs, hints and charts back from the canvas's pixels. The larger rinks' pictures, the charts' numerals and the scenery have only been looked at.
+
+## Choices where the brief is silent
+
+- The number of skaters is given, and counts as known at every hour.
+- A skater who would meet another is refused, with the hour and the places. Spots that a skater rules out shrink to dots by themselves.
+- A sign turns red when it has too many skaters, or too little room left.
+- Pencil notes may go on any spot that has no skater or cross, and no sign or hint takes notice of them.
+- Turning isn't a move, so Undo leaves the disk where it is. A puzzle opens at dawn.
+- A solved puzzle takes no more marks until a move is undone or the ice is cleared, and it stays counted as solved.
+- Puzzles are made in the page, which pauses for a moment on the 8×8 rink. Saves refer to them by number, so a change to the generator or the solver can spoil saved games. A test pins the first puzzle of each rink.
+
+## The code
+
+In site/src, `rules/` has the puzzle as plain values and functions, `state/` has the vars and the input, `draw/` paints the canvases, and `views/` has the markup.
+
+It uses Stet's look, icons, dialog, tooltips, shortcuts, extra/gestures and extra/undo. It leaves out three parts that might have fitted:
+
+- toasts, since a refusal or a hint has to stay in sight while the player turns the disk to look at it;
+- tabs, since all four hours show at once, and the arrow keys belong to the ice;
+- menus, since the four rinks fit in one row of buttons.
