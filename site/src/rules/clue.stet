@@ -34,7 +34,11 @@ pub fn Clue.hour(self) -> Hour? {
 }
 
 // Whether someone who only ever looked at this hour would know the clue.
-pub fn Clue.is_known_at(self, hour: Hour) -> Bool { @source is :total or @hour() == hour }
+pub fn Clue.is_known_at(self, hour: Hour) -> Bool {
+  claim result == not (@source is :sign(noted_at, _) and noted_at != hour)
+
+  @source is :total or @hour() == hour
+}
 
 pub fn Clue.holds_for(self, seating: Seating) -> Bool {
   @spots.count(spot => seating.at(spot)) == @count

@@ -14,6 +14,7 @@ pub type Puzzle {
 }
   // Each clue counts just the spots that are in its line at its hour.
   claim every clue in @clues { clue.spots == clue.source.spots_on(@rink) }
+  claim any clue in @clues { clue.source is :total }
   claim answers(@rink, @clues, @answer)
   claim is_only_answer(@answer, @rink, @clues)
   // No hour's clues are enough by themselves, so it takes evidence from at least two.
@@ -33,6 +34,7 @@ spec fn misleads(rink: Rink, clues: [Clue], hour: Hour, decoy: Seating) -> Bool 
 // This is the only way to make a puzzle. It gives none unless the proposal passes every check.
 pub fn Puzzle.checked(rink: Rink, clues: [Clue], answer: Seating, steps: [Step]) -> Puzzle? {
   if not clues.all(clue => clue.spots == clue.source.spots_on(rink)) { return none }
+  if not clues.any(clue => clue.source is :total) { return none }
   if not is_answer(rink, clues, answer) { return none }
   if not Hour.all.all(hour => has_decoy(rink, clues, answer, hour)) { return none }
   if not rules_out_all_but(answer, rink, clues, steps) { return none }
