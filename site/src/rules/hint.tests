@@ -60,8 +60,29 @@ test "a hint about one count says how it ties in with other hours" {
   expect hints[4].text
     == "Row 2 at dusk needs 1 more skater."
       + " Row 2 at dawn rules out 1 of its spots."
-      + " At midnight, 1 of its spots would be beside a skater."
+      + " At midnight, 1 of its spots (D2) would be beside a skater."
       + " It has room only on the ringed spot."
+}
+
+test "a hint counts and names every spot of its line that's beside a skater at the hour named" {
+  expect walkthrough(:pond, 1)[6].text
+    == "Row 3 at dusk needs 1 skater."
+      + " Column B at dawn rules out 1 of its spots."
+      + " At noon, 3 of its spots (A3, C3 and E3) would be beside a skater."
+      + " It has room only on the ringed spot."
+}
+
+test "the spots beside a skater are named from the top row down, and then from left to right" {
+  text = walkthrough(:cove, 1)[4].text
+  expect text.starts_with("Row 4 at dusk")
+  expect text.contains("At dawn, 4 of its spots (B3, E3, A4 and F4) would be beside a skater.")
+}
+
+// D2 has a cross and lies between two skaters. B7 is beside a skater only at dusk.
+test "a spot beside two skaters counts once, and a meeting at another hour doesn't count" {
+  text = walkthrough(:fjord, 1)[5].text
+  expect text.starts_with("Column B at dusk")
+  expect text.contains("At midnight, 4 of its spots (B2, D2, F2 and B8) would be beside a skater.")
 }
 
 test "a hint about crowding names each hour at which it would happen" {

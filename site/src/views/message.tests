@@ -1,4 +1,4 @@
-import test_tabs { BrowserTab, wait }
+import test_tabs { BrowserTab, css, wait }
 import ../helpers {
   drawn_crosses, drawn_rings, drawn_skaters, ice, message, open_game, pixel, pixel_of, sign_middles,
   tap,
@@ -43,6 +43,54 @@ test "a hint goes away at the next mark, and the next one finds the mistake" {
   expect message(tab)[0] == "Something's amiss" and drawn_rings(tab, "#c81e3a") == "A1"
   tab.click("Take it off")
   expect drawn_skaters(tab) == ""
+}
+
+fn go_to_hint(tab: BrowserTab, number: Int) {
+  for _ in 1..number {
+    tab.click("Hint")
+    tab.click("Mark it")
+  }
+
+  tab.click("Hint")
+}
+
+test "a hint's places are those of the hour that it names, wherever the disk is turned" {
+  set_time_limit(120s)
+  tab = open_game()
+  go_to_hint(tab, 7)
+  words = "Row 3 at dusk needs 1 skater. Column B at dawn rules out 1 of its spots."
+    + " At noon, 3 of its spots (A3, C3 and E3) would be beside a skater."
+    + " It has room only on the ringed spot."
+  expect message(tab)[1] == words
+  for button in ["See noon", "Turn", "Turn"] {
+    tab.click(button)
+    expect message(tab)[1] == words
+  }
+
+  tab.click("Mark it")
+  expect message(tab)[0] == "Solved! Light the lanterns"
+}
+
+test "a hint that names many places fits a phone, and so do its buttons" {
+  set_time_limit(120s)
+  tab = open_game()
+  tab.resize(390, 800)
+  tab.click("Fjord 8×8")
+  go_to_hint(tab, 14)
+  words = message(tab)[1]
+  expect words.starts_with("Column B at midnight")
+  expect words.contains("At dusk, 5 of its spots (B2, B7, C7, E7 and B8) would be beside a skater.")
+  for target in ["html", ".message", ".message p"] {
+    expect not tab.overflows_horizontally(css(target))
+  }
+
+  panel = tab.bounding_box(css(".message"))
+  parts = tab.bounding_boxes(css(".message p, .message button"))
+  expect parts.size == 5
+  for part in parts {
+    expect panel.x <= part.x and part.x + part.width <= panel.x + panel.width
+    expect panel.y <= part.y and part.y + part.height <= panel.y + panel.height
+  }
 }
 
 fn tap_sign(tab: BrowserTab, index: Int) {
