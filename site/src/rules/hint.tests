@@ -1,5 +1,6 @@
 import ./generator { generate }
 import ./helpers { spot }
+import ./logbook { PuzzleNumber }
 import ./rink { Rink }
 
 // Takes hints until there are none, and returns them.
@@ -103,4 +104,112 @@ test "a hint compares the counts of two hours" {
       + " The spots that they share can take at most 1."
       + " The first needs that many there, and must also fill its 1 other open spot."
       + " That leaves nobody for the rest of row 6 at dusk."
+}
+
+// The rest of this file counts on the ice as a player would, without the solver's knowledge.
+
+fn seated_in(clue: Clue, board: Board) -> Int {
+  clue.spots.count(it => board.marks.at(it) == :skater)
+}
+
+fn missing_from(clue: Clue, board: Board) -> Int { clue.count - seated_in(clue, board) }
+
+fn open_in(clue: Clue, board: Board) -> List<Spot> {
+  clue.spots.filter(
+    it => board.marks.at(it) is not (:skater | :cross) and board.collision_at(it) is none
+  )
+}
+
+// Turns to an hour, and reads across each row for any of the spots that are next to a skater.
+fn seen_beside(rink: Rink, hour: Hour, spots: [Spot], skaters: [Spot]) -> List<Text> {
+  var names = List<Text>()
+  for row in 0..rink.side {
+    for column in 0..rink.side {
+      if not spots.has(rink.spot_at(Spot { row, column }, hour)) { continue }
+      sides = rink.spots().filter(it => (it.row - row).abs() + (it.column - column).abs() == 1)
+      if sides.any(it => skaters.has(rink.spot_at(it, hour))) {
+        names.push("{"ABCDEFGH"[column..column + 1]}{row + 1}")
+      }
+    }
+  }
+
+  names
+}
+
+// The numbers and places that a sentence should give. One that isn't known here may give none.
+fn figures_counted(sentence: Str, hint: Hint, board: Board) -> List<Text> {
+  (first, last) = (hint.clues[0], hint.clues[hint.clues.size - 1])
+  open = open_in(first, board)
+  hours = Hour.all.filter(hour => sentence.contains(hour.name))
+  if sentence.contains("would be beside") {
+    places = seen_beside(board.rink, hours[0], first.spots, board.skaters())
+    var figures: List<Text> = ["{places.size}"]
+    if first.source is not :total { figures.append(places) }
+    return figures
+  }
+
+  ringed = hint.changes.map(change => change.0)
+  crowded =
+    open.count(it => hours.any(hour => not seen_beside(board.rink, hour, [it], ringed).is_empty()))
+  shared = first.spots.filter(it => last.spots.has(it))
+  counts: List<(Str, List<Int>)> = [
+    ("of it is empty", [seated_in(first, board)]),
+    (", and has", [missing_from(first, board), open.size]),
+    (", and must also fill", [open.count(it => not shared.has(it))]),
+    (", and", [missing_from(first, board), missing_from(last, board)]),
+    ("needs", [missing_from(first, board)]),
+    ("rules out", [shared.count(it => board.marks.at(it) != :skater)]),
+    ("has room only", [open.size]),
+    ("would stand beside", [crowded]),
+    ("can take at most", [min(missing_from(last, board), open.count(it => shared.has(it)))]),
+  ]
+  (_, numbers) = counts.first_where(((phrase, _)) => sentence.contains(phrase)) else return []
+  numbers.map(number => "{number}")
+}
+
+// The numbers and places that a sentence does give, apart from those in the names of its clues.
+fn figures_said(sentence: Str, hint: Hint) -> List<Text> {
+  var rest = sentence.replace("has no", "has 0").replace("its one", "its 1")
+  rest = rest.replace("only on the ringed", "only on 1 ringed")
+  for name in hint.clues.map(clue_name) {
+    rest = rest.replace(name, "").replace(capitalized(name), "")
+  }
+
+  for punctuation in ["(", ")", ",", "."] { rest = rest.replace(punctuation, "") }
+  rest.words().list().filter(word => word.bytes.any(it => it.is_digit())).map(word => "{word}")
+}
+
+fn expect_true_figures(puzzle: Puzzle, edit board: Board) {
+  while hint_for(puzzle, board) is some(hint) {
+    for sentence in hint.text.split_text(". ") {
+      expect figures_said(sentence, hint) == figures_counted(sentence, hint, board)
+    }
+
+    for (changed, mark) in hint.changes { board.mark(changed, mark) }
+  }
+}
+
+test "every number and place in a hint is what a player finds by counting on the ice" (
+  rink: Rink,
+  number: PuzzleNumber,
+  hour: Hour,
+  given: List<(Spot, Mark)>,
+) {
+  set_time_limit(120s)
+  puzzle = generate(rink, number)
+  var board = Board(rink).turned(Int(hour))
+  for (each, mark) in given.filter(it => rink.has(it.0)) {
+    right = if puzzle.answer.at(each) { Mark.skater } else { Mark.cross }
+    board.mark(each, if mark is :skater | :cross { right } else { mark })
+  }
+
+  expect_true_figures(puzzle, edit board)
+}
+
+// Few puzzles have such hints. These fill the rink, compare it with a row, and crowd it.
+test "the numbers in hints about the whole rink are what a player finds too" {
+  (rink, number) = each((Rink.pond, 19), (Rink.cove, 5), (Rink.lake, 14))
+  expect walkthrough(rink, number).any(hint => hint.text.starts_with("The rink"))
+  var board = Board(rink)
+  expect_true_figures(generate(rink, number), edit board)
 }
