@@ -32,8 +32,15 @@ These are only tested:
 - The generator finds a puzzle that passes. That's tried on a sample of the numbers, and not on all of them.
 - The disk covers the spots that it should, and turns clockwise.
 - Hints are right, point out mistakes first, and reach the answer with no guessing.
+- Every number and place in a hint is what a player finds by counting on the ice, at the hour that it's said of.
 - Saving, undo, two tabs at once, and the mouse, touch and keys.
 - What's drawn. Page tests read the pond's skaters, crosses, notes, signs, hints and charts back from the canvas's pixels. The larger rinks' pictures, the charts' numerals and the scenery have only been looked at.
+
+## How hints count
+
+- "At noon, 3 of its spots (A3, C3 and E3) would be beside a skater" counts each spot of the line that shares a side with a seated skater at that hour, once. It counts even if it has a cross or a pencil note, or is ruled out in another way too, so a hint's numbers can overlap. The places are those of the hour named, from the top row down and then from left to right.
+- For the whole rink, that sentence has the number alone. No hint shows that form today, since the sentence is only said of an hour at which the count isn't known, and the total is known at all four.
+- "Would stand beside 2 of them, at dawn and midnight" counts the open spots over those hours together, each once.
 
 ## Choices where the brief is silent
 

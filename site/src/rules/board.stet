@@ -59,6 +59,15 @@ pub fn Board.collision_at(self, spot: Spot) -> Collision? {
   none
 }
 
+// The places where any of these spots is beside a skater at this hour, in reading order.
+pub fn Board.places_beside_skaters(self, spots: [Spot], hour: Hour) -> List<Spot> {
+  skaters = @skaters()
+  @rink.spots().filter(place => {
+    spot = @rink.spot_at(place, hour)
+    spots.has(spot) and skaters.any(skater => @rink.meet_at(spot, skater, hour))
+  })
+}
+
 pub fn Board.mark(edit self, spot: Spot, mark: Mark) {
   require @rink.has(spot)
   claim fails == (mark == :skater and (old self).collision_at(spot) is not none)

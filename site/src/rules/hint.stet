@@ -6,7 +6,7 @@ import ./hour { Hour }
 import ./knowledge { Knowledge }
 import ./puzzle { Puzzle }
 import ./solver { Solver, Step }
-import ./wording { capitalized, clue_name, listed }
+import ./wording { capitalized, clue_name, listed, place_name }
 
 // `clues` are those that the text names, and `hours` are all that it mentions, in order.
 pub data Hint {
@@ -102,8 +102,7 @@ fn Position.explain_just_enough(self, clue: Clue) -> Hint {
   skaters = @board.skaters()
   hours = closed.filter_map(spot => @first_meeting(spot, skaters, clue))
   if hours.first_where(hour => not clue.is_known_at(hour)) is some(hour) {
-    count = hours.count(it => it == hour)
-    hint.say("At {hour.name}, {count} of its spots would be beside a skater.")
+    hint.say(@beside_skaters(clue, hour))
     hint.mention(hour)
   }
 
@@ -144,6 +143,13 @@ fn Position.needs(self, clue: Clue) -> Text {
   need = @known.need_of(clue)
   more = if need < clue.count { "more " } else { "" }
   "{clue_name(clue)} needs {need.with_noun("{more}skater", "{more}skaters")}"
+}
+
+// The disk bends a line, so its spots are named. The whole rink would have too many to list.
+fn Position.beside_skaters(self, clue: Clue, hour: Hour) -> Text {
+  places = @board.places_beside_skaters(clue.spots, hour)
+  names = if clue.source is :total { "" } else { " ({listed(places.map(place_name))})" }
+  "At {hour.name}, {places.size} of its spots{names} would be beside a skater."
 }
 
 fn ringed(count: Int) -> Text {

@@ -86,6 +86,17 @@ test "a spot beside two skaters counts once, and a meeting at another hour doesn
   expect text.contains("At midnight, 4 of its spots (B2, D2, F2 and B8) would be beside a skater.")
 }
 
+// At noon the skaters are on D3 and E2, and both are beside D2 and E3.
+test "the whole rink's spots that are beside a skater are counted, and not named" {
+  puzzle = generate(:pond, 1)
+  var board = Board(:pond)
+  for name in ["C2", "E2"] { board.mark(spot(name), :skater) }
+  board.mark(spot("E1"), :maybe_skater)
+  position = Position { clues: puzzle.clues, board, known: Knowledge.from_board(board) }
+  expect position.beside_skaters(Clue.noted(:pond, :total, puzzle.answer), :noon)
+    == "At noon, 5 of its spots would be beside a skater."
+}
+
 test "a hint about crowding names each hour at which it would happen" {
   expect walkthrough(:cove, 2)[3].text
     == "Row 3 at dawn needs 2 skaters, and has 3 open spots."
