@@ -1,10 +1,21 @@
 // Steps for page tests. They work out for themselves where things should be on the canvas.
-import test_tabs { BrowserTab, css, open_tab, wait }
+import test_tabs { BrowserTab, css, open_blank_tab, open_tab, wait }
 
 pub fn ice() -> Text { css("#ice") }
 
 pub fn open_game() -> BrowserTab {
   tab = open_tab("/")
+  tab.set_frame_rate(2)
+  tab
+}
+
+// Opens the page on a save of one puzzle. Its marks are given row by row, with spaces between.
+pub fn open_saved_game(rink: Str, number: Int, rows: Str) -> BrowserTab {
+  marks = rows.replace(" ", "")
+  entry = "\{\"rink\":\"{rink}\",\"number\":{number},\"marks\":\"{marks}\"\}"
+  tab = open_blank_tab()
+  tab.store(:local, "logbook", "\{\"entries\":[{entry}]\}")
+  tab.visit("/")
   tab.set_frame_rate(2)
   tab
 }

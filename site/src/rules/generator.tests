@@ -30,13 +30,40 @@ test "every sign tells the truth, and every hour has some that are smudged and s
   }
 }
 
+// The answer, and then the signs of each hour.
+fn written_out(rink: Rink, number: Int) -> List<Text> {
+  puzzle = generate(rink, number)
+  [picture(puzzle), Hour.all.map(hour => signs_at(puzzle, hour)).join(" | ")]
+}
+
 // Saved marks are kept by rink and number, so a change here would spoil people's games.
-test "the puzzles don't change" {
-  pond = generate(:pond, 1)
-  expect picture(pond) == ".S.S. ....S ...S. ..S.. ....S"
-  expect Hour.all.map(hour => signs_at(pond, hour))
-    == ["-1--- -1--2", "-1--1 ---1-", "221-- -----", "-2-0- 0----"]
-  expect signs_at(generate(:cove, 1), :dawn) == "12---- ---01-"
-  expect signs_at(generate(:lake, 1), :dawn) == "----22- 2---2--"
-  expect signs_at(generate(:fjord, 1), :dawn) == "---130-- --2-3---"
+test "the first and last puzzles of each rink don't change" {
+  expect written_out(:pond, 1)
+    == [".S.S. ....S ...S. ..S.. ....S", "-1--- -1--2 | -1--1 ---1- | 221-- ----- | -2-0- 0----"]
+  expect written_out(:pond, 9999)
+    == ["S..S. ..... ...S. ..S.S ...S.", "2---1 -0--- | --1-1 --1-- | -1--- -1-21 | 21-1- -----"]
+  expect written_out(:cove, 1) == [
+    ".S.... S....S ..S... .S..S. ..S... .S...S",
+    "12---- ---01- | 1---12 1----- | -321-- ---2-- | 1---12 --1---",
+  ]
+  expect written_out(:cove, 9999) == [
+    "S...S. ..S... ...... .S..S. S....S .S..S.",
+    "-1-2-- -21--- | -1-0-2 2----- | -----2 -2--31 | ---132 2-----",
+  ]
+  expect written_out(:lake, 1) == [
+    "S....S. ......S .S..S.. ......S ...S.S. ....S.S S....S.",
+    "----22- 2---2-- | ------2 -12---3 | ---121- -----3- | -2--02- ---0---",
+  ]
+  expect written_out(:lake, 9999) == [
+    "...S.S. ....... .S.S.S. ......S .S...S. S...S.S .....S.",
+    "------- --02-42 | -----4- -1--32- | ------- 121---2 | 2-12--- --3----",
+  ]
+  expect written_out(:fjord, 1) == [
+    ".S.S.S.. ....S..S S..S..S. .....S.. ..S.S.S. ........ ...S.... ..S.S.S.",
+    "---130-- --2-3--- | 3-2-2-2- -----3-- | ----12-3 -3------ | --2--10- -2----2-",
+  ]
+  expect written_out(:fjord, 9999) == [
+    "S.S....S ....S... ..S..S.S ....S... ..S..... .....S.. S.S.S..S .S....S.",
+    "---1--4- --4-3--- | ----32-- 2------3 | -2-1---- -----3-3 | -0-303-- --------",
+  ]
 }

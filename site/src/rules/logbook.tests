@@ -14,6 +14,20 @@ test "every mark and note comes back from a save" (rink: Rink, marks: List<(Spot
   expect json.decode<Logbook>(json.encode(logbook)).board_for(rink, 7) == board
 }
 
+// A round trip would still pass if the symbols or their order changed, but old saves would be lost.
+test "a save's text doesn't change" {
+  text =
+    `{"entries":[{"rink":"pond","number":7,"marks":".S...X.......s..........x","was_solved":true}]}`
+  var board = Board(:pond), logbook = Logbook()
+  board.mark(spot("B1"), :skater)
+  board.mark(spot("A2"), :cross)
+  board.mark(spot("D3"), :maybe_skater)
+  board.mark(spot("E5"), :maybe_cross)
+  logbook.note_marks(7, board, true)
+  expect json.encode(logbook) == text
+  expect json.decode<Logbook>(text).board_for(:pond, 7) == board
+}
+
 test "a save that has been tampered with gives a lawful board" {
   logbook = Logbook { entries: [Entry { rink: :pond, number: 1, marks: "SS?S" }] }
   expect logbook.board_for(:pond, 1).skaters() == spots("A1 D1")

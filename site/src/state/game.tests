@@ -1,5 +1,5 @@
 import test_tabs { wait }
-import ../helpers { drawn_notes, drawn_skaters, ice, message, open_game, tap }
+import ../helpers { drawn_notes, drawn_skaters, ice, message, open_game, open_saved_game, tap }
 
 with test_tabs
 
@@ -53,6 +53,19 @@ test "each puzzle keeps its own marks, through a reload too" {
   expect tab.name_of(ice()) == "The ice at dawn. Row 1: 2. Row 2: 3. Row 3: 2. Column B: 2."
   tab.click("Pond 5×5")
   expect tab.is_visible("No. 1") and drawn_skaters(tab) == "A1 C3"
+}
+
+// The other tests that pin puzzles run native code. This one runs the page's own JavaScript.
+test "a saved answer to a rink's last puzzle still solves it, and no puzzle follows" {
+  (rink, answer) = each(
+    ("pond", "S..S. ..... ...S. ..S.S ...S."),
+    ("cove", "S...S. ..S... ...... .S..S. S....S .S..S."),
+    ("lake", "...S.S. ....... .S.S.S. ......S .S...S. S...S.S .....S."),
+    ("fjord", "S.S....S ....S... ..S..S.S ....S... ..S..... .....S.. S.S.S..S .S....S."),
+  )
+  tab = open_saved_game(rink, 9999, answer)
+  expect tab.is_visible("No. 9999") and message(tab)[0] == "Solved! Light the lanterns"
+  expect tab.is_disabled("Next puzzle") and not tab.is_visible("Play another")
 }
 
 test "a hint doesn't outlive its puzzle" {
