@@ -2,7 +2,7 @@
 // here trusts them: for each spot in turn, it tries the opposite and has to reach a contradiction.
 import ./clue { Clue, Seating, answers }
 import ./grid { Spot }
-import ./knowledge { Fact, Knowledge }
+import ./knowledge { Knowledge, agrees }
 import ./rink { Rink }
 import ./solver { Step }
 
@@ -65,15 +65,7 @@ fn is_contradictory(rink: Rink, clues: [Clue], known: Knowledge) -> Bool {
   claim if result { has_no_answer(rink, clues, known) }
 
   for clue in clues {
-    if known.standing_of(clue) == :broken {
-      prove every seating: Seating {
-        if agrees(known, seating) { not clue.holds_for(seating) }
-      } by {
-        count_is_bounded(known, seating, clue.spots)
-      }
-
-      return true
-    }
+    if known.standing_of(clue) == :broken { return true }
   }
 
   not rink.stay_apart(rink.spots().filter(spot => known.at(spot) == :taken))
@@ -84,22 +76,8 @@ fn supposing(take known: Knowledge, spot: Spot, is_seated: Bool) -> Knowledge {
   known
 }
 
-spec fn agrees(known: Knowledge, seating: Seating) -> Bool {
-  every spot: Spot {
-    known.at(spot) != if seating.at(spot) { Fact.empty } else { Fact.taken }
-  }
-}
-
 spec fn has_no_answer(rink: Rink, clues: [Clue], known: Knowledge) -> Bool {
   every seating: Seating {
     not (agrees(known, seating) and answers(rink, clues, seating))
-  }
-}
-
-proof fn count_is_bounded(known: Knowledge, seating: Seating, spots: [Spot]) {
-  claim if agrees(known, seating) {
-    spots.count(spot => known.at(spot) == :taken)
-      <= spots.count(spot => seating.at(spot))
-      <= spots.count(spot => known.at(spot) != :empty)
   }
 }
