@@ -1,5 +1,5 @@
 // The counts that a puzzle gives, and what it takes to satisfy them.
-import ./grid { Grid, Spot }
+import ./grid { Grid, Spot, are_distinct }
 import ./hour { Hour }
 import ./rink { Line, Rink }
 
@@ -10,7 +10,11 @@ pub type Seating = Grid<Bool>
 pub type Source = sign(hour: Hour, line: Line) | total
 
 pub fn Source.spots_on(self, rink: Rink) -> List<Spot> {
-  claim every spot in result { rink.has(spot) }
+  claim are_distinct(result)
+  claim every spot: Spot {
+    result.has(spot)
+      == (rink.has(spot) and if self is :sign(hour, line) { line.has(rink.place_of(spot, hour)) })
+  }
 
   match self {
     :sign(hour, line) => rink.spots_in(line, hour)

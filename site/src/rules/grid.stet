@@ -14,6 +14,12 @@ pub fn Spot.shares_side(self, other: Spot) -> Bool {
     or (@column == other.column and (@row - other.row).abs() == 1)
 }
 
+pub spec fn are_distinct(spots: [Spot]) -> Bool {
+  every later in 0..spots.size {
+    every earlier in 0..later { spots[earlier] != spots[later] }
+  }
+}
+
 // Every grid has room for the largest rink, so no spot is ever out of range.
 pub type Grid<T> { rows: [[T; largest_side]; largest_side] }
 

@@ -65,7 +65,13 @@ pub fn Puzzle.sign(self, hour: Hour, line: Line) -> Clue? {
   @clues.first_where(clue => clue.source == :sign(hour, line))
 }
 
-pub fn Puzzle.skater_count(self) -> Int { @rink.spots().count(spot => @answer.at(spot)) }
+pub fn Puzzle.skater_count(self) -> Int {
+  claim every clue in @clues {
+    if clue.source is :total { result == clue.count }
+  }
+
+  @rink.spots().count(spot => @answer.at(spot))
+}
 
 pub fn Puzzle.is_solved_by(self, board: Board) -> Bool {
   @rink.spots().all(spot => (board.marks.at(spot) == :skater) == @answer.at(spot))

@@ -3,7 +3,7 @@
 // A *spot* is a piece of ice, which is named for where it lies at dawn. A *place* is a row and a
 // column as they're seen from the shore. On the fixed ice, the two are always the same.
 import json { Json }
-import ./grid { Coordinate, Spot }
+import ./grid { Coordinate, Spot, are_distinct }
 import ./hour { Hour }
 
 // Each diameter is chosen so that the saw passes about midway between two rings of spots.
@@ -29,9 +29,7 @@ pub fn Rink.has(self, spot: Spot) -> Bool { spot.row < @side and spot.column < @
 
 pub fn Rink.spots(self) -> List<Spot> {
   claim every spot: Spot { result.has(spot) == @has(spot) }
-  claim every later in 0..result.size {
-    every earlier in 0..later { result[earlier] != result[later] }
-  }
+  claim are_distinct(result)
 
   var spots = List<Spot>()
   for row in 0..@side {
@@ -50,6 +48,9 @@ pub fn Rink.spots(self) -> List<Spot> {
 }
 
 pub fn Rink.lines(self) -> List<Line> {
+  claim result.size == 2 * @side
+  claim every at in 0..@side { result[at] == :row(at) and result[@side + at] == :column(at) }
+
   List.filled_by(@side, row => Line.row(row)) + List.filled_by(@side, column => Line.column(column))
 }
 
@@ -83,6 +84,8 @@ pub fn Rink.spots_in(self, line: Line, hour: Hour) -> List<Spot> {
   claim every spot: Spot {
     result.has(spot) == (@has(spot) and line.has(@place_of(spot, hour)))
   }
+
+  claim are_distinct(result)
 
   @spots().filter(spot => line.has(@place_of(spot, hour)))
 }

@@ -1,6 +1,9 @@
 // What the signs along the shore show.
+import ./board { Board }
 import ./hour { Hour }
-import ./knowledge { Knowledge, Standing }
+import ./knowledge {
+  Knowledge, Standing, count_is_bounded, marks_agree, right_marks_never_close_a_skaters_spot,
+}
 import ./puzzle { Puzzle }
 import ./rink { Line }
 import ./wording { capitalized, line_name }
@@ -14,15 +17,31 @@ pub data Sign {
 }
 
 pub fn signs_at(puzzle: Puzzle, known: Knowledge, hour: Hour) -> List<Sign> {
-  puzzle.rink.lines().map(line => {
-    clue = puzzle.sign(hour, line) else return Sign { line }
-    Sign {
-      line,
-      count: clue.count,
-      standing: known.standing_of(clue),
-      has_open_spots: not known.open_in(clue).is_empty(),
-    }
-  })
+  claim result.map(sign => sign.line) == puzzle.rink.lines()
+  claim every sign in result { sign == sign_on(sign.line, puzzle, known, hour) }
+
+  puzzle.rink.lines().map(line => sign_on(line, puzzle, known, hour))
+}
+
+fn sign_on(line: Line, puzzle: Puzzle, known: Knowledge, hour: Hour) -> Sign {
+  spec spots = puzzle.rink.spots_in(line, hour)
+  spec wanted = spots.count(spot => puzzle.answer.at(spot))
+  spec seated = spots.count(spot => known.at(spot) == :taken)
+  spec open = spots.count(spot => known.at(spot) == :open)
+  spec is_legible = any clue in puzzle.clues { clue.source == :sign(hour, line) }
+  claim result.line == line
+  claim if is_legible { result.count == some(wanted) } else { result.count is none }
+  claim (result.standing == :met) == (is_legible and seated == wanted)
+  claim (result.standing == :broken) == (is_legible and not (seated <= wanted <= seated + open))
+  claim result.has_open_spots == (is_legible and open > 0)
+
+  clue = puzzle.sign(hour, line) else return Sign { line }
+  Sign {
+    line,
+    count: clue.count,
+    standing: known.standing_of(clue),
+    has_open_spots: not known.open_in(clue).is_empty(),
+  }
 }
 
 // The legible signs in words, for someone who can't see the canvas.
@@ -33,4 +52,23 @@ pub fn read_aloud(signs: [Sign]) -> Text {
   })
 
   sentences.join(" ")
+}
+
+pub proof fn right_marks_never_break_a_sign(puzzle: Puzzle, board: Board, hour: Hour, line: Line) {
+  require board.rink == puzzle.rink and marks_agree(board, puzzle.answer)
+  claim sign_on(line, puzzle, Knowledge.from_board(board), hour).standing != :broken
+
+  right_marks_never_close_a_skaters_spot(board, puzzle.answer)
+  count_is_bounded(Knowledge.from_board(board), puzzle.answer, puzzle.rink.spots_in(line, hour))
+}
+
+pub proof fn a_win_meets_every_sign(puzzle: Puzzle, board: Board, hour: Hour, line: Line) {
+  require board.rink == puzzle.rink and puzzle.is_solved_by(board)
+
+  spec known = Knowledge.from_board(board)
+  spec sign = sign_on(line, puzzle, known, hour)
+  claim sign.count is none or sign.standing == :met
+
+  spots = puzzle.rink.spots_in(line, hour)
+  count_same(spots, spot => known.at(spot) == :taken, spot => puzzle.answer.at(spot))
 }
