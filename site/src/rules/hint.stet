@@ -3,7 +3,7 @@ import ./board { Board, Mark }
 import ./clue { Clue }
 import ./grid { Spot }
 import ./hour { Hour }
-import ./knowledge { Knowledge }
+import ./knowledge { Knowledge, fact_on, marks_agree, right_marks_never_close_a_skaters_spot }
 import ./puzzle { Puzzle }
 import ./solver { Solver, Step }
 import ./wording { capitalized, clue_name, listed, place_name }
@@ -18,14 +18,45 @@ pub data Hint {
 
 // Gives none once the puzzle is solved. Mistakes come first, since nothing sound follows from one.
 pub fn hint_for(puzzle: Puzzle, board: Board) -> Hint? {
+  require board.rink == puzzle.rink
+  claim if puzzle.is_solved_by(board) {
+    result is none
+  } else if marks_agree(board, puzzle.answer) {
+    if result is some(hint) { adds_right_marks(hint, puzzle, board) }
+  } else {
+    result is some(hint) and removes_a_wrong_mark(hint, puzzle, board)
+  }
+
   if puzzle.is_solved_by(board) { return none }
   if mistake_on(puzzle, board) is some(hint) { return hint }
   known = Knowledge.from_board(board)
+  proof right_marks_never_close_a_skaters_spot(board, puzzle.answer)
   step = try Solver(puzzle.rink).next_step(puzzle.clues, known)
   var hint = Position { clues: puzzle.clues, board, known }.explain(step)
-  for spot in step.taken { hint.changes.push((spot, :skater)) }
-  for spot in step.empty { hint.changes.push((spot, :cross)) }
+  hint.changes =
+    step.taken.map(spot => (spot, Mark.skater)) + step.empty.map(spot => (spot, Mark.cross))
   hint
+}
+
+pub spec fn adds_right_marks(hint: Hint, puzzle: Puzzle, board: Board) -> Bool {
+  hint.changes.size > 0 and every change in hint.changes {
+    (spot, mark) = change
+    puzzle.rink.has(spot)
+      and fact_on(board, spot) == :open
+      and mark == if puzzle.answer.at(spot) { Mark.skater } else { Mark.cross }
+  }
+}
+
+pub spec fn removes_a_wrong_mark(hint: Hint, puzzle: Puzzle, board: Board) -> Bool {
+  hint.changes is [(spot, :blank)]
+    and board.marks.at(spot) == if puzzle.answer.at(spot) { Mark.cross } else { Mark.skater }
+}
+
+// So a hint can always be followed, in whatever order its marks are made.
+pub proof fn a_right_skater_is_never_refused(puzzle: Puzzle, board: Board, spot: Spot) {
+  require board.rink == puzzle.rink and marks_agree(board, puzzle.answer)
+  require puzzle.rink.has(spot) and puzzle.answer.at(spot)
+  claim board.collision_at(spot) is none
 }
 
 fn mistake_on(puzzle: Puzzle, board: Board) -> Hint? {
