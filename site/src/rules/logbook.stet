@@ -1,6 +1,7 @@
 // What's kept between visits: the marks on each puzzle, and which have been solved.
 import json { Json }
 import ./board { Board, Mark }
+import ./grid { Spot }
 import ./rink { Rink }
 
 pub type PuzzleNumber = Int where 1 <= it <= 9999
@@ -36,9 +37,26 @@ pub fn Logbook.solved_count(self, rink: Rink) -> Int {
 
 // The marks are made again one by one, so not even a save that was edited by hand can break a rule.
 pub fn Logbook.board_for(self, rink: Rink, number: PuzzleNumber) -> Board {
+  claim result.rink == rink and result.hour == :dawn
+  claim every saved: Board {
+    if saved.rink == rink and spells(@entry_for(rink, number).marks, saved) {
+      every spot: Spot { result.marks.at(spot) == saved.marks.at(spot) }
+    }
+  }
+
   symbols = @entry_for(rink, number).marks
   var board = Board(rink)
   for index, spot in rink.spots() {
+    invariant board.rink == rink and board.hour == :dawn
+    invariant every saved: Board {
+      if saved.rink == rink and spells(symbols, saved) {
+        every it: Spot {
+          board.marks.at(it)
+            == if rink.spots()[..index].has(it) { saved.marks.at(it) } else { Mark.blank }
+        }
+      }
+    }
+
     mark = Mark.all.first_where(it => symbols.bytes.get(index) == symbol_for(it)[0]) else continue
     board.mark(spot, mark) catch _ { continue }
   }
@@ -47,12 +65,21 @@ pub fn Logbook.board_for(self, rink: Rink, number: PuzzleNumber) -> Board {
 }
 
 pub fn Logbook.note_opened(edit self, rink: Rink, number: PuzzleNumber) {
+  claim @entry_for(rink, number) == old @entry_for(rink, number)
+  claim @keeps_other_work(old self, rink, number)
+
   @put(@entry_for(rink, number))
 }
 
 pub fn Logbook.note_marks(edit self, number: PuzzleNumber, board: Board, is_solved: Bool) {
+  claim @entry_for(board.rink, number).was_solved
+    == (is_solved or old @entry_for(board.rink, number).was_solved)
+  claim spells(@entry_for(board.rink, number).marks, board)
+  claim @keeps_other_work(old self, board.rink, number)
+
   var entry = @entry_for(board.rink, number)
   symbols = board.rink.spots().map(spot => symbol_for(board.marks.at(spot)))
+  proof joining_keeps_each_symbol(symbols)
   entry.marks = if board.is_blank() { "" } else { symbols.join("") }
   if is_solved { entry.was_solved = true }
   @put(entry)
@@ -62,12 +89,45 @@ fn Logbook.entry_for(self, rink: Rink, number: PuzzleNumber) -> Entry {
   @entries.first_where(it => it.rink == rink and it.number == number) else Entry { rink, number }
 }
 
+// Whether every other puzzle that had marks, or had been solved, is just as it was.
+pub spec fn Logbook.keeps_other_work(
+  self,
+  before: Logbook,
+  rink: Rink,
+  number: PuzzleNumber,
+) -> Bool {
+  every other_rink: Rink {
+    every other_number: PuzzleNumber {
+      entry = before.entry_for(other_rink, other_number)
+      if (other_rink, other_number) != (rink, number) and (entry.was_solved or entry.marks != "") {
+        @entry_for(other_rink, other_number) == entry
+      }
+    }
+  }
+}
+
+// Whether a save's symbols are those of a board's marks.
+pub spec fn spells(symbols: Str, board: Board) -> Bool {
+  every index, spot in board.rink.spots() {
+    (symbols.bytes.get(index) else '.') == symbol_for(board.marks.at(spot))[0]
+  }
+}
+
 // This also drops the rink's untouched puzzles, so that leafing through them doesn't fill the book.
 fn Logbook.put(edit self, take entry: Entry) {
+  claim @entry_for(entry.rink, entry.number) == entry
+  claim @keeps_other_work(old self, entry.rink, entry.number)
+
   @entries.retain(it => {
     is_worth_keeping = it.was_solved or not it.marks.is_empty()
     it.rink != entry.rink or (it.number != entry.number and is_worth_keeping)
   })
 
   @entries.push(entry)
+}
+
+proof fn joining_keeps_each_symbol(symbols: [Str]) {
+  require every symbol in symbols { symbol.size == 1 }
+  claim symbols.join("").size == symbols.size
+  claim every index, symbol in symbols { symbols.join("")[index] == symbol[0] }
 }
