@@ -1,5 +1,5 @@
 // The player's marks, and the hour that the disk is turned to.
-import ./grid { Grid, Spot }
+import ./grid { Grid, Spot, are_distinct }
 import ./hour { Hour }
 import ./rink { Rink }
 
@@ -61,6 +61,14 @@ pub fn Board.collision_at(self, spot: Spot) -> Collision? {
 
 // The places where any of these spots is beside a skater at this hour, in reading order.
 pub fn Board.places_beside_skaters(self, spots: [Spot], hour: Hour) -> List<Spot> {
+  claim are_distinct(result)
+  claim every place: Spot {
+    result.has(place)
+      == (@rink.has(place) and spots.has(@rink.spot_at(place, hour)) and any skater: Spot {
+        @marks.at(skater) == :skater and place.shares_side(@rink.place_of(skater, hour))
+      })
+  }
+
   skaters = @skaters()
   @rink.spots().filter(place => {
     spot = @rink.spot_at(place, hour)

@@ -91,6 +91,10 @@ pub fn Rink.spots_in(self, line: Line, hour: Hour) -> List<Spot> {
 }
 
 pub fn Rink.meet_at(self, a: Spot, b: Spot, hour: Hour) -> Bool {
+  spec here = @place_of(a, hour)
+  spec there = @place_of(b, hour)
+  claim result == ((here.row - there.row).abs() + (here.column - there.column).abs() == 1)
+
   @place_of(a, hour).shares_side(@place_of(b, hour))
 }
 
@@ -115,4 +119,16 @@ pub proof fn each_hour_is_a_quarter_turn_on(rink: Rink, spot: Spot, hour: Hour) 
 pub proof fn no_spot_is_lost(rink: Rink, spot: Spot, hour: Hour) {
   claim rink.spot_at(rink.place_of(spot, hour), hour) == spot
   claim rink.is_on_disk(rink.place_of(spot, hour)) == rink.is_on_disk(spot)
+}
+
+// The two lemmas above would hold for a disk that stood still, or turned the other way.
+pub proof fn only_the_disk_turns_and_clockwise(rink: Rink, spot: Spot, hour: Hour) {
+  spec turned = rink.turned(spot)
+  claim rink.place_of(spot, :dawn) == spot
+  claim if rink.is_on_disk(spot) {
+    // What was this far from the left and the top is now as far from the top and the right.
+    turned.row == spot.column and rink.side - 1 - turned.column == spot.row
+  } else {
+    rink.place_of(spot, hour) == spot
+  }
 }

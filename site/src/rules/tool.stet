@@ -18,3 +18,12 @@ pub table mark_after(tool: Tool, before: Mark) -> Mark {
   :pencil | :maybe_cross  => :blank
   :pencil | _             => before
 }
+
+pub proof fn a_pencil_only_touches_notes(before: Mark) {
+  spec after = mark_after(:pencil, before)
+  claim if before is :skater | :cross {
+    after == before
+  } else {
+    after != before and after is not (:skater | :cross)
+  }
+}
