@@ -87,6 +87,8 @@ pub fn tap(tab: BrowserTab, places: Str, side: F64 = 5.0) {
 pub fn message(tab: BrowserTab) -> List<Text> { tab.texts(css(".message h2, .message p")) }
 
 pub const coats = ["#e2484d", "#14a08a", "#f29a1f", "#8f55e0", "#e8559f", "#2f7df0", "#5fa828"]
+pub const cross_colors = ["#2c3c6c", "#17446c", "#2b2460", "#cfe2ff"]
+pub const swept_colors = ["#fffbf8", "#ffffff", "#fff0ee", "#7ba3d6"]
 
 // The places on the pond that have one of these colors, at a pixel this far right of their middle.
 pub fn places_colored(tab: BrowserTab, colors: [Str], right: F64 = 0.0) -> Text {
@@ -106,15 +108,11 @@ pub fn places_colored(tab: BrowserTab, colors: [Str], right: F64 = 0.0) -> Text 
 
 pub fn drawn_skaters(tab: BrowserTab) -> Text { places_colored(tab, coats) }
 
-pub fn drawn_crosses(tab: BrowserTab) -> Text {
-  places_colored(tab, ["#2c3c6c", "#17446c", "#2b2460", "#cfe2ff"])
-}
+pub fn drawn_crosses(tab: BrowserTab) -> Text { places_colored(tab, cross_colors) }
 
 pub fn drawn_notes(tab: BrowserTab) -> Text { places_colored(tab, ["#fff0b8"], right: 0.11) }
 
-pub fn drawn_open_spots(tab: BrowserTab) -> Text {
-  places_colored(tab, ["#fffbf8", "#ffffff", "#fff0ee", "#7ba3d6"])
-}
+pub fn drawn_open_spots(tab: BrowserTab) -> Text { places_colored(tab, swept_colors) }
 
 pub fn drawn_rings(tab: BrowserTab, ring_color: Str) -> Text {
   places_colored(tab, [ring_color], right: 0.42)
