@@ -144,3 +144,108 @@ test "the disk is drawn under just the spots that it carries" {
   expect rink.spots().filter(it => chart.hex(F64(it.column) + 0.14, F64(it.row)) == "#3b5492")
     == carried
 }
+
+// No line has room for more than four skaters.
+const numeral_shapes = """
+  .###.  ###..  ####.  ####.  ..##.
+  ##.##  .##..  ...##  ...##  ..##.
+  ##.##  .##..  ...##  ...##  .#.#.
+  ##.##  .##..  ..##.  .###.  #..#.
+  ##.##  .##..  .##..  ...##  #####
+  ##.##  .##..  ##...  ...##  #####
+  .###.  #####  #####  ####.  ...#.
+  """
+
+// Reads a numeral as the shape that it's most like, which doesn't depend on just how a font has it.
+fn Sheet.numeral(self, x: F64, y: F64, size: F64) -> Text {
+  face = @color(x - 0.48 * size, y)
+  var ink = List<(Int, Int)>()
+  for down in -6..=6 {
+    for across in -5..=5 {
+      seen = @color(x + F64(across) * size / 15.0, y + F64(down) * size / 15.0)
+      if contrast(seen, face) > 200 { ink.push((across, down)) }
+    }
+  }
+
+  if ink.is_empty() { return "?" }
+  closest = [0, 1, 2, 3, 4].min_by(count => unlikeness(ink, count)) else panic("there are five")
+  "{closest}"
+}
+
+// At how many points some ink differs from a numeral that's stretched to the same size.
+fn unlikeness(ink: [(Int, Int)], count: Int) -> Int {
+  shape = numeral_shapes.lines().map(line => line.words().list()[count])
+  (xs, ys) = (ink.map(it => it.0).sorted(), ink.map(it => it.1).sorted())
+  (width, height) = (xs[ink.size - 1] - xs[0] + 1, ys[ink.size - 1] - ys[0] + 1)
+  var differences = 0
+  for y in 0..height {
+    for x in 0..width {
+      is_inked = shape[(2 * y + 1) * 7 / (2 * height)][(2 * x + 1) * 5 / (2 * width)] == '#'
+      if is_inked != ink.has((xs[0] + x, ys[0] + y)) { differences += 1 }
+    }
+  }
+
+  differences
+}
+
+fn standing_shown(face: Str, hour: Hour) -> Text {
+  if face == ["#ffab9e", "#ffd95e", "#cfa6ff", "#7fe6c8"][Int(hour)] { return "o" }
+  match face {
+    "#f2f7f4" | "#222e5c" => "+"
+    "#c81e3a" => "!"
+    else => "-"
+  }
+}
+
+// The numerals and the standings of signs that are this far from the first row or column.
+fn Sheet.signs(self, hour: Hour, distance: F64, size: F64) -> List<Text> {
+  var numerals = "", standings = ""
+  for index in 0..2 * @side {
+    (x, y) = if index < @side { (-distance, F64(index)) } else { (F64(index - @side), -distance) }
+    gap = if index == @side { " " } else { "" }
+    standing = standing_shown(@hex(x - 0.48 * size, y), hour)
+    standings.add(gap + standing)
+    numerals.add(gap + if standing == "-" { "-" } else { @numeral(x, y, size) })
+  }
+
+  [numerals, standings]
+}
+
+// The signs in each of those games: the rows' and then the columns', for each hour. Under each
+// numeral, + is met, ! is broken and o is neither.
+const signs_of_days = [
+  [
+    "2---1 -0--- | --1-1 --1-- | -1--- -1-21 | 21-1- -----",
+    "o---+ -+--- | --+-+ --o-- | -o--- -o-o+ | oo-o- -----",
+  ],
+  [
+    "-1-2-- -21--- | -1-0-2 2----- | -----2 -2--31 | ---132 2-----",
+    "-+-o-- -o+--- | -o-+-o o----- | -----o -o--o+ | ---+oo o-----",
+  ],
+  [
+    "------- --02-42 | -----4- -1--32- | ------- 121---2 | 2-12--- --3----",
+    "------- --!o-!o | -----!- -o--oo- | ------- ooo---o | o-oo--- --o----",
+  ],
+  [
+    "---1--4- --4-3--- | ----32-- 2------3 | -2-1---- -----3-3 | -0-303-- --------",
+    "---+--o- --o-o--- | ----oo-- o------o | -o-!---- -----o-o | -+-o+o-- --------",
+  ],
+]
+
+test "the shore and the charts show each sign's numeral, and whether it's met or broken" {
+  set_time_limit(120s)
+  rink = each(Rink.all)
+  tab = open_sharp(rink, rows_at(days[Int(rink)], :dawn).replace("o", "."))
+  for hour in Hour.all {
+    expected = signs_of_days[Int(rink)].map(day => "{day.split_text(" | ").list()[Int(hour)]}")
+    expect ice_sheet(tab, rink, hour).signs(hour, 1.25, 0.44) == expected
+    expect chart_sheet(tab, rink, hour).signs(hour, 1.12, 0.7) == expected
+  }
+}
+
+test "a chart dims a sign that has nothing more to tell, and keeps its numeral" {
+  tab = open_sharp(:pond, "S..S.")
+  wait(1s)
+  chart = chart_sheet(tab, :pond, :dawn)
+  expect chart.hex(-1.45, 0.0) == "#222e5c" and chart.numeral(-1.12, 0.0, 0.7) == "2"
+}
