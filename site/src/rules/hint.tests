@@ -53,6 +53,18 @@ test "a wrong skater or cross is pointed out first, and a wrong pencil note isn'
   expect hint_for(puzzle, board)?.changes == [(spot("D1"), Mark.blank)]
 }
 
+test "no pencil note changes a hint" (rink: Rink, notes: List<(Spot, Bool)>) {
+  set_time_limit(120s)
+  puzzle = generate(rink, 2)
+  var board = Board(rink)
+  for (each, is_skater) in notes.filter(it => rink.has(it.0)) {
+    board.mark(each, if is_skater { :maybe_skater } else { :maybe_cross })
+  }
+
+  var plain = Board(rink)
+  expect follow_hints(puzzle, edit board) == follow_hints(puzzle, edit plain)
+}
+
 test "a hint about one count says how it ties in with other hours" {
   hints = walkthrough(:pond, 1)
   expect hints[0].text

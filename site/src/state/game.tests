@@ -85,6 +85,21 @@ test "two tabs share their marks, and neither can undo the other's" {
   expect drawn_skaters(first) == "A1 E5" and first.is_disabled("Undo")
 }
 
+test "two tabs on different puzzles keep their own moves, and neither loses the other's save" {
+  (first, second) = (open_game(), open_game())
+  second.click("Next puzzle")
+  for (tab, place) in [(first, "A1"), (second, "C3"), (first, "E5")] {
+    tap(tab, place)
+    wait(1s)
+  }
+
+  expect drawn_skaters(second) == "C3" and second.is_enabled("Undo")
+  second.reload()
+  expect second.is_visible("No. 1") and drawn_skaters(second) == "A1 E5"
+  second.click("Next puzzle")
+  expect drawn_skaters(second) == "C3"
+}
+
 test "the game goes on when nothing can be saved, or what was saved is nonsense" {
   tab = open_game()
   tab.store(:local, "logbook", "nonsense")

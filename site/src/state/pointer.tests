@@ -1,4 +1,4 @@
-import test_tabs { BrowserTab, wait }
+import test_tabs { BrowserTab, css, wait }
 import ../helpers { drawn_skaters, ice, open_game, pixel_of, point_to, tap }
 
 with test_tabs
@@ -49,4 +49,19 @@ test "a tap as a turn begins marks the spot that was drawn there" {
   tab.click("Turn")
   tap(tab, "B2")
   expect drawn_skaters(tab) == "D2"
+}
+
+test "on every rink, the pointer finds each place of a turned disk" {
+  set_time_limit(120s)
+  (button, side) = each(("Pond 5×5", 5), ("Cove 6×6", 6), ("Lake 7×7", 7), ("Fjord 8×8", 8))
+  tab = open_game()
+  tab.click(button)
+  tab.click("Noon")
+  wait(2s)
+  for letter in "ABCDEFGH"[..side].chars {
+    for row in 1..=side {
+      point_to(tab, "{letter}{row}", side: F64(side))
+      expect tab.texts(css("#cursor"))[0].starts_with("{letter}{row},")
+    }
+  }
 }

@@ -1,7 +1,7 @@
 import test_tabs { BrowserTab, css, wait }
 import ../helpers {
-  drawn_crosses, drawn_rings, drawn_skaters, ice, message, open_game, pixel, pixel_of, sign_middles,
-  tap,
+  drawn_crosses, drawn_rings, drawn_skaters, ice, message, open_game, open_saved_game, pixel,
+  pixel_of, sign_middles, tap,
 }
 
 with test_tabs
@@ -128,4 +128,15 @@ test "a tapped sign's line stays lit as the disk turns" {
   wait(2s)
   lit = ["A2", "B2", "B3", "D2", "D3", "D4", "E2"].filter(place => is_in_warm_band(tab, place))
   expect lit == ["A2", "D2", "D3", "D4", "E2"]
+}
+
+test "a solved puzzle takes no marks from a tap, a sign or a key, until it's cleared" {
+  tab = open_saved_game("pond", 1, ".S.S. ....S ...S. ..S.. ....S")
+  tap(tab, "A5")
+  for key in ["x", "p", "h", "m"] { tab.press(key) }
+  tap_sign(tab, 6)
+  expect message(tab)[0] == "Solved! Light the lanterns" and tab.is_disabled("Undo")
+  tab.click("Clear the ice")
+  tap(tab, "A5")
+  expect drawn_skaters(tab) == "A5"
 }
