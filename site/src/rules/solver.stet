@@ -40,19 +40,30 @@ pub fn Reason.clues(self) -> List<Clue> {
 
 // Making a puzzle solves it many times, so this works out just once which spots ever meet.
 pub type Solver { pub readonly rink: Rink, meetings: Grid<Grid<Bool>> }
-  claim every a: Spot {
-    every b: Spot {
-      if @meetings.at(a).at(b) { @rink.has(a) and @rink.has(b) and @rink.ever_meet(a, b) }
+  claim every spot: Spot { are_met_by(spot, @rink, @meetings.at(spot)) }
+
+spec fn are_met_by(spot: Spot, rink: Rink, others: Grid<Bool>) -> Bool {
+  every other: Spot {
+    if others.at(other) {
+      rink.has(spot) and rink.has(other) and rink.ever_meet(spot, other)
     }
   }
+}
 
 pub fn Solver.new(rink: Rink) -> Solver {
   claim result.rink == rink
 
   var meetings = Grid.filled(Grid.filled(false))
   for spot in rink.spots() {
+    invariant every it: Spot { are_met_by(it, rink, meetings.at(it)) }
+
     var met = Grid.filled(false)
-    for other in rink.spots() { met.set(other, rink.ever_meet(spot, other)) }
+    for other in rink.spots() {
+      invariant are_met_by(spot, rink, met)
+
+      met.set(other, rink.ever_meet(spot, other))
+    }
+
     meetings.set(spot, met)
   }
 
