@@ -103,7 +103,7 @@ pub proof fn right_marks_never_close_a_skaters_spot(board: Board, seating: Seati
   claim agrees(Knowledge.from_board(board), seating)
 }
 
-pub proof fn count_is_bounded(known: Knowledge, seating: Seating, spots: [Spot]) {
+proof fn count_is_bounded(known: Knowledge, seating: Seating, spots: [Spot]) {
   claim if agrees(known, seating) {
     spots.count(spot => known.at(spot) == :taken)
       <= spots.count(spot => seating.at(spot))

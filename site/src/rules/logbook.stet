@@ -47,7 +47,6 @@ pub fn Logbook.board_for(self, rink: Rink, number: PuzzleNumber) -> Board {
   symbols = @entry_for(rink, number).marks
   var board = Board(rink)
   for index, spot in rink.spots() {
-    invariant board.rink == rink and board.hour == :dawn
     invariant every saved: Board {
       if saved.rink == rink and spells(symbols, saved) {
         every it: Spot {

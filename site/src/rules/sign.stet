@@ -1,9 +1,7 @@
 // What the signs along the shore show.
 import ./board { Board }
 import ./hour { Hour }
-import ./knowledge {
-  Knowledge, Standing, count_is_bounded, marks_agree, right_marks_never_close_a_skaters_spot,
-}
+import ./knowledge { Knowledge, Standing, marks_agree, right_marks_never_close_a_skaters_spot }
 import ./puzzle { Puzzle }
 import ./rink { Line }
 import ./wording { capitalized, line_name }
@@ -59,7 +57,6 @@ pub proof fn right_marks_never_break_a_sign(puzzle: Puzzle, board: Board, hour: 
   claim sign_on(line, puzzle, Knowledge.from_board(board), hour).standing != :broken
 
   right_marks_never_close_a_skaters_spot(board, puzzle.answer)
-  count_is_bounded(Knowledge.from_board(board), puzzle.answer, puzzle.rink.spots_in(line, hour))
 }
 
 pub proof fn a_win_meets_every_sign(puzzle: Puzzle, board: Board, hour: Hour, line: Line) {

@@ -55,8 +55,6 @@ pub fn Solver.new(rink: Rink) -> Solver {
 
   var meetings = Grid.filled(Grid.filled(false))
   for spot in rink.spots() {
-    invariant every it: Spot { are_met_by(it, rink, meetings.at(it)) }
-
     var met = Grid.filled(false)
     for other in rink.spots() {
       invariant are_met_by(spot, rink, met)
@@ -197,7 +195,6 @@ fn by_comparing(gaps: [Gap]) -> Step? {
       empty = second.open.filter(spot => not first.open.has(spot))
       if taken.is_empty() and empty.is_empty() { continue }
       step = Step { reason: :compared(first.clue, second.clue), taken, empty }
-      proof count_same(second.open, spot => is_in_first.at(spot), spot => first.open.has(spot))
       prove every seating: Seating {
         if fills(seating, gaps) { step.is_true_of(seating) }
       } by {

@@ -68,7 +68,16 @@ fn is_contradictory(rink: Rink, clues: [Clue], known: Knowledge) -> Bool {
     if known.standing_of(clue) == :broken { return true }
   }
 
-  not rink.stay_apart(rink.spots().filter(spot => known.at(spot) == :taken))
+  skaters = rink.spots().filter(spot => known.at(spot) == :taken)
+
+  // If two of these meet, they do so in every seating that's left.
+  prove every seating: Seating {
+    if agrees(known, seating) {
+      every spot in skaters { rink.has(spot) and seating.at(spot) }
+    }
+  }
+
+  not rink.stay_apart(skaters)
 }
 
 fn supposing(take known: Knowledge, spot: Spot, is_seated: Bool) -> Knowledge {

@@ -28,7 +28,6 @@ proof fn split_by_knowledge(spots: [Spot], known: Knowledge, seating: Seating) {
     == spots.count(spot => seating.at(spot)) - spots.count(spot => known.at(spot) == :taken)
 }
 
-// The skaters on shared spots cancel out, so the first's own spots have to make up the difference.
 proof fn comparing_is_sound(first: [Spot], second: [Spot], seating: Seating) {
   require are_distinct(first) and are_distinct(second)
   require first.count(spot => seating.at(spot)) - second.count(spot => seating.at(spot))
@@ -36,6 +35,7 @@ proof fn comparing_is_sound(first: [Spot], second: [Spot], seating: Seating) {
   claim every spot in first { second.has(spot) or seating.at(spot) }
   claim every spot in second { first.has(spot) or not seating.at(spot) }
 
+  // The skaters on shared spots cancel out, so the first's own have to make up the difference.
   sharing_is_mutual(first, second, spot => seating.at(spot))
   sharing_is_mutual(first, second, spot => not seating.at(spot))
   split_by_sharing(first, second, seating)
