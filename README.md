@@ -11,30 +11,40 @@ There are four rinks, from 5×5 to 8×8, with 9,999 numbered puzzles each. The p
 
 It's written in Stet, whose web pages are experimental, and it has been tried only in Chromium. It needs Node 22.15 or later, and its page tests need Chromium.
 
-    stet run --watch    # serves the page
-    stet test           # runs the tests
-    stet prove          # proves the claims
-    stet release        # writes the site to site/dist
+    stet run --watch     # serves the page
+    stet test            # runs the tests
+    stet test --scripts  # also makes and checks all 39,996 puzzles
+    stet prove           # proves the claims
+    stet release         # writes the site to site/dist
 
 ## The rules that it keeps
 
 These are proved, in site/src/rules:
 
-- **A turn carries every mark and pencil note, and four quarter turns restore them exactly** (board.stet).
+- **A turn carries every mark and pencil note, and four quarter turns restore them exactly.** The disk turns clockwise, and the fixed ice stays put (board.stet, rink.stet).
 - **Skaters never share a side, in any of the four positions.** That holds for the player's marks as well as for the answer. A skater is refused just when they'd meet another at some hour, and a refusal changes nothing (board.stet, puzzle.stet).
 - **The clues need evidence from at least two positions.** For each hour, there's a wrong seating that has the right number of skaters, keeps them apart all day, and fits every sign of that hour (puzzle.stet).
 - **Each puzzle has exactly one answer,** and a board counts as solved just when its skaters fit every clue (uniqueness.stet, puzzle.stet).
+- **A blank spot shrinks to a dot just when a skater there would be refused.** While the player's marks are right, no spot of the answer does. Pencil notes make no difference to that, or to any sign (knowledge.stet).
+- **A legible sign has the number of the answer's skaters who are in its line at its hour.** It's met just when the player has that many there. It's broken just when they have more, or the open spots can't make up the rest. Right marks never break a sign, and a win meets them all (sign.stet, clue.stet).
+- **A hint's marks are right.** If any skater or cross is wrong, there's a hint, and it takes one of those off. Otherwise a hint marks at least one open spot, marks nothing else, agrees with the answer, and can't be refused (hint.stet, solver.stet).
+- **A pencil never makes or removes a skater or a cross** (tool.stet).
+- **The logbook gives back every mark and note that it was given.** Opening or marking one puzzle never loses another's marks, and a solved puzzle stays noted as solved (logbook.stet).
 
-The last two hold because every puzzle is checked as it's made, and thrown away if it fails. What's proved is that those checks let no bad puzzle through.
+Where those proofs stop:
+
+- That a puzzle has one answer and needs two positions is checked as each one is made, and it's thrown away if it fails. What's proved is that those checks let no bad puzzle through.
+- They're about the rules' values. That the page passes in the right ones, and draws and stores what comes back, is only tested. That a mark is inside its rink, and that a hint's board and puzzle are of one rink, is checked at run time.
+- A sign goes by counting alone. It isn't broken when its open spots are enough in number, but too close together to use.
 
 These are only tested:
 
-- The generator finds a puzzle that passes. That's tried on a sample of the numbers, and not on all of them.
-- The disk covers the spots that it should, and turns clockwise.
-- Hints are right, point out mistakes first, and reach the answer with no guessing.
-- Every number and place in a hint is what a player finds by counting on the ice, at the hour that it's said of.
-- Saving, undo, two tabs at once, and the mouse, touch and keys.
-- What's drawn. Page tests read the pond's skaters, crosses, notes, signs, hints and charts back from the canvas's pixels. The larger rinks' pictures, the charts' numerals and the scenery have only been looked at.
+- Every number gives a puzzle, and its answer and signs never change. test/every_puzzle.sh makes all 39,996 as native code, and compares each rink's with a digest. Page tests check the answer to No. 9999 of each rink in the browser too.
+- There's always a next hint, so no guessing is needed. That's tried on every puzzle from blank ice, and on a sample from other right marks. Every pond takes nothing but counting, and on a sample, pencil notes change no hint.
+- Every number and place in a hint's words is what a player finds by counting on the ice, at the hour that it's said of. That's tried on a sample.
+- The disk covers the spots that it should.
+- A save's text and the browser's storage, undo, two tabs at once, and the mouse, touch and keys.
+- What's drawn. For one game on each rink, page tests read the pixels of the ice and of the charts: the disk, and at all four hours every skater, cross, note, open spot and dot, and each sign's numeral and color. A hint's rings and bands are read on the pond alone. The letters and numbers that name the lines, and the scenery, have only been looked at.
 
 ## How hints count
 
@@ -50,11 +60,11 @@ These are only tested:
 - Pencil notes may go on any spot that has no skater or cross, and no sign or hint takes notice of them.
 - Turning isn't a move, so Undo leaves the disk where it is. A puzzle opens at dawn.
 - A solved puzzle takes no more marks until a move is undone or the ice is cleared, and it stays counted as solved.
-- Puzzles are made in the page, which pauses for a moment on the 8×8 rink. Saves refer to them by number, so a change to the generator or the solver can spoil saved games. A test pins the first puzzle of each rink.
+- Puzzles are made in the page, which pauses for a moment on the 8×8 rink. Saves refer to them by number, so a change to the generator or the solver can spoil saved games. Every puzzle is pinned, so if test/every_puzzle.sh reports a new digest, mend the change and not the digest.
 
 ## The code
 
-In site/src, `rules/` has the puzzle as plain values and functions, `state/` has the vars and the input, `draw/` paints the canvases, and `views/` has the markup.
+In site/src, `rules/` has the puzzle as plain values and functions, `state/` has the vars and the input, `draw/` paints the canvases, and `views/` has the markup. checks/every_puzzle.stet is the program that test/every_puzzle.sh builds and runs.
 
 It uses Stet's look, icons, dialog, tooltips, shortcuts, extra/gestures and extra/undo. It leaves out three parts that might have fitted:
 
