@@ -108,3 +108,10 @@ test "the game goes on when nothing can be saved, or what was saved is nonsense"
   tap(tab, "A1 C3")
   expect message(tab)[0] == "2 of 6 skaters seated"
 }
+
+// A page test can't kill its browser, but Stet brings this area back after a crash, and no other.
+test "marks are saved where they outlast a crash" {
+  tab = open_game()
+  tap(tab, "A1 C1")
+  expect (tab.stored(:unsent, "logbook") else "").contains(`"marks":"S.S......................"`)
+}
