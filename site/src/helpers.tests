@@ -1,5 +1,5 @@
 // Steps for page tests. They work out for themselves where things should be on the canvas.
-import test_tabs { BrowserTab, css, open_blank_tab, open_tab, wait }
+import test_tabs { BrowserTab, css, open_tab, wait }
 
 pub fn ice() -> Text { css("#ice") }
 
@@ -13,10 +13,9 @@ pub fn open_game() -> BrowserTab {
 pub fn open_saved_game(rink: Str, number: Int, rows: Str) -> BrowserTab {
   marks = rows.replace(" ", "")
   entry = "\{\"rink\":\"{rink}\",\"number\":{number},\"marks\":\"{marks}\"\}"
-  tab = open_blank_tab()
-  tab.store(:local, "logbook", "\{\"entries\":[{entry}]\}")
-  tab.visit("/")
-  tab.set_frame_rate(2)
+  tab = open_game()
+  tab.store(:unsent, "logbook", "\{\"entries\":[{entry}]\}")
+  tab.reload()
   tab
 }
 

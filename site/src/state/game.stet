@@ -16,7 +16,12 @@ import ./motion
 // What the page has to say. It goes back to the progress whenever a mark changes.
 pub type Notice = progress | refusal(Spot, Collision) | hint(Hint) | sign(Clue) | smudge
 
-live saved = storage.slot("logbook", Logbook(), on.outside_change: follow_other_tab())
+// Earlier versions of the page saved here. It's only read, and stands in until the first save.
+live old_save = storage.slot("logbook", Logbook())
+
+// Only this area outlasts a crash. What a crash took comes back as if from another tab.
+live saved =
+  storage.slot("logbook", @old_save.value, area: :unsent, on.outside_change: follow_other_tab())
 
 pub var number = @saved.value.latest_number(@saved.value.latest_rink())
 pub var puzzle = generate(@saved.value.latest_rink(), @number)

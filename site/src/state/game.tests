@@ -1,4 +1,4 @@
-import test_tabs { wait }
+import test_tabs { TabStorageArea, open_blank_tab, wait }
 import ../helpers { drawn_notes, drawn_skaters, ice, message, open_game, open_saved_game, tap }
 
 with test_tabs
@@ -102,7 +102,7 @@ test "two tabs on different puzzles keep their own moves, and neither loses the 
 
 test "the game goes on when nothing can be saved, or what was saved is nonsense" {
   tab = open_game()
-  tab.store(:local, "logbook", "nonsense")
+  tab.store(each(TabStorageArea.local, TabStorageArea.unsent), "logbook", "nonsense")
   tab.reload()
   tab.set_storage_full(true)
   tap(tab, "A1 C3")
@@ -114,4 +114,20 @@ test "marks are saved where they outlast a crash" {
   tab = open_game()
   tap(tab, "A1 C1")
   expect (tab.stored(:unsent, "logbook") else "").contains(`"marks":"S.S......................"`)
+}
+
+test "an earlier version's save is carried over whole, and left as it was" {
+  set_time_limit(120s)
+  old_text = `{"entries":[{"rink":"cove","number":3,"marks":"S.S"},`
+    + `{"rink":"pond","number":2,"was_solved":true},`
+    + `{"rink":"pond","number":1,"marks":".S.S.....S...S...S"}]}`
+  tab = open_blank_tab()
+  tab.store(:local, "logbook", old_text)
+  tab.visit("/")
+  tap(tab, "E5")
+  tab.reload()
+  expect message(tab)[1].ends_with("You've solved 2 puzzles on the pond.")
+  tab.click("Cove 6×6")
+  expect tab.is_visible("No. 3") and message(tab)[0] == "2 of 9 skaters seated"
+  expect tab.stored(:local, "logbook") == old_text
 }
