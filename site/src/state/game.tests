@@ -100,6 +100,18 @@ test "two tabs on different puzzles keep their own moves, and neither loses the 
   expect drawn_skaters(second) == "C3"
 }
 
+test "a tab that missed another's save catches up at its next move, and erases nothing" {
+  set_time_limit(120s)
+  tab = open_game()
+  tap(tab, "A1")
+  theirs = `{"entries":[{"rink":"pond","number":1,"marks":"S.S.S"}]}`
+  tab.store(:unsent, "logbook", theirs, is_heard: false)
+  tab.click(each(ice(), "Undo", "Clear the ice"))
+  expect message(tab)[0] == "3 of 6 skaters seated" and tab.is_disabled("Undo")
+  tab.reload()
+  expect drawn_skaters(tab) == "A1 C1 E1"
+}
+
 test "the game goes on when nothing can be saved, or what was saved is nonsense" {
   tab = open_game()
   tab.store(each(TabStorageArea.local, TabStorageArea.unsent), "logbook", "nonsense")
