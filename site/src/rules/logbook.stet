@@ -70,10 +70,22 @@ pub fn Logbook.note_opened(edit self, rink: Rink, number: PuzzleNumber) {
   @put(@entry_for(rink, number))
 }
 
-pub fn Logbook.note_marks(edit self, number: PuzzleNumber, board: Board, is_solved: Bool) {
-  claim @entry_for(board.rink, number).was_solved
-    == (is_solved or old @entry_for(board.rink, number).was_solved)
-  claim spells(@entry_for(board.rink, number).marks, board)
+// Notes a move from `seen` to `board`. It's dropped if it would replace marks that weren't seen.
+pub fn Logbook.note_marks(
+  edit self,
+  number: PuzzleNumber,
+  seen: Board,
+  board: Board,
+  is_solved: Bool,
+) {
+  claim if (old self).board_for(board.rink, number).marks == seen.marks {
+    spells(@entry_for(board.rink, number).marks, board)
+      and @entry_for(board.rink, number).was_solved
+        == (is_solved or old @entry_for(board.rink, number).was_solved)
+  } else {
+    identical(self, old self)
+  }
+
   claim @keeps_other_work(old self, board.rink, number)
 
   var entry = @entry_for(board.rink, number)

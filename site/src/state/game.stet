@@ -92,9 +92,10 @@ fn make_marks(changes: [(Spot, Mark)]) {
 }
 
 fn keep_marks_of(other: Board) {
+  seen = copy @board
   show_marks_of(other)
   (current, has_won) = (@number, @is_solved)
-  @saved.change(it => it.note_marks(current, other, has_won))
+  @saved.change(it => it.note_marks(current, seen, other, has_won))
 }
 
 // Changing the marks never turns the disk.
