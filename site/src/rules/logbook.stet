@@ -88,6 +88,7 @@ pub fn Logbook.note_marks(
 
   claim @keeps_other_work(old self, board.rink, number)
 
+  if @board_for(board.rink, number).marks != seen.marks { return }
   var entry = @entry_for(board.rink, number)
   symbols = board.rink.spots().map(spot => symbol_for(board.marks.at(spot)))
   proof joining_keeps_each_symbol(symbols)

@@ -96,6 +96,9 @@ fn keep_marks_of(other: Board) {
   show_marks_of(other)
   (current, has_won) = (@number, @is_solved)
   @saved.change(it => it.note_marks(current, seen, other, has_won))
+
+  // If the move was dropped, this shows the marks that it would have erased.
+  follow_other_tab()
 }
 
 // Changing the marks never turns the disk.

@@ -112,6 +112,24 @@ test "a tab that missed another's save catches up at its next move, and erases n
   expect drawn_skaters(tab) == "A1 C1 E1"
 }
 
+test "a first move erases nothing that an earlier version's tab has just saved" {
+  tab = open_game()
+  tab.store(:local, "logbook", `{"entries":[{"rink":"pond","number":1,"marks":"S"}]}`)
+  wait(1s)
+  tap(tab, "E5")
+  expect drawn_skaters(tab) == "A1"
+}
+
+test "marks that couldn't be saved stay on the ice, and go in with a later move" {
+  tab = open_game()
+  tab.set_storage_full(true)
+  tap(tab, "A1 C3")
+  tab.set_storage_full(false)
+  tap(tab, "E1")
+  tab.reload()
+  expect drawn_skaters(tab) == "A1 E1 C3"
+}
+
 test "the game goes on when nothing can be saved, or what was saved is nonsense" {
   tab = open_game()
   tab.store(each(TabStorageArea.local, TabStorageArea.unsent), "logbook", "nonsense")
