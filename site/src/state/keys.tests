@@ -43,3 +43,15 @@ test "keys don't reach the ice from behind the help" {
   tab.click("Back to the ice")
   expect not tab.is_visible(role(:dialog)) and tab.name_of(ice()).starts_with("The ice at dawn.")
 }
+
+test "the keys choose the sign of the cursor's row or column, as a tap on it would" {
+  tab = open_game()
+  press_all(tab, "shift+left shift+up")
+  expect message(tab)[0] == "0 of 6 skaters seated"
+  press_all(tab, "down down shift+left")
+  expect message(tab)[0] == "Row 2 at dawn"
+  press_all(tab, "shift+up")
+  expect message(tab)[0] == "Smudged out"
+  press_all(tab, "up right s shift+up")
+  expect message(tab)[0] == "Column B at dawn" and drawn_crosses(tab) == "B3 B5"
+}
