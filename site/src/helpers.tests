@@ -3,8 +3,8 @@ import test_tabs { BrowserTab, css, open_tab, wait }
 
 pub fn ice() -> Text { css("#ice") }
 
-pub fn open_game() -> BrowserTab {
-  tab = open_tab("/")
+pub fn open_game(browser: Str = "tab") -> BrowserTab {
+  tab = open_tab("/", browser: browser)
   tab.set_frame_rate(2)
   tab
 }

@@ -1,5 +1,7 @@
-import test_tabs { BrowserTab, css, role }
-import ../helpers { drawn_crosses, drawn_skaters, ice, message, open_game }
+import test_tabs { BrowserTab, css, role, wait }
+import ../helpers { drawn_crosses, drawn_skaters, ice, message, open_game, pixel }
+import ../rules/rink { Rink }
+import ../rules/hour { Hour }
 
 with test_tabs
 
@@ -54,4 +56,36 @@ test "the keys choose the sign of the cursor's row or column, as a tap on it wou
   expect message(tab)[0] == "Smudged out"
   press_all(tab, "up right s shift+up")
   expect message(tab)[0] == "Column B at dawn" and drawn_crosses(tab) == "B3 B5"
+}
+
+// Taps this many places right of A1 and below it. The signs are at -1.
+fn tap_at(tab: BrowserTab, rink: Rink, column: Int, row: Int) {
+  middle = F64(rink.side - 1) / 2.0
+  (x, y) = pixel(tab, F64(column) - middle, F64(row) - middle, side: F64(rink.side))
+  tab.point_at(ice(), x, y)
+  tab.pointer_down()
+  tab.pointer_up()
+}
+
+// The diagonal has fixed ice and the disk, and meets every row and column.
+test "the keys do all that a tap does, with each tool and on every sign" {
+  set_time_limit(120s)
+  rink = each(Rink.all)
+  (mouse, keyboard) = (open_game(browser: "mouse"), open_game(browser: "keyboard"))
+  for tab in [mouse, keyboard] {
+    tab.press_in("{rink.title} {rink.side}×{rink.side}", "enter")
+    tab.press_in(Hour.after(Int(rink) + 1).title, "enter")
+  }
+
+  wait(2s)
+  for at in 0..rink.side {
+    for tab in [mouse, keyboard] { tab.press_in(Tool.all[at % 3].title, "enter") }
+    press_all(keyboard, if at == 0 { "down" } else { "down right" })
+    for (column, row, key) in [(at, at, "space"), (-1, at, "shift+left"), (at, -1, "shift+up")] {
+      tap_at(mouse, rink, column, row)
+      keyboard.press(key)
+      expect message(keyboard) == message(mouse)
+      expect keyboard.stored(:unsent, "logbook") == mouse.stored(:unsent, "logbook")
+    }
+  }
 }
