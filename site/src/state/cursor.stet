@@ -15,6 +15,8 @@ pub live spot: Spot? = match @aim {
   else => none
 }
 
+pub live place = @spot.map(it => game.board.rink.place_of(it, game.board.hour))
+
 pub fn hover(point: Point) { @aim = :mouse(point) }
 
 pub fn hide() { @aim = :nowhere }
@@ -22,14 +24,13 @@ pub fn hide() { @aim = :nowhere }
 // Moves across the ice as it's seen now. The first step only brings the cursor out.
 pub fn step(right: Int, down: Int) {
   (rink, hour) = (game.board.rink, game.board.hour)
-  var place = Spot { row: 0, column: 0 }
-  if @spot is some(current) {
-    from = rink.place_of(current, hour)
-    place.row = (from.row + down).clamp(0, rink.side - 1)
-    place.column = (from.column + right).clamp(0, rink.side - 1)
+  var to = Spot { row: 0, column: 0 }
+  if @place is some(from) {
+    to.row = (from.row + down).clamp(0, rink.side - 1)
+    to.column = (from.column + right).clamp(0, rink.side - 1)
   }
 
-  @aim = :keys(rink.spot_at(place, hour))
+  @aim = :keys(rink.spot_at(to, hour))
   Window.focus("ice")
 }
 

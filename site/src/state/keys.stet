@@ -7,6 +7,8 @@ import ./game
 pub type Action =
   | step(right: Int, down: Int)
   | mark(Tool)
+  | row_sign
+  | column_sign
   | turn(Int)
   | hint
   | follow_hint
@@ -18,6 +20,8 @@ pub const listed: List<Command<Action>> = [
   Command { id: :mark(:skater), label: "Skater", keys: "s" },
   Command { id: :mark(:cross), label: "Cross", keys: "x" },
   Command { id: :mark(:pencil), label: "Pencil note", keys: "p" },
+  Command { id: :row_sign, label: "Row's sign", keys: "shift+left" },
+  Command { id: :column_sign, label: "Column's sign", keys: "shift+up" },
   Command { id: :turn(1), label: "Turn", keys: "t" },
   Command { id: :turn(-1), label: "Turn back", keys: "r" },
   Command { id: :hint, label: "Hint", keys: "h" },
@@ -40,11 +44,13 @@ var listener = shortcuts.Listener()
 pub fn press(event: KeyEvent) {
   chosen = @listener.press(event, listed + arrows) else return
 
-  // A key that's held would otherwise make its mark flicker, or whirl the disk.
-  if event.repeat and chosen is :mark(_) | :turn(_) { return }
+  // A key that's held would otherwise make a mark or a line flicker, or whirl the disk.
+  if event.repeat and chosen is :mark(_) | :row_sign | :column_sign | :turn(_) { return }
   match chosen {
     :step(right, down) => cursor.step(right, down)
     :mark(tool) => cursor.use_tool(tool)
+    :row_sign => if cursor.place is some(place) { game.choose_sign(:row(place.row)) }
+    :column_sign => if cursor.place is some(place) { game.choose_sign(:column(place.column)) }
     :turn(quarters) => game.turn(quarters)
     :hint => game.ask_for_hint()
     :follow_hint => game.follow_hint()
