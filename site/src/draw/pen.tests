@@ -1,0 +1,18 @@
+import test_tabs { BrowserTab, css, wait }
+import ../helpers { open_game }
+
+with test_tabs
+
+// Whether a canvas has a pixel of its own across each of the screen's.
+fn is_sharp(tab: BrowserTab, canvas: Str, ratio: F64) -> Bool {
+  wanted = (tab.bounding_box(css(canvas)).width * ratio).round()
+  tab.attribute(css(canvas), "width") == wanted.to_fixed(0)
+}
+
+test "a chart stays sharp when the window moves to a sharper screen" {
+  tab = open_game()
+  wait(1s)
+  tab.resize(1280, 800, pixel_ratio: 2.0)
+  wait(1s)
+  expect is_sharp(tab, ".chart-dawn", 2.0)
+}
