@@ -9,6 +9,7 @@ import ../rules/sign { read_aloud, signs_at }
 import ../state/cursor
 import ../state/game
 import ../state/pointer
+import ../state/screen
 import ./stage { scene_at }
 
 pub view Hours() {
@@ -48,7 +49,7 @@ view Chart(hour: Hour) {
   }
 
   task paint {
-    restart on @width, game.puzzle, game.board, game.notice, cursor.spot
+    restart on @width, screen.pixel_ratio, game.puzzle, game.board, game.notice, cursor.spot
 
     element = @canvas else return
     pen = Pen.begin(element, chart_camera(game.board.rink, @width)) else return

@@ -13,6 +13,7 @@ import ../state/game
 import ../state/keys
 import ../state/motion
 import ../state/pointer
+import ../state/screen
 
 const seconds_an_hour = 3.5
 
@@ -49,9 +50,10 @@ fn camera_for(canvas: HTMLCanvasElement) -> Camera {
 fn keep_backdrop_painted(canvas: HTMLCanvasElement) {
   loop {
     (camera, light) = (camera_for(canvas), Light { quarters: game.quarters })
+    ratio = screen.pixel_ratio
     pen = Pen.begin(canvas, camera) else return
     draw_backdrop(pen, game.board.rink, camera, light)
-    while camera_for(canvas) == camera and game.quarters == light.quarters {
+    while camera_for(canvas) == camera and screen.pixel_ratio == ratio and game.quarters == light.quarters {
       _ = await Window.next_frame()
     }
   }
