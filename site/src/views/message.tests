@@ -84,10 +84,22 @@ test "a hint that names many places fits a phone, and so do its buttons" {
     expect not tab.overflows_horizontally(css(target))
   }
 
+  expect tab.texts(css(".message p, .message button")).size == 5
+  expect_whole_message(tab)
+}
+
+test "a hint's buttons fit a small laptop's window" {
+  set_time_limit(120s)
+  tab = open_game()
+  tab.resize(1280, 600)
+  tab.click("Fjord 8×8")
+  go_to_hint(tab, 14)
+  expect_whole_message(tab)
+}
+
+fn expect_whole_message(tab: BrowserTab) {
   panel = tab.bounding_box(css(".message"))
-  parts = tab.bounding_boxes(css(".message p, .message button"))
-  expect parts.size == 5
-  for part in parts {
+  for part in tab.bounding_boxes(css(".message h2, .message p, .message button")) {
     expect panel.x <= part.x and part.x + part.width <= panel.x + panel.width
     expect panel.y <= part.y and part.y + part.height <= panel.y + panel.height
   }
