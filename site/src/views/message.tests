@@ -97,6 +97,25 @@ test "a hint's buttons fit a small laptop's window" {
   expect_whole_message(tab)
 }
 
+// Of every puzzle's hints from blank ice, these are the longest with three, four and five buttons.
+test "the largest hints show whole, along with the charts, in windows of every shape" {
+  set_time_limit(120s)
+  (rink, number, hint) = each(("lake", 1285, 7), ("fjord", 3459, 11), ("fjord", 7803, 14))
+  tab = open_saved_game(rink, number, "")
+  go_to_hint(tab, hint)
+  for width in [320, 861, 1280, 1920] {
+    for height in [400, 650, 761, 1000] {
+      tab.resize(width, height)
+      expect_whole_message(tab)
+      (page, panel) = (tab.bounding_box(css(".carousel")), tab.bounding_box(css(".message")))
+      expect panel.y + panel.height <= page.y + page.height
+      for chart in tab.bounding_boxes(css(".hour canvas")) {
+        expect chart.height >= 60.0 and not chart.overlaps(panel)
+      }
+    }
+  }
+}
+
 fn expect_whole_message(tab: BrowserTab) {
   panel = tab.bounding_box(css(".message"))
   for part in tab.bounding_boxes(css(".message h2, .message p, .message button")) {
