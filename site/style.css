@@ -67,11 +67,18 @@ main {
 
 aside { grid-area: side; display: flex; flex-direction: column; gap: 12px; min-height: 0 }
 
-.hours { display: grid; grid-template-columns: repeat(2, minmax(0, 1fr)); gap: 8px }
+/* In a short window, the charts shrink to make room for a long hint. */
+.hours {
+  display: grid;
+  grid-template-columns: repeat(2, minmax(0, 1fr));
+  grid-auto-rows: minmax(0, 1fr);
+  gap: 8px;
+  min-height: 0;
+}
 
 .hour {
   display: grid;
-  grid-template-columns: auto auto;
+  grid-template: auto minmax(0, 1fr) / auto auto;
   justify-content: stretch;
   align-items: baseline;
   gap: 2px 4px;
@@ -89,14 +96,20 @@ aside { grid-area: side; display: flex; flex-direction: column; gap: 12px; min-h
 .hour small.broken { color: #ff8b9a; font-weight: 600 }
 
 /* Containment keeps a canvas's own pixel size from feeding back into the layout. */
-.hour canvas { grid-column: span 2; width: 100%; aspect-ratio: 1; contain: size }
+.hour canvas {
+  grid-column: span 2;
+  width: 100%;
+  max-height: 100%;
+  aspect-ratio: 1;
+  object-fit: contain;
+  contain: size;
+}
 
 .message {
-  flex: 1;
+  flex: 1 0 auto;
   display: flex;
   flex-direction: column;
   gap: 8px;
-  overflow-y: auto;
   padding: 14px 16px;
   border-radius: 16px;
   background: var(--panel);
