@@ -36,6 +36,9 @@ pub fn Board.is_blank(self) -> Bool { @marks == Grid.filled(Mark.blank) }
 
 // The board after some clockwise quarter turns.
 pub fn Board.turned(self, quarters: Int) -> Board {
+  claim result.rink == @rink and identical(result.marks, @marks)
+  claim Int(result.hour) == (Int(@hour) + quarters).floor_mod(4)
+
   Board { ..self, hour: Hour.after(Int(@hour) + quarters.floor_mod(4)) }
 }
 

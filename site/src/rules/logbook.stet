@@ -64,6 +64,7 @@ pub fn Logbook.board_for(self, rink: Rink, number: PuzzleNumber) -> Board {
 }
 
 pub fn Logbook.note_opened(edit self, rink: Rink, number: PuzzleNumber) {
+  claim @latest_rink() == rink and @latest_number(rink) == number
   claim @entry_for(rink, number) == old @entry_for(rink, number)
   claim @keeps_other_work(old self, rink, number)
 
