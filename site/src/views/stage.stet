@@ -53,7 +53,9 @@ fn keep_backdrop_painted(canvas: HTMLCanvasElement) {
     ratio = screen.pixel_ratio
     pen = Pen.begin(canvas, camera) else return
     draw_backdrop(pen, game.board.rink, camera, light)
-    while camera_for(canvas) == camera and screen.pixel_ratio == ratio and game.quarters == light.quarters {
+    while camera_for(canvas) == camera
+        and screen.pixel_ratio == ratio
+        and game.quarters == light.quarters {
       _ = await Window.next_frame()
     }
   }
