@@ -2,6 +2,9 @@
 // here, and not taken from the code that draws them.
 import test_tabs { BrowserTab, TestColor, css, wait }
 import ../helpers { coats, cross_colors, hex_at, ice, open_saved_game, pixel_of, swept_colors }
+import ../rules/board { Board }
+import ../rules/generator { generate }
+import ../rules/hint { hint_for }
 import ../rules/hour { Hour }
 import ../rules/rink { Rink }
 
@@ -248,4 +251,30 @@ test "a chart dims a sign that has nothing more to tell, and keeps its numeral" 
   wait(1s)
   chart = chart_sheet(tab, :pond, :dawn)
   expect chart.hex(-1.45, 0.0) == "#222e5c" and chart.numeral(-1.12, 0.0, 0.7) == "2"
+}
+
+// The ice just beside each spot, wherever that has been carried. Even a narrow band covers it.
+fn Sheet.tints(self, rink: Rink, hour: Hour) -> List<TestColor> {
+  places = rink.spots().map(spot => rink.place_of(spot, hour))
+  places.map(place => @color(F64(place.column) + 0.18, F64(place.row) + 0.18))
+}
+
+test "at each hour, a hint's rings are on the spots that it marks, and its bands on its lines" {
+  set_time_limit(120s)
+  rink = each(Rink.all)
+  hint = hint_for(generate(rink, 9999), Board(rink)) else panic("blank ice has a hint")
+  tab = open_sharp(rink, "")
+  unlit = Hour.all.map(hour => ice_sheet(tab, rink, hour).tints(rink, hour))
+  tab.click("Hint")
+  for hour in Hour.all {
+    sheet = ice_sheet(tab, rink, hour)
+    lit = sheet.tints(rink, hour)
+    for index, spot in rink.spots() {
+      place = rink.place_of(spot, hour)
+      is_ringed = sheet.hex(F64(place.column) + 0.42, F64(place.row)) == "#1d5fe0"
+      is_in_band = contrast(lit[index], unlit[Int(hour)][index]) > 20
+      expect is_ringed == hint.changes.any(change => change.0 == spot)
+      expect is_in_band == hint.clues.any(clue => clue.spots.has(spot))
+    }
+  }
 }
