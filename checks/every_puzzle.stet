@@ -5,7 +5,7 @@ import parallel
 import sha256
 import /site/src/rules/board { Board }
 import /site/src/rules/generator { generate }
-import /site/src/rules/hint { hint_for }
+import /site/src/rules/hint { Hint, hint_for }
 import /site/src/rules/hour { Hour }
 import /site/src/rules/logbook { PuzzleNumber }
 import /site/src/rules/puzzle { Puzzle }
@@ -53,23 +53,26 @@ fn offered_numbers() -> List<Int> {
 }
 
 fn fault_in(puzzle: Puzzle) -> Text? {
-  if not is_solved_by_hints(puzzle) { return "isn't solved by following its hints" }
+  hints = hints_that_solve(puzzle) else return "isn't solved by following its hints"
+  if hints.all(hint => hint.hours.size < 2) { return "has no hint that connects two hours" }
   if puzzle.rink == :pond and not takes_only_counting(puzzle) { return "takes more than counting" }
   none
 }
 
-fn is_solved_by_hints(puzzle: Puzzle) -> Bool {
-  var board = Board(puzzle.rink)
+fn hints_that_solve(puzzle: Puzzle) -> List<Hint>? {
+  var board = Board(puzzle.rink), hints = List<Hint>()
 
   // Each hint settles at least one spot.
   for _ in puzzle.rink.spots() {
     hint = hint_for(puzzle, board) else break
     for (spot, mark) in hint.changes {
-      board.mark(spot, mark) catch _ { return false }
+      board.mark(spot, mark) catch _ { return none }
     }
+
+    hints.push(hint)
   }
 
-  puzzle.is_solved_by(board)
+  if puzzle.is_solved_by(board) { hints } else { none }
 }
 
 fn takes_only_counting(puzzle: Puzzle) -> Bool {
