@@ -4,7 +4,7 @@ A logic puzzle on a frozen lake. A disk has been cut in the ice, and it goes rou
 
 - **Tap a spot** to mark a skater, a cross or a pencil note. A right click crosses it out.
 - **Drag the disk,** or press Turn, to reach another hour. Four small charts show every hour at once.
-- **Tap a sign** to light up its line, and watch the disk carry part of that line away.
+- **Tap a sign** to light up its line, and watch the disk carry part of that line away. If the sign is met, the rest of its line is crossed out. The keys for the cursor's row and column are Shift+← and Shift+↑.
 - **Hint** gives the next step, and shows which hours' evidence it comes from.
 
 There are four rinks, from 5×5 to 8×8, with 9,999 numbered puzzles each. The pond takes nothing but counting. Marks are kept in the browser. The ? button has the rules and the keys.
@@ -17,6 +17,14 @@ It's written in Stet, whose web pages are experimental, and it has been tried on
     stet prove           # proves the claims
     stet release         # writes the site to site/dist
 
+## Questions for the owner
+
+1. **Should choosing a met sign make marks?** It crosses out the line's open spots, over any pencil notes and even with the pencil in hand, so such a line can't just be looked at. Undo takes that back. It could wait for a second tap.
+2. **Should Undo outlast leaving a puzzle?** It's forgotten at a reload or a change of puzzle, so after that a mistaken "Clear the ice" is final. The history could be saved, or clearing could ask first.
+3. **Should a sign turn red when its open spots are too close together to use?** A sign that needs 2 keeps its color when just two adjacent spots are left. Red would be truer, but would do some of the player's reasoning.
+4. **Should a player be able to type a puzzle's number?** Today No. 5000 is 4,999 presses away.
+5. **Should the page say when a save can't be read?** One bad entry, which only a hand edit or another version could make, starts the whole logbook afresh without a word. The old text is kept under `logbook.unread`. The good entries could be kept instead.
+
 ## The rules that it keeps
 
 These are proved, in site/src/rules:
@@ -28,8 +36,8 @@ These are proved, in site/src/rules:
 - **A blank spot shrinks to a dot just when a skater there would be refused.** While the player's marks are right, no spot of the answer does. Pencil notes make no difference to that, or to any sign (knowledge.stet).
 - **A legible sign has the number of the answer's skaters who are in its line at its hour.** It's met just when the player has that many there. It's broken just when they have more, or the open spots can't make up the rest. Right marks never break a sign, and a win meets them all (sign.stet, clue.stet).
 - **A hint's marks are right.** If any skater or cross is wrong, there's a hint, and it takes one of those off. Otherwise a hint marks at least one open spot, marks nothing else, agrees with the answer, and can't be refused (hint.stet, solver.stet).
-- **A pencil never makes or removes a skater or a cross** (tool.stet).
-- **The logbook gives back every mark and note that it was given.** Opening or marking one puzzle never loses another's marks, and a solved puzzle stays noted as solved (logbook.stet).
+- **Using the pencil on a spot never makes or removes a skater or a cross** (tool.stet).
+- **The logbook gives back every mark and note that it has taken.** It takes a move just when it holds the marks that the move was made on, so a move never replaces marks that weren't seen. Opening or marking one puzzle never loses another's marks, and a solved puzzle stays noted as solved (logbook.stet).
 
 Where those proofs stop:
 
@@ -40,11 +48,12 @@ Where those proofs stop:
 These are only tested:
 
 - Every number gives a puzzle, and its answer and signs never change. test/every_puzzle.sh makes all 39,996 as native code, and compares each rink's with a digest. Page tests check the answer to No. 9999 of each rink in the browser too.
-- There's always a next hint, so no guessing is needed. That's tried on every puzzle from blank ice, and on a sample from other right marks. Every pond takes nothing but counting, and on a sample, pencil notes change no hint.
+- There's always a next hint, so no guessing is needed. That's tried on every puzzle from blank ice, and on a sample from other right marks. From blank ice, every puzzle has a hint that connects two hours. Every pond takes nothing but counting, and on a sample, pencil notes change no hint.
 - Every number and place in a hint's words is what a player finds by counting on the ice, at the hour that it's said of. That's tried on a sample.
 - The disk covers the spots that it should.
-- A save's text and the browser's storage, undo, two tabs at once, and the mouse, touch and keys.
-- What's drawn. For one game on each rink, page tests read the pixels of the ice and of the charts: the disk, and at all four hours every skater, cross, note, open spot and dot, and each sign's numeral and color. A hint's rings and bands are read on the pond alone. The letters and numbers that name the lines, and the scenery, have only been looked at.
+- A save's text and the browser's storage, undo, two tabs at once, and the mouse, touch and keys. Marks are saved in the area that Stet restores after a crash, but a real crash has only been tried by hand.
+- The largest hints fit windows of sixteen sizes, and every canvas stays sharp when the screen changes.
+- What's drawn. For one game on each rink, page tests read the pixels of the ice and of the charts: the disk, and at all four hours every skater, cross, note, open spot and dot, and each sign's numeral and color. One hint's rings and bands are read from each rink's ice. The letters and numbers that name the lines, and the scenery, have only been looked at.
 
 ## How hints count
 
@@ -60,6 +69,8 @@ These are only tested:
 - Pencil notes may go on any spot that has no skater or cross, and no sign or hint takes notice of them.
 - Turning isn't a move, so Undo leaves the disk where it is. A puzzle opens at dawn.
 - A solved puzzle takes no more marks until a move is undone or the ice is cleared, and it stays counted as solved.
+- Tabs on the same puzzle share their marks. If a tab has missed another's save, its next move is dropped, and it shows the newer marks.
+- A save in the browser's ordinary storage, where earlier versions kept it, is carried over at the first new save. What such a version saves after that isn't seen.
 - Puzzles are made in the page, which pauses for a moment on the 8×8 rink. Saves refer to them by number, so a change to the generator or the solver can spoil saved games. Every puzzle is pinned, so if test/every_puzzle.sh reports a new digest, mend the change and not the digest.
 
 ## The code
