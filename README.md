@@ -17,13 +17,15 @@ It's written in Stet, whose web pages are experimental, and it has been tried on
     stet prove           # proves the claims
     stet release         # writes the site to site/dist
 
-## Questions for the owner
+## What the owner has settled
 
-1. **Should choosing a met sign make marks?** It crosses out the line's open spots, over any pencil notes and even with the pencil in hand, so such a line can't just be looked at. Undo takes that back. It could wait for a second tap.
-2. **Should Undo outlast leaving a puzzle?** It's forgotten at a reload or a change of puzzle, so after that a mistaken "Clear the ice" is final. The history could be saved, or clearing could ask first.
-3. **Should a sign turn red when its open spots are too close together to use?** A sign that needs 2 keeps its color when just two adjacent spots are left. Red would be truer, but would do some of the player's reasoning.
-4. **Should a player be able to type a puzzle's number?** Today No. 5000 is 4,999 presses away.
-5. **Should the page say when a save can't be read?** One bad entry, which only a hand edit or another version could make, starts the whole logbook afresh without a word. The old text is kept under `logbook.unread`. The good entries could be kept instead.
+- **A damaged entry in a save never costs another puzzle's marks or win.** Every entry that can be read is kept, and one that can't is left out whole. Whenever the page opens on a save that's unreadable, in part or altogether, it says so in a sentence that can be dismissed and doesn't stop play. Once a later move has been saved, the sentence doesn't come back. The original text is kept under `logbook.unread`. All this goes for an earlier version's save too.
+- **With the pencil in hand, choosing a spot or a sign never makes or removes a skater or a cross.** A sign is then only lit and reported on. With Skater or Cross in hand, a met sign crosses out its line's open spots, over any notes on them.
+- **A puzzle's number can be typed.** That opens it on the current rink, just as stepping to it would. Only digits that make 1 to 9999 are taken, with any leading zeros and surrounding spaces. Anything else is refused with a sentence that gives the range. A refusal, Escape and the open puzzle's own number all change nothing, so the hour and Undo stay. While the player types, no key acts on the ice.
+- **However a puzzle is reached, it's the same puzzle,** with the marks that were left on it.
+- **Undo is forgotten** at a reload or a change of puzzle, and "Clear the ice" doesn't ask first.
+- **A sign turns red by counting alone.** Seeing that its spots are too close together is the player's work.
+- **A hint about the whole rink needs no "would be beside a skater" sentence.** A hint's numbers may overlap, and "would stand beside 2 of them, at dawn and midnight" is a total over those hours.
 
 ## The rules that it keeps
 
