@@ -1,5 +1,5 @@
 // Steps for page tests. They work out for themselves where things should be on the canvas.
-import test_tabs { BrowserTab, css, open_tab, wait }
+import test_tabs { BrowserTab, TabStorageArea, css, open_tab, wait }
 
 pub fn ice() -> Text { css("#ice") }
 
@@ -9,14 +9,18 @@ pub fn open_game(browser: Str = "tab") -> BrowserTab {
   tab
 }
 
+pub fn open_on_save(text: Str, area: TabStorageArea = :unsent) -> BrowserTab {
+  tab = open_game()
+  tab.store(area, "logbook", text)
+  tab.reload()
+  tab
+}
+
 // Opens the page on a save of one puzzle. Its marks are given row by row, with spaces between.
 pub fn open_saved_game(rink: Str, number: Int, rows: Str) -> BrowserTab {
   marks = rows.replace(" ", "")
   entry = "\{\"rink\":\"{rink}\",\"number\":{number},\"marks\":\"{marks}\"\}"
-  tab = open_game()
-  tab.store(:unsent, "logbook", "\{\"entries\":[{entry}]\}")
-  tab.reload()
-  tab
+  open_on_save("\{\"entries\":[{entry}]\}")
 }
 
 // The pixel that's this many spots right of the disk's middle, and below it.

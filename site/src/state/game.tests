@@ -1,5 +1,7 @@
-import test_tabs { TabStorageArea, open_blank_tab, wait }
-import ../helpers { drawn_notes, drawn_skaters, ice, message, open_game, open_saved_game, tap }
+import test_tabs { BrowserTab, TabStorageArea, open_blank_tab, wait }
+import ../helpers {
+  drawn_notes, drawn_skaters, ice, message, open_game, open_on_save, open_saved_game, tap,
+}
 
 with test_tabs
 
@@ -160,4 +162,59 @@ test "an earlier version's save is carried over whole, and left as it was" {
   tab.click("Cove 6×6")
   expect tab.is_visible("No. 3") and message(tab)[0] == "2 of 9 skaters seated"
   expect tab.stored(:local, "logbook") == old_text
+}
+
+const partly_read = "Part of your save couldn't be read."
+const not_read = "Your save couldn't be read."
+
+fn warnings(tab: BrowserTab) -> List<Str> {
+  [partly_read, not_read].filter(sentence => tab.screen().contains(sentence))
+}
+
+fn save_with(second_entry: Str) -> Text {
+  `{"entries":[{"rink":"cove","number":3,"marks":"S.S"},`
+    + second_entry
+    + `,{"rink":"pond","number":2,"was_solved":true},{"rink":"pond","number":1,"marks":"S"}]}`
+}
+
+test "a damaged entry costs no other puzzle its marks or its win, and the page says so" {
+  set_time_limit(120s)
+  text =
+    save_with(each(`{"rink":"pond","number":10000,"marks":"S"}`, `{"rink":"sea","number":1}`, "7"))
+  area = each(TabStorageArea.unsent, TabStorageArea.local)
+  tab = open_on_save(text, area: area)
+  expect tab.is_visible("No. 1") and drawn_skaters(tab) == "A1"
+  expect warnings(tab) == [partly_read]
+  tap(tab, "E5")
+  tab.reload()
+  expect drawn_skaters(tab) == "A1 E5" and warnings(tab) == []
+  tab.click("Cove 6×6")
+  expect tab.is_visible("No. 3") and message(tab)[0] == "2 of 9 skaters seated"
+  tab.click("Pond 5×5")
+  tap(tab, "A1 B1 D1 E2 D3 C4")
+  expect message(tab)[1].ends_with("You've solved 2 puzzles on the pond.")
+  expect tab.stored(:unsent, "logbook.unread") == text
+  if area == :local { expect tab.stored(:local, "logbook") == text }
+}
+
+test "the page says that a save is nonsense each time it opens on it, until a move is saved" {
+  tab = open_on_save("nonsense", area: each(TabStorageArea.unsent, TabStorageArea.local))
+  expect tab.is_visible("No. 1") and tab.is_disabled("Clear the ice")
+  expect warnings(tab) == [not_read]
+  tab.click("Dismiss")
+  wait(1s)
+  expect warnings(tab) == []
+  tab.reload()
+  wait(1m)
+  expect warnings(tab) == [not_read]
+  tap(tab, "E5")
+  tab.reload()
+  expect warnings(tab) == [] and tab.stored(:unsent, "logbook.unread") == "nonsense"
+}
+
+test "the page gives no warning when there's no save, or a sound one" {
+  expect warnings(open_game()) == []
+  text = each(`{"entries":[]}`, save_with(`{"rink":"lake","number":9999}`))
+  tab = open_on_save(text, area: each(TabStorageArea.unsent, TabStorageArea.local))
+  expect warnings(tab) == [] and tab.stored(:unsent, "logbook.unread") is none
 }
