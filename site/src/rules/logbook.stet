@@ -25,6 +25,8 @@ table symbol_for(mark: Mark) -> Str {
 
 pub fn Logbook.new() -> Logbook { Logbook {} }
 
+pub fn Logbook.from_save(text: Str) -> Logbook? { json.try_decode<Logbook>(text) }
+
 pub fn Logbook.latest_rink(self) -> Rink { @entries.last()?.rink else :pond }
 
 pub fn Logbook.latest_number(self, rink: Rink) -> PuzzleNumber {

@@ -43,3 +43,78 @@ test "a puzzle counts as solved once, and stays so after it's cleared" {
   expect Rink.all.map(rink => logbook.solved_count(rink)) == [0, 1, 0, 0]
   expect logbook.entries.size == 2
 }
+
+data Game { rink: Rink, number: PuzzleNumber, marks: List<Mark>, was_solved: Bool }
+
+fn Game.entry(self) -> Entry {
+  marks = @marks.map(mark => symbol_for(mark)).join("")
+  Entry { rink: @rink, number: @number, marks, was_solved: @was_solved }
+}
+
+fn save_of(entries: [Text]) -> Text { `{"entries":[` + entries.join(",") + "]}" }
+
+fn entries_in(save: Str) -> List<Entry> { Logbook.from_save(save)?.entries else [] }
+
+type Damage = rink | number | marks | win | no_number | twice | value | word | cut(u8)
+
+// The last two kinds leave a save that isn't even JSON.
+fn damaged(entry: Entry, damage: Damage) -> Text {
+  text = json.encode(entry)
+  match damage {
+    :rink => text.replace(entry.rink.name, "sea")
+    :number => text.replace(":{entry.number},", ":{entry.number + 9999},")
+    :marks => text.replace(`"marks":`, `"marks":7,"was":`)
+    :win => text.replace(`"was_solved":`, `"was_solved":"yes","was":`)
+    :no_number => text.replace("number", "numbr")
+    :twice => text.replace(`"marks":`, `"number":1,"marks":`)
+    :value => "null"
+    :word => text.replace(`"marks":`, "oops")
+    :cut(at) => text[..Int(at) % text.size]
+  }
+}
+
+test "a save gives back all of its sound entries, and nothing of a damaged one" (
+  games: List<(Game, Damage?)>,
+) {
+  texts = games.map(((game, damage)) => match damage {
+    some(kind) => damaged(game.entry(), kind)
+    none => json.encode(game.entry())
+  })
+
+  expect entries_in(save_of(texts)) == games.filter(it => it.1 is none).map(it => it.0.entry())
+}
+
+test "an object inside an entry doesn't spoil it, and isn't taken for another entry" {
+  damaged_entry = `{"rink":"sea","number":1,"after":{"rink":"pond","number":1}}`
+  sound_entry = `{"rink":"pond","number":1,"marks":"S","timer":{"seconds":9}}`
+  expect entries_in(save_of([damaged_entry, sound_entry]))
+    == [Entry { rink: :pond, number: 1, marks: "S" }]
+}
+
+const three_entries = [
+  Entry { rink: :cove, number: 3, marks: "S.S" },
+  Entry { rink: :lake, number: 120, marks: "Xs", was_solved: true },
+  Entry { rink: :pond, number: 2, was_solved: true },
+]
+
+test "a slip at any one character of a save costs at most the entry that it's in" {
+  save = save_of(three_entries.map(entry => json.encode(entry)))
+  for at in 0..save.size {
+    for slip in ["", "?", "0", `"`, `\`, ",", ":", "\{", "\}", "[", "]"] {
+      for rest in [save[at..], save[at + 1..]] {
+        text = save[..at] + slip + rest
+        for entry in three_entries {
+          if text.contains(json.encode(entry)) { expect entries_in(text).has(entry) }
+        }
+      }
+    }
+  }
+}
+
+test "a save that's cut short gives back just the entries that are all there" {
+  save = save_of(three_entries.map(entry => json.encode(entry)))
+  for size in 0..=save.size {
+    text = save[..size]
+    expect entries_in(text) == three_entries.filter(entry => text.contains(json.encode(entry)))
+  }
+}

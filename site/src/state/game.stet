@@ -17,11 +17,11 @@ import ./motion
 pub type Notice = progress | refusal(Spot, Collision) | hint(Hint) | sign(Clue) | smudge
 
 // Earlier versions of the page saved here. It's only read, and stands in until the first save.
-live old_save = storage.slot("logbook", Logbook())
+live old_save = storage.slot("logbook", Logbook(), from_text: Logbook.from_save)
 
 // Only this area outlasts a crash. What a crash took comes back as if from another tab.
 live saved =
-  storage.slot("logbook", @old_save.value, area: :unsent, on.outside_change: follow_other_tab())
+  storage.slot("logbook", @old_save.value, from_text: Logbook.from_save, area: :unsent, on.outside_change: follow_other_tab())
 
 pub var number = @saved.value.latest_number(@saved.value.latest_rink())
 pub var puzzle = generate(@saved.value.latest_rink(), @number)
