@@ -53,6 +53,7 @@ These are only tested:
 - There's always a next hint, so no guessing is needed. That's tried on every puzzle from blank ice, and on a sample from other right marks. From blank ice, every puzzle has a hint that connects two hours. Every pond takes nothing but counting, and on a sample, pencil notes change no hint.
 - Every number and place in a hint's words is what a player finds by counting on the ice, at the hour that it's said of. That's tried on a sample.
 - The disk covers the spots that it should.
+- A damaged entry costs no other. That's tried on drawn saves with nine kinds of damage, and on a slip or a cut at every character of one save.
 - A save's text and the browser's storage, undo, two tabs at once, and the mouse, touch and keys. Marks are saved in the area that Stet restores after a crash, but a real crash has only been tried by hand.
 - The largest hints fit windows of sixteen sizes, and every canvas stays sharp when the screen changes.
 - What's drawn. For one game on each rink, page tests read the pixels of the ice and of the charts: the disk, and at all four hours every skater, cross, note, open spot and dot, and each sign's numeral and color. One hint's rings and bands are read from each rink's ice. The letters and numbers that name the lines, and the scenery, have only been looked at.
@@ -73,14 +74,16 @@ These are only tested:
 - A solved puzzle takes no more marks until a move is undone or the ice is cleared, and it stays counted as solved.
 - Tabs on the same puzzle share their marks. If a tab has missed another's save, its next move is dropped, and it shows the newer marks.
 - A save in the browser's ordinary storage, where earlier versions kept it, is carried over at the first new save. What such a version saves after that isn't seen.
+- An entry can't be read if its rink or number is missing or doesn't exist, or a field is of the wrong type. An unknown symbol among its marks, or a skater who'd meet another, leaves just that spot blank, with no warning.
+- A save that's cut short, or is otherwise no longer JSON, still gives up the entries that are whole. If a save has none, an earlier version's save stands in, when there is one.
 - Puzzles are made in the page, which pauses for a moment on the 8×8 rink. Saves refer to them by number, so a change to the generator or the solver can spoil saved games. Every puzzle is pinned, so if test/every_puzzle.sh reports a new digest, mend the change and not the digest.
 
 ## The code
 
 In site/src, `rules/` has the puzzle as plain values and functions, `state/` has the vars and the input, `draw/` paints the canvases, and `views/` has the markup. checks/every_puzzle.stet is the program that test/every_puzzle.sh builds and runs.
 
-It uses Stet's look, icons, dialog, tooltips, shortcuts, extra/gestures and extra/undo. It leaves out three parts that might have fitted:
+It uses Stet's look, icons, dialog, toasts, tooltips, shortcuts, extra/gestures and extra/undo. It leaves out these parts, which might have fitted:
 
-- toasts, since a refusal or a hint has to stay in sight while the player turns the disk to look at it;
+- toasts for a refusal or a hint, since those have to stay in sight while the player turns the disk to look at it;
 - tabs, since all four hours show at once, and the arrow keys belong to the ice;
 - menus, since the four rinks fit in one row of buttons.

@@ -122,6 +122,9 @@ aside { grid-area: side; display: flex; flex-direction: column; gap: 12px; min-h
 .hour-button { border: 1px solid var(--hour); background: none; color: var(--hour) }
 .hour-button[aria-pressed="true"] { background: var(--hour); color: var(--night) }
 
+/* A warning lies over the title, since the usual corner has a hint's buttons. */
+.toasts { --toasts-inset: 0 auto auto 8px; width: 17.75rem }
+
 .help { width: min(40rem, 100% - 24px); max-width: none; line-height: 1.45 }
 .help h2 { font: 600 1.6rem var(--font-heading); outline: none }
 .help ul { margin: 0; padding-left: 1.2rem }
@@ -146,6 +149,7 @@ aside { grid-area: side; display: flex; flex-direction: column; gap: 12px; min-h
   aside { gap: 8px }
   .hours { grid-template-columns: repeat(4, minmax(0, 1fr)); gap: 4px }
   .message { flex: none; min-height: 9rem }
+  .toasts { --toasts-inset: auto 12px 8px auto }
 
   /* A message that points at the ice has to be in sight along with it. */
   .message:has(.choices) { order: -1 }

@@ -1,4 +1,5 @@
 // The Ice Carousel: a logic puzzle on a frozen lake whose middle turns.
+import widgets/toasts
 import widgets/tooltips
 import ./state/keys
 import ./views/hours { Hours }
@@ -18,6 +19,7 @@ view Page() {
         <Message/>
       </aside>
     </main>
+    <toasts.ToastList/>
     <tooltips.Tooltips/>
   </div>
 }

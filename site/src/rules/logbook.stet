@@ -25,7 +25,29 @@ table symbol_for(mark: Mark) -> Str {
 
 pub fn Logbook.new() -> Logbook { Logbook {} }
 
-pub fn Logbook.from_save(text: Str) -> Logbook? { json.try_decode<Logbook>(text) }
+// A save whose entries haven't been read yet, so that a damaged one can't spoil the rest.
+data Listing is Json { entries: List<json.RawJson> }
+
+// Keeps every entry that can be read. It's none if the save is damaged and has no such entry.
+pub fn Logbook.from_save(text: Str) -> Logbook? {
+  if read_whole(text) is some(whole) { return whole }
+  entries = entry_texts(text).filter_map(it => json.try_decode<Entry>(it))
+  if entries.is_empty() { none } else { Logbook { entries } }
+}
+
+pub fn is_damaged(save: Str) -> Bool { read_whole(save) is none }
+
+// Without the first test, a save whose list had lost its name would pass for an empty one.
+fn read_whole(save: Str) -> Logbook? {
+  if save.contains(`"entries"`) { json.try_decode<Logbook>(save) } else { none }
+}
+
+fn entry_texts(save: Str) -> List<Text> {
+  if json.try_decode<Listing>(save) is some(listing) { return listing.entries.map(it => it.json()) }
+
+  // The list itself is broken. No entry is saved with a brace inside it, so braces still find them.
+  save.split('{').list().filter_map(part => "\{{part[..try part.find('}')]}\}")
+}
 
 pub fn Logbook.latest_rink(self) -> Rink { @entries.last()?.rink else :pond }
 

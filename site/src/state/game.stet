@@ -1,6 +1,7 @@
 // The puzzle that's being played, and the player's work on it.
 import storage
 import extra/undo
+import widgets/toasts
 import ../rules/board { Board, Collision, Mark }
 import ../rules/clue { Clue }
 import ../rules/generator { generate }
@@ -8,7 +9,7 @@ import ../rules/grid { Spot }
 import ../rules/hint { Hint, hint_for }
 import ../rules/hour { Hour }
 import ../rules/knowledge { Knowledge }
-import ../rules/logbook { Logbook, PuzzleNumber }
+import ../rules/logbook { Logbook, PuzzleNumber, is_damaged }
 import ../rules/rink { Line, Rink }
 import ../rules/tool { Tool, mark_after }
 import ./motion
@@ -20,8 +21,13 @@ pub type Notice = progress | refusal(Spot, Collision) | hint(Hint) | sign(Clue) 
 live old_save = storage.slot("logbook", Logbook(), from_text: Logbook.from_save)
 
 // Only this area outlasts a crash. What a crash took comes back as if from another tab.
-live saved =
-  storage.slot("logbook", @old_save.value, from_text: Logbook.from_save, area: :unsent, on.outside_change: follow_other_tab())
+live saved = storage.slot(
+  "logbook",
+  @old_save.value,
+  from_text: Logbook.from_save,
+  area: :unsent,
+  on.outside_change: follow_other_tab(),
+)
 
 pub var number = @saved.value.latest_number(@saved.value.latest_rink())
 pub var puzzle = generate(@saved.value.latest_rink(), @number)
@@ -42,6 +48,15 @@ pub live lit_clues: List<Clue> = match @notice {
   :hint(hint) => hint.clues
   :sign(clue) => [clue]
   else => []
+}
+
+// The next save will leave out whatever couldn't be read, so its text is put aside first.
+task report_damaged_save {
+  text = Storage.get(:unsent, "logbook") else Storage.get(:local, "logbook") else return
+  if not is_damaged(text) { return }
+  _ = Storage.set(:unsent, "logbook.unread", text)
+  lost = if Logbook.from_save(text) is none { "Your save" } else { "Part of your save" }
+  toasts.show("{lost} couldn't be read.", kind: :warning, duration: 0s)
 }
 
 pub fn go_to_rink(rink: Rink) {

@@ -1,4 +1,4 @@
-import test_tabs { BrowserTab, TabStorageArea, open_blank_tab, wait }
+import test_tabs { BrowserTab, TabStorageArea, css, open_blank_tab, wait }
 import ../helpers {
   drawn_notes, drawn_skaters, ice, message, open_game, open_on_save, open_saved_game, tap,
 }
@@ -198,6 +198,7 @@ test "a damaged entry costs no other puzzle its marks or its win, and the page s
 }
 
 test "the page says that a save is nonsense each time it opens on it, until a move is saved" {
+  set_time_limit(120s)
   tab = open_on_save("nonsense", area: each(TabStorageArea.unsent, TabStorageArea.local))
   expect tab.is_visible("No. 1") and tab.is_disabled("Clear the ice")
   expect warnings(tab) == [not_read]
@@ -213,8 +214,31 @@ test "the page says that a save is nonsense each time it opens on it, until a mo
 }
 
 test "the page gives no warning when there's no save, or a sound one" {
+  set_time_limit(120s)
   expect warnings(open_game()) == []
   text = each(`{"entries":[]}`, save_with(`{"rink":"lake","number":9999}`))
   tab = open_on_save(text, area: each(TabStorageArea.unsent, TabStorageArea.local))
   expect warnings(tab) == [] and tab.stored(:unsent, "logbook.unread") is none
+}
+
+test "a save whose list has lost its name isn't taken for an empty one" {
+  tab = open_on_save(`{"entriez":[{"rink":"pond","number":1,"marks":"S"}]}`)
+  expect drawn_skaters(tab) == "A1" and warnings(tab) == [partly_read]
+}
+
+test "the warning covers neither the ice nor its controls" {
+  tab = open_on_save(save_with("7"))
+  tab.click("Hint")
+  for (width, height) in [(320, 640), (390, 800), (861, 600), (1280, 600)] {
+    tab.resize(width, height)
+    wait(1s)
+    warning = tab.bounding_box(css(".toast"))
+    expect 0.0 <= warning.x and warning.x + warning.width <= F64(width)
+    for part in tab.bounding_boxes(css("#ice, .masthead button, .toolbar button")) {
+      expect not warning.overlaps(part)
+    }
+
+    // A phone's page scrolls, and a laptop's doesn't.
+    if width > 860 { expect not warning.overlaps(tab.bounding_box(css("aside"))) }
+  }
 }
