@@ -1,7 +1,7 @@
 import test_tabs { BrowserTab, css, wait }
 import ../helpers {
-  drawn_crosses, drawn_rings, drawn_skaters, ice, message, open_game, open_saved_game, pixel,
-  pixel_of, sign_middles, tap,
+  drawn_crosses, drawn_notes, drawn_rings, drawn_skaters, ice, message, open_game, open_saved_game,
+  pixel, pixel_of, sign_middles, tap,
 }
 
 with test_tabs
@@ -149,6 +149,41 @@ test "a tapped sign says what it needs, and a met one crosses out the rest of it
   tap(tab, "E5")
   tap_sign(tab, 4)
   expect message(tab)[1] == "The sign counts 1 skater. You've seated 1 too many."
+}
+
+const column_b_sign = 6
+
+// Column B is met at dawn. B1 rules out B2 and B4, which leaves B3 and B5 open.
+fn open_with_notes_in_column_b() -> BrowserTab {
+  tab = open_game()
+  tap(tab, "B1")
+  tab.click("Pencil")
+  tap(tab, "B4 B5")
+  tab
+}
+
+test "with the pencil in hand, a met sign only lights its line and reports on it" {
+  set_time_limit(120s)
+  tab = open_with_notes_in_column_b()
+  if each("tap", "key") == "tap" { tap_sign(tab, column_b_sign) } else { tab.press("shift+up") }
+  expect drawn_crosses(tab) == "" and drawn_notes(tab) == "B4 B5"
+  expect ["A3", "B3", "B5", "C5"].filter(place => is_in_warm_band(tab, place)) == ["B3", "B5"]
+  expect message(tab)[..2] == [
+    "Column B at dawn",
+    "The sign counts 1 skater. That's met, but its line still has 2 open spots.",
+  ]
+  tab.click("Undo")
+  expect drawn_notes(tab) == "B4" and drawn_skaters(tab) == "B1"
+}
+
+test "with Skater or Cross in hand, a met sign crosses out its open spots, over their notes" {
+  set_time_limit(120s)
+  tab = open_with_notes_in_column_b()
+  tab.click(each("Skater", "Cross"))
+  tap_sign(tab, column_b_sign)
+  expect drawn_crosses(tab) == "B3 B5" and drawn_notes(tab) == "B4"
+  expect message(tab)[1]
+    == "The sign counts 1 skater. That's met, so no spot in its line is left open."
 }
 
 test "a tapped sign's line stays lit as the disk turns" {
