@@ -1,5 +1,8 @@
-// What a tap does to a spot.
+// What a tap does to a spot, or to a sign's line.
 import ./board { Mark }
+import ./clue { Clue }
+import ./grid { Spot }
+import ./knowledge { Knowledge }
 
 pub table Tool | title: Str {
   skater       | "Skater"
@@ -26,4 +29,20 @@ pub proof fn a_pencil_only_touches_notes(before: Mark) {
   } else {
     after != before and after is not (:skater | :cross)
   }
+}
+
+// The marks that choosing a sign makes.
+pub fn marks_from_sign(tool: Tool, known: Knowledge, clue: Clue) -> List<(Spot, Mark)> {
+  // Looking with the pencil is always safe, and no tool disturbs a skater or a cross.
+  claim if tool == :pencil { result.is_empty() }
+  claim every change in result { known.at(change.0) == :open and change.1 == :cross }
+  claim if tool != :pencil {
+    every spot: Spot {
+      result.has((spot, Mark.cross))
+        == (known.standing_of(clue) == :met and clue.spots.has(spot) and known.at(spot) == :open)
+    }
+  }
+
+  if known.standing_of(clue) != :met { return [] }
+  known.open_in(clue).map(spot => (spot, Mark.cross))
 }

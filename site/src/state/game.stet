@@ -11,7 +11,7 @@ import ../rules/hour { Hour }
 import ../rules/knowledge { Knowledge }
 import ../rules/logbook { Logbook, PuzzleNumber, is_damaged }
 import ../rules/rink { Line, Rink }
-import ../rules/tool { Tool, mark_after }
+import ../rules/tool { Tool, mark_after, marks_from_sign }
 import ./motion
 
 // What the page has to say. It goes back to the progress whenever a mark changes.
@@ -146,10 +146,8 @@ pub fn choose_sign(line: Line) {
   }
 
   if @notice == :sign(clue) { return dismiss_notice() }
-  if @known.standing_of(clue) == :met {
-    make_marks(@known.open_in(clue).map(spot => (spot, Mark.cross)))
-  }
-
+  crosses = marks_from_sign(@tool, @known, clue)
+  if not crosses.is_empty() { make_marks(crosses) }
   @notice = :sign(clue)
 }
 

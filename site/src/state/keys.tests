@@ -1,7 +1,12 @@
 import test_tabs { BrowserTab, css, role, wait }
-import ../helpers { drawn_crosses, drawn_skaters, ice, message, open_game, pixel }
-import ../rules/rink { Rink }
+import ../helpers { drawn_crosses, drawn_skaters, ice, message, open_game, open_saved_game, pixel }
+import ../rules/board { Board, Mark }
+import ../rules/generator { generate }
+import ../rules/grid { Spot }
 import ../rules/hour { Hour }
+import ../rules/knowledge { Knowledge }
+import ../rules/logbook { Logbook }
+import ../rules/rink { Rink }
 
 with test_tabs
 
@@ -86,6 +91,40 @@ test "the keys do all that a tap does, with each tool and on every sign" {
       keyboard.press(key)
       expect message(keyboard) == message(mouse)
       expect keyboard.stored(:unsent, "logbook") == mouse.stored(:unsent, "logbook")
+    }
+  }
+}
+
+fn saved_pond(tab: BrowserTab) -> Board {
+  logbook = Logbook.from_save(tab.stored(:unsent, "logbook") else "") else panic("nothing is saved")
+  logbook.board_for(:pond, 1)
+}
+
+fn firm_marks(board: Board) -> List<(Spot, Mark)> {
+  board.rink.spots().map(it => (it, board.marks.at(it))).filter(it => it.1 is :skater | :cross)
+}
+
+test "with the pencil, no sign or spot changes a skater or a cross, and each report is true" {
+  set_time_limit(120s)
+  (hour, is_by_key) = (each(Hour.all), each(false, true))
+  tab = open_saved_game("pond", 1, ".S..x .X..S ..s.. .s... .x..X")
+  before = saved_pond(tab)
+  (puzzle, known) = (generate(:pond, 1), Knowledge.from_board(before))
+  for button in ["Pencil", hour.title] { tab.click(button) }
+  wait(2s)
+  for at in 0..5 {
+    if is_by_key {
+      press_all(tab, if at == 0 { "down" } else { "down right" })
+    }
+
+    for (column, row, key) in [(-1, at, "shift+left"), (at, -1, "shift+up"), (at, at, "space")] {
+      if is_by_key { tab.press(key) } else { tap_at(tab, :pond, column, row) }
+      expect firm_marks(saved_pond(tab)) == firm_marks(before)
+      if key == "space" { continue }
+      clue = puzzle.sign(hour, if row < 0 { :column(at) } else { :row(at) }) else continue
+      if known.standing_of(clue) != :met { continue }
+      open = known.open_in(clue).size
+      expect message(tab)[1].contains(if open == 0 { "no spot" } else { " {open} open spot" })
     }
   }
 }
