@@ -4,7 +4,7 @@ A logic puzzle on a frozen lake. A disk has been cut in the ice, and it goes rou
 
 - **Tap a spot** to mark a skater, a cross or a pencil note. A right click crosses it out.
 - **Drag the disk,** or press Turn, to reach another hour. Four small charts show every hour at once.
-- **Tap a sign** to light up its line, and watch the disk carry part of that line away. If the sign is met, the rest of its line is crossed out. The keys for the cursor's row and column are Shift+← and Shift+↑.
+- **Tap a sign** to light up its line, and watch the disk carry part of that line away. If the sign is met, the rest of its line is crossed out, unless the pencil is in hand. The keys for the cursor's row and column are Shift+← and Shift+↑.
 - **Hint** gives the next step, and shows which hours' evidence it comes from.
 
 There are four rinks, from 5×5 to 8×8, with 9,999 numbered puzzles each. The pond takes nothing but counting. Marks are kept in the browser. The ? button has the rules and the keys.
@@ -38,7 +38,7 @@ These are proved, in site/src/rules:
 - **A blank spot shrinks to a dot just when a skater there would be refused.** While the player's marks are right, no spot of the answer does. Pencil notes make no difference to that, or to any sign (knowledge.stet).
 - **A legible sign has the number of the answer's skaters who are in its line at its hour.** It's met just when the player has that many there. It's broken just when they have more, or the open spots can't make up the rest. Right marks never break a sign, and a win meets them all (sign.stet, clue.stet).
 - **A hint's marks are right.** If any skater or cross is wrong, there's a hint, and it takes one of those off. Otherwise a hint marks at least one open spot, marks nothing else, agrees with the answer, and can't be refused (hint.stet, solver.stet).
-- **Using the pencil on a spot never makes or removes a skater or a cross** (tool.stet).
+- **Using the pencil on a spot or a sign never makes or removes a skater or a cross.** On a sign it changes no note either. With another tool, a sign crosses out just the open spots of its line, and only when it's met (tool.stet).
 - **The logbook gives back every mark and note that it has taken.** It takes a move just when it holds the marks that the move was made on, so a move never replaces marks that weren't seen. Opening or marking one puzzle never loses another's marks, and a solved puzzle stays noted as solved (logbook.stet).
 
 Where those proofs stop:
@@ -70,6 +70,8 @@ These are only tested:
 - A skater who would meet another is refused, with the hour and the places. Spots that a skater rules out shrink to dots by themselves.
 - A sign turns red when it has too many skaters, or too little room left.
 - Pencil notes may go on any spot that has no skater or cross, and no sign or hint takes notice of them.
+- A right click, the S and X keys and "Mark it" each name their own mark, so they make it even with the pencil in hand.
+- Choosing a lit sign again puts it out. But if it was lit with the pencil and another tool is now in hand, a met sign first crosses out its line.
 - Turning isn't a move, so Undo leaves the disk where it is. A puzzle opens at dawn.
 - A solved puzzle takes no more marks until a move is undone or the ice is cleared, and it stays counted as solved.
 - Tabs on the same puzzle share their marks. If a tab has missed another's save, its next move is dropped, and it shows the newer marks.

@@ -43,6 +43,6 @@ pub fn marks_from_sign(tool: Tool, known: Knowledge, clue: Clue) -> List<(Spot, 
     }
   }
 
-  if known.standing_of(clue) != :met { return [] }
+  if tool == :pencil or known.standing_of(clue) != :met { return [] }
   known.open_in(clue).map(spot => (spot, Mark.cross))
 }

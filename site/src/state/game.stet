@@ -137,7 +137,7 @@ pub fn clear() {
   make_marks(@board.rink.spots().map(spot => (spot, Mark.blank)))
 }
 
-// Lights up a sign's line, and crosses out the rest of it if it has all of its skaters.
+// Lights up a sign's line, or puts it out again if there's nothing in it to cross out.
 pub fn choose_sign(line: Line) {
   if @is_solved { return }
   clue = @puzzle.sign(@board.hour, line) else {
@@ -145,8 +145,8 @@ pub fn choose_sign(line: Line) {
     return
   }
 
-  if @notice == :sign(clue) { return dismiss_notice() }
   crosses = marks_from_sign(@tool, @known, clue)
+  if crosses.is_empty() and @notice == :sign(clue) { return dismiss_notice() }
   if not crosses.is_empty() { make_marks(crosses) }
   @notice = :sign(clue)
 }

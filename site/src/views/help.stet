@@ -48,7 +48,10 @@ view Controls() {
   <ul>
     <li>"Tap a spot to mark it, or right-click to cross it out. Drag the disk to turn it."</li>
     <li>"The pencil notes a possible skater, and then a possible cross. Notes never count."</li>
-    <li>"Tap a sign to light up its line. If it's met, the rest of the line is crossed out."</li>
+    <li>
+      "Tap a sign to light up its line. With Skater or Cross in hand, a met sign also crosses out"
+      " the rest of its line. With the pencil in hand, it marks nothing."
+    </li>
     <li>"A red sign has too many skaters, or too little room left."</li>
     <li>"The arrow keys move over the ice, and Space marks a spot."</li>
   </ul>

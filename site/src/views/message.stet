@@ -96,7 +96,8 @@ view Advice(hint: Hint) {
 
 view SignReport(clue: Clue) {
   live need = game.known.need_of(clue)
-  live room = game.known.open_in(clue).size.with_noun("open spot", "open spots")
+  live open = game.known.open_in(clue).size
+  live room = @open.with_noun("open spot", "open spots")
 
   <h2>{capitalized(clue_name(clue))}</h2>
   <p>
@@ -105,6 +106,8 @@ view SignReport(clue: Clue) {
       "That leaves {@need} to seat, on {@room}."
     } else if @need < 0 {
       "You've seated {-@need} too many."
+    } else if @open > 0 {
+      "That's met, but its line still has {@room}."
     } else {
       "That's met, so no spot in its line is left open."
     }

@@ -186,6 +186,20 @@ test "with Skater or Cross in hand, a met sign crosses out its open spots, over 
     == "The sign counts 1 skater. That's met, so no spot in its line is left open."
 }
 
+test "a sign that the pencil has lit goes out at a second tap, unless that has spots to cross out" {
+  tab = open_with_notes_in_column_b()
+  for heading in ["Column B at dawn", "1 of 6 skaters seated", "Column B at dawn"] {
+    tap_sign(tab, column_b_sign)
+    expect message(tab)[0] == heading
+  }
+
+  tab.click("Cross")
+  tap_sign(tab, column_b_sign)
+  expect drawn_crosses(tab) == "B3 B5" and message(tab)[0] == "Column B at dawn"
+  tab.click("How to play")
+  expect tab.has_text(css(".help"), "With the pencil in hand, it marks nothing.")
+}
+
 test "a tapped sign's line stays lit as the disk turns" {
   tab = open_game()
   tab.click("Noon")
