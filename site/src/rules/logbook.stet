@@ -1,10 +1,21 @@
 // What's kept between visits: the marks on each puzzle, and which have been solved.
 import json { Json }
+import unicode
 import ./board { Board, Mark }
 import ./grid { Spot }
 import ./rink { Rink }
 
 pub type PuzzleNumber = Int where 1 <= it <= 9999
+
+// Reads a number that the player has typed or pasted.
+pub fn parse_number(typed: Str) -> PuzzleNumber? {
+  spec digits = unicode.trim(typed).bytes
+  spec value = value_of_digits(digits, 10)
+  claim (result is not none) == (digits.all(it => '0' <= it <= '9') and 1 <= value <= 9999)
+  claim if result is some(number) { number == value }
+
+  PuzzleNumber.of(try unicode.trim(typed).bytes.parse_digits(10))
+}
 
 // `marks` has a symbol for each spot, row by row. It's empty if the ice is blank.
 data Entry { rink: Rink, number: PuzzleNumber, marks: Text = "", was_solved: Bool = false }
