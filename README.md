@@ -5,6 +5,7 @@ A logic puzzle on a frozen lake. A disk has been cut in the ice, and it goes rou
 - **Tap a spot** to mark a skater, a cross or a pencil note. A right click crosses it out.
 - **Drag the disk,** or press Turn, to reach another hour. Four small charts show every hour at once.
 - **Tap a sign** to light up its line, and watch the disk carry part of that line away. If the sign is met, the rest of its line is crossed out, unless the pencil is in hand. The keys for the cursor's row and column are Shift+← and Shift+↑.
+- **Tap the puzzle's number** to type another, and confirm it with Enter or Go.
 - **Hint** gives the next step, and shows which hours' evidence it comes from.
 
 There are four rinks, from 5×5 to 8×8, with 9,999 numbered puzzles each. The pond takes nothing but counting. Marks are kept in the browser. The ? button has the rules and the keys.
@@ -40,6 +41,7 @@ These are proved, in site/src/rules:
 - **A hint's marks are right.** If any skater or cross is wrong, there's a hint, and it takes one of those off. Otherwise a hint marks at least one open spot, marks nothing else, agrees with the answer, and can't be refused (hint.stet, solver.stet).
 - **Using the pencil on a spot or a sign never makes or removes a skater or a cross.** On a sign it changes no note either. With another tool, a sign crosses out just the open spots of its line, and only when it's met (tool.stet).
 - **The logbook gives back every mark and note that it has taken.** It takes a move just when it holds the marks that the move was made on, so a move never replaces marks that weren't seen. Opening or marking one puzzle never loses another's marks, and a solved puzzle stays noted as solved (logbook.stet).
+- **A typed number is taken just when,** without the spaces round it, it's all digits and makes 1 to 9999, and it's read as that number (logbook.stet).
 
 Where those proofs stop:
 
@@ -55,6 +57,7 @@ These are only tested:
 - The disk covers the spots that it should.
 - A damaged entry costs no other. That's tried on drawn saves with nine kinds of damage, and on a slip or a cut at every character of one save.
 - A save's text and the browser's storage, undo, two tabs at once, and the mouse, touch and keys. Marks are saved in the area that Stet restores after a crash, but a real crash has only been tried by hand.
+- A typed number opens what stepping to it would, a refusal changes nothing, no key reaches the ice meanwhile, and it fits a phone. A real phone's keyboard hasn't been tried.
 - The largest hints fit windows of sixteen sizes, and every canvas stays sharp when the screen changes.
 - What's drawn. For one game on each rink, page tests read the pixels of the ice and of the charts: the disk, and at all four hours every skater, cross, note, open spot and dot, and each sign's numeral and color. One hint's rings and bands are read from each rink's ice. The letters and numbers that name the lines, and the scenery, have only been looked at.
 
@@ -72,6 +75,7 @@ These are only tested:
 - Pencil notes may go on any spot that has no skater or cross, and no sign or hint takes notice of them.
 - A right click, the S and X keys and "Mark it" each name their own mark, so they make it even with the pencil in hand.
 - Choosing a lit sign again puts it out. But if it was lit with the pencil and another tool is now in hand, a met sign first crosses out its line.
+- A refused number stays in its field, to be mended. A number that isn't confirmed is dropped at Cancel, or when the player presses or tabs to anything else.
 - Turning isn't a move, so Undo leaves the disk where it is. A puzzle opens at dawn.
 - A solved puzzle takes no more marks until a move is undone or the ice is cleared, and it stays counted as solved.
 - Tabs on the same puzzle share their marks. If a tab has missed another's save, its next move is dropped, and it shows the newer marks.
@@ -88,4 +92,4 @@ It uses Stet's look, icons, dialog, toasts, tooltips, shortcuts, extra/gestures 
 
 - toasts for a refusal or a hint, since those have to stay in sight while the player turns the disk to look at it;
 - tabs, since all four hours show at once, and the arrow keys belong to the ice;
-- menus, since the four rinks fit in one row of buttons.
+- menus, since the four rinks fit in one row of buttons, and a number is typed where it stands, not in a popover below it.

@@ -41,7 +41,31 @@ html, body, .carousel { background: var(--night) }
 
 .rinks small { color: inherit; opacity: 0.75 }
 .numbers, .extras { display: flex; align-items: center; gap: 4px }
-.numbers span { min-width: 4.2rem; text-align: center; font-variant-numeric: tabular-nums }
+
+/* The field takes just the number's room, and its buttons hang below, so nothing moves under a finger. */
+.puzzle-number { position: relative; width: 4.8rem; font-variant-numeric: tabular-nums }
+.puzzle-number > button, .puzzle-number input { width: 100%; min-width: 0; padding-inline: 0; text-align: center }
+.puzzle-number > button { border: 1px solid var(--input); background: none }
+.puzzle-number form { display: block; outline: none }
+
+.puzzle-number .panel {
+  position: absolute;
+  z-index: 1;
+  top: calc(100% + 6px);
+  left: calc(50% - 4.75rem);
+  display: grid;
+  grid-template-columns: 1fr 1fr;
+  gap: 6px;
+  width: 9.5rem;
+  padding: 8px;
+  border: 1px solid var(--input);
+  border-radius: 16px;
+  background: var(--panel);
+  --secondary: var(--panel-edge);
+}
+
+.puzzle-number .panel p { grid-column: span 2; margin: 0 }
+.puzzle-number .panel button { min-height: 44px; padding-inline: 0 }
 
 main {
   display: grid;
@@ -160,7 +184,8 @@ aside { grid-area: side; display: flex; flex-direction: column; gap: 12px; min-h
   .masthead h1 { font-size: 1.2rem }
   .masthead .icon { background: none }
   .numbers, .extras { gap: 0 }
-  .numbers span { min-width: 2.6rem }
+  .puzzle-number { width: 4.2rem }
+  .puzzle-number > button { font-size: 0.875rem }
   .rinks { order: 1; width: 100% }
   .rinks button { flex: 1; padding-inline: 4px }
 

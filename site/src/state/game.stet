@@ -63,8 +63,12 @@ pub fn go_to_rink(rink: Rink) {
   if rink != @board.rink { open(rink, @saved.value.latest_number(rink)) }
 }
 
+pub fn go_to_number(chosen: PuzzleNumber) {
+  if chosen != @number { open(@board.rink, chosen) }
+}
+
 pub fn leaf(step: Int) {
-  if PuzzleNumber.of(@number + step) is some(next) { open(@board.rink, next) }
+  if PuzzleNumber.of(@number + step) is some(next) { go_to_number(next) }
 }
 
 fn open(rink: Rink, chosen: PuzzleNumber) {

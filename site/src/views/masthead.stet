@@ -5,6 +5,7 @@ import ../rules/rink { Rink }
 import ../state/game
 import ./buttons { IconButton }
 import ./help { Help }
+import ./number { Number }
 
 pub view Masthead() {
   <header class="masthead">
@@ -18,7 +19,7 @@ pub view Masthead() {
     </div>
     <div class="numbers">
       <Leaf label="Previous puzzle" step={-1}><Icon name={icons.chevron_left}/></Leaf>
-      <span>"No. {game.number}"</span>
+      <Number/>
       <Leaf label="Next puzzle" step={1}><Icon name={icons.chevron_right}/></Leaf>
     </div>
     <div class="extras"><Help/></div>
