@@ -59,7 +59,7 @@ These are only tested:
 - A save's text and the browser's storage, undo, two tabs at once, and the mouse, touch and keys. Marks are saved in the area that Stet restores after a crash, but a real crash has only been tried by hand.
 - A typed number opens what stepping to it would, a refusal changes nothing, no key reaches the ice meanwhile, and it fits a phone. A real phone's keyboard hasn't been tried.
 - The largest hints fit windows of sixteen sizes, and every canvas stays sharp when the screen changes.
-- What's drawn. For one game on each rink, page tests read the pixels of the ice and of the charts: the disk, and at all four hours every skater, cross, note, open spot and dot, and each sign's numeral and color. One hint's rings and bands are read from each rink's ice. The letters and numbers that name the lines, and the scenery, have only been looked at.
+- What's drawn. For one game on each rink, page tests read the pixels of the ice and of the charts: the disk, and at all four hours every skater, cross, note, open spot and dot, and each sign's numeral and color. One hint's rings and bands are read from each rink's ice. So are each row's number and each column's letter, at dawn and at noon. The scenery has only been looked at.
 
 ## How hints count
 

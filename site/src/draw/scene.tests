@@ -171,19 +171,24 @@ fn Sheet.numeral(self, x: F64, y: F64, size: F64) -> Text {
   }
 
   if ink.is_empty() { return "?" }
-  closest = [0, 1, 2, 3, 4].min_by(count => unlikeness(ink, count)) else panic("there are five")
+  closest = [0, 1, 2, 3, 4].min_by(count => unlikeness(ink, shape_in(numeral_shapes, count)))
+    else panic("there are five")
   "{closest}"
 }
 
-// At how many points some ink differs from a numeral that's stretched to the same size.
-fn unlikeness(ink: [(Int, Int)], count: Int) -> Int {
-  shape = numeral_shapes.lines().map(line => line.words().list()[count])
+fn shape_in(shapes: Str, index: Int) -> List<Str> {
+  shapes.lines().map(line => line.words().list()[index])
+}
+
+// At how many points some ink differs from a shape that's stretched to the same size.
+fn unlikeness(ink: [(Int, Int)], shape: [Str]) -> Int {
   (xs, ys) = (ink.map(it => it.0).sorted(), ink.map(it => it.1).sorted())
   (width, height) = (xs[ink.size - 1] - xs[0] + 1, ys[ink.size - 1] - ys[0] + 1)
   var differences = 0
   for y in 0..height {
     for x in 0..width {
-      is_inked = shape[(2 * y + 1) * 7 / (2 * height)][(2 * x + 1) * 5 / (2 * width)] == '#'
+      row = shape[(2 * y + 1) * shape.size / (2 * height)]
+      is_inked = row[(2 * x + 1) * row.size / (2 * width)] == '#'
       if is_inked != ink.has((xs[0] + x, ys[0] + y)) { differences += 1 }
     }
   }
@@ -276,5 +281,65 @@ test "at each hour, a hint's rings are on the spots that it marks, and its bands
       expect is_ringed == hint.changes.any(change => change.0 == spot)
       expect is_in_band == hint.clues.any(clue => clue.spots.has(spot))
     }
+  }
+}
+
+// The digits 1 to 8, and the letters A to H.
+const label_shapes = [
+  """
+    #####..  ######.  ######.  ...###.  ######.  ..####.  #######  .#####.
+    #####..  #######  #######  ..####.  ######.  .######  #######  ###.###
+    ...##..  .....##  ....###  ..####.  ##.....  ##.....  ....###  ##...##
+    ...##..  ....###  ....###  .##.##.  ######.  ######.  ....##.  ###.###
+    ...##..  ...###.  .#####.  .#..##.  #######  #######  ...###.  .#####.
+    ...##..  ..###..  ....###  ##..##.  .....##  ##...##  ...##..  ###.###
+    ...##..  .###...  .....##  #######  .....##  ##...##  ..###..  ##...##
+    #######  #######  #######  #######  #######  ###.###  ..##...  ###.###
+    #######  #######  ######.  ....##.  .#####.  ..####.  .###...  .#####.
+    """,
+  """
+    ..###..  ######.  ..#####  #####..  #######  #######  ..#####  ##...##
+    ..###..  #######  .######  ######.  #######  #######  .######  ##...##
+    ..###..  ##...##  ###....  ##...##  ##.....  ##.....  ###....  ##...##
+    .##.##.  ##..###  ##.....  ##...##  ##.....  ##.....  ##.....  ##...##
+    .##.##.  ######.  ##.....  ##...##  #######  #######  ##..###  #######
+    .##.##.  ##...##  ##.....  ##...##  ##.....  ##.....  ##..###  ##...##
+    #######  ##...##  ###....  ##...##  ##.....  ##.....  ###..##  ##...##
+    #######  #######  .######  ######.  #######  ##.....  .######  ##...##
+    ##...##  ######.  ..#####  #####..  #######  ##.....  ..#####  ##...##
+    """,
+]
+
+// Reads a line's name as the digit or letter that it's most like, or as "-" if there's none. The
+// snow behind it is on another canvas, and the flakes are white.
+fn Sheet.label(self, x: F64, y: F64) -> Text {
+  var ink = List<(Int, Int)>()
+  for down in -7..=7 {
+    for across in -7..=7 {
+      seen = @color(x + F64(across) * 0.014, y + F64(down) * 0.014)
+      if seen.a > 90 and seen.r < 128 { ink.push((across, down)) }
+    }
+  }
+
+  if ink.is_empty() { return "-" }
+  scores = List.filled_by(16, at => unlikeness(ink, shape_in(label_shapes[at / 8], at % 8)))
+  closest = scores.find(scores.sorted()[0]) else panic("the least is among them")
+  "12345678ABCDEFGH"[closest..closest + 1]
+}
+
+test "the rows are numbered from the top, and the columns are lettered from the left" {
+  set_time_limit(120s)
+  (rink, rows, columns) = each(
+    (Rink.pond, "12345", "ABCDE"),
+    (Rink.cove, "123456", "ABCDEF"),
+    (Rink.lake, "1234567", "ABCDEFG"),
+    (Rink.fjord, "12345678", "ABCDEFGH"),
+  )
+  tab = open_sharp(rink, "")
+  edge = F64(rink.side) + 0.05
+  for hour in [Hour.dawn, Hour.noon] {
+    sheet = ice_sheet(tab, rink, hour)
+    expect List.filled_by(rink.side, row => sheet.label(edge, F64(row))).join("") == rows
+    expect List.filled_by(rink.side, column => sheet.label(F64(column), edge)).join("") == columns
   }
 }
