@@ -55,7 +55,7 @@ These are only tested:
 - There's always a next hint, so no guessing is needed. That's tried on every puzzle from blank ice, and on a sample from other right marks. From blank ice, every puzzle has a hint that connects two hours. Every pond takes nothing but counting, and on a sample, pencil notes change no hint.
 - Every number and place in a hint's words is what a player finds by counting on the ice, at the hour that it's said of. That's tried on a sample.
 - The disk covers the spots that it should.
-- A damaged entry costs no other. That's tried on drawn saves with nine kinds of damage, and on a slip or a cut at every character of one save.
+- A damaged entry costs no other, and the page says so and keeps the text. The reading is tried on drawn saves with nine kinds of damage, and on a slip or a cut at every character of one save.
 - A save's text and the browser's storage, undo, two tabs at once, and the mouse, touch and keys. Marks are saved in the area that Stet restores after a crash, but a real crash has only been tried by hand.
 - A typed number opens what stepping to it would, a refusal changes nothing, no key reaches the ice meanwhile, and it fits a phone. A real phone's keyboard hasn't been tried.
 - The largest hints fit windows of sixteen sizes, and every canvas stays sharp when the screen changes.
@@ -82,6 +82,7 @@ These are only tested:
 - A save in the browser's ordinary storage, where earlier versions kept it, is carried over at the first new save. What such a version saves after that isn't seen.
 - An entry can't be read if its rink or number is missing or doesn't exist, or a field is of the wrong type. An unknown symbol among its marks, or a skater who'd meet another, leaves just that spot blank, with no warning.
 - A save that's cut short, or is otherwise no longer JSON, still gives up the entries that are whole. If a save has none, an earlier version's save stands in, when there is one.
+- If the browser has no room for a second copy of a partly damaged save, which takes over 20,000 marked puzzles, the good entries are saved all the same, and the damaged text is lost.
 - Puzzles are made in the page, which pauses for a moment on the 8×8 rink. Saves refer to them by number, so a change to the generator or the solver can spoil saved games. Every puzzle is pinned, so if test/every_puzzle.sh reports a new digest, mend the change and not the digest.
 
 ## The code
