@@ -7,6 +7,7 @@ A logic puzzle on a frozen lake. A disk has been cut in the ice, and it goes rou
 - **Tap a sign** to light up its line, and watch the disk carry part of that line away. If the sign is met, the rest of its line is crossed out, unless the pencil is in hand. The keys for the cursor's row and column are Shift+← and Shift+↑.
 - **Tap the puzzle's number** to type another, and confirm it with Enter or Go.
 - **Hint** gives the next step, and shows which hours' evidence it comes from.
+- **Suppose** starts a trial with your next skater or cross. Follow it, and then choose Keep, Go back or Rule it out. The keys are U, K, B and O.
 
 There are four rinks, from 5×5 to 8×8, with 9,999 numbered puzzles each. The pond takes nothing but counting. Marks are kept in the browser. The ? button has the rules and the keys.
 
@@ -27,6 +28,28 @@ It's written in Stet, whose web pages are experimental, and it has been tried on
 - **Undo is forgotten** at a reload or a change of puzzle, and "Clear the ice" doesn't ask first.
 - **A sign turns red by counting alone.** Seeing that its spots are too close together is the player's work.
 - **A hint about the whole rink needs no "would be beside a skater" sentence.** A hint's numbers may overlap, and "would stand beside 2 of them, at dawn and midnight" is a total over those hours.
+- **A right click, the S and X keys and "Mark it" each name their own mark,** so they make it even with the pencil in hand.
+- **Choosing a lit sign again puts it out.** But if it was lit with the pencil and another tool is now in hand, a met sign first crosses out its line.
+- **An unknown symbol among an entry's marks leaves just that spot blank,** with no warning. So does a skater who'd meet another.
+- **The charts** dim a sign that's met and has no open spot left. A solved puzzle's show no open spots, and their numerals are enlarged on a phone.
+
+## Trials
+
+These always hold:
+
+- Whatever is done in a trial, through any turns and reloads, "Go back" restores every mark and note exactly.
+- No firm mark changes while a trial is on, and a trial mark becomes firm only by "Keep" or a win.
+- Skaters never share a side at any hour, however a trial starts or ends.
+
+The owner's other rules:
+
+- **Starting.** Suppose is off during a trial and on a solved puzzle. Once it's pressed, the page waits for a skater or a cross on an open spot, by tap, right click or key. That's the *supposition*. A refused skater leaves it waiting. A second press, Escape, leaving the puzzle or any other move calls it off.
+- **During a trial,** new skaters and crosses are *trial marks*, and earlier ones are *firm*. Both count alike. Firm marks and the supposition are locked, and trying to change one says why. The three kinds differ in shape, on the ice and in the charts, and in the cursor's description.
+- **The page names the supposition,** at its place for the hour shown, and the first broken sign: from dawn to midnight, then rows from the top, then columns from the left. Hints are off, and nothing else reveals whether the supposition is right.
+- **Ending.** "Keep" makes the trial marks firm. "Go back" restores the ice to just before the supposition. "Rule it out" goes back, and puts the opposite mark firmly on the supposed spot. None turns the disk. A win keeps the trial, and "Clear the ice" ends it.
+- **Undo.** The supposition is one move, and so is each ending. Undoing the supposition ends the trial, and undoing an ending, a win or a clearing brings it back.
+- **Saving.** A trial belongs to its puzzle, and is saved and shared between tabs as marks are. One that can't be read is damage, is reported as such, and is never read as firm marks.
+- It all works by keys alone and by touch alone. On a 390 by 800 phone, the whole ice and the three endings show together.
 
 ## The rules that it keeps
 
@@ -73,14 +96,12 @@ These are only tested:
 - A skater who would meet another is refused, with the hour and the places. Spots that a skater rules out shrink to dots by themselves.
 - A sign turns red when it has too many skaters, or too little room left.
 - Pencil notes may go on any spot that has no skater or cross, and no sign or hint takes notice of them.
-- A right click, the S and X keys and "Mark it" each name their own mark, so they make it even with the pencil in hand.
-- Choosing a lit sign again puts it out. But if it was lit with the pencil and another tool is now in hand, a met sign first crosses out its line.
 - A refused number stays in its field, to be mended. A number that isn't confirmed is dropped at Cancel, or when the player presses or tabs to anything else.
 - Turning isn't a move, so Undo leaves the disk where it is. A puzzle opens at dawn.
 - A solved puzzle takes no more marks until a move is undone or the ice is cleared, and it stays counted as solved.
 - Tabs on the same puzzle share their marks. If a tab has missed another's save, its next move is dropped, and it shows the newer marks.
 - A save in the browser's ordinary storage, where earlier versions kept it, is carried over at the first new save. What such a version saves after that isn't seen.
-- An entry can't be read if its rink or number is missing or doesn't exist, or a field is of the wrong type. An unknown symbol among its marks, or a skater who'd meet another, leaves just that spot blank, with no warning.
+- An entry can't be read if its rink or number is missing or doesn't exist, or a field is of the wrong type.
 - A save that's cut short, or is otherwise no longer JSON, still gives up the entries that are whole. If a save has none, an earlier version's save stands in, when there is one.
 - If the browser has no room for a second copy of a partly damaged save, which takes over 20,000 marked puzzles, the good entries are saved all the same, and the damaged text is lost.
 - Puzzles are made in the page, which pauses for a moment on the 8×8 rink. Saves refer to them by number, so a change to the generator or the solver can spoil saved games. Every puzzle is pinned, so if test/every_puzzle.sh reports a new digest, mend the change and not the digest.
