@@ -6,6 +6,8 @@ import ./rink { Rink }
 // The last two are pencil notes, which no rule or hint takes any notice of.
 pub type Mark = blank | skater | cross | maybe_skater | maybe_cross
 
+pub fn Mark.counts(self) -> Bool { self is :skater | :cross }
+
 // Marks are kept by spot and not by place, so turning the disk never has to move one.
 pub type Board { pub readonly rink: Rink, pub readonly hour: Hour, pub readonly marks: Grid<Mark> }
   // Skaters never share a side, at any hour.
@@ -41,6 +43,8 @@ pub fn Board.turned(self, quarters: Int) -> Board {
 
   Board { ..self, hour: Hour.after(Int(@hour) + quarters.floor_mod(4)) }
 }
+
+pub fn Board.turned_to(self, hour: Hour) -> Board { Board { ..self, hour } }
 
 // The soonest collision that a skater on this spot would have, counting from the present hour.
 pub fn Board.collision_at(self, spot: Spot) -> Collision? {
