@@ -1,9 +1,10 @@
-// What's kept between visits: the marks on each puzzle, and which have been solved.
+// What's kept between visits: the marks and any trial on each puzzle, and which have been solved.
 import json { Json }
 import unicode
 import ./board { Board, Mark }
 import ./grid { Spot }
 import ./rink { Rink }
+import ./trial { Play, Trial }
 
 pub type PuzzleNumber = Int where 1 <= it <= 9999
 
@@ -17,8 +18,19 @@ pub fn parse_number(typed: Str) -> PuzzleNumber? {
   PuzzleNumber.of(try unicode.trim(typed).bytes.parse_digits(10))
 }
 
-// `marks` has a symbol for each spot, row by row. It's empty if the ice is blank.
-data Entry { rink: Rink, number: PuzzleNumber, marks: Text = "", was_solved: Bool = false }
+// `marks` has a symbol for each spot, row by row. It's empty if the ice is blank, with no trial.
+//
+// A trial leaves `marks` as they were before it, so a reader that misses the trial can't take its
+// marks for firm ones. `trial` has the ice as it is now, and `supposed` is the index of a symbol in
+// that. They aren't a record of their own, since `entry_texts` needs an entry to hold no braces.
+data Entry {
+  rink: Rink,
+  number: PuzzleNumber,
+  marks: Text = "",
+  was_solved: Bool = false,
+  trial: Text? = none,
+  supposed: Int? = none,
+}
 
 // The puzzle that was opened last is at the end.
 pub type Logbook { entries: List<Entry> = [] }
@@ -42,7 +54,7 @@ data Listing is Json { entries: List<json.RawJson> }
 // Keeps every entry that can be read. It's none if the save is damaged and has no such entry.
 pub fn Logbook.from_save(text: Str) -> Logbook? {
   if read_whole(text) is some(whole) { return whole }
-  entries = entry_texts(text).filter_map(it => json.try_decode<Entry>(it))
+  entries = entry_texts(text).filter_map(it => json.try_decode<Entry>(it)).filter(is_sound)
   if entries.is_empty() { none } else { Logbook { entries } }
 }
 
@@ -50,7 +62,14 @@ pub fn is_damaged(save: Str) -> Bool { read_whole(save) is none }
 
 // Without the first test, a save whose list had lost its name would pass for an empty one.
 fn read_whole(save: Str) -> Logbook? {
-  if save.contains(`"entries"`) { json.try_decode<Logbook>(save) } else { none }
+  if not save.contains(`"entries"`) { return none }
+  logbook = try json.try_decode<Logbook>(save)
+  if logbook.entries.all(is_sound) { logbook } else { none }
+}
+
+// Half of a trial is damage too.
+fn is_sound(entry: Entry) -> Bool {
+  (entry.trial is none and entry.supposed is none) or entry.resumed() is not none
 }
 
 fn entry_texts(save: Str) -> List<Text> {
@@ -70,16 +89,37 @@ pub fn Logbook.solved_count(self, rink: Rink) -> Int {
   @entries.count(entry => entry.rink == rink and entry.was_solved)
 }
 
+pub fn Logbook.play_for(self, rink: Rink, number: PuzzleNumber) -> Play {
+  spec entry = @entry_for(rink, number)
+  claim result.board.rink == rink and result.board.hour == :dawn
+  claim every saved: Play {
+    if saved.board.rink == rink and records(entry, saved) { result.matches(saved) }
+  }
+
+  // Whatever has become of a trial's text, none of it is read as firm marks.
+  claim result.way_back() == read_board(rink, entry.marks)
+
+  found = @entry_for(rink, number)
+  found.resumed() else Play(read_board(rink, found.marks))
+}
+
+// A trial is read exactly or not at all, and only along with the whole of its way back.
+fn Entry.resumed(self) -> Play? {
+  (symbols, spot) = (try @trial, try @rink.spots().get(try @supposed))
+  board = read_board(@rink, symbols)
+  if symbols_of(board) != symbols or @marks.size != symbols.size { return none }
+  Play.resumed(Trial { spot, before: read_board(@rink, @marks) }, board)
+}
+
 // The marks are made again one by one, so not even a save that was edited by hand can break a rule.
-pub fn Logbook.board_for(self, rink: Rink, number: PuzzleNumber) -> Board {
+fn read_board(rink: Rink, symbols: Str) -> Board {
   claim result.rink == rink and result.hour == :dawn
   claim every saved: Board {
-    if saved.rink == rink and spells(@entry_for(rink, number).marks, saved) {
+    if saved.rink == rink and spells(symbols, saved) {
       every spot: Spot { result.marks.at(spot) == saved.marks.at(spot) }
     }
   }
 
-  symbols = @entry_for(rink, number).marks
   var board = Board(rink)
   for index, spot in rink.spots() {
     invariant every saved: Board {
@@ -98,6 +138,14 @@ pub fn Logbook.board_for(self, rink: Rink, number: PuzzleNumber) -> Board {
   board
 }
 
+fn symbols_of(board: Board) -> Text {
+  claim spells(result, board) and result.size == board.rink.spots().size
+
+  symbols = board.rink.spots().map(spot => symbol_for(board.marks.at(spot)))
+  proof joining_keeps_each_symbol(symbols)
+  symbols.join("")
+}
+
 pub fn Logbook.note_opened(edit self, rink: Rink, number: PuzzleNumber) {
   claim @latest_rink() == rink and @latest_number(rink) == number
   claim @entry_for(rink, number) == old @entry_for(rink, number)
@@ -106,30 +154,35 @@ pub fn Logbook.note_opened(edit self, rink: Rink, number: PuzzleNumber) {
   @put(@entry_for(rink, number))
 }
 
-// Notes a move from `seen` to `board`. It's dropped if it would replace marks that weren't seen.
+// Notes a move from `seen` to `play`. It's dropped if it would replace anything that wasn't seen.
 pub fn Logbook.note_marks(
   edit self,
   number: PuzzleNumber,
-  seen: Board,
-  board: Board,
+  seen: Play,
+  play: Play,
   is_solved: Bool,
 ) {
-  claim if (old self).board_for(board.rink, number).marks == seen.marks {
-    spells(@entry_for(board.rink, number).marks, board)
-      and @entry_for(board.rink, number).was_solved
-        == (is_solved or old @entry_for(board.rink, number).was_solved)
+  spec rink = play.board.rink
+  claim if (old self).play_for(rink, number).matches(seen) {
+    records(@entry_for(rink, number), play)
+      and @entry_for(rink, number).was_solved
+        == (is_solved or old @entry_for(rink, number).was_solved)
   } else {
     identical(self, old self)
   }
 
-  claim @keeps_other_work(old self, board.rink, number)
+  claim @keeps_other_work(old self, rink, number)
 
-  if @board_for(board.rink, number).marks != seen.marks { return }
-  var entry = @entry_for(board.rink, number)
-  symbols = board.rink.spots().map(spot => symbol_for(board.marks.at(spot)))
-  proof joining_keeps_each_symbol(symbols)
-  entry.marks = if board.is_blank() { "" } else { symbols.join("") }
-  if is_solved { entry.was_solved = true }
+  board = play.board
+  if not @play_for(board.rink, number).matches(seen) { return }
+  was_solved = is_solved or @entry_for(board.rink, number).was_solved
+  var entry = Entry { rink: board.rink, number, was_solved }
+  if not board.is_blank() { entry.marks = symbols_of(play.way_back()) }
+  if play.trial is some(trial) {
+    entry.trial = symbols_of(board)
+    entry.supposed = board.rink.spots().find(trial.spot)
+  }
+
   @put(entry)
 }
 
@@ -152,6 +205,18 @@ pub spec fn Logbook.keeps_other_work(
       }
     }
   }
+}
+
+// Whether an entry has just these marks, and just this trial or none.
+spec fn records(entry: Entry, play: Play) -> Bool {
+  spots = play.board.rink.spots()
+  trial = play.trial
+    else return entry.trial is none and entry.supposed is none and spells(entry.marks, play.board)
+  spells(entry.marks, trial.before)
+    and entry.marks.size == spots.size
+    and entry.trial == symbols_of(play.board)
+    and entry.supposed is some(index)
+    and spots.get(index) == trial.spot
 }
 
 // Whether a save's symbols are those of a board's marks.

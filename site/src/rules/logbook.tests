@@ -1,5 +1,7 @@
 import ./grid { Spot }
 import ./helpers { spot, spots }
+import ./hour { Hour }
+import ./knowledge { Knowledge }
 
 test "every mark and note comes back from a save" (rink: Rink, marks: List<(Spot, Mark)>) {
   var board = Board(rink), logbook = Logbook()
@@ -9,9 +11,9 @@ test "every mark and note comes back from a save" (rink: Rink, marks: List<(Spot
     }
   }
 
-  logbook.note_marks(7, Board(rink), board.turned(1), false)
+  logbook.note_marks(7, Play(Board(rink)), Play(board.turned(1)), false)
   logbook.note_opened(rink, 8)
-  expect json.decode<Logbook>(json.encode(logbook)).board_for(rink, 7) == board
+  expect json.decode<Logbook>(json.encode(logbook)).play_for(rink, 7) == Play(board)
 }
 
 // A round trip would still pass if the symbols or their order changed, but old saves would be lost.
@@ -23,22 +25,22 @@ test "a save's text doesn't change" {
   board.mark(spot("A2"), :cross)
   board.mark(spot("D3"), :maybe_skater)
   board.mark(spot("E5"), :maybe_cross)
-  logbook.note_marks(7, Board(:pond), board, true)
+  logbook.note_marks(7, Play(Board(:pond)), Play(board), true)
   expect json.encode(logbook) == text
-  expect json.decode<Logbook>(text).board_for(:pond, 7) == board
+  expect json.decode<Logbook>(text).play_for(:pond, 7) == Play(board)
 }
 
 test "a save that has been tampered with gives a lawful board" {
   logbook = Logbook { entries: [Entry { rink: :pond, number: 1, marks: "SS?S" }] }
-  expect logbook.board_for(:pond, 1).skaters() == spots("A1 D1")
+  expect logbook.play_for(:pond, 1).board.skaters() == spots("A1 D1")
 }
 
 test "a puzzle counts as solved once, and stays so after it's cleared" {
   var logbook = Logbook(), board = Board(:cove)
   board.mark(spot("A1"), :skater)
-  logbook.note_marks(1, Board(:cove), board, true)
-  logbook.note_marks(1, board, board, true)
-  logbook.note_marks(1, board, Board(:cove), false)
+  logbook.note_marks(1, Play(Board(:cove)), Play(board), true)
+  logbook.note_marks(1, Play(board), Play(board), true)
+  logbook.note_marks(1, Play(board), Play(Board(:cove)), false)
   for number in 2..=20 { logbook.note_opened(:cove, number) }
   expect Rink.all.map(rink => logbook.solved_count(rink)) == [0, 1, 0, 0]
   expect logbook.entries.size == 2
@@ -146,5 +148,113 @@ test "a save that's cut short gives back just the entries that are all there" {
   for size in 0..=save.size {
     text = save[..size]
     expect entries_in(text) == three_entries.filter(entry => text.contains(json.encode(entry)))
+  }
+}
+
+fn reloaded(logbook: Logbook) -> Logbook {
+  expect not is_damaged(json.encode(logbook))
+  Logbook.from_save(json.encode(logbook)) else panic("the save is sound")
+}
+
+fn try_marks(edit play: Play, marks: [(Spot, Mark)]) {
+  for (each, mark) in marks {
+    if play.board.rink.has(each) {
+      play.mark(each, mark) catch _ {}
+    }
+  }
+}
+
+test "through any moves, turns, visits and reloads, a trial goes back to just where it began" (
+  rink: Rink,
+  firm: List<(Spot, Mark)>,
+  is_skater: Bool,
+  visits: List<(List<(Spot, Mark)>, Hour)>,
+) {
+  var play = Play(Board(rink)), logbook = Logbook()
+  try_marks(edit play, firm)
+  start = copy play.board
+  known = Knowledge.from_board(start)
+  open = rink.spots().filter(it => known.at(it) == :open)
+  play.suppose(open.get(open.size / 2) else return, if is_skater { :skater } else { :cross })
+  for (marks, hour) in visits {
+    play = play.turned_to(hour)
+    try_marks(edit play, marks)
+    logbook.note_marks(7, logbook.play_for(rink, 7), play, false)
+    logbook.note_opened(rink, 8)
+    logbook = reloaded(logbook)
+    expect logbook.play_for(rink, 7) == play.turned_to(:dawn)
+    play = logbook.play_for(rink, 7)
+  }
+
+  play.end_trial(:go_back)
+  expect play == Play(start)
+}
+
+// B1 is firm and A2 has a note. D1 is supposed, and a trial cross has covered the note.
+const trial_entry = `{"rink":"pond","number":7,"marks":".S...s...................",`
+  + `"was_solved":false,"trial":".S.S.X...................","supposed":3}`
+
+fn saved_trial() -> Play {
+  var play = Play(Board(:pond))
+  try_marks(edit play, [(spot("B1"), :skater), (spot("A2"), :maybe_skater)])
+  play.suppose(spot("D1"), :skater) catch _ { panic("D1 is open") }
+  try_marks(edit play, [(spot("A2"), :cross)])
+  play
+}
+
+test "a trial's text doesn't change, and it's found even in a save that's cut short" {
+  var logbook = Logbook()
+  logbook.note_marks(7, Play(Board(:pond)), saved_trial(), false)
+  text = save_of([trial_entry])
+  expect json.encode(logbook) == text
+  expect Logbook.from_save(each(text, text[..text.size - 2]))?.play_for(:pond, 7) == saved_trial()
+}
+
+test "a move is dropped if the marks are those that were seen, but the trial isn't" {
+  var logbook = Logbook()
+  logbook.note_marks(7, Play(Board(:pond)), saved_trial(), false)
+  logbook.note_marks(7, Play(saved_trial().board), Play(Board(:pond)), false)
+  expect logbook.play_for(:pond, 7) == saved_trial()
+}
+
+test "a trial that can't be read is damage, which costs no other entry" {
+  (sound, spoiled) = each(
+    (`"trial"`, `"trail"`),
+    (`"supposed"`, `"suposed"`),
+    (`"marks"`, `"narks"`),
+    (`"trial":`, `"trial":7,"was":`),
+    (`"trial":`, `"trial":null,"was":`),
+    (`:3`, `:"D1"`),
+    (`:3`, `:-1`),
+    (`:3`, `:25`),
+    // The supposition is on a firm mark, on a blank spot, or on a dot.
+    (`:3`, `:1`),
+    (`:3`, `:4`),
+    (`".S.S.X...................","supposed":3`, `"XS.S.X...................","supposed":0`),
+    // A symbol is unknown, missing or extra, a firm mark has changed, or two skaters meet.
+    (".S.S.X", ".S.S.?"),
+    (".S.S.X.", ".S.S.X"),
+    (".S.S.X", ".S.S.X."),
+    (".S.S.X", ".X.S.X"),
+    (".S.S.X", ".S.SSX"),
+  )
+  save = save_of([trial_entry.replace(sound, spoiled), json.encode(three_entries[0])])
+  expect is_damaged(save) and entries_in(save) == [three_entries[0]]
+}
+
+test "no slip in a save makes a trial's marks firm, or loses the trial without a warning" {
+  save = save_of([trial_entry])
+  for at in 0..save.size {
+    for slip in ["", "?", "0", `"`, `\`, ",", ":", "\{", "\}", "[", "]"] {
+      for rest in [save[at..], save[at + 1..]] {
+        text = save[..at] + slip + rest
+        for entry in entries_in(text) {
+          play = Logbook { entries: [entry] }.play_for(entry.rink, entry.number)
+          expect play.way_back().rink.spots().count(it => play.way_back().marks.at(it).counts())
+            <= 1
+          expect play.trial is not none or is_damaged(text)
+        }
+      }
+    }
   }
 }

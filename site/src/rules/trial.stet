@@ -42,6 +42,23 @@ pub data Locked {}
 
 pub fn Play.new(board: Board) -> Play { Play { board, trial: none } }
 
+// Takes up a trial that was saved. It's none unless the trial could have led to this board.
+pub fn Play.resumed(trial: Trial, board: Board) -> Play? {
+  require board.rink == trial.before.rink and trial.before.hour == :dawn
+  claim (result is not none) == leads_to(trial, board)
+  claim if result is some(play) { play.board == board and play.trial == trial }
+
+  if not (board.marks.at(trial.spot).counts() and is_open(trial.before, trial.spot)) { return none }
+  firm = board.rink.spots().filter(spot => trial.before.marks.at(spot).counts())
+  if firm.any(spot => board.marks.at(spot) != trial.before.marks.at(spot)) { return none }
+  Play { board, trial }
+}
+
+// Whether two are the same but for the hour.
+pub fn Play.matches(self, other: Play) -> Bool {
+  @board.marks == other.board.marks and @trial == other.trial
+}
+
 fn is_open(board: Board, spot: Spot) -> Bool {
   require board.rink.has(spot)
   claim result == (fact_on(board, spot) == :open)
@@ -70,6 +87,8 @@ pub fn Play.is_locked(self, spot: Spot) -> Bool {
 
   @footing_of(spot) is some(:firm | :supposed)
 }
+
+pub fn Play.turned(self, quarters: Int) -> Play { @turned_to(@board.turned(quarters).hour) }
 
 pub fn Play.turned_to(self, hour: Hour) -> Play {
   claim result.trial == @trial and result.board.marks == @board.marks and result.board.hour == hour

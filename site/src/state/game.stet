@@ -12,10 +12,17 @@ import ../rules/knowledge { Knowledge }
 import ../rules/logbook { Logbook, PuzzleNumber, is_damaged }
 import ../rules/rink { Line, Rink }
 import ../rules/tool { Tool, mark_after, marks_from_sign }
+import ../rules/trial { Locked, Play }
 import ./motion
 
 // What the page has to say. It goes back to the progress whenever a mark changes.
-pub type Notice = progress | refusal(Spot, Collision) | hint(Hint) | sign(Clue) | smudge
+pub type Notice =
+  | progress
+  | refusal(Spot, Collision)
+  | locked(Spot)
+  | hint(Hint)
+  | sign(Clue)
+  | smudge
 
 // Earlier versions of the page saved here. It's only read, and stands in until the first save.
 live old_save = storage.slot("logbook", Logbook(), from_text: Logbook.from_save)
@@ -31,14 +38,15 @@ live saved = storage.slot(
 
 pub var number = @saved.value.latest_number(@saved.value.latest_rink())
 pub var puzzle = generate(@saved.value.latest_rink(), @number)
-pub var board = @saved.value.board_for(@puzzle.rink, @number)
-pub var history = undo.History<Board>.new()
+pub var play = @saved.value.play_for(@puzzle.rink, @number)
+pub var history = undo.History<Play>.new()
 pub var tool = Tool.skater
 pub var notice = Notice.progress
 
 // Once a puzzle is solved, the disk goes round by itself until it's turned to an hour.
 pub var is_running = false
 
+pub live board = @play.board
 pub live known = Knowledge.from_board(@board)
 pub live is_solved = @puzzle.is_solved_by(@board)
 pub live solved_count = @saved.value.solved_count(@board.rink)
@@ -74,7 +82,7 @@ pub fn leaf(step: Int) {
 fn open(rink: Rink, chosen: PuzzleNumber) {
   @number = chosen
   @puzzle = generate(rink, chosen)
-  @board = @saved.value.board_for(rink, chosen).turned(Int(@board.hour))
+  @play = @saved.value.play_for(rink, chosen).turned_to(@board.hour)
   @history.clear()
   @notice = :progress
   turn_to(:dawn)
@@ -83,8 +91,8 @@ fn open(rink: Rink, chosen: PuzzleNumber) {
 
 // The history has to go, or Undo would erase what was done in the other tab.
 fn follow_other_tab() {
-  theirs = @saved.value.board_for(@board.rink, @number)
-  if theirs.marks == @board.marks { return }
+  theirs = @saved.value.play_for(@board.rink, @number)
+  if theirs.matches(@play) { return }
   @history.clear()
   show_marks_of(theirs)
 }
@@ -98,20 +106,24 @@ pub fn use_tool(used: Tool, spot: Spot) {
 
 // Makes all of these marks, or none of them if one is refused.
 fn make_marks(changes: [(Spot, Mark)]) {
-  var marked = copy @board
+  var marked = copy @play
   for (spot, mark) in changes {
-    marked.mark(spot, mark) catch collision {
-      @notice = :refusal(spot, collision)
+    marked.mark(spot, mark) catch refusal {
+      @notice = match refusal {
+        Collision(collision) => :refusal(spot, collision)
+        Locked(_) => :locked(spot)
+      }
+
       return
     }
   }
 
-  if marked != @board { @history.record(@board) }
+  if marked != @play { @history.record(@play) }
   keep_marks_of(marked)
 }
 
-fn keep_marks_of(other: Board) {
-  seen = copy @board
+fn keep_marks_of(other: Play) {
+  seen = copy @play
   show_marks_of(other)
   (current, has_won) = (@number, @is_solved)
   @saved.change(it => it.note_marks(current, seen, other, has_won))
@@ -121,19 +133,19 @@ fn keep_marks_of(other: Board) {
 }
 
 // Changing the marks never turns the disk.
-fn show_marks_of(other: Board) {
-  @board = other.turned(other.hour.quarters_to(@board.hour))
+fn show_marks_of(other: Play) {
+  @play = other.turned_to(@board.hour)
   @notice = :progress
   @is_running = @is_solved and not motion.is_reduced()
 }
 
 pub fn undo_move() {
-  var earlier = copy @board
+  var earlier = copy @play
   if @history.undo(edit earlier) { keep_marks_of(earlier) }
 }
 
 pub fn redo_move() {
-  var later = copy @board
+  var later = copy @play
   if @history.redo(edit later) { keep_marks_of(later) }
 }
 
@@ -176,7 +188,7 @@ pub fn turn(count: Int) {
 
 // The board turns at once, and the picture catches up.
 fn change_hour(count: Int) {
-  @board = @board.turned(count)
+  @play = @play.turned(count)
   motion.push_disk(-F64(count))
 }
 

@@ -97,7 +97,7 @@ test "the keys do all that a tap does, with each tool and on every sign" {
 
 fn saved_pond(tab: BrowserTab) -> Board {
   logbook = Logbook.from_save(tab.stored(:unsent, "logbook") else "") else panic("nothing is saved")
-  logbook.board_for(:pond, 1)
+  logbook.play_for(:pond, 1).board
 }
 
 fn firm_marks(board: Board) -> List<(Spot, Mark)> {

@@ -18,6 +18,7 @@ pub view Message() {
       :smudge => <Smudge/>
       :hint(hint) => <Advice hint={hint}/>
       :refusal(spot, collision) => <Refusal spot={spot} collision={collision}/>
+      :locked(spot) => <Lock spot={spot}/>
     }
   </section>
 }
@@ -77,6 +78,18 @@ view Refusal(spot: Spot, collision: Collision) {
     "At {collision.hour.name}, that skater would be on {@here}, right beside the one on {@there}."
   </p>
   <div class="choices"><HourButton hour={collision.hour}/></div>
+}
+
+view Lock(spot: Spot) {
+  live mark = game.board.marks.at(spot)
+  live place = place_name(game.board.rink.place_of(spot, game.board.hour))
+
+  <h2>"Locked"</h2>
+  <p>
+    "The {@mark.name} on {@place} is "
+    if game.play.footing_of(spot) == :supposed { "the supposition" } else { "a firm mark" }
+    ", so it's locked until the trial ends."
+  </p>
 }
 
 view Advice(hint: Hint) {
