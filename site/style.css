@@ -87,7 +87,7 @@ main {
 .turning strong { width: 6rem; font: 600 1.25rem var(--font-heading); text-align: center }
 
 .segmented { background: var(--panel) }
-.segmented [aria-pressed="true"] { background: #e8f1ff; color: var(--night) }
+.segmented [aria-pressed="true"], .suppose[aria-pressed="true"] { background: #e8f1ff; color: var(--night) }
 
 aside { grid-area: side; display: flex; flex-direction: column; gap: 12px; min-height: 0 }
 
@@ -146,6 +146,11 @@ aside { grid-area: side; display: flex; flex-direction: column; gap: 12px; min-h
 .hour-button { border: 1px solid var(--hour); background: none; color: var(--hour) }
 .hour-button[aria-pressed="true"] { background: var(--hour); color: var(--night) }
 
+/* A trial is at the top of the message, where the rest of it can't move the endings. */
+.trial { display: grid; gap: 2px 6px; padding-bottom: 10px; border-bottom: 1px solid var(--input) }
+.trial h3 { margin: 0; color: #ffd95e; font: 600 1.1rem var(--font-heading) }
+.endings button { flex: 1; min-height: 44px }
+
 /* A warning lies over the title, since the usual corner has a hint's buttons. */
 .toasts { --toasts-inset: 0 auto auto 8px; width: 17.75rem }
 
@@ -190,7 +195,7 @@ aside { grid-area: side; display: flex; flex-direction: column; gap: 12px; min-h
   .rinks button { flex: 1; padding-inline: 4px }
 
   .toolbar { gap: 6px }
-  .tools { width: 100% }
+  .tools { flex: 1 0 65% }
   .tools button { flex: 1 }
   .turning strong { display: none }
 

@@ -87,7 +87,7 @@ pub fn tap(tab: BrowserTab, places: Str, side: F64 = 5.0) {
   }
 }
 
-pub fn message(tab: BrowserTab) -> List<Text> { tab.texts(css(".message h2, .message p")) }
+pub fn message(tab: BrowserTab) -> List<Text> { tab.texts(css(".message h2, .message > p")) }
 
 pub const coats = ["#e2484d", "#14a08a", "#f29a1f", "#8f55e0", "#e8559f", "#2f7df0", "#5fa828"]
 pub const cross_colors = ["#2c3c6c", "#17446c", "#2b2460", "#cfe2ff"]

@@ -3,6 +3,7 @@ import ./board { Board }
 import ./clue { Clue }
 import ./grid { Coordinate, Spot }
 import ./rink { Line }
+import ./trial { Play }
 
 const column_letters = ["A", "B", "C", "D", "E", "F", "G", "H"]
 
@@ -29,14 +30,21 @@ pub fn clue_name(clue: Clue) -> Text {
   }
 }
 
+// A skater or a cross, at its place for the board's hour.
+pub fn mark_name(board: Board, spot: Spot) -> Text {
+  "{board.marks.at(spot).name} on {place_name(board.rink.place_of(spot, board.hour))}"
+}
+
 // All that the picture shows of a spot, for someone who can't see it.
-pub fn spot_report(board: Board, spot: Spot) -> Text {
+pub fn spot_report(play: Play, spot: Spot) -> Text {
+  board = play.board
+  footing = if play.footing_of(spot) is some(found) { "{found.name} " } else { "" }
   ice = if board.rink.is_on_disk(spot) { "the disk" } else { "fixed ice" }
   state = if board.collision_at(spot) is none { "open" } else { "ruled out" }
   shown: Text = match board.marks.at(spot) {
     :blank => state
-    :skater => "skater"
-    :cross => "cross"
+    :skater => "{footing}skater"
+    :cross => "{footing}cross"
     :maybe_skater => "{state}, pencilled skater"
     :maybe_cross => "{state}, pencilled cross"
   }

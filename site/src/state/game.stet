@@ -12,7 +12,7 @@ import ../rules/knowledge { Knowledge }
 import ../rules/logbook { Logbook, PuzzleNumber, is_damaged }
 import ../rules/rink { Line, Rink }
 import ../rules/tool { Tool, mark_after, marks_from_sign }
-import ../rules/trial { Locked, Play }
+import ../rules/trial { Ending, Locked, Play }
 import ./motion
 
 // What the page has to say. It goes back to the progress whenever a mark changes.
@@ -43,6 +43,9 @@ pub var history = undo.History<Play>.new()
 pub var tool = Tool.skater
 pub var notice = Notice.progress
 
+// Whether Suppose has been pressed, and the page is waiting for the supposition.
+pub var is_waiting = false
+
 // Once a puzzle is solved, the disk goes round by itself until it's turned to an hour.
 pub var is_running = false
 
@@ -51,6 +54,9 @@ pub live known = Knowledge.from_board(@board)
 pub live is_solved = @puzzle.is_solved_by(@board)
 pub live solved_count = @saved.value.solved_count(@board.rink)
 pub live quarters = F64(Int(@board.hour)) + motion.lead
+
+// Neither Suppose nor Hint is on offer otherwise. A hint would give a trial's outcome away.
+pub live is_in_plain_play = not @is_solved and @play.trial is none
 
 pub live lit_clues: List<Clue> = match @notice {
   :hint(hint) => hint.clues
@@ -85,6 +91,7 @@ fn open(rink: Rink, chosen: PuzzleNumber) {
   @play = @saved.value.play_for(rink, chosen).turned_to(@board.hour)
   @history.clear()
   @notice = :progress
+  @is_waiting = false
   turn_to(:dawn)
   @saved.change(it => it.note_opened(rink, chosen))
 }
@@ -101,25 +108,29 @@ pub fn pick_up(chosen: Tool) { @tool = chosen }
 
 pub fn use_tool(used: Tool, spot: Spot) {
   if @is_solved { return }
-  make_marks([(spot, mark_after(used, @board.marks.at(spot)))])
+  make_marks([(spot, mark_after(used, @board.marks.at(spot)))], is_supposed: @is_waiting)
 }
 
 // Makes all of these marks, or none of them if one is refused.
-fn make_marks(changes: [(Spot, Mark)]) {
+fn make_marks(changes: [(Spot, Mark)], is_supposed: Bool = false) {
   var marked = copy @play
   for (spot, mark) in changes {
-    marked.mark(spot, mark) catch refusal {
+    (if is_supposed { marked.suppose(spot, mark) } else { marked.mark(spot, mark) }) catch refusal {
       @notice = match refusal {
         Collision(collision) => :refusal(spot, collision)
         Locked(_) => :locked(spot)
       }
-
       return
     }
   }
 
-  if marked != @play { @history.record(@play) }
-  keep_marks_of(marked)
+  make_move(marked)
+}
+
+fn make_move(take next: Play) {
+  next.keep_if_won(@puzzle)
+  if next != @play { @history.record(@play) }
+  keep_marks_of(next)
 }
 
 fn keep_marks_of(other: Play) {
@@ -134,6 +145,7 @@ fn keep_marks_of(other: Play) {
 
 // Changing the marks never turns the disk.
 fn show_marks_of(other: Play) {
+  if not other.matches(@play) { @is_waiting = false }
   @play = other.turned_to(@board.hour)
   @notice = :progress
   @is_running = @is_solved and not motion.is_reduced()
@@ -149,8 +161,17 @@ pub fn redo_move() {
   if @history.redo(edit later) { keep_marks_of(later) }
 }
 
-pub fn clear() {
-  make_marks(@board.rink.spots().map(spot => (spot, Mark.blank)))
+pub fn clear() { make_move(Play(Board(@board.rink).turned_to(@board.hour))) }
+
+pub fn toggle_waiting() { @is_waiting = not @is_waiting and @is_in_plain_play }
+
+pub fn stop_waiting() { @is_waiting = false }
+
+pub fn end_trial(ending: Ending) {
+  if @play.trial is none { return }
+  var ended = copy @play
+  ended.end_trial(ending)
+  make_move(ended)
 }
 
 // Lights up a sign's line, or puts it out again if there's nothing in it to cross out.
@@ -170,6 +191,7 @@ pub fn choose_sign(line: Line) {
 pub fn dismiss_notice() { @notice = :progress }
 
 pub fn ask_for_hint() {
+  if not @is_in_plain_play { return }
   hint = hint_for(@puzzle, @board) else return
   if hint.hours.first() is some(hour) { turn_to(hour) }
   @notice = :hint(hint)

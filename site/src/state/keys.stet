@@ -1,6 +1,7 @@
 // The keyboard's shortcuts.
 import widgets/shortcuts { Command }
 import ../rules/tool { Tool }
+import ../rules/trial { Ending }
 import ./cursor
 import ./game
 
@@ -12,6 +13,8 @@ pub type Action =
   | turn(Int)
   | hint
   | follow_hint
+  | suppose
+  | end_trial(Ending)
   | dismiss
   | undo
   | redo
@@ -26,7 +29,11 @@ pub const listed: List<Command<Action>> = [
   Command { id: :turn(-1), label: "Turn back", keys: "r" },
   Command { id: :hint, label: "Hint", keys: "h" },
   Command { id: :follow_hint, label: "Mark the hint", keys: "m" },
-  Command { id: :dismiss, label: "Hide the hint", keys: "escape" },
+  Command { id: :suppose, label: "Suppose", keys: "u" },
+  Command { id: :end_trial(:keep), label: "Keep", keys: "k" },
+  Command { id: :end_trial(:go_back), label: "Go back", keys: "b" },
+  Command { id: :end_trial(:rule_out), label: "Rule it out", keys: "o" },
+  Command { id: :dismiss, label: "Hide or call off", keys: "escape" },
   Command { id: :undo, label: "Undo", keys: "mod+z" },
   Command { id: :redo, label: "Redo", keys: "mod+shift+z" },
 ]
@@ -45,7 +52,7 @@ pub fn press(event: KeyEvent) {
   chosen = @listener.press(event, listed + arrows) else return
 
   // A key that's held would otherwise make a mark or a line flicker, or whirl the disk.
-  if event.repeat and chosen is :mark(_) | :row_sign | :column_sign | :turn(_) { return }
+  if event.repeat and chosen is :mark(_) | :row_sign | :column_sign | :turn(_) | :suppose { return }
   match chosen {
     :step(right, down) => cursor.step(right, down)
     :mark(tool) => cursor.use_tool(tool)
@@ -54,7 +61,12 @@ pub fn press(event: KeyEvent) {
     :turn(quarters) => game.turn(quarters)
     :hint => game.ask_for_hint()
     :follow_hint => game.follow_hint()
-    :dismiss => game.dismiss_notice()
+    :suppose => game.toggle_waiting()
+    :end_trial(ending) => game.end_trial(ending)
+    :dismiss => {
+      game.stop_waiting()
+      game.dismiss_notice()
+    }
     :undo => game.undo_move()
     :redo => game.redo_move()
   }

@@ -5,12 +5,14 @@ import ../rules/grid { Spot }
 import ../rules/hint { Hint }
 import ../rules/logbook { PuzzleNumber }
 import ../rules/rink { Rink }
-import ../rules/wording { capitalized, clue_name, place_name }
+import ../rules/wording { capitalized, clue_name, mark_name, place_name }
 import ../state/game
 import ./buttons { HourButton }
+import ./trial { Supposing }
 
 pub view Message() {
   <section class="message" aria-live="polite">
+    <Supposing/>
     match game.notice {
       :progress if game.is_solved => <Triumph/>
       :progress => <Progress/>
@@ -81,12 +83,9 @@ view Refusal(spot: Spot, collision: Collision) {
 }
 
 view Lock(spot: Spot) {
-  live mark = game.board.marks.at(spot)
-  live place = place_name(game.board.rink.place_of(spot, game.board.hour))
-
   <h2>"Locked"</h2>
   <p>
-    "The {@mark.name} on {@place} is "
+    "The {mark_name(game.board, spot)} is "
     if game.play.footing_of(spot) == :supposed { "the supposition" } else { "a firm mark" }
     ", so it's locked until the trial ends."
   </p>

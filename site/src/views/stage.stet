@@ -37,7 +37,7 @@ pub view Stage() {
     on.contextmenu={event.prevent_default()}
   ></canvas>
   <p id="cursor" class="sr-only" role="status">
-    if cursor.spot is some(spot) { {spot_report(game.board, spot)} }
+    if cursor.spot is some(spot) { {spot_report(game.play, spot)} }
   </p>
 }
 

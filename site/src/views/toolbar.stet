@@ -19,6 +19,14 @@ pub view Toolbar() {
         </button>
       }
     </div>
+    <button
+      class="suppose"
+      aria-pressed={game.is_waiting}
+      disabled={not game.is_in_plain_play}
+      on.click={game.toggle_waiting()}
+    >
+      <Icon name={icons.split}/>"Suppose"
+    </button>
     <div class="turning">
       <IconButton label="Turn back" on.click={game.turn(-1)}>
         <Icon name={icons.rotate_ccw}/>
@@ -36,7 +44,7 @@ pub view Toolbar() {
       <IconButton label="Clear the ice" disabled={game.board.is_blank()} on.click={game.clear()}>
         <Icon name={icons.eraser}/>
       </IconButton>
-      <button disabled={game.is_solved} on.click={game.ask_for_hint()}>
+      <button disabled={not game.is_in_plain_play} on.click={game.ask_for_hint()}>
         <Icon name={icons.lightbulb}/>"Hint"
       </button>
     </div>

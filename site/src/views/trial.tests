@@ -1,0 +1,318 @@
+// The ticket's cases. Places are those of the hour that's showing.
+import test_tabs { BrowserTab, css, wait }
+import ../helpers { ice, message, open_game, open_on_save, pixel, point_to, tap }
+
+with test_tabs
+
+// What the cursor says of each place that has a mark or a note, in reading order.
+fn marks_on(tab: BrowserTab, side: Int = 6) -> Text {
+  wait(2s)
+  var found = List<Text>()
+  for row in 1..=side {
+    for letter in "ABCDEF"[..side].chars {
+      point_to(tab, "{letter}{row}", side: F64(side))
+      said = tab.texts(css("#cursor"))[0].cut_text(": ").1 else panic("it has a colon")
+      if said == "open" or said == "ruled out" { continue }
+      found.push("{letter}{row} {said.replace("open, ", "").replace("ruled out, ", "")}")
+    }
+  }
+
+  found.join(", ")
+}
+
+fn trial_words(tab: BrowserTab) -> List<Text> { tab.texts(css(".trial h3, .trial p")) }
+
+fn endings(tab: BrowserTab) -> List<Text> { tab.texts(css(".endings button")) }
+
+fn is_waiting(tab: BrowserTab) -> Bool { trial_words(tab).has("Suppose what?") }
+
+fn hour_shown(tab: BrowserTab) -> Text { tab.texts(css(".hour[aria-pressed=true] strong"))[0] }
+
+fn click_all(tab: BrowserTab, buttons: [Str]) {
+  for button in buttons { tab.click(button) }
+}
+
+fn press_all(tab: BrowserTab, keys: Str) {
+  for key in keys.words() { tab.press(key) }
+}
+
+fn tap_cove(tab: BrowserTab, places: Str) { tap(tab, places, side: 6.0) }
+
+fn tap_point(tab: BrowserTab, x: F64, y: F64, side: F64 = 6.0) {
+  (left, top) = pixel(tab, x, y, side: side)
+  tab.point_at(ice(), left, top)
+  tab.pointer_down()
+  tab.pointer_up()
+}
+
+const the_start = "D1 cross, A2 pencilled skater, D2 cross, D3 cross, D4 cross, D5 cross, "
+  + "D6 cross, F6 pencilled cross"
+
+const the_trial = "D1 firm cross, A2 trial skater, C2 supposed skater, D2 firm cross, "
+  + "F2 trial cross, D3 firm cross, D4 firm cross, D5 firm cross, B6 pencilled skater, "
+  + "D6 firm cross, F6 pencilled cross"
+
+const the_trial_kept = "D1 cross, A2 skater, C2 skater, D2 cross, F2 cross, D3 cross, D4 cross, "
+  + "D5 cross, B6 pencilled skater, D6 cross, F6 pencilled cross"
+
+fn open_start() -> BrowserTab {
+  tab = open_game()
+  tab.click("Cove 6×6")
+  tap_point(tab, 0.5, -3.75)
+  tab.click("Pencil")
+  tap_cove(tab, "A2 F6 F6")
+  tab.click("Skater")
+  tab
+}
+
+fn follow_c2(tab: BrowserTab) {
+  tap_cove(tab, "A2")
+  tap_point(tab, -3.75, -1.5)
+  tab.click("Pencil")
+  tap_cove(tab, "B6")
+}
+
+fn open_trial() -> BrowserTab {
+  tab = open_start()
+  tab.click("Suppose")
+  tap_cove(tab, "C2")
+  follow_c2(tab)
+  tab.click("Noon")
+  tab
+}
+
+test "a supposition starts a trial, and is named at its place for the hour" {
+  set_time_limit(120s)
+  tab = open_start()
+  expect marks_on(tab) == the_start and trial_words(tab) == []
+  tab.click("Suppose")
+  expect is_waiting(tab) and endings(tab) == []
+  tap_cove(tab, "C2")
+  expect trial_words(tab) == ["Supposing a skater on C2"]
+  expect tab.is_disabled("Hint") and tab.is_disabled("Suppose")
+  expect endings(tab) == ["Keep", "Go back", "Rule it out"]
+  follow_c2(tab)
+  expect marks_on(tab) == the_trial and message(tab)[0] == "2 of 9 skaters seated"
+  tab.click("Noon")
+  expect trial_words(tab) == ["Supposing a skater on E3"]
+}
+
+test "each ending leaves the disk where it is, and one Undo brings back the trial" {
+  set_time_limit(120s)
+  (ending, left) = each(
+    ("Go back", the_start),
+    ("Rule it out", the_start.replace("D2 cross", "C2 cross, D2 cross")),
+    ("Keep", the_trial_kept),
+  )
+  tab = open_trial()
+  tab.click(ending)
+  expect hour_shown(tab) == "Noon" and trial_words(tab) == [] and tab.is_enabled("Suppose")
+  tab.click("Dawn")
+  expect marks_on(tab) == left
+  tab.click("Undo")
+  expect marks_on(tab) == the_trial
+  tab.click("Redo")
+  expect marks_on(tab) == left
+}
+
+test "one ending can be undone for another, and Hint finds the mistake in a kept trial" {
+  set_time_limit(120s)
+  tab = open_trial()
+  click_all(tab, ["Go back", "Undo", "Rule it out"])
+  expect marks_on(tab).contains("E3 cross")
+  click_all(tab, ["Undo", "Keep", "Hint"])
+  expect message(tab)[0] == "Something's amiss"
+
+  // The hint mustn't follow the player back into the trial, and no key asks for another.
+  tab.click("Undo")
+  press_all(tab, "h m")
+  expect message(tab)[0] == "2 of 9 skaters seated" and hour_shown(tab) == "Noon"
+}
+
+test "locks and refusals aren't moves, and Undo and Redo step out of a trial and back in" {
+  set_time_limit(120s)
+  tab = open_trial()
+  tab.click("Dawn")
+  wait(2s)
+  for tool in ["Cross", "Skater"] {
+    tab.click(tool)
+    tap_cove(tab, "D1")
+    expect message(tab)
+      == ["Locked", "The cross on D1 is a firm mark, so it's locked until the trial ends."]
+    tap_cove(tab, "C2")
+    expect message(tab)
+      == ["Locked", "The skater on C2 is the supposition, so it's locked until the trial ends."]
+  }
+
+  tap_cove(tab, "A1")
+  expect message(tab)[0] == "Too close" and endings(tab).size == 3
+  tab.click("Undo")
+  expect marks_on(tab) == the_trial.replace("B6 pencilled skater, ", "")
+  click_all(tab, ["Undo", "Undo", "Undo"])
+  expect marks_on(tab) == the_start and trial_words(tab) == []
+  click_all(tab, ["Redo", "Redo", "Redo", "Redo"])
+  expect marks_on(tab) == the_trial
+  tab.click("Clear the ice")
+  expect marks_on(tab) == "" and trial_words(tab) == []
+  tab.click("Undo")
+  expect marks_on(tab) == the_trial
+}
+
+test "a right click supposes a cross, and ruling that out seats a skater" {
+  set_time_limit(120s)
+  tab = open_start()
+  tab.click("Suppose")
+  point_to(tab, "C5", side: 6.0)
+  tab.right_click(ice())
+  tap_cove(tab, "A2 F2")
+  tab.click("Dusk")
+  expect trial_words(tab) == ["Supposing a cross on D2"]
+  tab.click("Rule it out")
+  expect marks_on(tab).contains("D2 skater")
+  tab.click("Dawn")
+  expect marks_on(tab) == the_start.replace("D5 cross", "C5 skater, D5 cross")
+}
+
+test "a trial stays with its puzzle, through a visit to another and a reload" {
+  set_time_limit(120s)
+  tab = open_trial()
+  tab.click("Next puzzle")
+  expect tab.is_disabled("Clear the ice") and trial_words(tab) == []
+  tab.click("Previous puzzle")
+  tab.reload()
+  expect marks_on(tab) == the_trial and hour_shown(tab) == "Dawn" and tab.is_disabled("Undo")
+  tab.click("Go back")
+  expect marks_on(tab) == the_start
+}
+
+test "two tabs share a trial, and its ending" {
+  set_time_limit(120s)
+  first = open_trial()
+  second = open_game()
+  expect marks_on(second) == the_trial
+  second.click("Keep")
+  first.click("Dawn")
+  expect marks_on(first) == the_trial_kept and endings(first) == [] and first.is_disabled("Undo")
+}
+
+test "a tab that missed another's Keep can't go back, and catches up" {
+  tab = open_game()
+  tab.click("Suppose")
+  tap(tab, "A1")
+  theirs = `{"entries":[{"rink":"pond","number":1,"marks":"S"}]}`
+  tab.store(:unsent, "logbook", theirs, is_heard: false)
+  tab.click(each("Go back", "Rule it out"))
+  expect marks_on(tab, side: 5) == "A1 skater" and endings(tab) == []
+}
+
+test "a refused skater leaves the page waiting, and a cross on a dot is an ordinary move" {
+  set_time_limit(120s)
+  tab = open_game()
+  tap(tab, "B1")
+  tab.click("Suppose")
+  tap(tab, "C1")
+  expect message(tab)[0] == "Too close" and is_waiting(tab)
+  tab.press("x")
+  expect trial_words(tab) == []
+  tab.click("Suppose")
+  tab.press("escape")
+  tap(tab, "D1")
+  expect marks_on(tab, side: 5) == "B1 skater, C1 cross, D1 skater" and trial_words(tab) == []
+}
+
+test "any other move calls the waiting off, and what isn't a move doesn't" {
+  set_time_limit(120s)
+  tab = open_game()
+  press_all(tab, "down right s u t r h shift+left p ctrl+shift+z k b o")
+  tab.click("Cross")
+  expect is_waiting(tab) and tab.attribute("Suppose", "aria-pressed") == "true"
+
+  // A met sign, a note, a hint's marks, Undo, Redo, a changed skater, and a second press.
+  for keys in [
+    "shift+up", "down down left p", "h m", "ctrl+z", "ctrl+shift+z", "up up right x", "u",
+  ] {
+    expect is_waiting(tab)
+    press_all(tab, keys)
+    expect trial_words(tab) == []
+    tab.press("u")
+  }
+
+  for button in ["Clear the ice", "Next puzzle", "Cove 6×6", "Suppose"] {
+    expect is_waiting(tab)
+    tab.click(button)
+    expect trial_words(tab) == []
+    tab.click("Suppose")
+  }
+}
+
+test "another tab's move on the same puzzle calls the waiting off" {
+  (first, second) = (open_game(), open_game())
+  for tab in [first, second] { tab.click("Suppose") }
+  tap(second, "A1")
+  wait(1s)
+  tap(first, "E5")
+  expect marks_on(second, side: 5) == "A1 supposed skater, E5 trial skater"
+}
+
+test "a win keeps the trial, and ruling out a cross can win too" {
+  set_time_limit(120s)
+  tab = open_game()
+  tab.set_reduced_motion(true)
+  tap(tab, "B1 D1 E2 D3")
+  tab.click("Suppose")
+  tap(tab, "C4 E5")
+  expect message(tab)[1].ends_with("You've solved 1 puzzle on the pond.")
+  expect marks_on(tab, side: 5)
+    == "B1 skater, D1 skater, E2 skater, D3 skater, C4 skater, E5 skater"
+  tab.press("u")
+  expect tab.is_disabled("Suppose") and trial_words(tab) == []
+  tab.click("Undo")
+  expect marks_on(tab, side: 5)
+    == "B1 firm skater, D1 firm skater, E2 firm skater, D3 firm skater, C4 supposed skater"
+  click_all(tab, ["Keep", "Suppose", "Cross"])
+  tap(tab, "E5")
+  tab.click("Rule it out")
+  expect message(tab)[0] == "Solved! Light the lanterns"
+}
+
+test "a win by Rule it out or by the supposition itself is counted, and is one move" {
+  tab = open_game()
+  tab.set_reduced_motion(true)
+  tap(tab, "B1 D1 E2 D3 C4")
+  (keys, undone) = each(("u x o", "Supposing a cross on E5"), ("u s", ""))
+  point_to(tab, "E5")
+  press_all(tab, keys)
+  expect message(tab)[1].ends_with("You've solved 1 puzzle on the pond.") and endings(tab) == []
+  tab.click("Undo")
+  expect message(tab)[0] == "5 of 6 skaters seated"
+    and tab.texts(css(".trial h3")).join("") == undone
+}
+
+test "the keys alone start a trial and end it, by a shortcut or by a button" {
+  set_time_limit(120s)
+  (key, button, left) = each(
+    ("k", "Keep", "A1 skater, C1 cross"),
+    ("b", "Go back", ""),
+    ("o", "Rule it out", "A1 cross"),
+  )
+  tab = open_game()
+  press_all(tab, "u down space right right x {key}")
+  expect marks_on(tab, side: 5) == left
+  tab.press("ctrl+z")
+  tab.press_in(button, "enter")
+  expect marks_on(tab, side: 5) == left
+
+  // The button has gone, and the keys still work.
+  tab.press("ctrl+z")
+  expect endings(tab).size == 3
+}
+
+test "a trial that can't be read is reported, and none of its marks is shown" {
+  text = `{"entries":[{"rink":"cove","number":3,"marks":"S.S"},{"rink":"pond","number":1,`
+    + `"marks":".........................","trial":"S.S......................","supposed":1}]}`
+  tab = open_on_save(text)
+  expect tab.screen().contains("Part of your save couldn't be read.")
+  expect message(tab)[0] == "2 of 9 skaters seated"
+  tab.click("Pond 5×5")
+  expect tab.is_disabled("Clear the ice") and tab.stored(:unsent, "logbook.unread") == text
+}
