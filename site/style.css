@@ -147,8 +147,12 @@ aside { grid-area: side; display: flex; flex-direction: column; gap: 12px; min-h
 .hour-button[aria-pressed="true"] { background: var(--hour); color: var(--night) }
 
 /* A trial is at the top of the message, where the rest of it can't move the endings. */
-.trial { display: grid; gap: 2px 6px; padding-bottom: 10px; border-bottom: 1px solid var(--input) }
+.trial { display: grid; grid-template-columns: minmax(0, 1fr) auto; gap: 2px 6px; padding-bottom: 10px; border-bottom: 1px solid var(--input) }
 .trial h3 { margin: 0; color: #ffd95e; font: 600 1.1rem var(--font-heading) }
+.trial p { grid-column: 1 }
+.trial p.broken { color: #ff8b9a; font-weight: 600 }
+.trial .hour-button { grid-area: 1 / 2 / span 2; height: auto }
+.endings { grid-column: span 2 }
 .endings button { flex: 1; min-height: 44px }
 
 /* A warning lies over the title, since the usual corner has a hint's buttons. */

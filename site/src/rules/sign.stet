@@ -42,6 +42,33 @@ fn sign_on(line: Line, puzzle: Puzzle, known: Knowledge, hour: Hour) -> Sign {
   }
 }
 
+// Goes from dawn to midnight, and at each hour through the rows and then the columns.
+pub fn first_broken_sign(puzzle: Puzzle, known: Knowledge) -> (Hour, Line)? {
+  claim if result is some((hour, line)) { sign_on(line, puzzle, known, hour).standing == :broken }
+  claim every hour: Hour {
+    every line in puzzle.rink.lines() {
+      if sign_on(line, puzzle, known, hour).standing == :broken {
+        result is some((first_hour, first_line)) and rank(first_hour, first_line) <= rank(hour, line)
+      }
+    }
+  }
+
+  for hour in Hour.all {
+    for line in puzzle.rink.lines() {
+      if sign_on(line, puzzle, known, hour).standing == :broken { return (hour, line) }
+    }
+  }
+
+  none
+}
+
+spec fn rank(hour: Hour, line: Line) -> Int {
+  100 * Int(hour) + match line {
+    :row(row) => row
+    :column(column) => 10 + column
+  }
+}
+
 // The legible signs in words, for someone who can't see the canvas.
 pub fn read_aloud(signs: [Sign]) -> Text {
   sentences = signs.filter_map(sign => {

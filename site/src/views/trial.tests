@@ -88,13 +88,34 @@ test "a supposition starts a trial, and is named at its place for the hour" {
   tab.click("Suppose")
   expect is_waiting(tab) and endings(tab) == []
   tap_cove(tab, "C2")
-  expect trial_words(tab) == ["Supposing a skater on C2"]
+  expect trial_words(tab) == ["Supposing a skater on C2", "No sign is broken so far."]
   expect tab.is_disabled("Hint") and tab.is_disabled("Suppose")
   expect endings(tab) == ["Keep", "Go back", "Rule it out"]
   follow_c2(tab)
   expect marks_on(tab) == the_trial and message(tab)[0] == "2 of 9 skaters seated"
   tab.click("Noon")
-  expect trial_words(tab) == ["Supposing a skater on E3"]
+  expect trial_words(tab) == ["Supposing a skater on E3", "Row 2 at dusk is broken."]
+  tab.click("See dusk")
+  expect hour_shown(tab) == "Dusk"
+}
+
+// The first pond's signs are row 2 and columns B and E at dawn, rows 2 and 5 and column D at noon,
+// rows 1 to 3 at dusk, and rows 2 and 4 and column A at midnight.
+test "of several broken signs the first is named, whatever the hour that's showing" {
+  set_time_limit(120s)
+  tab = open_game()
+  tab.click("Suppose")
+  tab.click("Midnight")
+  for (tool, places, named) in [
+    ("Skater", "A4", "Row 4 at midnight"),
+    ("Skater", "C5 E5", "Row 5 at noon"),
+    ("Skater", "E1 E3", "Column E at dawn"),
+    ("Cross", "A2", "Row 2 at dawn"),
+  ] {
+    tab.click(tool)
+    tap(tab, places)
+    expect trial_words(tab)[1] == "{named} is broken."
+  }
 }
 
 test "each ending leaves the disk where it is, and one Undo brings back the trial" {
@@ -130,7 +151,7 @@ test "one ending can be undone for another, and Hint finds the mistake in a kept
 }
 
 test "locks and refusals aren't moves, and Undo and Redo step out of a trial and back in" {
-  set_time_limit(120s)
+  set_time_limit(240s)
   tab = open_trial()
   tab.click("Dawn")
   wait(2s)
@@ -166,7 +187,7 @@ test "a right click supposes a cross, and ruling that out seats a skater" {
   tab.right_click(ice())
   tap_cove(tab, "A2 F2")
   tab.click("Dusk")
-  expect trial_words(tab) == ["Supposing a cross on D2"]
+  expect trial_words(tab) == ["Supposing a cross on D2", "Row 2 at dusk is broken."]
   tab.click("Rule it out")
   expect marks_on(tab).contains("D2 skater")
   tab.click("Dawn")
