@@ -5,7 +5,7 @@ import ../rules/rink { Rink }
 import ../rules/sign { Sign, signs_at }
 import ./layout { Camera, Point, disk_radius, half_side, line_point }
 import ./light { hour_color }
-import ./marks { draw_cross, paper_color }
+import ./marks { draw_cross, draw_trial_spot, paper_color }
 import ./overlays { draw_bands }
 import ./pen { Pen }
 import ./scene { Scene }
@@ -53,7 +53,14 @@ fn draw_chip(pen: Pen, sign: Sign, hour: Hour) {
 }
 
 fn draw_dot(pen: Pen, scene: Scene, spot: Spot) {
-  match scene.board.marks.at(spot) {
+  mark = scene.board.marks.at(spot)
+  if scene.play.footing_of(spot) is some(footing) and footing != :firm {
+    draw_trial_spot(pen, mark, footing == :supposed, edge: 0.08)
+    if mark == :skater { pen.circle(Point {}, 0.23).fill(coat_color(spot)) }
+    return
+  }
+
+  match mark {
     :skater => {
       pen.circle(Point {}, 0.31).fill(coat_color(spot))
       pen.stroke("white", 0.07)

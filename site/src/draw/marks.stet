@@ -1,4 +1,5 @@
 // Draws what lies flat on a spot. Each of these is centered on the origin.
+import math { tau }
 import ../rules/board { Mark }
 import ../rules/knowledge { Fact }
 import ./layout { Point }
@@ -7,6 +8,8 @@ import ./pen { Pen }
 
 pub const paper_color = "#fff0b8"
 const pencil_color = "#8a5a14"
+const diamond_color = "#3a2a7a"
+const star_color = "#ffc21a"
 
 // A spot that's still open is swept clear. One that a skater rules out shrinks to a dot.
 pub fn draw_spot(pen: Pen, mark: Mark, fact: Fact, light: Light) {
@@ -27,6 +30,20 @@ pub fn draw_cross(pen: Pen, arm: F64, color: Str) {
   for slope in [-1.0, 1.0] {
     pen.path([Point(-arm, -arm * slope), Point(arm, arm * slope)]).stroke(color, 0.45 * arm)
   }
+}
+
+// A trial mark stands on a dark diamond, and the supposition on a gold star. A skater is left to
+// the caller, since the ice and the charts draw them differently.
+pub fn draw_trial_spot(pen: Pen, mark: Mark, is_supposed: Bool, edge: F64 = 0.04) {
+  (corners, reach, waist) = if is_supposed { (8, 0.56, 0.38) } else { (4, 0.46, 0.325) }
+  (face, ink) = if is_supposed { (star_color, diamond_color) } else { (diamond_color, "white") }
+  outline = List.filled_by(2 * corners + 1, at => {
+    Point.polar(if at % 2 == 0 { reach } else { waist }, tau * F64(at) / F64(2 * corners))
+  })
+
+  pen.path(outline).fill(face)
+  pen.stroke(ink, edge)
+  if mark == :cross { draw_cross(pen, 0.14, ink) }
 }
 
 // A pencil note is on a scrap of paper, which can be read in any light.

@@ -6,11 +6,12 @@ import ../rules/grid { Spot }
 import ../rules/knowledge { Knowledge }
 import ../rules/puzzle { Puzzle }
 import ../rules/sign { signs_at }
+import ../rules/trial { Play }
 import ./festival { draw_fireworks, draw_lanterns }
 import ./ice { draw_disk, draw_lake }
 import ./layout { Camera, Point, half_side, place_point, sign_point, spot_point }
 import ./light { Light }
-import ./marks { draw_spot }
+import ./marks { draw_spot, draw_trial_spot }
 import ./overlays { draw_bands }
 import ./pen { Pen }
 import ./shore { draw_weather }
@@ -20,6 +21,7 @@ import ./skater { draw_skater }
 // `quarters` is how far the disk is drawn past dawn, which isn't whole while it's moving.
 pub data Scene {
   puzzle: Puzzle,
+  play: Play,
   board: Board,
   known: Knowledge,
   quarters: F64,
@@ -51,7 +53,10 @@ pub fn draw_scene(pen: Pen, scene: Scene, camera: Camera) {
 fn draw_spots(pen: Pen, scene: Scene, light: Light) {
   for spot in scene.board.rink.spots() {
     mark = scene.board.marks.at(spot)
-    pen.at(scene.point_of(spot), () => draw_spot(pen, mark, scene.known.at(spot), light))
+    pen.at(scene.point_of(spot), () => match scene.play.footing_of(spot) {
+      none | some(:firm) => draw_spot(pen, mark, scene.known.at(spot), light)
+      some(footing) => draw_trial_spot(pen, mark, footing == :supposed)
+    })
   }
 }
 

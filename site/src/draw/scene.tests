@@ -1,7 +1,10 @@
 // Reads each rink's ice and charts back from their pixels. Positions and colors are written out
 // here, and not taken from the code that draws them.
+import json
 import test_tabs { BrowserTab, TestColor, css, wait }
-import ../helpers { coats, cross_colors, hex_at, ice, open_saved_game, pixel_of, swept_colors }
+import ../helpers {
+  coats, cross_colors, hex_at, ice, open_on_save, open_saved_game, pixel_of, swept_colors,
+}
 import ../rules/board { Board }
 import ../rules/generator { generate }
 import ../rules/hint { hint_for }
@@ -15,7 +18,10 @@ data Sheet { tab: BrowserTab, canvas: Text, side: Int, left: F64, top: F64, step
 
 // A sharp screen gives the thinnest strokes some pixels of their very own color.
 fn open_sharp(rink: Rink, marks: Str) -> BrowserTab {
-  tab = open_saved_game(rink.name, 9999, marks)
+  sharpened(open_saved_game(rink.name, 9999, marks))
+}
+
+fn sharpened(tab: BrowserTab) -> BrowserTab {
   tab.set_reduced_motion(true)
   tab.resize(1400, 900, pixel_ratio: 2.0)
   tab
@@ -133,6 +139,60 @@ test "the ice and the charts show every mark, open spot and dot where it is at e
     expect ice_sheet(tab, rink, hour).rows(mark_on_ice) == rows_at(day, hour)
     expect chart_sheet(tab, rink, hour).rows(mark_on_chart) == rows_at(day, hour)
   }
+}
+
+// A skater and a cross are K and Z on a diamond, and * and + on a star. The shapes are told apart
+// by a corner, which only the star reaches.
+fn Sheet.trial_mark(self, x: F64, y: F64, below: F64) -> Text? {
+  face = @hex(x, y + below)
+  is_star = @hex(x + 0.27, y - 0.27) == face
+  if face != if is_star { "#ffc21a" } else { "#3a2a7a" } { return none }
+  if coats.has(@hex(x, y)) {
+    return if is_star { "*" } else { "K" }
+  }
+
+  if @hex(x, y) != if is_star { "#3a2a7a" } else { "#ffffff" } { return "?" }
+  if is_star { "+" } else { "Z" }
+}
+
+fn any_mark_on_ice(sheet: Sheet, x: F64, y: F64) -> Text {
+  sheet.trial_mark(x, y, 0.39) else mark_on_ice(sheet, x, y)
+}
+
+fn any_mark_on_chart(sheet: Sheet, x: F64, y: F64) -> Text {
+  sheet.trial_mark(x, y, 0.31) else mark_on_chart(sheet, x, y)
+}
+
+// A trial on the pond, in which A1 and E5 are firm.
+const trial_day = """
+  Xo..K   Xo..K   Xo..K   Xo..K
+  o.*..   oxo..   osZx.   o.os.
+  .o.o.   .Z.*.   .o.o.   .*.Z.
+  oxZs.   oso..   o.*..   o.ox.
+  Zo..S   Zo..S   Zo..S   Zo..S
+  """
+
+test "the ice and the charts show trial marks and the supposition by shape, until they're kept" {
+  set_time_limit(120s)
+  (day, supposed) =
+    each((trial_day, 7), (trial_day.replace("*", "K").replace("Zo..S", "+o..S"), 20))
+  kept = day.replace("*", "S").replace("K", "S").replace("+", "X").replace("Z", "X")
+  symbols = rows_at(kept, :dawn).replace("o", ".").replace(" ", "")
+  entry = json.fill(
+    `{"rink":"pond","number":1,"marks":"X.......................S","trial":?,"supposed":?}`,
+    symbols,
+    supposed,
+  )
+  tab = sharpened(open_on_save(`{"entries":[` + entry + "]}"))
+  for hour in Hour.all {
+    expect ice_sheet(tab, :pond, hour).rows(any_mark_on_ice) == rows_at(day, hour)
+    expect chart_sheet(tab, :pond, hour).rows(any_mark_on_chart) == rows_at(day, hour)
+  }
+
+  tab.click("Keep")
+  wait(1s)
+  expect chart_sheet(tab, :pond, :dawn).rows(any_mark_on_chart) == rows_at(kept, :dawn)
+  expect ice_sheet(tab, :pond, :dawn).rows(any_mark_on_ice) == rows_at(kept, :dawn)
 }
 
 // With a cross on every spot, the ice shows close to each one's middle. The disk's is the paler.

@@ -48,7 +48,8 @@ pub fn first_broken_sign(puzzle: Puzzle, known: Knowledge) -> (Hour, Line)? {
   claim every hour: Hour {
     every line in puzzle.rink.lines() {
       if sign_on(line, puzzle, known, hour).standing == :broken {
-        result is some((first_hour, first_line)) and rank(first_hour, first_line) <= rank(hour, line)
+        result is some((first_hour, first_line))
+          and rank(first_hour, first_line) <= rank(hour, line)
       }
     }
   }

@@ -120,6 +120,7 @@ fn make_marks(changes: [(Spot, Mark)], is_supposed: Bool = false) {
         Collision(collision) => :refusal(spot, collision)
         Locked(_) => :locked(spot)
       }
+
       return
     }
   }
@@ -127,7 +128,8 @@ fn make_marks(changes: [(Spot, Mark)], is_supposed: Bool = false) {
   make_move(marked)
 }
 
-fn make_move(take next: Play) {
+fn make_move(made: Play) {
+  var next = copy made
   next.keep_if_won(@puzzle)
   if next != @play { @history.record(@play) }
   keep_marks_of(next)

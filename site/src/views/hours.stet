@@ -49,7 +49,7 @@ view Chart(hour: Hour) {
   }
 
   task paint {
-    restart on @width, screen.pixel_ratio, game.puzzle, game.board, game.notice, cursor.spot
+    restart on @width, screen.pixel_ratio, game.puzzle, game.play, game.notice, cursor.spot
 
     element = @canvas else return
     pen = Pen.begin(element, chart_camera(game.board.rink, @width)) else return

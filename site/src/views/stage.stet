@@ -96,6 +96,7 @@ fn paint(canvas: HTMLCanvasElement) {
 pub fn scene_at(quarters: F64) -> Scene {
   Scene {
     puzzle: game.puzzle,
+    play: game.play,
     board: game.board,
     known: game.known,
     quarters,
