@@ -151,7 +151,7 @@ aside { grid-area: side; display: flex; flex-direction: column; gap: 12px; min-h
 .trial h3 { margin: 0; color: #ffd95e; font: 600 1.1rem var(--font-heading) }
 .trial p { grid-column: 1 }
 .trial p.broken { color: #ff8b9a; font-weight: 600 }
-.trial .hour-button { grid-area: 1 / 2 / span 2; height: auto }
+.trial .hour-button { grid-area: 1 / 2 / span 2; align-self: center; min-height: 44px }
 .endings { grid-column: span 2 }
 .endings button { flex: 1; min-height: 44px }
 
@@ -185,7 +185,14 @@ aside { grid-area: side; display: flex; flex-direction: column; gap: 12px; min-h
   .toasts { --toasts-inset: auto 12px 8px auto }
 
   /* A message that points at the ice has to be in sight along with it. */
-  .message:has(.choices) { order: -1 }
+  .message:has(.choices, .trial) { order: -1 }
+
+  /* A trial's endings leave little room, so the message is tighter, and its button is beside it. */
+  .message:has(.endings) { display: grid; grid-template-columns: minmax(0, 1fr) auto; gap: 2px 0; padding: 8px 12px }
+  .message:has(.endings) h2 { font-size: 1.1rem }
+  .message:has(.endings) p { grid-column: 1; font-size: 0.875rem; line-height: 1.35 }
+  .message:has(.endings) > .choices { grid-area: 2 / 2 / span 2; align-items: center; margin: 0 0 0 6px }
+  .trial { grid-column: span 2; padding-bottom: 6px; margin-bottom: 2px }
 }
 
 @media (max-width: 640px) {
@@ -199,8 +206,10 @@ aside { grid-area: side; display: flex; flex-direction: column; gap: 12px; min-h
   .rinks button { flex: 1; padding-inline: 4px }
 
   .toolbar { gap: 6px }
-  .tools { flex: 1 0 65% }
+  .tools { flex: 1 0 60% }
   .tools button { flex: 1 }
+  .tools button, .suppose { gap: 4px; padding-inline: 6px; font-size: 0.875rem }
+  .suppose { padding-inline: 10px }
   .turning strong { display: none }
 
   .hour { grid-template-columns: minmax(0, 1fr); gap: 0; padding: 3px 3px 4px; border-radius: 12px }

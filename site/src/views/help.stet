@@ -16,6 +16,8 @@ pub view Help() {
       <h2 tabindex="-1" autofocus>"How to play"</h2>
       <Rules/>
       <Controls/>
+      <Trials/>
+      <shortcuts.Sheet commands={keys.listed}/>
       <button class="primary" on.click={@is_open = false}>"Back to the ice"</button>
     </dialog.Dialog>
   }
@@ -56,5 +58,23 @@ view Controls() {
     <li>"To go to another puzzle, tap this one's number and type a new one."</li>
     <li>"The arrow keys move over the ice, and Space marks a spot."</li>
   </ul>
-  <shortcuts.Sheet commands={keys.listed}/>
+}
+
+view Trials() {
+  <h3>"When counting runs out"</h3>
+  <p>
+    "Press " <strong>"Suppose"</strong>
+    ", and put a skater or a cross on an open spot. That's the supposition, and it stands on a star."
+    " The trial marks that follow stand on diamonds. Until the trial ends, the supposition and your"
+    " earlier, firm marks are locked, and hints are off."
+  </p>
+  <ul>
+    <li><strong>"Keep"</strong> " makes the trial marks firm. So does a win."</li>
+    <li><strong>"Go back"</strong> " restores every mark and note to just before the supposition."</li>
+    <li>
+      <strong>"Rule it out"</strong>
+      " goes back, and puts the opposite mark on the supposed spot: a cross for a skater, or a skater"
+      " for a cross. Use it when the supposition has forced a sign to break."
+    </li>
+  </ul>
 }

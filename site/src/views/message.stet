@@ -30,17 +30,21 @@ view Progress() {
   live wanted = game.puzzle.skater_count()
 
   <h2>"{@seated} of {@wanted} skaters seated"</h2>
+  if @seated > @wanted {
+    <p>"That's too many skaters. Some of them will have to go home."</p>
+  } else if @seated == @wanted {
+    <p>"Everyone is on the ice, but not every sign agrees. Look at all four hours."</p>
+  } else if game.play.trial is none and not game.is_waiting {
+    <Basics is_first={@seated == 0}/>
+  }
+}
+
+view Basics(is_first: Bool) {
   <p>
-    if @seated > @wanted {
-      "That's too many skaters. Some of them will have to go home."
-    } else if @seated == @wanted {
-      "Everyone is on the ice, but not every sign agrees. Look at all four hours."
-    } else {
-      "Each sign counts the skaters in its row or column. One seating has to fit all four hours,"
-      " and nobody may ever stand directly beside anyone else."
-    }
+    "Each sign counts the skaters in its row or column. One seating has to fit all four hours,"
+    " and nobody may ever stand directly beside anyone else."
   </p>
-  if @seated == 0 {
+  if is_first {
     <p>
       <strong>"Tap a spot"</strong>
       " to seat a skater. "

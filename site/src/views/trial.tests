@@ -1,6 +1,6 @@
 // The ticket's cases. Places are those of the hour that's showing.
-import test_tabs { BrowserTab, css, wait }
-import ../helpers { ice, message, open_game, open_on_save, pixel, point_to, tap }
+import test_tabs { BoundingBox, BrowserTab, css, open_blank_tab, wait }
+import ../helpers { ice, message, open_game, open_on_save, pixel, pixel_of, point_to, tap }
 
 with test_tabs
 
@@ -336,4 +336,81 @@ test "a trial that can't be read is reported, and none of its marks is shown" {
   expect message(tab)[0] == "2 of 9 skaters seated"
   tab.click("Pond 5×5")
   expect tab.is_disabled("Clear the ice") and tab.stored(:unsent, "logbook.unread") == text
+}
+
+fn touch(tab: BrowserTab, at: (F64, F64)) {
+  tab.finger_down(ice(), at.0, at.1)
+  tab.finger_up()
+}
+
+// The ice hasn't moved, and the whole of it and of the message are inside the window.
+fn expect_all_in_sight(tab: BrowserTab, stage: BoundingBox, heading: Str) {
+  expect message(tab)[0] == heading and tab.bounding_box(ice()) == stage
+  for part in tab.bounding_boxes(css("#ice, .toolbar button, .message :is(h2, h3, p, button)")) {
+    expect 0.0 <= part.x and part.x + part.width <= 390.0
+    expect 0.0 <= part.y and part.y + part.height <= 800.0
+  }
+}
+
+test "a finger alone plays a trial on a phone, with the ice, the endings and each message in sight" {
+  set_time_limit(120s)
+  tab = open_blank_tab()
+  tab.add_touch_screen()
+  tab.visit("/")
+  tab.set_frame_rate(2)
+  tab.resize(390, 800)
+  stage = tab.bounding_box(ice())
+  tab.tap("Suppose")
+  expect_all_in_sight(tab, stage, "0 of 6 skaters seated")
+  for (at, heading) in [
+    (pixel_of(tab, "A4"), "1 of 6 skaters seated"),
+    (pixel(tab, 2.0, -3.25), "Column E at dawn"),
+    (pixel(tab, 0.0, -3.25), "Smudged out"),
+    (pixel_of(tab, "B2"), "Too close"),
+    (pixel_of(tab, "A4"), "Locked"),
+  ] {
+    touch(tab, at)
+    expect endings(tab).size == 3 and tab.is_visible(css(".trial .hour-button"))
+    expect_all_in_sight(tab, stage, heading)
+  }
+
+  for (ending, left) in [("Keep", "A4 skater"), ("Go back", ""), ("Rule it out", "A4 cross")] {
+    tab.tap(ending)
+    expect marks_on(tab, side: 5) == left
+    tab.tap("Undo")
+  }
+}
+
+test "a trial and a sign's report show whole, along with the charts, in windows of every shape" {
+  set_time_limit(120s)
+  tab = open_game()
+  press_all(tab, "u down down down down s up up shift+left")
+  expect trial_words(tab)[1] == "Row 4 at midnight is broken." and message(tab).size == 3
+  for width in [320, 861, 1280, 1920] {
+    for height in [400, 650, 761, 1000] {
+      tab.resize(width, height)
+      (page, panel) = (tab.bounding_box(css(".carousel")), tab.bounding_box(css(".message")))
+      expect panel.y + panel.height <= page.y + page.height
+      for target in ["html", ".toolbar", ".tools", ".message", ".endings"] {
+        expect not tab.overflows_horizontally(css(target))
+      }
+
+      for chart in tab.bounding_boxes(css(".hour canvas")) {
+        expect chart.height >= 60.0 and not chart.overlaps(panel)
+      }
+    }
+  }
+}
+
+test "the help explains Suppose and each ending" {
+  tab = open_game()
+  tab.click("How to play")
+  for words in [
+    "Press Suppose, and put a skater or a cross on an open spot.",
+    "Keep makes the trial marks firm.",
+    "Go back restores every mark and note",
+    "Rule it out goes back, and puts the opposite mark",
+  ] {
+    expect tab.has_text(css(".help"), words)
+  }
 }
