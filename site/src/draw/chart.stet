@@ -5,7 +5,7 @@ import ../rules/rink { Rink }
 import ../rules/sign { Sign, signs_at }
 import ./layout { Camera, Point, disk_radius, half_side, line_point }
 import ./light { hour_color }
-import ./marks { draw_cross, draw_trial_spot, paper_color }
+import ./marks { diamond_color, draw_cross, draw_trial_spot, paper_color }
 import ./overlays { draw_bands }
 import ./pen { Pen }
 import ./scene { Scene }
@@ -56,7 +56,12 @@ fn draw_dot(pen: Pen, scene: Scene, spot: Spot) {
   mark = scene.board.marks.at(spot)
   if scene.play.footing_of(spot) is some(footing) and footing != :firm {
     draw_trial_spot(pen, mark, footing == :supposed, edge: 0.08)
-    if mark == :skater { pen.circle(Point {}, 0.23).fill(coat_color(spot)) }
+    if mark == :skater {
+      // The rim keeps an orange coat apart from the star.
+      pen.circle(Point {}, 0.23).fill(coat_color(spot))
+      pen.stroke(diamond_color, 0.06)
+    }
+
     return
   }
 

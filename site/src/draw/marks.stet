@@ -8,7 +8,7 @@ import ./pen { Pen }
 
 pub const paper_color = "#fff0b8"
 const pencil_color = "#8a5a14"
-const diamond_color = "#3a2a7a"
+pub const diamond_color = "#3a2a7a"
 const star_color = "#ffc21a"
 
 // A spot that's still open is swept clear. One that a skater rules out shrinks to a dot.
