@@ -25,7 +25,7 @@ pub fn draw_chart(pen: Pen, scene: Scene) {
   pen.circle(Point {}, disk_radius(rink)).fill("#3b5492")
   pen.stroke("#0e1530", 0.08)
   for sign in signs_at(scene.puzzle, scene.known, hour) {
-    pen.at(line_point(rink, sign.line, -half_side(rink) - 0.62), () => draw_chip(pen, sign, hour))
+    pen.at(line_point(rink, sign.line, -half_side(rink) - 0.62), () => draw_chip(pen, scene, sign, hour))
   }
 
   pen.at(Point {}, () => {
@@ -38,11 +38,11 @@ pub fn draw_chart(pen: Pen, scene: Scene) {
   }
 }
 
-fn draw_chip(pen: Pen, sign: Sign, hour: Hour) {
+fn draw_chip(pen: Pen, scene: Scene, sign: Sign, hour: Hour) {
   count = sign.count else return pen.oval(Point {}, 0.2, 0.1).fill("#ffffff1c")
   (face, numeral) = match sign.standing {
     :unmet => (hour_color(hour), numeral_color)
-    :met if sign.has_open_spots => (met_face, met_color)
+    :met if sign.has_open_spots and not scene.is_solved => (met_face, met_color)
     // This one has nothing more to tell.
     :met => ("#222e5c", "#8f9fcf")
     :broken => (broken_color, "white")
@@ -71,9 +71,13 @@ fn draw_dot(pen: Pen, scene: Scene, spot: Spot) {
       pen.stroke("white", 0.07)
     }
     :cross => draw_cross(pen, 0.13, "#8497cc")
+    // A win settles every spot, so none is open, and no note is in question.
+    _ if scene.is_solved => draw_closed_spot(pen)
     :maybe_skater => pen.circle(Point {}, 0.2).stroke(paper_color, 0.07)
     :maybe_cross => draw_cross(pen, 0.15, paper_color)
     :blank if scene.known.at(spot) == :open => pen.circle(Point {}, 0.16).fill("#dbe7ff")
-    :blank => pen.circle(Point {}, 0.06).fill("#8497cc")
+    :blank => draw_closed_spot(pen)
   }
 }
+
+fn draw_closed_spot(pen: Pen) { pen.circle(Point {}, 0.06).fill("#8497cc") }

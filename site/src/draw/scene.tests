@@ -3,7 +3,7 @@
 import json
 import test_tabs { BrowserTab, TestColor, css, wait }
 import ../helpers {
-  coats, cross_colors, hex_at, ice, open_on_save, open_saved_game, pixel_of, swept_colors,
+  coats, cross_colors, hex_at, ice, open_on_save, open_saved_game, pixel_of, swept_colors, tap,
 }
 import ../rules/board { Board }
 import ../rules/generator { generate }
@@ -316,6 +316,28 @@ test "a chart dims a sign that has nothing more to tell, and keeps its numeral" 
   wait(1s)
   chart = chart_sheet(tab, :pond, :dawn)
   expect chart.hex(-1.45, 0.0) == "#222e5c" and chart.numeral(-1.12, 0.0, 0.7) == "2"
+  tab.click("How to play")
+  expect tab.has_text(css(".help"), "a dimmed sign is met and has no open spot left")
+}
+
+test "a solved puzzle's charts show no open spot and dim every sign, until the win is undone" {
+  set_time_limit(120s)
+  tab = sharpened(open_saved_game("pond", 1, ".S.S. ....S s..S. ..S.. xX..."))
+  tab.click("Suppose")
+  tap(tab, "E5")
+  wait(1s)
+  expect chart_sheet(tab, :pond, :dawn).rows(mark_on_chart) == ".S.S. ....S ...S. ..S.. .X..S"
+  for hour in Hour.all {
+    chart = chart_sheet(tab, :pond, hour)
+    expect chart.rows(mark_on_chart).bytes.all(symbol => "SX. ".has(symbol))
+    faces =
+      [0.0, 1.0, 2.0, 3.0, 4.0].flat_map(at => [chart.hex(-1.45, at), chart.hex(at - 0.33, -1.12)])
+    expect faces.count(face => face == "#222e5c") == 3
+  }
+
+  tab.click("Undo")
+  wait(1s)
+  expect chart_sheet(tab, :pond, :dawn).rows(mark_on_chart) == ".S.S. o.o.S so.S. o.S.o xX.oo"
 }
 
 // The ice just beside each spot, wherever that has been carried. Even a narrow band covers it.

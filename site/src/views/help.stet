@@ -55,6 +55,7 @@ view Controls() {
       " the rest of its line. With the pencil in hand, it marks nothing."
     </li>
     <li>"A red sign has too many skaters, or too little room left."</li>
+    <li>"In the charts, a dimmed sign is met and has no open spot left, so it has nothing more to tell."</li>
     <li>"To go to another puzzle, tap this one's number and type a new one."</li>
     <li>"The arrow keys move over the ice, and Space marks a spot."</li>
   </ul>
