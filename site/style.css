@@ -212,7 +212,7 @@ aside { grid-area: side; display: flex; flex-direction: column; gap: 12px; min-h
   .suppose { padding-inline: 10px }
   .turning strong { display: none }
 
-  .hour { grid-template-columns: minmax(0, 1fr); gap: 0; padding: 3px 3px 4px; border-radius: 12px }
+  .hour { grid-template-columns: minmax(0, 1fr); gap: 0; padding: 3px 1px 4px; border-radius: 12px }
   .hour strong { font-size: 0.95rem; text-align: center }
   .hour small { font-size: 0.7rem; text-align: center }
   .hour canvas { grid-column: auto }

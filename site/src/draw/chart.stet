@@ -12,20 +12,28 @@ import ./scene { Scene }
 import ./signs { broken_color, met_color, met_face, numeral_color }
 import ./skater { coat_color }
 
+const wanted_numeral_pixels = 10.0
+
 pub fn chart_camera(rink: Rink, width: F64) -> Camera {
   scale = width / (F64(rink.side) + 1.2)
   middle = (1.15 + half_side(rink)) * scale
   Camera { origin: Point(middle, middle), scale, width, height: width }
 }
 
-pub fn draw_chart(pen: Pen, scene: Scene) {
+pub fn draw_chart(pen: Pen, scene: Scene, camera: Camera) {
   rink = scene.board.rink
   hour = scene.light().nearest_hour()
+
+  // In a small chart, a numeral grows until it's as tall as its sign has room for.
+  size = (wanted_numeral_pixels / camera.scale).clamp(0.7, 1.05)
   pen.box(Point {}, F64(rink.side), F64(rink.side), corner: 0.4).fill("#27376b")
   pen.circle(Point {}, disk_radius(rink)).fill("#3b5492")
   pen.stroke("#0e1530", 0.08)
   for sign in signs_at(scene.puzzle, scene.known, hour) {
-    pen.at(line_point(rink, sign.line, -half_side(rink) - 0.62), () => draw_chip(pen, scene, sign, hour))
+    pen.at(
+      line_point(rink, sign.line, -half_side(rink) - 0.62),
+      () => draw_chip(pen, scene, sign, hour, size),
+    )
   }
 
   pen.at(Point {}, () => {
@@ -38,7 +46,7 @@ pub fn draw_chart(pen: Pen, scene: Scene) {
   }
 }
 
-fn draw_chip(pen: Pen, scene: Scene, sign: Sign, hour: Hour) {
+fn draw_chip(pen: Pen, scene: Scene, sign: Sign, hour: Hour, size: F64) {
   count = sign.count else return pen.oval(Point {}, 0.2, 0.1).fill("#ffffff1c")
   (face, numeral) = match sign.standing {
     :unmet => (hour_color(hour), numeral_color)
@@ -48,8 +56,9 @@ fn draw_chip(pen: Pen, scene: Scene, sign: Sign, hour: Hour) {
     :broken => (broken_color, "white")
   }
 
-  pen.box(Point {}, 0.88, 0.88, corner: 0.2).fill(face)
-  pen.write("{count}", Point {}, 0.7, numeral)
+  breadth = min(size + 0.18, 0.98)
+  pen.box(Point {}, breadth, breadth, corner: 0.2).fill(face)
+  pen.write("{count}", Point {}, size, numeral)
 }
 
 fn draw_dot(pen: Pen, scene: Scene, spot: Spot) {

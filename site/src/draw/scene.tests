@@ -311,6 +311,35 @@ test "the shore and the charts show each sign's numeral, and whether it's met or
   }
 }
 
+// How many of the page's pixels there are from the top of a chart's numeral to its foot.
+fn Sheet.numeral_height(self, x: F64, y: F64) -> F64 {
+  face = @color(x - 0.42, y)
+  downs = List.filled_by(21, at => F64(at - 10) * 0.04)
+  inked = downs.filter(
+    down => [-0.12, 0.0, 0.12].any(across => contrast(@color(x + across, y + down), face) > 200)
+  )
+  (inked[inked.size - 1] - inked[0]) * @step
+}
+
+// They used to be 4.5 pixels tall.
+test "on a phone the fjord's numerals are large and whole, and all four charts show with the ice" {
+  set_time_limit(120s)
+  tab = open_sharp(:fjord, rows_at(days[3], :dawn).replace("o", "."))
+  tab.resize(390, 800, pixel_ratio: 2.5)
+  wait(1s)
+  for hour in Hour.all {
+    expected = signs_of_days[3].map(day => "{day.split_text(" | ").list()[Int(hour)]}")
+    chart = chart_sheet(tab, :fjord, hour)
+    expect chart.signs(hour, 1.12, 0.9) == expected
+    for row in 0..8 {
+      if expected[0][row] != '-' { expect chart.numeral_height(-1.12, F64(row)) >= 6.5 }
+    }
+
+    box = tab.bounding_box(chart.canvas)
+    expect box.y + box.height <= 800.0
+  }
+}
+
 test "a chart dims a sign that has nothing more to tell, and keeps its numeral" {
   tab = open_sharp(:pond, "S..S.")
   wait(1s)

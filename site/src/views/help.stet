@@ -55,7 +55,9 @@ view Controls() {
       " the rest of its line. With the pencil in hand, it marks nothing."
     </li>
     <li>"A red sign has too many skaters, or too little room left."</li>
-    <li>"In the charts, a dimmed sign is met and has no open spot left, so it has nothing more to tell."</li>
+    <li>
+      "In the charts, a dimmed sign is met and has no open spot left, so it has nothing more to tell."
+    </li>
     <li>"To go to another puzzle, tap this one's number and type a new one."</li>
     <li>"The arrow keys move over the ice, and Space marks a spot."</li>
   </ul>
@@ -71,7 +73,9 @@ view Trials() {
   </p>
   <ul>
     <li><strong>"Keep"</strong> " makes the trial marks firm. So does a win."</li>
-    <li><strong>"Go back"</strong> " restores every mark and note to just before the supposition."</li>
+    <li>
+      <strong>"Go back"</strong> " restores every mark and note to just before the supposition."
+    </li>
     <li>
       <strong>"Rule it out"</strong>
       " goes back, and puts the opposite mark on the supposed spot: a cross for a skater, or a skater"

@@ -52,9 +52,10 @@ view Chart(hour: Hour) {
     restart on @width, screen.pixel_ratio, game.puzzle, game.play, game.notice, cursor.spot
 
     element = @canvas else return
-    pen = Pen.begin(element, chart_camera(game.board.rink, @width)) else return
+    camera = chart_camera(game.board.rink, @width)
+    pen = Pen.begin(element, camera) else return
     scene = scene_at(F64(Int(hour)))
-    draw_chart(pen, scene)
+    draw_chart(pen, scene, camera)
     if cursor.spot is some(spot) { draw_cursor(pen, scene, spot, "white") }
   }
 
