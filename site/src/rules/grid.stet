@@ -30,3 +30,19 @@ pub fn Grid.filled<T: Copy>(value: T) -> Grid<T> {
 pub fn Grid.at(self, spot: Spot) -> read T { @rows[spot.row][spot.column] }
 
 pub fn Grid.set(edit self, spot: Spot, take value: T) { @rows[spot.row][spot.column] = value }
+
+pub proof fn equal_spot_by_spot<T: Equal>(a: Grid<T>, b: Grid<T>) {
+  require every spot: Spot { a.at(spot) == b.at(spot) }
+  claim a == b
+
+  prove every row: Coordinate { a.rows[row] == b.rows[row] } by {
+    prove every column: Coordinate { a.rows[row][column] == b.rows[row][column] } by {
+      equal_at(a, b, Spot { row, column })
+    }
+  }
+}
+
+proof fn equal_at<T: Equal>(a: Grid<T>, b: Grid<T>, spot: Spot) {
+  require every other: Spot { a.at(other) == b.at(other) }
+  claim a.rows[spot.row][spot.column] == b.rows[spot.row][spot.column]
+}

@@ -2,7 +2,7 @@
 import json { Json }
 import unicode
 import ./board { Board, Mark }
-import ./grid { Spot }
+import ./grid { Spot, equal_spot_by_spot }
 import ./rink { Rink }
 import ./trial { Play, Trial }
 
@@ -105,6 +105,23 @@ pub fn Logbook.play_for(self, rink: Rink, number: PuzzleNumber) -> Play {
 
 // A trial is read exactly or not at all, and only along with the whole of its way back.
 fn Entry.resumed(self) -> Play? {
+  claim if result is some(play) {
+    play.trial is some(trial)
+      and trial.before == read_board(@rink, @marks)
+      and play.board.rink == @rink
+      and play.board.hour == :dawn
+  }
+
+  claim every saved: Play {
+    if saved.board.rink == @rink and records(self, saved) {
+      if saved.trial is none {
+        result is none
+      } else {
+        result is some(play) and play.matches(saved)
+      }
+    }
+  }
+
   (symbols, spot) = (try @trial, try @rink.spots().get(try @supposed))
   board = read_board(@rink, symbols)
   if symbols_of(board) != symbols or @marks.size != symbols.size { return none }
@@ -115,8 +132,10 @@ fn Entry.resumed(self) -> Play? {
 fn read_board(rink: Rink, symbols: Str) -> Board {
   claim result.rink == rink and result.hour == :dawn
   claim every saved: Board {
+    if saved.rink == rink and spells(symbols, saved) { result.marks == saved.marks }
+  } by {
     if saved.rink == rink and spells(symbols, saved) {
-      every spot: Spot { result.marks.at(spot) == saved.marks.at(spot) }
+      equal_spot_by_spot(result.marks, saved.marks)
     }
   }
 
@@ -214,7 +233,9 @@ spec fn records(entry: Entry, play: Play) -> Bool {
     else return entry.trial is none and entry.supposed is none and spells(entry.marks, play.board)
   spells(entry.marks, trial.before)
     and entry.marks.size == spots.size
-    and entry.trial == symbols_of(play.board)
+    and entry.trial is some(symbols)
+    and spells(symbols, play.board)
+    and symbols.size == spots.size
     and entry.supposed is some(index)
     and spots.get(index) == trial.spot
 }

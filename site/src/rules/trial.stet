@@ -56,6 +56,10 @@ pub fn Play.resumed(trial: Trial, board: Board) -> Play? {
 
 // Whether two are the same but for the hour.
 pub fn Play.matches(self, other: Play) -> Bool {
+  claim if @board.rink == other.board.rink {
+    result == (@turned_to(:dawn) == other.turned_to(:dawn))
+  }
+
   @board.marks == other.board.marks and @trial == other.trial
 }
 
@@ -68,6 +72,8 @@ fn is_open(board: Board, spot: Spot) -> Bool {
 
 // The firm marks, with the notes from before any trial.
 pub fn Play.way_back(self) -> Board {
+  claim result.marks == if @trial is some(trial) { trial.before.marks } else { @board.marks }
+
   if @trial is some(trial) { trial.before.turned_to(@board.hour) } else { @board }
 }
 
@@ -88,7 +94,11 @@ pub fn Play.is_locked(self, spot: Spot) -> Bool {
   @footing_of(spot) is some(:firm | :supposed)
 }
 
-pub fn Play.turned(self, quarters: Int) -> Play { @turned_to(@board.turned(quarters).hour) }
+pub fn Play.turned(self, quarters: Int) -> Play {
+  claim result.trial == @trial and result.board == @board.turned(quarters)
+
+  Play { ..self, board: @board.turned(quarters) }
+}
 
 pub fn Play.turned_to(self, hour: Hour) -> Play {
   claim result.trial == @trial and result.board.marks == @board.marks and result.board.hour == hour
@@ -116,7 +126,10 @@ pub fn Play.suppose(edit self, spot: Spot, mark: Mark) {
   require @board.rink.has(spot) and @trial is none
   claim fails == (mark == :skater and (old @board).collision_at(spot) is not none)
   claim (@trial is not none) == (mark is :skater | :cross and fact_on(old @board, spot) == :open)
-  claim if @trial is some(trial) { trial.spot == spot and @way_back() == old @board }
+  claim if @trial is some(trial) {
+    trial.spot == spot and trial.before.marks == old @board.marks
+  }
+
   claim @board.hour == old @board.hour
   claim every other: Spot {
     @board.marks.at(other)
