@@ -19,6 +19,12 @@ It's written in Stet, whose web pages are experimental, and it has been tried on
     stet prove           # proves the claims
     stet release         # writes the site to site/dist
 
+## Questions for the owner
+
+1. **Should a trial that can't be read cost its puzzle's firm marks and win too?** Today it does, since a damaged entry is left out whole. Its text is kept under `logbook.unread`.
+2. **Should "Mark it" make the supposition while the page is waiting?** Today it's one of the other moves: its marks are firm, and it calls the waiting off.
+3. **Are the fjord's numerals large enough now?** On a 390-pixel phone they've gone from about 4.5 pixels tall to 7, which fills their signs. Any larger takes two charts to a row, and then the four no longer show along with the ice.
+
 ## What the owner has settled
 
 - **A damaged entry in a save never costs another puzzle's marks or win.** Every entry that can be read is kept, and one that can't is left out whole. Whenever the page opens on a save that's unreadable, in part or altogether, it says so in a sentence that can be dismissed and doesn't stop play. Once a later move has been saved, the sentence doesn't come back. The original text is kept under `logbook.unread`. All this goes for an earlier version's save too.
@@ -63,13 +69,17 @@ These are proved, in site/src/rules:
 - **A legible sign has the number of the answer's skaters who are in its line at its hour.** It's met just when the player has that many there. It's broken just when they have more, or the open spots can't make up the rest. Right marks never break a sign, and a win meets them all (sign.stet, clue.stet).
 - **A hint's marks are right.** If any skater or cross is wrong, there's a hint, and it takes one of those off. Otherwise a hint marks at least one open spot, marks nothing else, agrees with the answer, and can't be refused (hint.stet, solver.stet).
 - **Using the pencil on a spot or a sign never makes or removes a skater or a cross.** On a sign it changes no note either. With another tool, a sign crosses out just the open spots of its line, and only when it's met (tool.stet).
-- **The logbook gives back every mark and note that it has taken.** It takes a move just when it holds the marks that the move was made on, so a move never replaces marks that weren't seen. Opening or marking one puzzle never loses another's marks, and a solved puzzle stays noted as solved (logbook.stet).
+- **"Go back" restores every mark and note exactly.** A supposition records the ice as it was, and no mark or turn changes that record. "Keep" leaves every mark as it is, and "Rule it out" differs from "Go back" only by the opposite mark on the supposed spot. None of them turns the disk (trial.stet).
+- **No firm mark changes while a trial is on.** A mark is refused just when it would change a firm mark or the supposition, or seat a skater beside another. Supposing starts a trial just when it puts a skater or a cross on an open spot. No mark or turn ends one, and a win does. Skaters stay apart through all of it (trial.stet, board.stet).
+- **The broken sign that's named is the first,** and there's one to name just when a sign is broken (sign.stet).
+- **The logbook gives back every mark, note and trial that it has taken,** and whatever a trial's own text says, none of it is read as firm marks. It takes a move just when it holds the marks and the trial that the move was made on, so a move never replaces marks that weren't seen. Opening or marking one puzzle never loses another's marks, and a solved puzzle stays noted as solved (logbook.stet).
 - **A typed number is taken just when,** without the spaces round it, it's all digits and makes 1 to 9999, and it's read as that number (logbook.stet).
 
 Where those proofs stop:
 
 - That a puzzle has one answer and needs two positions is checked as each one is made, and it's thrown away if it fails. What's proved is that those checks let no bad puzzle through.
-- They're about the rules' values. That the page passes in the right ones, and draws and stores what comes back, is only tested. That a mark is inside its rink, and that a hint's board and puzzle are of one rink, is checked at run time.
+- They're about the rules' values. That the page passes in the right ones, and draws and stores what comes back, is only tested. That a mark is inside its rink, that no trial is on when one is supposed, and that a hint's board and puzzle are of one rink, is checked at run time.
+- Undo, Redo and "Clear the ice" replace the marks and the trial together, and another tab's save does too. That, and that the page looks for a win after every move, is only tested.
 - A sign goes by counting alone. It isn't broken when its open spots are enough in number, but too close together to use.
 
 These are only tested:
@@ -79,10 +89,13 @@ These are only tested:
 - Every number and place in a hint's words is what a player finds by counting on the ice, at the hour that it's said of. That's tried on a sample.
 - The disk covers the spots that it should.
 - A damaged entry costs no other, and the page says so and keeps the text. The reading is tried on drawn saves with nine kinds of damage, and on a slip or a cut at every character of one save.
+- Waiting for a supposition, that hints are off in a trial, and which marks are shown as firm, trial or supposed. The rules of trials are also compared with a model that uses tracing paper.
+- A trial that can't be read is reported. That's tried with sixteen kinds of damage, and a slip at every character of one save.
+- A whole trial by keys alone, and by touch alone at 390 by 800, in Chromium's emulation of a phone.
 - A save's text and the browser's storage, undo, two tabs at once, and the mouse, touch and keys. Marks are saved in the area that Stet restores after a crash, but a real crash has only been tried by hand.
 - A typed number opens what stepping to it would, a refusal changes nothing, no key reaches the ice meanwhile, and it fits a phone. A real phone's keyboard hasn't been tried.
 - The largest hints fit windows of sixteen sizes, and every canvas stays sharp when the screen changes.
-- What's drawn. For one game on each rink, page tests read the pixels of the ice and of the charts: the disk, and at all four hours every skater, cross, note, open spot and dot, and each sign's numeral and color. One hint's rings and bands are read from each rink's ice. So are each row's number and each column's letter, at dawn and at noon. The scenery has only been looked at.
+- What's drawn. For one game on each rink, page tests read the pixels of the ice and of the charts: the disk, and at all four hours every skater, cross, note, open spot and dot, and each sign's numeral and color. One hint's rings and bands are read from each rink's ice. So are each row's number and each column's letter, at dawn and at noon. So are two trials on the pond, along with their charts, a solved pond's charts, and the fjord's numerals on a phone. The scenery has only been looked at.
 
 ## How hints count
 
@@ -98,10 +111,15 @@ These are only tested:
 - Pencil notes may go on any spot that has no skater or cross, and no sign or hint takes notice of them.
 - A refused number stays in its field, to be mended. A number that isn't confirmed is dropped at Cancel, or when the player presses or tabs to anything else.
 - Turning isn't a move, so Undo leaves the disk where it is. A puzzle opens at dawn.
+- Turning, changing tools, lighting a sign and asking for a hint aren't moves, so they leave the page waiting for a supposition. Undo, Redo, a pencil note, a met sign's crosses, another tab's move on the same puzzle and a reload all call it off.
+- A trial mark stands on a diamond, and the supposition on a star. The pencil never changes a skater or a cross, so on a locked one it says nothing. A locked spot is reported as locked even if a skater there would be too close.
+- If the supposition itself wins, there's no trial for Undo to bring back.
+- A solved puzzle's charts show its notes as dots, and dim every sign.
 - A solved puzzle takes no more marks until a move is undone or the ice is cleared, and it stays counted as solved.
 - Tabs on the same puzzle share their marks. If a tab has missed another's save, its next move is dropped, and it shows the newer marks.
 - A save in the browser's ordinary storage, where earlier versions kept it, is carried over at the first new save. What such a version saves after that isn't seen.
-- An entry can't be read if its rink or number is missing or doesn't exist, or a field is of the wrong type.
+- An entry can't be read if its rink or number is missing or doesn't exist, or a field is of the wrong type. Nor can it if part of its trial is missing, or the trial has an unknown symbol, skaters who meet, a changed firm mark or a supposition that couldn't have been made.
+- A trial is saved beside the marks from before it. So an earlier version of the page shows just those, and drops every trial when it saves.
 - A save that's cut short, or is otherwise no longer JSON, still gives up the entries that are whole. If a save has none, an earlier version's save stands in, when there is one.
 - If the browser has no room for a second copy of a partly damaged save, which takes over 20,000 marked puzzles, the good entries are saved all the same, and the damaged text is lost.
 - Puzzles are made in the page, which pauses for a moment on the 8×8 rink. Saves refer to them by number, so a change to the generator or the solver can spoil saved games. Every puzzle is pinned, so if test/every_puzzle.sh reports a new digest, mend the change and not the digest.
@@ -112,6 +130,6 @@ In site/src, `rules/` has the puzzle as plain values and functions, `state/` has
 
 It uses Stet's look, icons, dialog, toasts, tooltips, shortcuts, extra/gestures and extra/undo. It leaves out these parts, which might have fitted:
 
-- toasts for a refusal or a hint, since those have to stay in sight while the player turns the disk to look at it;
+- toasts for a refusal, a hint or a trial, since those have to stay in sight while the player turns the disk to look at it;
 - tabs, since all four hours show at once, and the arrow keys belong to the ice;
 - menus, since the four rinks fit in one row of buttons, and a number is typed where it stands, not in a popover below it.
