@@ -69,7 +69,7 @@ These are proved, in site/src/rules:
 - **A legible sign has the number of the answer's skaters who are in its line at its hour.** It's met just when the player has that many there. It's broken just when they have more, or the open spots can't make up the rest. Right marks never break a sign, and a win meets them all (sign.stet, clue.stet).
 - **A hint's marks are right.** If any skater or cross is wrong, there's a hint, and it takes one of those off. Otherwise a hint marks at least one open spot, marks nothing else, agrees with the answer, and can't be refused (hint.stet, solver.stet).
 - **Using the pencil on a spot or a sign never makes or removes a skater or a cross.** On a sign it changes no note either. With another tool, a sign crosses out just the open spots of its line, and only when it's met (tool.stet).
-- **"Go back" restores every mark and note exactly.** A supposition records the ice as it was, and no mark or turn changes that record. "Keep" leaves every mark as it is, and "Rule it out" differs from "Go back" only by the opposite mark on the supposed spot. None of them turns the disk (trial.stet).
+- **"Go back" restores every mark and note exactly.** A supposition records the ice as it was, and no mark or turn changes that record. "Keep" leaves every mark as it is, and "Rule it out" differs from "Go back" only by the opposite mark on the supposed spot. That mark is never refused, and no ending turns the disk (trial.stet).
 - **No firm mark changes while a trial is on.** A mark is refused just when it would change a firm mark or the supposition, or seat a skater beside another. Supposing starts a trial just when it puts a skater or a cross on an open spot. No mark or turn ends one, and a win does. Skaters stay apart through all of it (trial.stet, board.stet).
 - **The broken sign that's named is the first,** and there's one to name just when a sign is broken (sign.stet).
 - **The logbook gives back every mark, note and trial that it has taken,** and whatever a trial's own text says, none of it is read as firm marks. It takes a move just when it holds the marks and the trial that the move was made on, so a move never replaces marks that weren't seen. Opening or marking one puzzle never loses another's marks, and a solved puzzle stays noted as solved (logbook.stet).

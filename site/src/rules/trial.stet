@@ -142,6 +142,8 @@ pub fn Play.suppose(edit self, spot: Spot, mark: Mark) {
 }
 
 pub fn Play.end_trial(edit self, ending: Ending) {
+  // So the skater that "Rule it out" seats is never refused.
+  claim never panics
   claim @trial is none and @board.hour == old @board.hour and @board.rink == old @board.rink
   claim every spot: Spot {
     was = (old @board).marks.at(spot)
