@@ -13,11 +13,11 @@ There are four rinks, from 5×5 to 8×8, with 9,999 numbered puzzles each. The p
 
 It's written in Stet, whose web pages are experimental, and it has been tried only in Chromium. It needs Node 22.15 or later, and its page tests need Chromium.
 
-    stet run --watch     # serves the page
-    stet test            # runs the tests
-    stet test --scripts  # also makes and checks all 39,996 puzzles
-    stet prove           # proves the claims
-    stet release         # writes the site to site/dist
+    stet run --watch         # serves the page
+    stet test                # runs the tests
+    sh slow/every_puzzle.sh  # makes and checks all 39,996 puzzles, which the gate doesn't
+    stet prove               # proves the claims
+    stet release             # writes the site to site/dist
 
 ## Questions for the owner
 
@@ -84,7 +84,7 @@ Where those proofs stop:
 
 These are only tested:
 
-- Every number gives a puzzle, and its answer and signs never change. test/every_puzzle.sh makes all 39,996 as native code, and compares each rink's with a digest. Page tests check the answer to No. 9999 of each rink in the browser too.
+- Every number gives a puzzle, and its answer and signs never change. slow/every_puzzle.sh makes all 39,996 as native code, and compares each rink's with a digest. Page tests check the answer to No. 9999 of each rink in the browser too.
 - There's always a next hint, so no guessing is needed. That's tried on every puzzle from blank ice, and on a sample from other right marks. From blank ice, every puzzle has a hint that connects two hours. Every pond takes nothing but counting, and on a sample, pencil notes change no hint.
 - Every number and place in a hint's words is what a player finds by counting on the ice, at the hour that it's said of. That's tried on a sample.
 - The disk covers the spots that it should.
@@ -122,11 +122,11 @@ These are only tested:
 - A trial is saved beside the marks from before it. So an earlier version of the page shows just those, and drops every trial when it saves.
 - A save that's cut short, or is otherwise no longer JSON, still gives up the entries that are whole. If a save has none, an earlier version's save stands in, when there is one.
 - If the browser has no room for a second copy of a partly damaged save, which takes over 20,000 marked puzzles, the good entries are saved all the same, and the damaged text is lost.
-- Puzzles are made in the page, which pauses for a moment on the 8×8 rink. Saves refer to them by number, so a change to the generator or the solver can spoil saved games. Every puzzle is pinned, so if test/every_puzzle.sh reports a new digest, mend the change and not the digest.
+- Puzzles are made in the page, which pauses for a moment on the 8×8 rink. Saves refer to them by number, so a change to the generator or the solver can spoil saved games. Every puzzle is pinned, so if slow/every_puzzle.sh reports a new digest, mend the change and not the digest.
 
 ## The code
 
-In site/src, `rules/` has the puzzle as plain values and functions, `state/` has the vars and the input, `draw/` paints the canvases, and `views/` has the markup. checks/every_puzzle.stet is the program that test/every_puzzle.sh builds and runs.
+In site/src, `rules/` has the puzzle as plain values and functions, `state/` has the vars and the input, `draw/` paints the canvases, and `views/` has the markup. checks/every_puzzle.stet is the program that slow/every_puzzle.sh builds and runs.
 
 It uses Stet's look, icons, dialog, toasts, tooltips, shortcuts, extra/gestures and extra/undo. It leaves out these parts, which might have fitted:
 
