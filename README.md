@@ -4,7 +4,7 @@ A logic puzzle on a frozen lake. A disk has been cut in the ice, and it goes rou
 
 - **Tap a spot** to mark a skater, a cross or a pencil note. A right click crosses it out.
 - **Drag the disk,** or press Turn, to reach another hour. Four small charts show every hour at once.
-- **Tap a sign** to light up its line, and watch the disk carry part of that line away. If the sign is met, the rest of its line is crossed out, unless the pencil is in hand. The keys for the cursor's row and column are Shift+← and Shift+↑.
+- **Tap a sign** to light up its line, and watch the disk carry part of that line away. Unless the pencil is in hand, a met sign crosses out the rest of its line, and a sign that needs all of its open spots seats a skater on each. The keys for the cursor's row and column are Shift+← and Shift+↑.
 - **Tap the puzzle's number** to type another, and confirm it with Enter or Go.
 - **Hint** gives the next step, and shows which hours' evidence it comes from.
 - **Suppose** starts a trial with your next skater or cross. Follow it, and then choose Keep, Go back or Rule it out. The keys are U, K, B and O.
@@ -21,23 +21,23 @@ It's written in Stet, whose web pages are experimental, and it has been tried on
 
 ## Questions for the owner
 
-1. **Should a trial that can't be read cost its puzzle's firm marks and win too?** Today it does, since a damaged entry is left out whole. Its text is kept under `logbook.unread`.
-2. **Should "Mark it" make the supposition while the page is waiting?** Today it's one of the other moves: its marks are firm, and it calls the waiting off.
-3. **Are the fjord's numerals large enough now?** On a 390-pixel phone they've gone from about 4.5 pixels tall to 7, which fills their signs. Any larger takes two charts to a row, and then the four no longer show along with the ice.
+1. **What should a sign do when it needs all of its open spots, but two of them would meet at some hour?** Seating them all would break the rule that skaters never share a side. So today it seats nobody and makes no move. It lights up and says "Too close", with the hour and the two places, as tapping them one by one would. It doesn't turn red, and a trial doesn't name it as broken. This only happens when an earlier mark is wrong.
 
 ## What the owner has settled
 
-- **A damaged entry in a save never costs another puzzle's marks or win.** Every entry that can be read is kept, and one that can't is left out whole. Whenever the page opens on a save that's unreadable, in part or altogether, it says so in a sentence that can be dismissed and doesn't stop play. Once a later move has been saved, the sentence doesn't come back. The original text is kept under `logbook.unread`. All this goes for an earlier version's save too.
+- **A damaged entry in a save never costs another puzzle's marks or win.** Every entry that can be read is kept, and one that can't is left out whole, even if only its trial is unreadable. Whenever the page opens on a save that's unreadable, in part or altogether, it says so in a sentence that can be dismissed and doesn't stop play. Once a later move has been saved, the sentence doesn't come back. The original text is kept under `logbook.unread`. All this goes for an earlier version's save too.
 - **With the pencil in hand, choosing a spot or a sign never makes or removes a skater or a cross.** A sign is then only lit and reported on. With Skater or Cross in hand, a met sign crosses out its line's open spots, over any notes on them.
+- **With Skater or Cross in hand, a sign that needs exactly as many more skaters as its line has open spots seats them all,** over any notes. That's one move, and the sign is then lit and reported as met, unless the move wins. In a trial they're trial marks. While Suppose is waiting they're firm, and call the waiting off.
+- **These always hold of a sign.** Choosing it never changes a skater or a cross that's already on the ice. While all the player's marks are right, it never makes a wrong one. One Undo takes back all that it did, and brings back any notes that it covered.
 - **A puzzle's number can be typed.** That opens it on the current rink, just as stepping to it would. Only digits that make 1 to 9999 are taken, with any leading zeros and surrounding spaces. Anything else is refused with a sentence that gives the range. A refusal, Escape and the open puzzle's own number all change nothing, so the hour and Undo stay. While the player types, no key acts on the ice.
 - **However a puzzle is reached, it's the same puzzle,** with the marks that were left on it.
 - **Undo is forgotten** at a reload or a change of puzzle, and "Clear the ice" doesn't ask first.
 - **A sign turns red by counting alone.** Seeing that its spots are too close together is the player's work.
 - **A hint about the whole rink needs no "would be beside a skater" sentence.** A hint's numbers may overlap, and "would stand beside 2 of them, at dawn and midnight" is a total over those hours.
 - **A right click, the S and X keys and "Mark it" each name their own mark,** so they make it even with the pencil in hand.
-- **Choosing a lit sign again puts it out.** But if it was lit with the pencil and another tool is now in hand, a met sign first crosses out its line.
+- **Choosing a lit sign again puts it out.** But if it was lit with the pencil and another tool is now in hand, it first makes any crosses or skaters that it has to make.
 - **An unknown symbol among an entry's marks leaves just that spot blank,** with no warning. So does a skater who'd meet another.
-- **The charts** dim a sign that's met and has no open spot left. A solved puzzle's show no open spots, and their numerals are enlarged on a phone.
+- **The charts** dim a sign that's met and has no open spot left. A solved puzzle's show no open spots, and their numerals are enlarged on a phone, where the fjord's are large enough.
 
 ## Trials
 
@@ -49,7 +49,7 @@ These always hold:
 
 The owner's other rules:
 
-- **Starting.** Suppose is off during a trial and on a solved puzzle. Once it's pressed, the page waits for a skater or a cross on an open spot, by tap, right click or key. That's the *supposition*. A refused skater leaves it waiting. A second press, Escape, leaving the puzzle or any other move calls it off.
+- **Starting.** Suppose is off during a trial and on a solved puzzle. Pressing it with the pencil in hand picks up Skater. Once it's pressed, the page waits for a skater or a cross on an open spot, by tap, right click or key. That's the *supposition*. A refused skater leaves it waiting. A second press, Escape, leaving the puzzle or any other move calls it off. "Mark it" is such a move, and its marks are firm.
 - **During a trial,** new skaters and crosses are *trial marks*, and earlier ones are *firm*. Both count alike. Firm marks and the supposition are locked, and trying to change one says why. The three kinds differ in shape, on the ice and in the charts, and in the cursor's description.
 - **The page names the supposition,** at its place for the hour shown, and the first broken sign: from dawn to midnight, then rows from the top, then columns from the left. Hints are off, and nothing else reveals whether the supposition is right.
 - **Ending.** "Keep" makes the trial marks firm. "Go back" restores the ice to just before the supposition. "Rule it out" goes back, and puts the opposite mark firmly on the supposed spot. None turns the disk. A win keeps the trial, and "Clear the ice" ends it.
@@ -111,7 +111,8 @@ These are only tested:
 - Pencil notes may go on any spot that has no skater or cross, and no sign or hint takes notice of them.
 - A refused number stays in its field, to be mended. A number that isn't confirmed is dropped at Cancel, or when the player presses or tabs to anything else.
 - Turning isn't a move, so Undo leaves the disk where it is. A puzzle opens at dawn.
-- Turning, changing tools, lighting a sign and asking for a hint aren't moves, so they leave the page waiting for a supposition. Undo, Redo, a pencil note, a met sign's crosses, another tab's move on the same puzzle and a reload all call it off.
+- Turning, changing tools, lighting a sign and asking for a hint aren't moves, so they leave the page waiting for a supposition. Undo, Redo, a pencil note, a sign's crosses or skaters, another tab's move on the same puzzle and a reload all call it off.
+- Suppose only swaps the pencil for Skater when it starts the waiting, so a press that calls it off leaves the tool alone. The pencil isn't handed back afterward.
 - A trial mark stands on a diamond, and the supposition on a star. The pencil never changes a skater or a cross, so on a locked one it says nothing. A locked spot is reported as locked even if a skater there would be too close.
 - If the supposition itself wins, there's no trial for Undo to bring back.
 - A solved puzzle's charts show its notes as dots, and dim every sign.
