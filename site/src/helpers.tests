@@ -120,3 +120,33 @@ pub fn drawn_open_spots(tab: BrowserTab) -> Text { places_colored(tab, swept_col
 pub fn drawn_rings(tab: BrowserTab, ring_color: Str) -> Text {
   places_colored(tab, [ring_color], right: 0.42)
 }
+
+// What the cursor says of each place that has a mark or a note, in reading order.
+pub fn marks_on(tab: BrowserTab, side: Int = 6) -> Text {
+  wait(2s)
+  var found = List<Text>()
+  for row in 1..=side {
+    for letter in "ABCDEF"[..side].chars {
+      point_to(tab, "{letter}{row}", side: F64(side))
+      said = tab.texts(css("#cursor"))[0].cut_text(": ").1 else panic("it has a colon")
+      if said == "open" or said == "ruled out" { continue }
+      found.push("{letter}{row} {said.replace("open, ", "").replace("ruled out, ", "")}")
+    }
+  }
+
+  found.join(", ")
+}
+
+pub fn trial_words(tab: BrowserTab) -> List<Text> { tab.texts(css(".trial h3, .trial p")) }
+
+pub fn is_waiting(tab: BrowserTab) -> Bool { trial_words(tab).has("Suppose what?") }
+
+pub fn hour_shown(tab: BrowserTab) -> Text { tab.texts(css(".hour[aria-pressed=true] strong"))[0] }
+
+pub fn click_all(tab: BrowserTab, buttons: [Str]) {
+  for button in buttons { tab.click(button) }
+}
+
+pub fn press_all(tab: BrowserTab, keys: Str) {
+  for key in keys.words() { tab.press(key) }
+}

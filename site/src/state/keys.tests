@@ -1,5 +1,7 @@
 import test_tabs { BrowserTab, css, role, wait }
-import ../helpers { drawn_crosses, drawn_skaters, ice, message, open_game, open_saved_game, pixel }
+import ../helpers {
+  drawn_crosses, drawn_skaters, ice, message, open_game, open_saved_game, pixel, press_all,
+}
 import ../rules/board { Board, Mark }
 import ../rules/generator { generate }
 import ../rules/grid { Spot }
@@ -9,10 +11,6 @@ import ../rules/logbook { Logbook }
 import ../rules/rink { Rink }
 
 with test_tabs
-
-fn press_all(tab: BrowserTab, names: Str) {
-  for name in names.words() { tab.press(name) }
-}
 
 test "the cursor rides with the disk, and the arrows go by what's seen" {
   tab = open_game()

@@ -1,40 +1,13 @@
 // The ticket's cases. Places are those of the hour that's showing.
 import test_tabs { BoundingBox, BrowserTab, css, open_blank_tab, wait }
-import ../helpers { ice, message, open_game, open_on_save, pixel, pixel_of, point_to, tap }
+import ../helpers {
+  click_all, hour_shown, ice, is_waiting, marks_on, message, open_game, open_on_save, pixel,
+  pixel_of, point_to, press_all, tap, trial_words,
+}
 
 with test_tabs
 
-// What the cursor says of each place that has a mark or a note, in reading order.
-fn marks_on(tab: BrowserTab, side: Int = 6) -> Text {
-  wait(2s)
-  var found = List<Text>()
-  for row in 1..=side {
-    for letter in "ABCDEF"[..side].chars {
-      point_to(tab, "{letter}{row}", side: F64(side))
-      said = tab.texts(css("#cursor"))[0].cut_text(": ").1 else panic("it has a colon")
-      if said == "open" or said == "ruled out" { continue }
-      found.push("{letter}{row} {said.replace("open, ", "").replace("ruled out, ", "")}")
-    }
-  }
-
-  found.join(", ")
-}
-
-fn trial_words(tab: BrowserTab) -> List<Text> { tab.texts(css(".trial h3, .trial p")) }
-
 fn endings(tab: BrowserTab) -> List<Text> { tab.texts(css(".endings button")) }
-
-fn is_waiting(tab: BrowserTab) -> Bool { trial_words(tab).has("Suppose what?") }
-
-fn hour_shown(tab: BrowserTab) -> Text { tab.texts(css(".hour[aria-pressed=true] strong"))[0] }
-
-fn click_all(tab: BrowserTab, buttons: [Str]) {
-  for button in buttons { tab.click(button) }
-}
-
-fn press_all(tab: BrowserTab, keys: Str) {
-  for key in keys.words() { tab.press(key) }
-}
 
 fn tap_cove(tab: BrowserTab, places: Str) { tap(tab, places, side: 6.0) }
 
