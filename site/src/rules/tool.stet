@@ -31,11 +31,15 @@ pub proof fn a_pencil_only_touches_notes(before: Mark) {
   }
 }
 
-// The marks that choosing a sign makes.
+// The marks that choosing a sign asks for. It goes by counting alone, so the board may yet refuse
+// its skaters for being too close to each other.
 pub fn marks_from_sign(tool: Tool, known: Knowledge, clue: Clue) -> List<(Spot, Mark)> {
+  spec seated = clue.spots.count(spot => known.at(spot) == :taken)
+  spec open = clue.spots.count(spot => known.at(spot) == :open)
+
   // Looking with the pencil is always safe, and no tool disturbs a skater or a cross.
   claim if tool == :pencil { result.is_empty() }
-  claim every change in result { known.at(change.0) == :open and change.1 == :cross }
+  claim every change in result { known.at(change.0) == :open and change.1 is :skater | :cross }
   claim if tool != :pencil {
     every spot: Spot {
       result.has((spot, Mark.cross))
@@ -43,6 +47,16 @@ pub fn marks_from_sign(tool: Tool, known: Knowledge, clue: Clue) -> List<(Spot, 
     }
   }
 
-  if tool == :pencil or known.standing_of(clue) != :met { return [] }
-  known.open_in(clue).map(spot => (spot, Mark.cross))
+  claim if tool != :pencil {
+    every spot: Spot {
+      result.has((spot, Mark.skater))
+        == (seated + open == clue.count and clue.spots.has(spot) and known.at(spot) == :open)
+    }
+  }
+
+  if tool == :pencil { return [] }
+  (spots, need) = (known.open_in(clue), known.need_of(clue))
+  if need == 0 { return spots.map(spot => (spot, Mark.cross)) }
+  if need == spots.size { return spots.map(spot => (spot, Mark.skater)) }
+  []
 }

@@ -176,7 +176,7 @@ pub fn end_trial(ending: Ending) {
   make_move(ended)
 }
 
-// Lights up a sign's line, or puts it out again if there's nothing in it to cross out.
+// Lights up a sign's line, or puts it out again if there's nothing in it to mark.
 pub fn choose_sign(line: Line) {
   if @is_solved { return }
   clue = @puzzle.sign(@board.hour, line) else {
@@ -184,10 +184,12 @@ pub fn choose_sign(line: Line) {
     return
   }
 
-  crosses = marks_from_sign(@tool, @known, clue)
-  if crosses.is_empty() and @notice == :sign(clue) { return dismiss_notice() }
-  if not crosses.is_empty() { make_marks(crosses) }
-  @notice = :sign(clue)
+  changes = marks_from_sign(@tool, @known, clue)
+  if changes.is_empty() and @notice == :sign(clue) { return dismiss_notice() }
+  if not changes.is_empty() { make_marks(changes) }
+
+  // The sign's report would hide a win.
+  if not @is_solved { @notice = :sign(clue) }
 }
 
 pub fn dismiss_notice() { @notice = :progress }

@@ -52,7 +52,8 @@ view Controls() {
     <li>"The pencil notes a possible skater, and then a possible cross. Notes never count."</li>
     <li>
       "Tap a sign to light up its line. With Skater or Cross in hand, a met sign also crosses out"
-      " the rest of its line. With the pencil in hand, it marks nothing."
+      " the rest of its line, and a sign that needs as many more skaters as it has open spots seats"
+      " them all. With the pencil in hand, it marks nothing."
     </li>
     <li>"A red sign has too many skaters, or too little room left."</li>
     <li>

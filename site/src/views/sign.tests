@@ -1,0 +1,173 @@
+// A sign that seats its last skaters. Places are those of the hour that's showing.
+import test_tabs { BrowserTab, css, wait }
+import ../helpers {
+  click_all, drawn_notes, drawn_signs, drawn_skaters, hour_shown, ice, is_waiting, marks_on,
+  message, open_game, open_saved_game, pixel, pixel_of, point_to, tap, trial_words,
+}
+
+with test_tabs
+
+// Taps the sign of a row, such as "2", or of a column, such as "D".
+fn choose(tab: BrowserTab, line: Str, side: F64 = 5.0) {
+  wait(2s)
+  (is_row, middle) = (line[0].is_digit(), (side - 1.0) / 2.0)
+  along = F64(line[0] - if is_row { '1' } else { 'A' }) - middle
+  shore = -1.25 - middle
+  (x, y) = if is_row { (shore, along) } else { (along, shore) }
+  (left, top) = pixel(tab, x, y, side: side)
+  tab.point_at(ice(), left, top)
+  tab.pointer_down()
+  tab.pointer_up()
+}
+
+fn turn_to(tab: BrowserTab, hour: Str) {
+  tab.click(hour)
+  wait(2s)
+}
+
+fn pond_marks(tab: BrowserTab) -> Text { marks_on(tab, side: 5) }
+
+// Dusk's band is violet, and its bare ice has about as much green as red.
+fn is_lit_at_dusk(tab: BrowserTab, place: Str) -> Bool {
+  wait(1s)
+  (x, y) = pixel_of(tab, place)
+  seen = tab.color_at(ice(), x + 18.0, y + 18.0)
+  Int(seen.r) - Int(seen.g) > 15
+}
+
+const the_start = "A1 cross, B1 pencilled skater, C1 cross, D1 pencilled cross, E1 cross"
+const row_1_seated = "A1 cross, B1 skater, C1 cross, D1 skater, E1 cross"
+
+const row_1_met: List<Text> = [
+  "Row 1 at dusk",
+  "The sign counts 2 skaters. That's met, so no spot in its line is left open.",
+]
+
+// It's loaded from a save, so there's nothing to undo yet.
+fn open_start() -> BrowserTab {
+  tab = open_saved_game("pond", 1, "XsXxX")
+  turn_to(tab, "Dusk")
+  tab
+}
+
+test "a sign seats its last skaters over their notes, in one move" {
+  set_time_limit(120s)
+  tab = open_start()
+  expect pond_marks(tab) == the_start and not is_lit_at_dusk(tab, "C1")
+  choose(tab, "1")
+  expect drawn_skaters(tab) == "B1 D1" and drawn_notes(tab) == "" and hour_shown(tab) == "Dusk"
+  expect pond_marks(tab) == row_1_seated and message(tab)[..2] == row_1_met
+  expect is_lit_at_dusk(tab, "C1") and drawn_signs(tab) == "+uu-- -----"
+  tab.click("Undo")
+  expect pond_marks(tab) == the_start and tab.is_disabled("Undo")
+  tab.click("Redo")
+  expect pond_marks(tab) == row_1_seated and tab.is_disabled("Redo")
+}
+
+test "the pencil only lights such a sign, Cross then seats its skaters, and then it goes out" {
+  set_time_limit(120s)
+  tab = open_start()
+  tab.click("Pencil")
+  choose(tab, "1")
+  expect message(tab)[1] == "The sign counts 2 skaters. That leaves 2 to seat, on 2 open spots."
+  expect is_lit_at_dusk(tab, "C1") and pond_marks(tab) == the_start and tab.is_disabled("Undo")
+  tab.click("Cross")
+  choose(tab, "1")
+  expect pond_marks(tab) == row_1_seated and message(tab)[..2] == row_1_met
+  choose(tab, "1")
+  expect message(tab)[0] == "2 of 6 skaters seated" and not is_lit_at_dusk(tab, "C1")
+  tab.click("Undo")
+  expect pond_marks(tab) == the_start and tab.is_disabled("Undo")
+}
+
+test "a sign with a spot to spare marks nothing, and nor does a broken one" {
+  set_time_limit(120s)
+  tab = open_start()
+  tab.click("Cross")
+  tap(tab, "E1")
+  tab.click("Skater")
+  choose(tab, "1")
+  expect message(tab)[1] == "The sign counts 2 skaters. That leaves 2 to seat, on 3 open spots."
+  expect pond_marks(tab) == "A1 cross, B1 pencilled skater, C1 cross, D1 pencilled cross"
+  tab.click("Cross")
+  tap(tab, "D1 E1")
+  choose(tab, "1")
+  expect message(tab)[1] == "The sign counts 2 skaters. That leaves 2 to seat, on 1 open spot."
+  expect drawn_signs(tab) == "!uu-- -----"
+  expect pond_marks(tab) == "A1 cross, B1 pencilled skater, C1 cross, D1 cross, E1 cross"
+}
+
+test "while Suppose is waiting, a sign's skaters are firm, and call it off" {
+  set_time_limit(120s)
+  tab = open_start()
+  tab.click("Suppose")
+  expect is_waiting(tab)
+  choose(tab, "1")
+  expect pond_marks(tab) == row_1_seated and trial_words(tab) == []
+  expect tab.attribute("Suppose", "aria-pressed") == "false"
+}
+
+test "a sign's key seats skaters on a turned disk, and they're saved" {
+  set_time_limit(120s)
+  tab = open_game()
+  tap(tab, "B1 D1")
+  turn_to(tab, "Midnight")
+  for line in ["4", "A"] { choose(tab, line) }
+  point_to(tab, "B2")
+  tab.press("shift+left")
+  expect drawn_skaters(tab) == "B1 D1 C2 E2"
+  tab.reload()
+  expect hour_shown(tab) == "Dawn" and drawn_skaters(tab) == "B1 D1 E2 D3"
+}
+
+test "a sign that completes the answer shows the win, which keeps any trial, and is one move" {
+  set_time_limit(120s)
+  (is_in_trial, is_by_key) = each((false, false), (true, true))
+  tab = open_game()
+  tab.set_reduced_motion(true)
+  tap(tab, "B1 D1 E2 D3")
+  if is_in_trial { tab.click("Suppose") }
+  tap(tab, "C4")
+  point_to(tab, "E4")
+  tab.press("x")
+  before = pond_marks(tab)
+  if is_by_key { tab.press("shift+up") } else { choose(tab, "E") }
+  expect message(tab)[0] == "Solved! Light the lanterns" and trial_words(tab) == []
+  expect message(tab)[1].ends_with("You've solved 1 puzzle on the pond.")
+  expect pond_marks(tab)
+    == "B1 skater, D1 skater, E2 skater, D3 skater, C4 skater, E4 cross, E5 skater"
+  tab.click("Undo")
+  expect pond_marks(tab) == before and before.contains("C4 supposed skater") == is_in_trial
+}
+
+test "in a trial, a sign's skaters are trial marks" {
+  set_time_limit(120s)
+  tab = open_game()
+  tab.click("Cove 6×6")
+  choose(tab, "D", side: 6.0)
+  tab.click("Suppose")
+  tap(tab, "C2", side: 6.0)
+  turn_to(tab, "Dusk")
+  choose(tab, "2", side: 6.0)
+  expect marks_on(tab).split_text(", ").list().filter(it => it.contains("trial"))
+    == ["A2 trial skater", "D2 trial skater", "F2 trial skater"]
+  expect trial_words(tab)[1] == "Row 2 at dawn is broken."
+  click_all(tab, ["Go back", "Dawn"])
+  expect marks_on(tab) == "D1 cross, D2 cross, D3 cross, D4 cross, D5 cross, D6 cross"
+}
+
+test "a sign seats nobody if two of its skaters would meet" {
+  set_time_limit(120s)
+  tab = open_saved_game("pond", 1, "sxXXX")
+  turn_to(tab, "Dusk")
+  choose(tab, "1")
+  expect pond_marks(tab) == "A1 pencilled skater, B1 pencilled cross, C1 cross, D1 cross, E1 cross"
+  expect tab.is_disabled("Undo")
+}
+
+test "the help explains a sign's skaters" {
+  tab = open_game()
+  tab.click("How to play")
+  words = "a sign that needs as many more skaters as it has open spots seats them all."
+  expect tab.has_text(css(".help"), words)
+}
