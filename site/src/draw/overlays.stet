@@ -56,9 +56,11 @@ pub fn draw_hint(pen: Pen, scene: Scene, hint: Hint) {
   }
 }
 
-// Shows the ghost of a refused skater, who rides round with the disk to the meeting.
+// Shows the ghost of a refused skater, who rides round with the disk to the meeting. If a sign
+// asked for both skaters, the other is a ghost too.
 pub fn draw_refusal(pen: Pen, scene: Scene, spot: Spot, collision: Collision) {
   draw_ghost(pen, scene, spot)
+  if scene.board.marks.at(collision.other) != :skater { draw_ghost(pen, scene, collision.other) }
   for each in [spot, collision.other] { draw_ring(pen, scene, each, broken_color) }
 }
 

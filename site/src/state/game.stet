@@ -22,6 +22,7 @@ pub type Notice =
   | locked(Spot)
   | hint(Hint)
   | sign(Clue)
+  | crowded_sign(Clue, Spot, Collision)
   | smudge
 
 // Earlier versions of the page saved here. It's only read, and stands in until the first save.
@@ -60,7 +61,7 @@ pub live is_in_plain_play = not @is_solved and @play.trial is none
 
 pub live lit_clues: List<Clue> = match @notice {
   :hint(hint) => hint.clues
-  :sign(clue) => [clue]
+  :sign(clue) | :crowded_sign(clue, _, _) => [clue]
   else => []
 }
 
@@ -176,7 +177,7 @@ pub fn end_trial(ending: Ending) {
   make_move(ended)
 }
 
-// Lights up a sign's line, or puts it out again if there's nothing in it to mark.
+// Lights up a sign's line, or puts it out again if there's nothing that it can mark.
 pub fn choose_sign(line: Line) {
   if @is_solved { return }
   clue = @puzzle.sign(@board.hour, line) else {
@@ -186,10 +187,16 @@ pub fn choose_sign(line: Line) {
 
   changes = marks_from_sign(@tool, @known, clue)
   if changes.is_empty() and @notice == :sign(clue) { return dismiss_notice() }
-  if not changes.is_empty() { make_marks(changes) }
+  if @notice is :crowded_sign(lit, _, _) and lit == clue { return dismiss_notice() }
+  @notice = :sign(clue)
+  if changes.is_empty() { return }
 
-  // The sign's report would hide a win.
-  if not @is_solved { @notice = :sign(clue) }
+  make_marks(changes)
+  @notice = match @notice {
+    :refusal(spot, collision) => :crowded_sign(clue, spot, collision)
+    _ if @is_solved => :progress
+    else => :sign(clue)
+  }
 }
 
 pub fn dismiss_notice() { @notice = :progress }

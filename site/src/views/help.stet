@@ -53,7 +53,7 @@ view Controls() {
     <li>
       "Tap a sign to light up its line. With Skater or Cross in hand, a met sign also crosses out"
       " the rest of its line, and a sign that needs as many more skaters as it has open spots seats"
-      " them all. With the pencil in hand, it marks nothing."
+      " them all, unless two would meet. With the pencil in hand, it marks nothing."
     </li>
     <li>"A red sign has too many skaters, or too little room left."</li>
     <li>

@@ -1,8 +1,9 @@
 // A sign that seats its last skaters. Places are those of the hour that's showing.
 import test_tabs { BrowserTab, css, wait }
 import ../helpers {
-  click_all, drawn_notes, drawn_signs, drawn_skaters, hour_shown, ice, is_waiting, marks_on,
-  message, open_game, open_saved_game, pixel, pixel_of, point_to, tap, trial_words,
+  click_all, drawn_notes, drawn_rings, drawn_signs, drawn_skaters, hour_shown, ice, is_waiting,
+  marks_on, message, open_game, open_saved_game, pixel, pixel_of, point_to, press_all, tap,
+  trial_words,
 }
 
 with test_tabs
@@ -162,12 +163,53 @@ test "a sign seats nobody if two of its skaters would meet" {
   turn_to(tab, "Dusk")
   choose(tab, "1")
   expect pond_marks(tab) == "A1 pencilled skater, B1 pencilled cross, C1 cross, D1 cross, E1 cross"
-  expect tab.is_disabled("Undo")
+  expect tab.is_disabled("Undo") and drawn_signs(tab) == "uuu-- -----"
+  expect message(tab) == [
+    "Too close",
+    "Row 1 at dusk seats nobody, since two of its skaters would meet at dusk, on A1 and B1.",
+  ]
+  expect is_lit_at_dusk(tab, "C1") and drawn_rings(tab, "#c81e3a") == "A1 B1"
+  choose(tab, "1")
+  expect message(tab)[0] == "0 of 6 skaters seated" and not is_lit_at_dusk(tab, "C1")
+}
+
+// At dusk, row 2 has B2 and E2 open. The disk carries the first to D2 by midnight.
+fn open_with_row_2_crowded() -> BrowserTab {
+  tab = open_saved_game("pond", 1, "..... X.... ..... .XX..")
+  turn_to(tab, "Dusk")
+  tab
+}
+
+test "a sign's skaters are refused for a meeting at another hour, which leaves Suppose waiting" {
+  set_time_limit(120s)
+  tab = open_with_row_2_crowded()
+  tab.click("Pencil")
+  choose(tab, "2")
+  expect message(tab)[1] == "The sign counts 2 skaters. That leaves 2 to seat, on 2 open spots."
+  click_all(tab, ["Cross", "Suppose"])
+  choose(tab, "2")
+  expect message(tab)[1].ends_with("would meet at midnight, on E2 and D2.")
+  expect is_waiting(tab) and tab.is_disabled("Undo") and drawn_skaters(tab) == ""
+  tab.click("See midnight")
+  expect drawn_rings(tab, "#c81e3a") == "D2 E2"
+}
+
+test "in a trial on a phone, a refused sign isn't named as broken, and its message is in sight" {
+  set_time_limit(120s)
+  tab = open_with_row_2_crowded()
+  tab.resize(390, 800)
+  press_all(tab, "u down down down down down x up up up shift+left")
+  expect trial_words(tab) == ["Supposing a cross on A5", "No sign is broken so far."]
+  expect message(tab)[0] == "Too close"
+  for part in tab.bounding_boxes(css("#ice, .message :is(h2, h3, p, button)")) {
+    expect 0.0 <= part.x and part.x + part.width <= 390.0
+    expect 0.0 <= part.y and part.y + part.height <= 800.0
+  }
 }
 
 test "the help explains a sign's skaters" {
   tab = open_game()
   tab.click("How to play")
-  words = "a sign that needs as many more skaters as it has open spots seats them all."
+  words = "a sign that needs as many more skaters as it has open spots seats them all, unless two would meet."
   expect tab.has_text(css(".help"), words)
 }
