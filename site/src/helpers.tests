@@ -143,6 +143,8 @@ pub fn is_waiting(tab: BrowserTab) -> Bool { trial_words(tab).has("Suppose what?
 
 pub fn hour_shown(tab: BrowserTab) -> Text { tab.texts(css(".hour[aria-pressed=true] strong"))[0] }
 
+pub fn tool_in_hand(tab: BrowserTab) -> Text { tab.texts(css(".tools [aria-pressed=true]"))[0] }
+
 pub fn click_all(tab: BrowserTab, buttons: [Str]) {
   for button in buttons { tab.click(button) }
 }

@@ -166,7 +166,12 @@ pub fn redo_move() {
 
 pub fn clear() { make_move(Play(Board(@board.rink).turned_to(@board.hour))) }
 
-pub fn toggle_waiting() { @is_waiting = not @is_waiting and @is_in_plain_play }
+pub fn toggle_waiting() {
+  @is_waiting = not @is_waiting and @is_in_plain_play
+
+  // The pencil can't make a supposition, and its note would call the waiting off.
+  if @is_waiting and @tool == :pencil { @tool = :skater }
+}
 
 pub fn stop_waiting() { @is_waiting = false }
 

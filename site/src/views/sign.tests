@@ -3,7 +3,7 @@ import test_tabs { BrowserTab, css, wait }
 import ../helpers {
   click_all, drawn_notes, drawn_rings, drawn_signs, drawn_skaters, hour_shown, ice, is_waiting,
   marks_on, message, open_game, open_saved_game, pixel, pixel_of, point_to, press_all, tap,
-  trial_words,
+  tool_in_hand, trial_words,
 }
 
 with test_tabs
@@ -101,8 +101,8 @@ test "a sign with a spot to spare marks nothing, and nor does a broken one" {
 test "while Suppose is waiting, a sign's skaters are firm, and call it off" {
   set_time_limit(120s)
   tab = open_start()
-  tab.click("Suppose")
-  expect is_waiting(tab)
+  click_all(tab, ["Pencil", "Suppose"])
+  expect tool_in_hand(tab) == "Skater" and is_waiting(tab)
   choose(tab, "1")
   expect pond_marks(tab) == row_1_seated and trial_words(tab) == []
   expect tab.attribute("Suppose", "aria-pressed") == "false"

@@ -2,7 +2,7 @@
 import test_tabs { BoundingBox, BrowserTab, css, open_blank_tab, wait }
 import ../helpers {
   click_all, hour_shown, ice, is_waiting, marks_on, message, open_game, open_on_save, pixel,
-  pixel_of, point_to, press_all, tap, trial_words,
+  pixel_of, point_to, press_all, tap, tool_in_hand, trial_words,
 }
 
 with test_tabs
@@ -237,6 +237,27 @@ test "any other move calls the waiting off, and what isn't a move doesn't" {
     expect trial_words(tab) == []
     tab.click("Suppose")
   }
+}
+
+test "Suppose swaps the pencil for Skater, so the next tap is the supposition" {
+  tab = open_game()
+  tab.click("Pencil")
+  if each("button", "key") == "button" { tab.click("Suppose") } else { tab.press("u") }
+  expect tool_in_hand(tab) == "Skater"
+  tap(tab, "A1")
+  expect trial_words(tab)[0] == "Supposing a skater on A1"
+}
+
+test "Suppose leaves Cross in hand, and the pencil too unless it starts the waiting" {
+  tab = open_game()
+  click_all(tab, ["Cross", "Suppose"])
+  expect tool_in_hand(tab) == "Cross" and is_waiting(tab)
+  click_all(tab, ["Pencil", "Suppose"])
+  expect tool_in_hand(tab) == "Pencil" and not is_waiting(tab)
+  press_all(tab, "u down s")
+  tab.click("Pencil")
+  tab.press("u")
+  expect tool_in_hand(tab) == "Pencil" and endings(tab).size == 3
 }
 
 test "another tab's move on the same puzzle calls the waiting off" {
