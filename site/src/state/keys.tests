@@ -49,6 +49,12 @@ test "keys don't reach the ice from behind the help" {
   expect not tab.is_visible(role(:dialog)) and tab.name_of(ice()).starts_with("The ice at dawn.")
 }
 
+test "the help's list of keys has a heading of its own" {
+  tab = open_game()
+  tab.click("How to play")
+  expect tab.texts(css(".help h3:has(+ .shortcuts)")) == ["Keys"]
+}
+
 test "the keys choose the sign of the cursor's row or column, as a tap on it would" {
   tab = open_game()
   press_all(tab, "shift+left shift+up")

@@ -17,6 +17,7 @@ pub view Help() {
       <Rules/>
       <Controls/>
       <Trials/>
+      <h3>"Keys"</h3>
       <shortcuts.Sheet commands={keys.listed}/>
       <button class="primary" on.click={@is_open = false}>"Back to the ice"</button>
     </dialog.Dialog>
