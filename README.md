@@ -15,6 +15,7 @@ It's written in Stet, whose web pages are experimental, and it has been tried on
 
     stet run --watch         # serves the page
     stet test                # runs the tests
+    stet test --scripts      # also makes and checks 26,248 of the puzzles, in about 30 s
     sh slow/every_puzzle.sh  # makes and checks all 39,996 puzzles, which the gate doesn't
     stet prove               # proves the claims
     stet release             # writes the site to site/dist
@@ -84,7 +85,7 @@ Where those proofs stop:
 
 These are only tested:
 
-- Every number gives a puzzle, and its answer and signs never change. slow/every_puzzle.sh makes all 39,996 as native code, and compares each rink's with a digest. Page tests check the answer to No. 9999 of each rink in the browser too.
+- Every number gives a puzzle, and its answer and signs never change. slow/every_puzzle.sh makes all 39,996 as native code, and compares each rink's with a digest. At every change, test/most_puzzles.sh does the same for 26,248: every pond and cove, every second lake and every eighth fjord. Page tests check the answer to No. 9999 of each rink in the browser too.
 - There's always a next hint, so no guessing is needed. That's tried on every puzzle from blank ice, and on a sample from other right marks. From blank ice, every puzzle has a hint that connects two hours. Every pond takes nothing but counting, and on a sample, pencil notes change no hint.
 - Every number and place in a hint's words is what a player finds by counting on the ice, at the hour that it's said of. That's tried on a sample.
 - The disk covers the spots that it should.
@@ -123,11 +124,11 @@ These are only tested:
 - A trial is saved beside the marks from before it. So an earlier version of the page shows just those, and drops every trial when it saves.
 - A save that's cut short, or is otherwise no longer JSON, still gives up the entries that are whole. If a save has none, an earlier version's save stands in, when there is one.
 - If the browser has no room for a second copy of a partly damaged save, which takes over 20,000 marked puzzles, the good entries are saved all the same, and the damaged text is lost.
-- Puzzles are made in the page, which pauses for a moment on the 8×8 rink. Saves refer to them by number, so a change to the generator or the solver can spoil saved games. Every puzzle is pinned, so if slow/every_puzzle.sh reports a new digest, mend the change and not the digest.
+- Puzzles are made in the page, which pauses for a moment on the 8×8 rink. Saves refer to them by number, so a change to the generator or the solver can spoil saved games. Every puzzle is pinned, so run slow/every_puzzle.sh after such a change. If either script reports a new digest, mend the change and not the digest.
 
 ## The code
 
-In site/src, `rules/` has the puzzle as plain values and functions, `state/` has the vars and the input, `draw/` paints the canvases, and `views/` has the markup. checks/every_puzzle.stet is the program that slow/every_puzzle.sh builds and runs.
+In site/src, `rules/` has the puzzle as plain values and functions, `state/` has the vars and the input, `draw/` paints the canvases, and `views/` has the markup. checks/every_puzzle.stet is the program that test/most_puzzles.sh and slow/every_puzzle.sh build and run.
 
 It uses Stet's look, icons, dialog, toasts, tooltips, shortcuts, extra/gestures and extra/undo. It leaves out these parts, which might have fitted:
 

@@ -1,5 +1,6 @@
 // Makes every puzzle that the page offers, and plays each one to its end by hints. The generator
 // tries until it succeeds, so a number with no puzzle shows up as a run that never ends.
+// With --sample, it takes only as many as fit in about half a minute.
 import codec
 import parallel
 import sha256
@@ -20,16 +21,34 @@ table pinned_digest(rink: Rink) -> Str {
   :fjord => "462078b508b1b37bd752e4f9bf85b9e7b84a3ee263df797a49118290e1ef1c5a"
 }
 
+// The digest of No. 1, and of the puzzles that follow it at steps of `stride`.
+data Pin { stride: Int, digest: Text }
+
+// The small rinks are quick enough to take whole. A fjord takes twenty times as long as a pond.
+table sample_pin(rink: Rink) -> Pin {
+  :pond or :cove => full_pin(rink)
+  :lake          => Pin { stride: 2, digest: "bd1e50d6a746e2764f81e7c0800a89e30c96fea43be46f693905cb52ca0ceacd" }
+  :fjord         => Pin { stride: 8, digest: "1afd1a24402a53acf09b5d34731729ef640edba083da5fce272f00fb5a89c1af" }
+}
+
+fn full_pin(rink: Rink) -> Pin { Pin { stride: 1, digest: pinned_digest(rink) } }
+
 fn main() -> u8 {
-  faults = Rink.all.filter_map(rink => "{rink.title}: {try fault_on(rink)}")
+  is_sample = Env.args().any(argument => argument == "--sample")
+  faults = Rink.all.filter_map(rink => {
+    pin = if is_sample { sample_pin(rink) } else { full_pin(rink) }
+    "{rink.title}: {try fault_on(rink, pin)}"
+  })
+
   for fault in faults { Console.print(fault) }
   if faults.is_empty() { 0 } else { 1 }
 }
 
 data Outcome { number: Int, writing: Text, fault: Text? }
 
-fn fault_on(rink: Rink) -> Text? {
-  outcomes = parallel.map(offered_numbers(), number => {
+fn fault_on(rink: Rink, pin: Pin) -> Text? {
+  numbers = offered_numbers().filter(number => (number - 1) % pin.stride == 0)
+  outcomes = parallel.map(numbers, number => {
     puzzle = generate(rink, number)
     Outcome { number, writing: written_out(puzzle), fault: fault_in(puzzle) }
   })
@@ -41,7 +60,7 @@ fn fault_on(rink: Rink) -> Text? {
   }
 
   digest = codec.hex(hash.digest())
-  if digest == pinned_digest(rink) { return none }
+  if digest == pin.digest { return none }
   "its puzzles have changed, which would spoil saved games. Their digest is now {digest}."
 }
 

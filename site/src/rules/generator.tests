@@ -37,7 +37,8 @@ fn written_out(rink: Rink, number: Int) -> List<Text> {
 }
 
 // Saved marks are kept by rink and number, so a change here would spoil people's games.
-// slow/every_puzzle.sh pins all the rest, but these show at a glance what has changed.
+// test/most_puzzles.sh pins most of the rest, and slow/every_puzzle.sh all of them, but these show
+// at a glance what has changed.
 test "the first and last puzzles of each rink don't change" {
   expect written_out(:pond, 1)
     == [".S.S. ....S ...S. ..S.. ....S", "-1--- -1--2 | -1--1 ---1- | 221-- ----- | -2-0- 0----"]
