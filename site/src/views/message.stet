@@ -17,7 +17,11 @@ pub view Message() {
       :progress if game.is_solved => <Triumph/>
       :progress => <Progress/>
       :sign(clue) => <SignReport clue={clue}/>
-      :crowded_sign(clue, spot, collision) => <Crowding clue={clue} spot={spot} collision={collision}/>
+      :crowded_sign(clue, spot, collision) => <Crowding
+        clue={clue}
+        spot={spot}
+        collision={collision}
+      />
       :smudge => <Smudge/>
       :hint(hint) => <Advice hint={hint}/>
       :refusal(spot, collision) => <Refusal spot={spot} collision={collision}/>

@@ -90,7 +90,9 @@ fn paint(canvas: HTMLCanvasElement) {
   }
 
   if game.notice is :hint(hint) { draw_hint(pen, scene, hint) }
-  if game.notice is :refusal(spot, collision) | :crowded_sign(_, spot, collision) { draw_refusal(pen, scene, spot, collision) }
+  if game.notice is :refusal(spot, collision) | :crowded_sign(_, spot, collision) {
+    draw_refusal(pen, scene, spot, collision)
+  }
 }
 
 pub fn scene_at(quarters: F64) -> Scene {
