@@ -1,8 +1,10 @@
 // What a tap does to a spot, or to a sign's line.
-import ./board { Mark }
+import ./board { Board, Mark }
 import ./clue { Clue }
 import ./grid { Spot }
-import ./knowledge { Knowledge }
+import ./knowledge { Knowledge, marks_agree, right_marks_never_close_a_skaters_spot }
+import ./puzzle { Puzzle }
+import ./solver { the_open_spots_hold_the_rest }
 
 pub table Tool | title: Str {
   skater       | "Skater"
@@ -59,4 +61,27 @@ pub fn marks_from_sign(tool: Tool, known: Knowledge, clue: Clue) -> List<(Spot, 
   if need == 0 { return spots.map(spot => (spot, Mark.cross)) }
   if need == spots.size { return spots.map(spot => (spot, Mark.skater)) }
   []
+}
+
+pub proof fn a_sign_never_changes_a_skater_or_a_cross(tool: Tool, board: Board, clue: Clue) {
+  claim every change in marks_from_sign(tool, Knowledge.from_board(board), clue) {
+    board.marks.at(change.0) is not (:skater | :cross)
+  }
+}
+
+// A right skater is never refused, so the sign's marks are all made.
+pub proof fn right_marks_never_lead_a_sign_to_a_wrong_one(
+  tool: Tool,
+  puzzle: Puzzle,
+  board: Board,
+  clue: Clue,
+) {
+  require board.rink == puzzle.rink and puzzle.clues.has(clue) and marks_agree(board, puzzle.answer)
+  claim every change in marks_from_sign(tool, Knowledge.from_board(board), clue) {
+    (spot, mark) = change
+    puzzle.rink.has(spot) and mark == if puzzle.answer.at(spot) { Mark.skater } else { Mark.cross }
+  }
+
+  right_marks_never_close_a_skaters_spot(board, puzzle.answer)
+  the_open_spots_hold_the_rest(Knowledge.from_board(board), puzzle.answer, clue)
 }

@@ -14,7 +14,7 @@ proof fn an_answer_fills_every_gap(rink: Rink, clues: [Clue], known: Knowledge, 
   }
 }
 
-proof fn the_open_spots_hold_the_rest(known: Knowledge, seating: Seating, clue: Clue) {
+pub proof fn the_open_spots_hold_the_rest(known: Knowledge, seating: Seating, clue: Clue) {
   require agrees(known, seating) and clue.holds_for(seating) and are_distinct(clue.spots)
   claim are_distinct(known.open_in(clue))
   claim known.open_in(clue).count(spot => seating.at(spot)) == known.need_of(clue)
