@@ -28,6 +28,12 @@ fn turn_to(tab: BrowserTab, hour: Str) {
 
 fn pond_marks(tab: BrowserTab) -> Text { marks_on(tab, side: 5) }
 
+// The save has one puzzle, whose marks are given row by row as they lie at dawn.
+fn saved_marks(tab: BrowserTab) -> Text {
+  text = tab.stored(:unsent, "logbook") else panic("nothing is saved")
+  (text.cut_text(`"marks":"`).1 else panic("it has marks")).cut('"').0
+}
+
 // Dusk's band is violet, and its bare ice has about as much green as red.
 fn is_lit_at_dusk(tab: BrowserTab, place: Str) -> Bool {
   wait(1s)
@@ -205,6 +211,44 @@ test "in a trial on a phone, a refused sign isn't named as broken, and its messa
     expect 0.0 <= part.x and part.x + part.width <= 390.0
     expect 0.0 <= part.y and part.y + part.height <= 800.0
   }
+}
+
+// Every wrong spot is crossed out, and the right ones have notes. No sign counts B8 or G8.
+test "signs alone finish the largest rink, each in one move that changes only notes" {
+  set_time_limit(120s)
+  rows = "s.s....s ....s... ..s..s.s ....s... ..s..... .....s.. s.s.s..s .S....S."
+  start = rows.replace(".", "X").replace(" ", "")
+  tab = open_saved_game("fjord", 9999, start)
+  tab.set_reduced_motion(true)
+  var positions: List<Text> = [start]
+  for (hour, lines) in [
+    ("Dawn", "4 7 C E"), ("Noon", "5 6 A H"), ("Dusk", "2 4 F H"), ("Midnight", "2 4 5 6"),
+  ] {
+    tab.click(hour)
+    for line in lines.words() {
+      choose(tab, line, side: 8.0)
+      marks = saved_marks(tab)
+      expect marks.replace("S", "s") == start.replace("S", "s")
+      if positions.last() != marks { positions.push(marks) }
+    }
+  }
+
+  expect message(tab)[0] == "Solved! Light the lanterns"
+  for earlier in reverse positions[..positions.size - 1] {
+    tab.click("Undo")
+    expect saved_marks(tab) == earlier
+  }
+
+  expect tab.is_disabled("Undo")
+}
+
+test "a sign in a tab that missed another's save changes none of that tab's marks" {
+  tab = open_start()
+  theirs = `{"entries":[{"rink":"pond","number":1,"marks":"XXXxX"}]}`
+  tab.store(:unsent, "logbook", theirs, is_heard: false)
+  choose(tab, "1")
+  expect message(tab)[1] == "The sign counts 2 skaters. That leaves 2 to seat, on 1 open spot."
+  expect saved_marks(tab).starts_with("XXXxX") and tab.is_disabled("Undo")
 }
 
 test "the help explains a sign's skaters" {
