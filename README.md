@@ -69,7 +69,8 @@ These are proved, in site/src/rules:
 - **A blank spot shrinks to a dot just when a skater there would be refused.** While the player's marks are right, no spot of the answer does. Pencil notes make no difference to that, or to any sign (knowledge.stet).
 - **A legible sign has the number of the answer's skaters who are in its line at its hour.** It's met just when the player has that many there. It's broken just when they have more, or the open spots can't make up the rest. Right marks never break a sign, and a win meets them all (sign.stet, clue.stet).
 - **A hint's marks are right.** If any skater or cross is wrong, there's a hint, and it takes one of those off. Otherwise a hint marks at least one open spot, marks nothing else, agrees with the answer, and can't be refused (hint.stet, solver.stet).
-- **Using the pencil on a spot or a sign never makes or removes a skater or a cross.** On a sign it changes no note either. With another tool, a sign crosses out just the open spots of its line, and only when it's met (tool.stet).
+- **Using the pencil on a spot or a sign never makes or removes a skater or a cross.** On a sign it changes no note either. With another tool, a sign asks for a cross on each open spot of its line just when it's met, and for a skater on each just when it needs them all (tool.stet).
+- **A sign never changes a skater or a cross, and while the player's marks are right, all of its own are.** A right skater is never refused (tool.stet, hint.stet).
 - **"Go back" restores every mark and note exactly.** A supposition records the ice as it was, and no mark or turn changes that record. "Keep" leaves every mark as it is, and "Rule it out" differs from "Go back" only by the opposite mark on the supposed spot. That mark is never refused, and no ending turns the disk (trial.stet).
 - **No firm mark changes while a trial is on.** A mark is refused just when it would change a firm mark or the supposition, or seat a skater beside another. Supposing starts a trial just when it puts a skater or a cross on an open spot. No mark or turn ends one, and a win does. Skaters stay apart through all of it (trial.stet, board.stet).
 - **The broken sign that's named is the first,** and there's one to name just when a sign is broken (sign.stet).
@@ -81,6 +82,7 @@ Where those proofs stop:
 - That a puzzle has one answer and needs two positions is checked as each one is made, and it's thrown away if it fails. What's proved is that those checks let no bad puzzle through.
 - They're about the rules' values. That the page passes in the right ones, and draws and stores what comes back, is only tested. That a mark is inside its rink, that no trial is on when one is supposed, and that a hint's board and puzzle are of one rink, is checked at run time.
 - Undo, Redo and "Clear the ice" replace the marks and the trial together, and another tab's save does too. That, and that the page looks for a win after every move, is only tested.
+- The claims about a sign's marks are about the list that it asks for. That the page makes all of them or none, in one move that one Undo takes back along with the notes, is only tested.
 - A sign goes by counting alone. It isn't broken when its open spots are enough in number, but too close together to use.
 
 These are only tested:
@@ -90,7 +92,8 @@ These are only tested:
 - Every number and place in a hint's words is what a player finds by counting on the ice, at the hour that it's said of. That's tried on a sample.
 - The disk covers the spots that it should.
 - A damaged entry costs no other, and the page says so and keeps the text. The reading is tried on drawn saves with nine kinds of damage, and on a slip or a cut at every character of one save.
-- Waiting for a supposition, that hints are off in a trial, and which marks are shown as firm, trial or supposed. The rules of trials are also compared with a model that uses tracing paper.
+- That a sign's skaters leave it lit and met, or show the win, and what it says when two would meet.
+- Waiting for a supposition, that Suppose picks up Skater, that hints are off in a trial, and which marks are shown as firm, trial or supposed. The rules of trials are also compared with a model that uses tracing paper.
 - A trial that can't be read is reported. That's tried with sixteen kinds of damage, and a slip at every character of one save.
 - A whole trial by keys alone, and by touch alone at 390 by 800, in Chromium's emulation of a phone.
 - A save's text and the browser's storage, undo, two tabs at once, and the mouse, touch and keys. Marks are saved in the area that Stet restores after a crash, but a real crash has only been tried by hand.
@@ -109,6 +112,7 @@ These are only tested:
 - The number of skaters is given, and counts as known at every hour.
 - A skater who would meet another is refused, with the hour and the places. Spots that a skater rules out shrink to dots by themselves.
 - A sign turns red when it has too many skaters, or too little room left.
+- A right click on a sign chooses it as a tap does, so it can seat skaters too. A sign that says "Too close" goes out when it's chosen again.
 - Pencil notes may go on any spot that has no skater or cross, and no sign or hint takes notice of them.
 - A refused number stays in its field, to be mended. A number that isn't confirmed is dropped at Cancel, or when the player presses or tabs to anything else.
 - Turning isn't a move, so Undo leaves the disk where it is. A puzzle opens at dawn.
