@@ -70,7 +70,7 @@ These are proved, in site/src/rules:
 - **A legible sign has the number of the answer's skaters who are in its line at its hour.** It's met just when the player has that many there. It's broken just when they have more, or the open spots can't make up the rest. Right marks never break a sign, and a win meets them all (sign.stet, clue.stet).
 - **A hint's marks are right.** If any skater or cross is wrong, there's a hint, and it takes one of those off. Otherwise a hint marks at least one open spot, marks nothing else, agrees with the answer, and can't be refused (hint.stet, solver.stet).
 - **Using the pencil on a spot or a sign never makes or removes a skater or a cross.** On a sign it changes no note either. With another tool, a sign asks for a cross on each open spot of its line just when it's met, and for a skater on each just when it needs them all (tool.stet).
-- **A sign never changes a skater or a cross, and while the player's marks are right, all of its own are.** A right skater is never refused (tool.stet, hint.stet).
+- **A sign never changes a skater or a cross, and never makes a wrong mark while the player's are all right.** A right skater is never refused (tool.stet, hint.stet).
 - **"Go back" restores every mark and note exactly.** A supposition records the ice as it was, and no mark or turn changes that record. "Keep" leaves every mark as it is, and "Rule it out" differs from "Go back" only by the opposite mark on the supposed spot. That mark is never refused, and no ending turns the disk (trial.stet).
 - **No firm mark changes while a trial is on.** A mark is refused just when it would change a firm mark or the supposition, or seat a skater beside another. Supposing starts a trial just when it puts a skater or a cross on an open spot. No mark or turn ends one, and a win does. Skaters stay apart through all of it (trial.stet, board.stet).
 - **The broken sign that's named is the first,** and there's one to name just when a sign is broken (sign.stet).
