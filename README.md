@@ -60,30 +60,37 @@ The owner's other rules:
 
 ## The rules that it keeps
 
+A skater or a cross is *right* if it agrees with the answer. A spot is *open* if it has neither, and a skater there would meet nobody.
+
 These are proved, in site/src/rules:
 
 - **A turn carries every mark and pencil note, and four quarter turns restore them exactly.** The disk turns clockwise, and the fixed ice stays put (board.stet, rink.stet).
-- **Skaters never share a side, in any of the four positions.** That holds for the player's marks as well as for the answer. A skater is refused just when they'd meet another at some hour, and a refusal changes nothing (board.stet, puzzle.stet).
+- **Skaters never share a side, in any of the four positions.** That holds for the answer and for the player's marks, in a trial too. A skater is refused if they'd meet another at some hour, and a refusal changes nothing (board.stet, puzzle.stet).
 - **The clues need evidence from at least two positions.** For each hour, there's a wrong seating that has the right number of skaters, keeps them apart all day, and fits every sign of that hour (puzzle.stet).
-- **Each puzzle has exactly one answer,** and a board counts as solved just when its skaters fit every clue (uniqueness.stet, puzzle.stet).
-- **A blank spot shrinks to a dot just when a skater there would be refused.** While the player's marks are right, no spot of the answer does. Pencil notes make no difference to that, or to any sign (knowledge.stet).
-- **A legible sign has the number of the answer's skaters who are in its line at its hour.** It's met just when the player has that many there. It's broken just when they have more, or the open spots can't make up the rest. Right marks never break a sign, and a win meets them all (sign.stet, clue.stet).
-- **A hint's marks are right.** If any skater or cross is wrong, there's a hint, and it takes one of those off. Otherwise a hint marks at least one open spot, marks nothing else, agrees with the answer, and can't be refused (hint.stet, solver.stet).
-- **Using the pencil on a spot or a sign never makes or removes a skater or a cross.** On a sign it changes no note either. With another tool, a sign asks for a cross on each open spot of its line just when it's met, and for a skater on each just when it needs them all (tool.stet).
-- **A sign never changes a skater or a cross, and never makes a wrong mark while the player's are all right.** A right skater is never refused (tool.stet, hint.stet).
-- **"Go back" restores every mark and note exactly.** A supposition records the ice as it was, and no mark or turn changes that record. "Keep" leaves every mark as it is, and "Rule it out" differs from "Go back" only by the opposite mark on the supposed spot. That mark is never refused, and no ending turns the disk (trial.stet).
-- **No firm mark changes while a trial is on.** A mark is refused just when it would change a firm mark or the supposition, or seat a skater beside another. Supposing starts a trial just when it puts a skater or a cross on an open spot. No mark or turn ends one, and a win does. Skaters stay apart through all of it (trial.stet, board.stet).
-- **The broken sign that's named is the first,** and there's one to name just when a sign is broken (sign.stet).
-- **The logbook gives back every mark, note and trial that it has taken,** and whatever a trial's own text says, none of it is read as firm marks. It takes a move just when it holds the marks and the trial that the move was made on, so a move never replaces marks that weren't seen. Opening or marking one puzzle never loses another's marks, and a solved puzzle stays noted as solved (logbook.stet).
-- **A typed number is taken just when,** without the spaces round it, it's all digits and makes 1 to 9999, and it's read as that number (logbook.stet).
+- **Each puzzle has exactly one answer,** and it counts as solved just when the player's skaters fit every clue (uniqueness.stet, puzzle.stet).
+- **A blank spot shrinks to a dot just when a skater there would meet another.** Pencil notes make no difference to that, or to any sign (knowledge.stet).
+- **A legible sign counts the answer's skaters in its line at its hour.** It's met just when the player has that many there. It's broken just when they have more, or too few open spots are left. A win meets every sign (sign.stet, clue.stet).
+- **Right marks never lead the player astray.** As long as every skater and cross is right, no sign is broken, no sign makes a wrong mark, and no skater of the answer is refused (sign.stet, tool.stet, hint.stet).
+- **A hint's marks are right.** If any skater or cross is wrong, there's a hint, and it takes a wrong one off. Any other hint puts right marks on one or more open spots. That there always is such a hint, and that its words are true, is only tested (hint.stet, solver.stet).
+- **The pencil never makes or removes a skater or a cross.** On a sign it changes no note either (tool.stet).
+- **A sign marks only the open spots of its line,** so it never changes a skater or a cross. With Skater or Cross in hand, it picks crosses for them just when it's met, and skaters just when it needs them all (tool.stet).
+- **"Go back" restores every mark and note exactly,** whatever was marked or turned in the trial. "Rule it out" does the same, and then puts the opposite mark on the supposed spot, which is never refused. "Keep" leaves every mark as it is, and no ending turns the disk (trial.stet).
+- **No firm mark changes while a trial is on,** and nor does the supposition. A mark is refused only for that, or because two skaters would meet (trial.stet).
+- **Supposing starts a trial just when it puts a skater or a cross on an open spot.** A win ends the trial, and no other mark or turn does (trial.stet).
+- **A trial names the first broken sign,** and names none if none is broken (sign.stet).
+- **The logbook, which holds each puzzle's saved work, gives back every mark, note and trial that was put in it.** Damage to a trial's marks never makes them firm (logbook.stet).
+- **The logbook loses no other work.** Opening or marking one puzzle keeps every other's marks and win, and a solved puzzle stays solved in it. It takes a move just when it still holds the marks and the trial that the move was made on (logbook.stet).
+- **A typed number is taken just when it's all digits and makes 1 to 9999,** apart from any spaces round it. It's read as that number (logbook.stet).
 
 Where those proofs stop:
 
-- That a puzzle has one answer and needs two positions is checked as each one is made, and it's thrown away if it fails. What's proved is that those checks let no bad puzzle through.
-- They're about the rules' values. That the page passes in the right ones, and draws and stores what comes back, is only tested. That a mark is inside its rink, that no trial is on when one is supposed, and that a hint's board and puzzle are of one rink, is checked at run time.
-- Undo, Redo and "Clear the ice" replace the marks and the trial together, and another tab's save does too. That, and that the page looks for a win after every move, is only tested.
-- The claims about a sign's marks are about the list that it asks for. That the page makes all of them or none, in one move that one Undo takes back along with the notes, is only tested.
+- They're about the rules, and not the page. That the page asks the rules the right questions, and shows their answers, is only tested.
+- They don't cover writing the logbook to the browser's storage, reading it back, or the count of solved puzzles. They also overlook a second entry for the same puzzle, which a damaged save can have. So work can still be lost: through such a save, or when two tabs save at the same instant. REVIEWS.md has the cases.
+- They don't cover Undo, Redo, "Clear the ice" or another tab's save, each of which replaces the marks and the trial together. Those are only tested, and so is that the page looks for a win after every move.
+- Which marks a sign picks is proved. That the page makes all of them or none, in one move that one Undo takes back along with the notes, is only tested.
 - A sign goes by counting alone. It isn't broken when its open spots are enough in number, but too close together to use.
+- That a puzzle has one answer and needs two positions is checked as each one is made, and it's thrown away if it fails. What's proved is that those checks let no bad puzzle through.
+- Three things are checked as the page runs: that a mark is inside its rink, that a trial isn't started during another, and that a hint is asked for with the puzzle's own rink.
 
 These are only tested:
 
@@ -91,7 +98,7 @@ These are only tested:
 - There's always a next hint, so no guessing is needed. That's tried on every puzzle from blank ice, and on a sample from other right marks. From blank ice, every puzzle has a hint that connects two hours. Every pond takes nothing but counting, and on a sample, pencil notes change no hint.
 - Every number and place in a hint's words is what a player finds by counting on the ice, at the hour that it's said of. That's tried on a sample.
 - The disk covers the spots that it should.
-- A damaged entry costs no other, and the page says so and keeps the text. The reading is tried on drawn saves with nine kinds of damage, and on a slip or a cut at every character of one save.
+- A damaged entry costs no other, and the page says so and keeps the text. The reading is tried on drawn saves with nine kinds of damage, and on a slip or a cut at every character of one save. Those tests miss two bugs, which are in REVIEWS.md.
 - That a sign's skaters leave it lit and met, or show the win, and what it says when two would meet.
 - Waiting for a supposition, that Suppose picks up Skater, that hints are off in a trial, and which marks are shown as firm, trial or supposed. The rules of trials are also compared with a model that uses tracing paper.
 - A trial that can't be read is reported. That's tried with sixteen kinds of damage, and a slip at every character of one save.
