@@ -1,0 +1,132 @@
+#!/usr/bin/env node
+// Whatever is done while the page opens, all that a crash took comes back. The browser's databases
+// are kept busy meanwhile, as by a slow disk, so that every act is sure to be early.
+import assert from "node:assert/strict";
+import { Browser, newProfile, serve } from "./browser/chromium.mjs";
+import {
+  expectWorkIsBack, mark, press, saveKey, twoCrosses, untilSaved, untilShown, winAndGoOn,
+} from "./browser/game.mjs";
+
+const site = await serve(process.env.SITE);
+const browser = new Browser(newProfile());
+const disk = await browser.newTab();
+const tab = await browser.newTab();
+await tab.send("Emulation.setDeviceMetricsOverride", {
+  width: 390, height: 800, deviceScaleFactor: 1, mobile: false,
+});
+await disk.visit(`${site}/blank`);
+
+await disk.run(() => {
+  const answerTo = (request) => new Promise((it) => (request.onsuccess = () => it(request.result)));
+
+  // Gives what's in the first database. With `holds`, nobody else can read it until it's let go.
+  window.readDatabase = async (holds) => {
+    const [found] = await indexedDB.databases();
+    if (!found) return "";
+    const database = await answerTo(indexedDB.open(found.name));
+    const names = [...database.objectStoreNames];
+    const transaction = database.transaction(names, "readwrite");
+    const stores = names.map((name) => transaction.objectStore(name));
+    database.close();
+    const rows = await Promise.all(stores.map((store) => answerTo(store.getAll())));
+    window.isHeld = holds;
+    (async () => { while (window.isHeld) await answerTo(stores[0].count()); })();
+    return JSON.stringify(rows, (_, value) => (value instanceof Map ? [...value] : value));
+  };
+});
+
+const untilCopied = (marks) => disk.until(async (it) => (await readDatabase()).includes(it), marks);
+const holdDisk = () => disk.run(() => readDatabase(true));
+const letDiskGo = () => disk.run(() => (window.isHeld = false));
+
+async function startWithB1() {
+  await tab.visit(`${site}/blank`);
+  await tab.send("Storage.clearDataForOrigin", { origin: site, storageTypes: "all" });
+  await tab.visit(site);
+  await mark(tab, "B1");
+  await untilCopied(".S.......................");
+}
+
+// A crash sets localStorage back and leaves the databases alone, as slow/crash.mjs shows.
+async function crash(leftSave) {
+  await startWithB1();
+  const left = await tab.run(() => ({ ...localStorage }));
+  if (leftSave) left[saveKey] = leftSave;
+  await winAndGoOn(tab);
+  await untilCopied(twoCrosses);
+  await tab.visit(`${site}/blank`);
+  await holdDisk();
+  await tab.run((left) => Object.assign(localStorage, left), left);
+}
+
+const pressAll = async (...labels) => { for (const label of labels) await press(tab, label); };
+
+const acts = {
+  "nothing": { act: () => untilShown(tab, "1 of 6 skaters seated") },
+  "a move": { act: () => mark(tab, "A5") },
+  "another puzzle": { act: () => pressAll("Next puzzle") },
+  "another rink, and back": { act: () => pressAll("Cove 6×6", "Pond 5×5") },
+  "a hint, and clearing": { act: () => pressAll("Hint", "Mark it", "Clear the ice") },
+  "a trial": {
+    async act() {
+      await press(tab, "Suppose");
+      await mark(tab, "A5");
+      await pressAll("Rule it out", "Undo", "Redo");
+    },
+  },
+  "the very moves that were lost, taken back": {
+    async act() {
+      await press(tab, "Next puzzle");
+      await mark(tab, "A1 E1", "right");
+      await press(tab, "Undo");
+    },
+  },
+  "opening on a damaged save": {
+    leftSave: `{"entries":[7,{"rink":"pond","number":1,"marks":".S"}]}`,
+    act: () => untilShown(tab, "1 of 6 skaters seated"),
+  },
+};
+
+for (const [name, { leftSave, act }] of Object.entries(acts)) {
+  try {
+    await crash(leftSave);
+    await tab.visit(site);
+    await act();
+    const saved = await tab.run((key) => localStorage.getItem(key), saveKey);
+    assert(!saved.includes(twoCrosses), "the work came back too soon for this to show anything");
+    await letDiskGo();
+    await expectWorkIsBack(tab, site);
+  } catch (error) {
+    console.error(`Work was lost by ${name}: ${error.message}`);
+    process.exitCode = 1;
+    await letDiskGo();
+  }
+}
+
+// When there was no crash, an early move shows at once, and is saved.
+await startWithB1();
+await tab.visit(`${site}/blank`);
+await holdDisk();
+await tab.visit(site);
+await mark(tab, "A5");
+await untilShown(tab, "2 of 6 skaters seated");
+await letDiskGo();
+await untilSaved(tab, ".S..................S....");
+
+// The game saves without databases, and plays without any storage.
+async function openWithout(name) {
+  const source = `Object.defineProperty(window, "${name}", {
+    get() { throw new DOMException("blocked", "SecurityError"); },
+  })`;
+  await tab.send("Page.addScriptToEvaluateOnNewDocument", { source });
+  await tab.visit(site);
+}
+
+await openWithout("indexedDB");
+await mark(tab, "E5");
+await untilSaved(tab, ".S..................S...S");
+await openWithout("localStorage");
+await mark(tab, "A1 E5");
+await untilShown(tab, "2 of 6 skaters seated");
+await untilShown(tab, "Your changes couldn't be saved on this device.");
+await browser.kill();
