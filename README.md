@@ -15,8 +15,9 @@ It's written in Stet, whose web pages are experimental, and it has been tried on
 
     stet run --watch         # serves the page
     stet test                # runs the tests
-    stet test --scripts      # also makes and checks 26,248 of the puzzles, in about 30 s
+    stet test --scripts      # also checks 26,248 of the puzzles, and drives the built page
     sh slow/every_puzzle.sh  # makes and checks all 39,996 puzzles, which the gate doesn't
+    node slow/crash.mjs      # kills a real browser and reopens the game, which it doesn't either
     stet prove               # proves the claims
     stet release             # writes the site to site/dist
 
@@ -27,6 +28,7 @@ It's written in Stet, whose web pages are experimental, and it has been tried on
 ## What the owner has settled
 
 - **A damaged entry in a save never costs another puzzle's marks or win.** Every entry that can be read is kept, and one that can't is left out whole, even if only its trial is unreadable. Whenever the page opens on a save that's unreadable, in part or altogether, it says so in a sentence that can be dismissed and doesn't stop play. Once a later move has been saved, the sentence doesn't come back. The original text is kept under `logbook.unread`. All this goes for an earlier version's save too.
+- **Nothing that's done while the page opens costs work that it would have restored.** The game can be played at once, but nothing is saved until whatever a crash took has come back. If the save has changed by then, all the early moves are dropped, and otherwise they're saved. It still plays when storage is blocked.
 - **With the pencil in hand, choosing a spot or a sign never makes or removes a skater or a cross.** A sign is then only lit and reported on. With Skater or Cross in hand, a met sign crosses out its line's open spots, over any notes on them.
 - **With Skater or Cross in hand, a sign that needs exactly as many more skaters as its line has open spots seats them all,** over any notes. That's one move, and the sign is then lit and reported as met, unless the move wins. In a trial they're trial marks. While Suppose is waiting they're firm, and call the waiting off.
 - **These always hold of a sign.** Choosing it never changes a skater or a cross that's already on the ice. While all the player's marks are right, it never makes a wrong one. One Undo takes back all that it did, and brings back any notes that it covered.
@@ -103,7 +105,8 @@ These are only tested:
 - Waiting for a supposition, that Suppose picks up Skater, that hints are off in a trial, and which marks are shown as firm, trial or supposed. The rules of trials are also compared with a model that uses tracing paper.
 - A trial that can't be read is reported. That's tried with sixteen kinds of damage, and a slip at every character of one save.
 - A whole trial by keys alone, and by touch alone at 390 by 800, in Chromium's emulation of a phone.
-- A save's text and the browser's storage, undo, two tabs at once, and the mouse, touch and keys. Marks are saved in the area that Stet restores after a crash, but a real crash has only been tried by hand.
+- A save's text and the browser's storage, undo, two tabs at once, and the mouse, touch and keys.
+- That early acts cost no restored work. test/opening.mjs holds the restore back and tries each kind, and tries blocked storage too. slow/crash.mjs kills a real browser. The page tells that the restore is over by asking for a file, whose turn comes after it. Stet doesn't promise that order, so those scripts are all that check it. The compiler does check that every write goes through state/save.stet.
 - A typed number opens what stepping to it would, a refusal changes nothing, no key reaches the ice meanwhile, and it fits a phone. A real phone's keyboard hasn't been tried.
 - The largest hints fit windows of sixteen sizes, and every canvas stays sharp when the screen changes.
 - What's drawn. For one game on each rink, page tests read the pixels of the ice and of the charts: the disk, and at all four hours every skater, cross, note, open spot and dot, and each sign's numeral and color. One hint's rings and bands are read from each rink's ice. So are each row's number and each column's letter, at dawn and at noon. So are two trials on the pond, along with their charts, a solved pond's charts, and the fjord's numerals on a phone. The scenery has only been looked at.
@@ -139,7 +142,7 @@ These are only tested:
 
 ## The code
 
-In site/src, `rules/` has the puzzle as plain values and functions, `state/` has the vars and the input, `draw/` paints the canvases, and `views/` has the markup. checks/every_puzzle.stet is the program that test/most_puzzles.sh and slow/every_puzzle.sh build and run.
+In site/src, `rules/` has the puzzle as plain values and functions, `state/` has the vars and the input, `draw/` paints the canvases, and `views/` has the markup. checks/every_puzzle.stet is the program that test/most_puzzles.sh and slow/every_puzzle.sh build and run. test/browser/ has the steps for the scripts that drive Chromium.
 
 It uses Stet's look, icons, dialog, toasts, tooltips, shortcuts, extra/gestures and extra/undo. It leaves out these parts, which might have fitted:
 

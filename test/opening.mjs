@@ -1,6 +1,6 @@
 #!/usr/bin/env node
-// Whatever is done while the page opens, all that a crash took comes back. The browser's databases
-// are kept busy meanwhile, as by a slow disk, so that every act is sure to be early.
+// Whatever is done while the page opens, all that a crash took comes back. The database that has
+// its copy is kept busy meanwhile, as by a slow disk, so that every act is sure to be early.
 import assert from "node:assert/strict";
 import { Browser, newProfile, serve } from "./browser/chromium.mjs";
 import {
@@ -19,32 +19,35 @@ await disk.visit(`${site}/blank`);
 await disk.run(() => {
   const answerTo = (request) => new Promise((it) => (request.onsuccess = () => it(request.result)));
 
-  // Gives what's in the first database. With `holds`, nobody else can read it until it's let go.
-  window.readDatabase = async (holds) => {
-    const [found] = await indexedDB.databases();
-    if (!found) return "";
-    const database = await answerTo(indexedDB.open(found.name));
-    const names = [...database.objectStoreNames];
-    const transaction = database.transaction(names, "readwrite");
-    const stores = names.map((name) => transaction.objectStore(name));
-    database.close();
-    const rows = await Promise.all(stores.map((store) => answerTo(store.getAll())));
-    window.isHeld = holds;
-    (async () => { while (window.isHeld) await answerTo(stores[0].count()); })();
-    return JSON.stringify(rows, (_, value) => (value instanceof Map ? [...value] : value));
+  // Whether a database has these marks. With `holds`, that one can't be read until it's let go.
+  window.findCopy = async (marks, holds) => {
+    for (const { name } of await indexedDB.databases()) {
+      const database = await answerTo(indexedDB.open(name));
+      const names = [...database.objectStoreNames];
+      const transaction = database.transaction(names, "readwrite");
+      const stores = names.map((it) => transaction.objectStore(it));
+      database.close();
+      const rows = await Promise.all(stores.map((store) => answerTo(store.getAll())));
+      const text = JSON.stringify(rows, (_, value) => (value instanceof Map ? [...value] : value));
+      if (!text.includes(marks)) continue;
+      window.isHeld = holds;
+      (async () => { while (window.isHeld) await answerTo(stores[0].count()); })();
+      return true;
+    }
   };
 });
 
-const untilCopied = (marks) => disk.until(async (it) => (await readDatabase()).includes(it), marks);
-const holdDisk = () => disk.run(() => readDatabase(true));
-const letDiskGo = () => disk.run(() => (window.isHeld = false));
+const justB1 = ".S.......................";
+const untilCopied = (marks) => disk.until((it) => findCopy(it, false), marks);
+const holdCopy = (marks) => disk.until((it) => findCopy(it, true), marks);
+const letCopyGo = () => disk.run(() => (window.isHeld = false));
 
 async function startWithB1() {
   await tab.visit(`${site}/blank`);
   await tab.send("Storage.clearDataForOrigin", { origin: site, storageTypes: "all" });
   await tab.visit(site);
   await mark(tab, "B1");
-  await untilCopied(".S.......................");
+  await untilCopied(justB1);
 }
 
 // A crash sets localStorage back and leaves the databases alone, as slow/crash.mjs shows.
@@ -55,7 +58,7 @@ async function crash(leftSave) {
   await winAndGoOn(tab);
   await untilCopied(twoCrosses);
   await tab.visit(`${site}/blank`);
-  await holdDisk();
+  await holdCopy(twoCrosses);
   await tab.run((left) => Object.assign(localStorage, left), left);
 }
 
@@ -94,23 +97,23 @@ for (const [name, { leftSave, act }] of Object.entries(acts)) {
     await act();
     const saved = await tab.run((key) => localStorage.getItem(key), saveKey);
     assert(!saved.includes(twoCrosses), "the work came back too soon for this to show anything");
-    await letDiskGo();
+    await letCopyGo();
     await expectWorkIsBack(tab, site);
   } catch (error) {
     console.error(`Work was lost by ${name}: ${error.message}`);
     process.exitCode = 1;
-    await letDiskGo();
+    await letCopyGo();
   }
 }
 
 // When there was no crash, an early move shows at once, and is saved.
 await startWithB1();
 await tab.visit(`${site}/blank`);
-await holdDisk();
+await holdCopy(justB1);
 await tab.visit(site);
 await mark(tab, "A5");
 await untilShown(tab, "2 of 6 skaters seated");
-await letDiskGo();
+await letCopyGo();
 await untilSaved(tab, ".S..................S....");
 
 // The game saves without databases, and plays without any storage.

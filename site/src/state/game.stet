@@ -1,7 +1,5 @@
 // The puzzle that's being played, and the player's work on it.
-import storage
 import extra/undo
-import widgets/toasts
 import ../rules/board { Board, Collision, Mark }
 import ../rules/clue { Clue }
 import ../rules/generator { generate }
@@ -9,11 +7,12 @@ import ../rules/grid { Spot }
 import ../rules/hint { Hint, hint_for }
 import ../rules/hour { Hour }
 import ../rules/knowledge { Knowledge }
-import ../rules/logbook { Logbook, PuzzleNumber, is_damaged }
+import ../rules/logbook { PuzzleNumber }
 import ../rules/rink { Line, Rink }
 import ../rules/tool { Tool, mark_after, marks_from_sign }
 import ../rules/trial { Ending, Locked, Play }
 import ./motion
+import ./save
 
 // What the page has to say. It goes back to the progress whenever a mark changes.
 pub type Notice =
@@ -25,21 +24,9 @@ pub type Notice =
   | crowded_sign(Clue, Spot, Collision)
   | smudge
 
-// Earlier versions of the page saved here. It's only read, and stands in until the first save.
-live old_save = storage.slot("logbook", Logbook(), from_text: Logbook.from_save)
-
-// Only this area outlasts a crash. What a crash took comes back as if from another tab.
-live saved = storage.slot(
-  "logbook",
-  @old_save.value,
-  from_text: Logbook.from_save,
-  area: :unsent,
-  on.outside_change: follow_other_tab(),
-)
-
-pub var number = @saved.value.latest_number(@saved.value.latest_rink())
-pub var puzzle = generate(@saved.value.latest_rink(), @number)
-pub var play = @saved.value.play_for(@puzzle.rink, @number)
+pub var number = save.logbook.latest_number(save.logbook.latest_rink())
+pub var puzzle = generate(save.logbook.latest_rink(), @number)
+pub var play = save.logbook.play_for(@puzzle.rink, @number)
 pub var history = undo.History<Play>.new()
 pub var tool = Tool.skater
 pub var notice = Notice.progress
@@ -53,7 +40,7 @@ pub var is_running = false
 pub live board = @play.board
 pub live known = Knowledge.from_board(@board)
 pub live is_solved = @puzzle.is_solved_by(@board)
-pub live solved_count = @saved.value.solved_count(@board.rink)
+pub live solved_count = save.logbook.solved_count(@board.rink)
 pub live quarters = F64(Int(@board.hour)) + motion.lead
 
 // Neither Suppose nor Hint is on offer otherwise. A hint would give a trial's outcome away.
@@ -65,17 +52,8 @@ pub live lit_clues: List<Clue> = match @notice {
   else => []
 }
 
-// The next save will leave out whatever couldn't be read, so its text is put aside first.
-task report_damaged_save {
-  text = Storage.get(:unsent, "logbook") else Storage.get(:local, "logbook") else return
-  if not is_damaged(text) { return }
-  _ = Storage.set(:unsent, "logbook.unread", text)
-  lost = if Logbook.from_save(text) is none { "Your save" } else { "Part of your save" }
-  toasts.show("{lost} couldn't be read.", kind: :warning, duration: 0s)
-}
-
 pub fn go_to_rink(rink: Rink) {
-  if rink != @board.rink { open(rink, @saved.value.latest_number(rink)) }
+  if rink != @board.rink { open(rink, save.logbook.latest_number(rink)) }
 }
 
 pub fn go_to_number(chosen: PuzzleNumber) {
@@ -89,17 +67,18 @@ pub fn leaf(step: Int) {
 fn open(rink: Rink, chosen: PuzzleNumber) {
   @number = chosen
   @puzzle = generate(rink, chosen)
-  @play = @saved.value.play_for(rink, chosen).turned_to(@board.hour)
+  @play = save.logbook.play_for(rink, chosen).turned_to(@board.hour)
   @history.clear()
   @notice = :progress
   @is_waiting = false
   turn_to(:dawn)
-  @saved.change(it => it.note_opened(rink, chosen))
+  save.change(it => it.note_opened(rink, chosen))
 }
 
-// The history has to go, or Undo would erase what was done in the other tab.
-fn follow_other_tab() {
-  theirs = @saved.value.play_for(@board.rink, @number)
+// Shows what another tab has saved, or what a crash had taken. The history has to go, or Undo would
+// erase that work.
+pub fn follow_save() {
+  theirs = save.logbook.play_for(@board.rink, @number)
   if theirs.matches(@play) { return }
   @history.clear()
   show_marks_of(theirs)
@@ -140,10 +119,10 @@ fn keep_marks_of(other: Play) {
   seen = copy @play
   show_marks_of(other)
   (current, has_won) = (@number, @is_solved)
-  @saved.change(it => it.note_marks(current, seen, other, has_won))
+  save.change(it => it.note_marks(current, seen, other, has_won))
 
   // If the move was dropped, this shows the marks that it would have erased.
-  follow_other_tab()
+  follow_save()
 }
 
 // Changing the marks never turns the disk.

@@ -141,7 +141,7 @@ test "the game goes on when nothing can be saved, or what was saved is nonsense"
   expect message(tab)[0] == "2 of 6 skaters seated"
 }
 
-// A page test can't kill its browser, but Stet brings this area back after a crash, and no other.
+// Stet brings this area back after a crash, and no other. slow/crash.mjs tries a real one.
 test "marks are saved where they outlast a crash" {
   tab = open_game()
   tap(tab, "A1 C1")

@@ -1,0 +1,54 @@
+// The logbook, as it's kept in the browser. Nothing else may write to the browser's storage.
+import storage
+import widgets/toasts
+import ../rules/logbook { Logbook, is_damaged }
+import ./game
+
+// Earlier versions of the page saved here. It's only read, and stands in until the first save.
+live old_save = storage.slot("logbook", Logbook(), from_text: Logbook.from_save)
+
+// Only this area outlasts a crash. What a crash took comes back a moment after the page opens, but
+// not if something has been saved over it by then.
+live saved = storage.slot(
+  "logbook",
+  @old_save.value,
+  from_text: Logbook.from_save,
+  area: :unsent,
+  on.outside_change: game.follow_save(),
+)
+
+// Until that moment has passed, the game is played on this copy, and nothing is saved.
+var draft: Logbook? = @saved.value
+
+pub live logbook = @draft else @saved.value
+
+pub fn change(make_change: pure fn(edit Logbook)) {
+  if edit @draft is some(unsaved) { make_change(edit unsaved) } else { @saved.change(make_change) }
+}
+
+task finish_opening {
+  opened_on = copy @saved.value
+
+  // Nothing announces that there was no crash, but a file's turn only comes after the restore's.
+  // Stet doesn't promise that, so test/opening.mjs checks it.
+  _ = await Storage.get_file("logbook")
+  @saved.read_again()
+  early = @draft.take() else panic("the page opens once")
+  report_damage()
+
+  // If the save has changed, the early moves were made without seeing it, so they're all dropped.
+  if early != opened_on {
+    change((edit it) => if it == opened_on { it = copy early })
+  }
+
+  game.follow_save()
+}
+
+// The next save will leave out whatever couldn't be read, so its text is put aside first.
+fn report_damage() {
+  text = Storage.get(:unsent, "logbook") else Storage.get(:local, "logbook") else return
+  if not is_damaged(text) { return }
+  _ = Storage.set(:unsent, "logbook.unread", text)
+  lost = if Logbook.from_save(text) is none { "Your save" } else { "Part of your save" }
+  toasts.show("{lost} couldn't be read.", kind: :warning, duration: 0s)
+}
