@@ -119,4 +119,33 @@ class Tab {
       await this.send("Input.dispatchMouseEvent", { type, ...point, button, clickCount: 1 });
     }
   }
+
+  async becomePhone(width, height) {
+    await this.send("Emulation.setDeviceMetricsOverride", {
+      width, height, deviceScaleFactor: 1, mobile: true,
+    });
+    await this.send("Emulation.setTouchEmulationEnabled", { enabled: true });
+  }
+
+  #touch(type, ...touchPoints) {
+    return this.send("Input.dispatchTouchEvent", { type, touchPoints });
+  }
+
+  async tap(point) {
+    await this.#touch("touchStart", point);
+    await this.#touch("touchEnd");
+  }
+
+  // The finger rests before it lifts, so that the page doesn't go on scrolling.
+  async swipe(from, to) {
+    await this.#touch("touchStart", from);
+    for (const part of [0.25, 0.5, 0.75, 1]) {
+      const [x, y] = [from.x + (to.x - from.x) * part, from.y + (to.y - from.y) * part];
+      await this.#touch("touchMove", { x, y });
+    }
+
+    await sleep(100);
+    await this.#touch("touchEnd");
+    await this.run(() => new Promise(requestAnimationFrame));
+  }
 }

@@ -1,23 +1,24 @@
-// Steps on the pond, for the scripts that drive Chromium.
+// Steps for the scripts that drive Chromium. They're on the pond, unless they're given another side.
 import assert from "node:assert/strict";
 
 export const saveKey = "stet-account/:unsent/logbook";
 
 // The pixel that's this many spots right of the disk's middle, and below it.
-export function pixel(tab, x, y) {
-  return tab.until((x, y) => {
+export function pixel(tab, x, y, side = 5) {
+  return tab.until((x, y, side) => {
     const box = document.querySelector("#ice")?.getBoundingClientRect();
     if (!box?.height) return null;
-    const scale = Math.floor(Math.min(box.width, box.height) / 7.4);
+    const scale = Math.floor(Math.min(box.width, box.height) / (side + 2.4));
     return {
       x: box.x + box.width / 2 + (x + 0.2) * scale,
       y: box.y + box.height / 2 + (y + 0.2) * scale,
     };
-  }, x, y);
+  }, x, y, side);
 }
 
-export function pixelOf(tab, place) {
-  return pixel(tab, "ABCDE".indexOf(place[0]) - 2, place[1] - 3);
+export function pixelOf(tab, place, side = 5) {
+  const middle = (side - 1) / 2;
+  return pixel(tab, "ABCDEFGH".indexOf(place[0]) - middle, place[1] - 1 - middle, side);
 }
 
 export async function mark(tab, places, button = "left") {
