@@ -1,11 +1,12 @@
 // Steps for a phone. A page test's steps scroll to their target by themselves, and these never do.
 import assert from "node:assert/strict";
-import { pixel } from "./game.mjs";
+import { pixel, saveKey } from "./game.mjs";
 
-export async function openOnPhone(tab, site, width, height) {
+export async function openOnPhone(tab, site, width, height, save = null) {
   await tab.becomePhone(width, height);
   await tab.visit(`${site}/blank`);
   await tab.send("Storage.clearDataForOrigin", { origin: site, storageTypes: "all" });
+  if (save) await tab.run((key, save) => localStorage.setItem(key, save), saveKey, save);
   await tab.visit(site);
   await pixel(tab, 0, 0);
 }
@@ -24,9 +25,14 @@ function find(tab, label) {
   }, label);
 }
 
-// Swipes this far from the left, which is where the picture has its woods.
-export async function swipeTo(tab, label, left = 30) {
-  for (let swipes = 0; swipes < 12; swipes++) {
+// Swipes near the left of the picture, where its woods are, or else on an open dialog.
+export async function swipeTo(tab, label) {
+  const left = await tab.run(() => {
+    const surface = document.querySelector("dialog[open]") ?? document.querySelector("#ice");
+    return surface.getBoundingClientRect().x + 6;
+  });
+
+  for (let swipes = 0; swipes < 20; swipes++) {
     const { x, y, isInReach, height } = await find(tab, label);
     if (isInReach) return { x, y };
     const down = (y < height / 2 ? 0.45 : -0.45) * height;
