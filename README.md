@@ -29,6 +29,7 @@ It's written in Stet, whose web pages are experimental, and it has been tried on
 
 - **A damaged entry in a save never costs another puzzle's marks or win.** Every entry that can be read is kept, and one that can't is left out whole, even if only its trial is unreadable. Whenever the page opens on a save that's unreadable, in part or altogether, it says so in a sentence that can be dismissed and doesn't stop play. Once a later move has been saved, the sentence doesn't come back. The original text is kept under `logbook.unread`. All this goes for an earlier version's save too.
 - **Nothing that's done while the page opens costs work that it would have restored.** The game can be played at once, but nothing is saved until whatever a crash took has come back. If the save has changed by then, all the early moves are dropped, and otherwise they're saved. It still plays when storage is blocked.
+- **Every button can be reached by touch, whichever way a phone is held.** A swipe up or down that begins on the woods scrolls the page, and marks nothing. Dragging the disk turns it without scrolling.
 - **With the pencil in hand, choosing a spot or a sign never makes or removes a skater or a cross.** A sign is then only lit and reported on. With Skater or Cross in hand, a met sign crosses out its line's open spots, over any notes on them.
 - **With Skater or Cross in hand, a sign that needs exactly as many more skaters as its line has open spots seats them all,** over any notes. That's one move, and the sign is then lit and reported as met, unless the move wins. In a trial they're trial marks. While Suppose is waiting they're firm, and call the waiting off.
 - **These always hold of a sign.** Choosing it never changes a skater or a cross that's already on the ice. While all the player's marks are right, it never makes a wrong one. One Undo takes back all that it did, and brings back any notes that it covered.
@@ -105,6 +106,7 @@ These are only tested:
 - Waiting for a supposition, that Suppose picks up Skater, that hints are off in a trial, and which marks are shown as firm, trial or supposed. The rules of trials are also compared with a model that uses tracing paper.
 - A trial that can't be read is reported. That's tried with sixteen kinds of damage, and a slip at every character of one save.
 - A whole trial by keys alone, and by touch alone at 390 by 800, in Chromium's emulation of a phone.
+- That swipes scroll and drags don't (test/swiping.mjs), and that they reach every button at three sideways sizes and two upright ones (test/reach.mjs). A real phone hasn't been tried.
 - A save's text and the browser's storage, undo, two tabs at once, and the mouse, touch and keys.
 - That early acts cost no restored work. test/opening.mjs holds the restore back and tries each kind, and tries blocked storage too. slow/crash.mjs kills a real browser. The page tells that the restore is over by asking for a file, whose turn comes after it. Stet doesn't promise that order, so those scripts are all that check it. The compiler does check that every write goes through state/save.stet.
 - A typed number opens what stepping to it would, a refusal changes nothing, no key reaches the ice meanwhile, and it fits a phone. A real phone's keyboard hasn't been tried.
@@ -124,6 +126,7 @@ These are only tested:
 - A sign turns red when it has too many skaters, or too little room left.
 - A right click on a sign chooses it as a tap does, so it can seat skaters too. A sign that says "Too close" goes out when it's chosen again.
 - Pencil notes may go on any spot that has no skater or cross, and no sign or hint takes notice of them.
+- The snow scrolls the page as the woods do, and the fixed ice and the signs don't. While the page is still gliding after a flick, the browser takes any swipe for more scrolling, even on the disk.
 - A refused number stays in its field, to be mended. A number that isn't confirmed is dropped at Cancel, or when the player presses or tabs to anything else.
 - Turning isn't a move, so Undo leaves the disk where it is. A puzzle opens at dawn.
 - Turning, changing tools, lighting a sign and asking for a hint aren't moves, so they leave the page waiting for a supposition. Undo, Redo, a pencil note, a sign's crosses or skaters, another tab's move on the same puzzle and a reload all call it off.

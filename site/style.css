@@ -76,7 +76,9 @@ main {
 .stage { grid-area: stage; position: relative }
 
 .stage canvas { position: absolute; inset: 0; width: 100%; height: 100%; border-radius: 18px }
-#ice { touch-action: none; cursor: pointer }
+
+/* A swipe up or down scrolls the page, unless Stage holds it back for the ice. */
+#ice { touch-action: pan-y; cursor: pointer }
 #ice.dragging { cursor: grabbing }
 
 .toolbar { grid-area: toolbar; display: flex; flex-wrap: wrap; justify-content: space-between; gap: 8px }

@@ -2,7 +2,7 @@
 // On a phone, a swipe on the woods scrolls the page, and a drag on the disk turns it.
 import assert from "node:assert/strict";
 import { Browser, newProfile, serve } from "./browser/chromium.mjs";
-import { pixelOf, untilShown } from "./browser/game.mjs";
+import { pixel, pixelOf, untilShown } from "./browser/game.mjs";
 import { look, openOnPhone, swipeTo, tapButton } from "./browser/phone.mjs";
 
 const site = await serve(process.env.SITE);
@@ -13,6 +13,14 @@ for (const [width, height] of [[800, 280], [390, 800]]) {
   await openOnPhone(tab, site, width, height);
   await tab.swipe(await pixelOf(tab, "C2"), await pixelOf(tab, "D3"));
   assert.deepEqual(await look(tab), { hour: "Noon", isBlank: true, scrolled: 0 });
+}
+
+// Straight up is the way that could scroll. These start on the disk, its hub, fixed ice and a sign.
+for (const [x, y, hour] of [[-1, 1, "Noon"], [0, 0, "Dawn"], [-2, 1, "Dawn"], [-3.25, -1, "Dawn"]]) {
+  await openOnPhone(tab, site, 800, 280);
+  await tab.run(() => scrollTo(0, 116));
+  await tab.swipe(await pixel(tab, x, y), await pixel(tab, x, y - 2));
+  assert.deepEqual(await look(tab), { hour, isBlank: true, scrolled: 116 });
 }
 
 for (const [width, height] of [[800, 280], [844, 340], [667, 300]]) {

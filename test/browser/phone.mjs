@@ -35,8 +35,8 @@ export async function swipeTo(tab, label) {
   for (let swipes = 0; swipes < 20; swipes++) {
     const { x, y, isInReach, height } = await find(tab, label);
     if (isInReach) return { x, y };
-    const down = (y < height / 2 ? 0.45 : -0.45) * height;
-    await tab.swipe({ x: left, y: height / 2 }, { x: left, y: height / 2 + down });
+    const half = Math.max(-0.4 * height, Math.min((height / 2 - y) / 2, 0.4 * height));
+    await tab.swipe({ x: left, y: height / 2 - half }, { x: left, y: height / 2 + half });
   }
 
   assert.fail(`no swipe brings ${label} within reach`);

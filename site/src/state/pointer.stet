@@ -16,6 +16,9 @@ var pointers = gestures.Pointers()
 var grip: Point? = none
 pub var is_dragging = false
 
+// Whether the first finger went down on the shore, and not on the ice or a sign.
+pub var may_scroll = false
+
 fn point_of(event: PointerEvent) -> Point {
   Camera(game.board.rink, event.width, event.height).point_at(event.x, event.y)
 }
@@ -26,6 +29,12 @@ pub fn press(event: PointerEvent) {
   point = point_of(event)
   is_on_disk = point.distance_to(Point {}) < disk_radius(game.board.rink)
   if is_on_disk and event.button == main_button and @pointers.count() == 1 { @grip = point }
+  if @pointers.count() == 1 { @may_scroll = is_on_shore(point) }
+}
+
+fn is_on_shore(point: Point) -> Bool {
+  rink = game.board.rink
+  spot_near(rink, point, game.quarters) is none and sign_near(rink, point) is none
 }
 
 pub fn move(event: PointerEvent) {

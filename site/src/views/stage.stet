@@ -32,6 +32,7 @@ pub view Stage() {
     on.pointermove={pointer.move(event)}
     on.pointerup={pointer.lift(event)}
     on.pointercancel={pointer.cancel(event)}
+    on.touchmove={if not pointer.may_scroll { event.prevent_default() }}
     on.pointerleave={cursor.hide()}
     on.keydown={keys.press_on_ice(event)}
     on.contextmenu={event.prevent_default()}
