@@ -40,4 +40,37 @@ await tab.tap(await pixelOf(tab, "B1"));
 assert.deepEqual(await colorsAt(snowAndSign), before);
 await untilShown(tab, "1 of 6 skaters seated");
 
+// The same goes wherever the picture is touched, and for all of it.
+const everywhere = [];
+for (let x = -3.5; x <= 3; x += 0.25) {
+  for (let y = -3.5; y <= 3; y += 0.25) everywhere.push(await pixel(tab, x, y));
+}
+
+async function clickAndLeave(point) {
+  await tab.click(point);
+  await tab.send("Input.dispatchMouseEvent", { type: "mouseMoved", x: 0, y: 0 });
+}
+
+for (const [name, x, y] of [
+  ["fixed ice", 2, 2],
+  ["the disk", 0, -1],
+  ["a sign", 2, -3.25],
+  ["a smudged sign", 0, -3.25],
+  ["the snow", -3.25, -3.25],
+]) {
+  const seen = [];
+  for (const act of [clickAndLeave, (point) => tab.tap(point)]) {
+    await openBlankPond();
+    await act(await pixel(tab, x, y));
+    await tab.run(() => new Promise(requestAnimationFrame));
+    seen.push(await colorsAt(everywhere));
+  }
+
+  const differing = seen[0].filter((color, at) => color !== seen[1][at]).length;
+  if (differing > 0) {
+    console.error(`On ${name}, a tap and a click differ at ${differing} of ${everywhere.length} pixels`);
+    process.exitCode = 1;
+  }
+}
+
 await browser.kill();
