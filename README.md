@@ -29,7 +29,7 @@ It's written in Stet, whose web pages are experimental, and it has been tried on
 
 - **A damaged entry in a save never costs another puzzle's marks or win.** Every entry that can be read is kept, and one that can't is left out whole, even if only its trial is unreadable. Whenever the page opens on a save that's unreadable, in part or altogether, it says so in a sentence that can be dismissed and doesn't stop play. Once a later move has been saved, the sentence doesn't come back. The original text is kept under `logbook.unread`. All this goes for an earlier version's save too.
 - **Nothing that's done while the page opens costs work that it would have restored.** The game can be played at once, but nothing is saved until whatever a crash took has come back. If the save has changed by then, all the early moves are dropped, and otherwise they're saved. It still plays when storage is blocked.
-- **Every button can be reached by touch, whichever way a phone is held.** A swipe up or down that begins on the woods scrolls the page, and marks nothing. Dragging the disk turns it without scrolling.
+- **Every button can be reached by touch, whichever way a phone is held.** A swipe up or down that begins on the woods scrolls the page, and marks nothing. Dragging the disk turns it without scrolling. A tap changes only what a click would.
 - **With the pencil in hand, choosing a spot or a sign never makes or removes a skater or a cross.** A sign is then only lit and reported on. With Skater or Cross in hand, a met sign crosses out its line's open spots, over any notes on them.
 - **With Skater or Cross in hand, a sign that needs exactly as many more skaters as its line has open spots seats them all,** over any notes. That's one move, and the sign is then lit and reported as met, unless the move wins. In a trial they're trial marks. While Suppose is waiting they're firm, and call the waiting off.
 - **These always hold of a sign.** Choosing it never changes a skater or a cross that's already on the ice. While all the player's marks are right, it never makes a wrong one. One Undo takes back all that it did, and brings back any notes that it covered.
@@ -106,7 +106,7 @@ These are only tested:
 - Waiting for a supposition, that Suppose picks up Skater, that hints are off in a trial, and which marks are shown as firm, trial or supposed. The rules of trials are also compared with a model that uses tracing paper.
 - A trial that can't be read is reported. That's tried with sixteen kinds of damage, and a slip at every character of one save.
 - A whole trial by keys alone, and by touch alone at 390 by 800, in Chromium's emulation of a phone.
-- That swipes scroll and drags don't (test/swiping.mjs), and that they reach every button at three sideways sizes and two upright ones (test/reach.mjs). A real phone hasn't been tried.
+- That swipes scroll and drags don't (test/swiping.mjs), and that they reach every button at three sideways sizes and two upright ones (test/reach.mjs). Pictures of the screen show that a tap looks like a click (test/tapping.mjs). A real phone hasn't been tried.
 - A save's text and the browser's storage, undo, two tabs at once, and the mouse, touch and keys.
 - That early acts cost no restored work. test/opening.mjs holds the restore back and tries each kind, and tries blocked storage too. slow/crash.mjs kills a real browser. The page tells that the restore is over by asking for a file, whose turn comes after it. Stet doesn't promise that order, so those scripts are all that check it. The compiler does check that every write goes through state/save.stet.
 - A typed number opens what stepping to it would, a refusal changes nothing, no key reaches the ice meanwhile, and it fits a phone. A real phone's keyboard hasn't been tried.

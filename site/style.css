@@ -25,6 +25,9 @@
 
 html, body, .carousel { background: var(--night) }
 
+/* A phone would otherwise wash the whole picture in blue at each tap. */
+html { -webkit-tap-highlight-color: transparent }
+
 .carousel {
   display: grid;
   grid-template: auto minmax(0, 1fr) / minmax(0, 1fr);
