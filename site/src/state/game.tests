@@ -1,6 +1,7 @@
 import test_tabs { BrowserTab, TabStorageArea, css, open_blank_tab, wait }
 import ../helpers {
-  drawn_notes, drawn_skaters, ice, message, open_game, open_on_save, open_saved_game, tap,
+  drawn_crosses, drawn_notes, drawn_skaters, ice, message, open_game, open_on_save, open_saved_game,
+  tap,
 }
 
 with test_tabs
@@ -224,6 +225,53 @@ test "the page gives no warning when there's no save, or a sound one" {
 test "a save whose list has lost its name isn't taken for an empty one" {
   tab = open_on_save(`{"entriez":[{"rink":"pond","number":1,"marks":"S"}]}`)
   expect drawn_skaters(tab) == "A1" and warnings(tab) == [partly_read]
+}
+
+const crossed_entry =
+  `{"rink":"pond","number":1,"marks":"X...X....................","was_solved":false}`
+
+const solved_entry =
+  `{"rink":"pond","number":1,"marks":".S.S.....S...S...S......S","was_solved":true}`
+
+fn save_of(entries: [Str]) -> Text { `{"entries":[` + entries.join(",") + "]}" }
+
+fn expect_one_win(tab: BrowserTab) {
+  expect tab.is_visible("No. 1") and drawn_skaters(tab) == "B1 D1 E2 D3 C4 E5"
+  expect message(tab)[1].ends_with("You've solved 1 puzzle on the pond.")
+}
+
+test "a second entry for a puzzle neither costs its win nor counts it twice, and is reported" {
+  set_time_limit(120s)
+  text = save_of(
+    each([crossed_entry, solved_entry], [solved_entry, crossed_entry], [solved_entry, solved_entry])
+  )
+  tab = open_on_save(text)
+  expect_one_win(tab)
+  expect warnings(tab) == [partly_read]
+  tab.click("Next puzzle")
+  tab.click("Previous puzzle")
+  tab.reload()
+  expect_one_win(tab)
+  expect warnings(tab) == [] and tab.stored(:unsent, "logbook.unread") == text
+}
+
+test "of a puzzle's unsolved entries, the first is kept" {
+  tab = open_on_save(save_of([
+    `{"rink":"pond","number":1,"marks":"X"}`,
+    `{"rink":"pond","number":3,"marks":"..X"}`,
+    `{"rink":"pond","number":1,"marks":"....X"}`,
+  ]))
+  expect warnings(tab) == [partly_read]
+  expect tab.is_visible("No. 3") and drawn_crosses(tab) == "C1"
+  tab.click("Previous puzzle")
+  tab.click("Previous puzzle")
+  expect tab.is_visible("No. 1") and drawn_crosses(tab) == "A1"
+}
+
+test "the same number on two rinks is two puzzles" {
+  tab = open_on_save(save_of([`{"rink":"cove","number":1,"marks":"S"}`, solved_entry]))
+  expect_one_win(tab)
+  expect warnings(tab) == []
 }
 
 test "the warning covers neither the ice nor its controls" {
