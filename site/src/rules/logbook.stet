@@ -34,9 +34,22 @@ data Entry {
 
 // The puzzle that was opened last is at the end.
 pub type Logbook { entries: List<Entry> = [] }
+  // This isn't claimed of every value, since a reader would then test each pair of a save's
+  // entries.
+  claim every method {
+    if has_no_repeats(old @entries) { has_no_repeats(@entries) }
+  }
 
 Entry is Json
 pub Logbook is Json
+
+fn Entry.puzzle(self) -> (Rink, PuzzleNumber) { (@rink, @number) }
+
+spec fn has_no_repeats(entries: [Entry]) -> Bool {
+  every later in 0..entries.size {
+    every earlier in 0..later { entries[earlier].puzzle() != entries[later].puzzle() }
+  }
+}
 
 table symbol_for(mark: Mark) -> Str {
   :blank        => "."
@@ -53,12 +66,20 @@ data Listing is Json { entries: List<json.RawJson> }
 
 // Keeps every entry that can be read. It's none if the save is damaged and has no such entry.
 pub fn Logbook.from_save(text: Str) -> Logbook? {
+  claim if result is some(logbook) { has_no_repeats(logbook.entries) }
+
   if read_whole(text) is some(whole) { return whole }
   entries = entry_texts(text).filter_map(it => json.try_decode<Entry>(it)).filter(is_sound)
   if entries.is_empty() { none } else { Logbook { entries } }
 }
 
-pub fn is_damaged(save: Str) -> Bool { read_whole(save) is none }
+pub fn is_damaged(save: Str) -> Bool {
+  claim if json.try_decode<Logbook>(save) is some(listed) and not has_no_repeats(listed.entries) {
+    result
+  }
+
+  read_whole(save) is none
+}
 
 // Without the first test, a save whose list had lost its name would pass for an empty one.
 fn read_whole(save: Str) -> Logbook? {

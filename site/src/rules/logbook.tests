@@ -116,6 +116,41 @@ test "a save gives back all of its sound entries, and nothing of a damaged one" 
   expect entries_in(save_of(texts)) == games.filter(it => it.1 is none).map(it => it.0.entry())
 }
 
+// Few puzzles are drawn, so that most saves have one twice. Each entry's cross is on its own spot.
+test "however a save repeats its puzzles, each win counts once, and a repeat is damage" (
+  drawn: List<(Bool, Bool, Bool)>,
+  is_cut_short: Bool,
+) {
+  entries = List.filled_by(min(drawn.size, 25), at => {
+    (is_pond, is_first, was_solved) = drawn[at]
+    Entry {
+      rink: if is_pond { :pond } else { :cove },
+      number: if is_first { 1 } else { 12 },
+      marks: ".".repeat(at) + "X",
+      was_solved,
+    }
+  })
+
+  whole = save_of(entries.map(entry => json.encode(entry)))
+  save = if is_cut_short { whole[..whole.size - 1] } else { whole[..] }
+  logbook = Logbook.from_save(save) else Logbook()
+  var has_repeat = false
+  for rink in [Rink.pond, Rink.cove] {
+    var wins = 0
+    for number in [1, 12] {
+      rivals = entries.filter(it => it.rink == rink and it.number == number)
+      kept = rivals.first_where(it => it.was_solved) else rivals.first() else continue
+      expect logbook.entry_for(rink, number) == kept
+      if rivals.any(it => it.was_solved) { wins += 1 }
+      if rivals.size > 1 { has_repeat = true }
+    }
+
+    expect logbook.solved_count(rink) == wins
+  }
+
+  expect is_damaged(save) == (has_repeat or is_cut_short)
+}
+
 test "an object inside an entry doesn't spoil it, and isn't taken for another entry" {
   damaged_entry = `{"rink":"sea","number":1,"after":{"rink":"pond","number":1}}`
   sound_entry = `{"rink":"pond","number":1,"marks":"S","timer":{"seconds":9}}`

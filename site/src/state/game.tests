@@ -255,6 +255,17 @@ test "a second entry for a puzzle neither costs its win nor counts it twice, and
   expect warnings(tab) == [] and tab.stored(:unsent, "logbook.unread") == text
 }
 
+test "a second entry that turns up while the page is open is reported before it's saved over" {
+  tab = open_game()
+  text = save_of([crossed_entry, solved_entry])
+  tab.store(:unsent, "logbook", text, is_heard: each(true, false))
+  tab.click("Next puzzle")
+  tab.click("Previous puzzle")
+  expect_one_win(tab)
+  expect tab.count(css(".toast")) == 1 and warnings(tab) == [partly_read]
+  expect tab.stored(:unsent, "logbook.unread") == text
+}
+
 test "of a puzzle's unsolved entries, the first is kept" {
   tab = open_on_save(save_of([
     `{"rink":"pond","number":1,"marks":"X"}`,
