@@ -27,7 +27,8 @@ It's written in Stet, whose web pages are experimental, and it has been tried on
 
 ## What the owner has settled
 
-- **A damaged entry in a save never costs another puzzle's marks or win.** Every entry that can be read is kept, and one that can't is left out whole, even if only its trial is unreadable. Whenever the page opens on a save that's unreadable, in part or altogether, it says so in a sentence that can be dismissed and doesn't stop play. Once a later move has been saved, the sentence doesn't come back. The original text is kept under `logbook.unread`. All this goes for an earlier version's save too.
+- **A damaged entry in a save never costs another puzzle's marks or win.** Every entry that can be read is kept, unless its puzzle has another, and one that can't is left out whole, even if only its trial is unreadable. Whenever the page opens on a save that's unreadable, in part or altogether, it says so in a sentence that can be dismissed and doesn't stop play. Once a later move has been saved, the sentence doesn't come back. The original text is kept under `logbook.unread`. All this goes for an earlier version's save too.
+- **A second entry for a puzzle never costs its win, counts it twice or passes without a warning.** The first that's marked as solved is kept, or else the first. Such a save is damaged, so it gets that sentence, and its text is kept.
 - **Nothing that's done while the page opens costs work that it would have restored.** The game can be played at once, but nothing is saved until whatever a crash took has come back. If the save has changed by then, all the early moves are dropped, and otherwise they're saved. It still plays when storage is blocked.
 - **Every button can be reached by touch, whichever way a phone is held.** A swipe up or down that begins on the woods scrolls the page, and marks nothing. Dragging the disk turns it without scrolling. A tap changes only what a click would.
 - **With the pencil in hand, choosing a spot or a sign never makes or removes a skater or a cross.** A sign is then only lit and reported on. With Skater or Cross in hand, a met sign crosses out its line's open spots, over any notes on them.
@@ -83,12 +84,13 @@ These are proved, in site/src/rules:
 - **A trial names the first broken sign,** and names none if none is broken (sign.stet).
 - **The logbook, which holds each puzzle's saved work, gives back every mark, note and trial that was put in it.** Damage to a trial's marks never makes them firm (logbook.stet).
 - **The logbook loses no other work.** Opening or marking one puzzle keeps every other's marks and win, and a solved puzzle stays solved in it. It takes a move just when it still holds the marks and the trial that the move was made on (logbook.stet).
+- **A logbook has at most one entry for each puzzle,** as it's read from a save and after any change. Of a puzzle's readable entries it keeps the first that's solved, or else the first, so no win among them is lost. A save that repeats a puzzle counts as damaged. Finding the readable entries is only tested (logbook.stet).
 - **A typed number is taken just when it's all digits and makes 1 to 9999,** apart from any spaces round it. It's read as that number (logbook.stet).
 
 Where those proofs stop:
 
 - They're about the rules, and not the page. That the page asks the rules the right questions, and shows their answers, is only tested.
-- They don't cover writing the logbook to the browser's storage, reading it back, or the count of solved puzzles. They also overlook a second entry for the same puzzle, which a damaged save can have. So work can still be lost: through such a save, or when two tabs save at the same instant. REVIEWS.md has the cases.
+- They don't cover writing the logbook to the browser's storage, reading it back, the warning, or the count of solved puzzles.
 - They don't cover Undo, Redo, "Clear the ice" or another tab's save, each of which replaces the marks and the trial together. Those are only tested, and so is that the page looks for a win after every move.
 - Which marks a sign picks is proved. That the page makes all of them or none, in one move that one Undo takes back along with the notes, is only tested.
 - A sign goes by counting alone. It isn't broken when its open spots are enough in number, but too close together to use.
@@ -101,7 +103,7 @@ These are only tested:
 - There's always a next hint, so no guessing is needed. That's tried on every puzzle from blank ice, and on a sample from other right marks. From blank ice, every puzzle has a hint that connects two hours. Every pond takes nothing but counting, and on a sample, pencil notes change no hint.
 - Every number and place in a hint's words is what a player finds by counting on the ice, at the hour that it's said of. That's tried on a sample.
 - The disk covers the spots that it should.
-- A damaged entry costs no other, and the page says so and keeps the text. The reading is tried on drawn saves with nine kinds of damage, and on a slip or a cut at every character of one save. Those tests miss two bugs, which are in REVIEWS.md.
+- A damaged entry costs no other, and the page says so and keeps the text. The reading is tried on drawn saves with nine kinds of damage, and on a slip or a cut at every character of one save. Drawn saves that repeat their puzzles are counted too.
 - That a sign's skaters leave it lit and met, or show the win, and what it says when two would meet.
 - Waiting for a supposition, that Suppose picks up Skater, that hints are off in a trial, and which marks are shown as firm, trial or supposed. The rules of trials are also compared with a model that uses tracing paper.
 - A trial that can't be read is reported. That's tried with sixteen kinds of damage, and a slip at every character of one save.
@@ -138,6 +140,7 @@ These are only tested:
 - Tabs on the same puzzle share their marks. If a tab has missed another's save, its next move is dropped, and it shows the newer marks.
 - A save in the browser's ordinary storage, where earlier versions kept it, is carried over at the first new save. What such a version saves after that isn't seen.
 - An entry can't be read if its rink or number is missing or doesn't exist, or a field is of the wrong type. Nor can it if part of its trial is missing, or the trial has an unknown symbol, skaters who meet, a changed firm mark or a supposition that couldn't have been made.
+- An entry that gives way to another for its puzzle is left out whole, so the page opens on the last entry that's kept. A save that's damaged while the page is open is reported just before it's saved over.
 - A trial is saved beside the marks from before it. So an earlier version of the page shows just those, and drops every trial when it saves.
 - A save that's cut short, or is otherwise no longer JSON, still gives up the entries that are whole. If a save has none, an earlier version's save stands in, when there is one.
 - If the browser has no room for a second copy of a partly damaged save, which takes over 20,000 marked puzzles, the good entries are saved all the same, and the damaged text is lost.

@@ -105,7 +105,7 @@ fn damaged(entry: Entry, damage: Damage) -> Text {
   }
 }
 
-test "a save gives back all of its sound entries, and nothing of a damaged one" (
+test "a save gives back a sound entry for each puzzle that has one, and nothing of a damaged one" (
   games: List<(Game, Damage?)>,
 ) {
   texts = games.map(((game, damage)) => match damage {
@@ -113,7 +113,24 @@ test "a save gives back all of its sound entries, and nothing of a damaged one" 
     none => json.encode(game.entry())
   })
 
-  expect entries_in(save_of(texts)) == games.filter(it => it.1 is none).map(it => it.0.entry())
+  sound = games.filter(it => it.1 is none).map(it => it.0.entry())
+  var kept = List<Entry>()
+  for index, entry in sound {
+    // A puzzle's entry gives way to an earlier one that's as good, or to any that's better.
+    if sound[..index].any(
+      it => it.puzzle() == entry.puzzle() and it.was_solved == entry.was_solved
+    ) {
+      continue
+    }
+
+    if not entry.was_solved and sound.any(it => it.puzzle() == entry.puzzle() and it.was_solved) {
+      continue
+    }
+
+    kept.push(entry)
+  }
+
+  expect entries_in(save_of(texts)) == kept
 }
 
 // Few puzzles are drawn, so that most saves have one twice. Each entry's cross is on its own spot.

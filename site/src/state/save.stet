@@ -20,10 +20,16 @@ live saved = storage.slot(
 // Until that moment has passed, the game is played on this copy, and nothing is saved.
 var draft: Logbook? = @saved.value
 
+// The latest text that this page wrote or looked over, which needn't be looked over again.
+var known_text: Text? = none
+
 pub live logbook = @draft else @saved.value
 
 pub fn change(make_change: pure fn(edit Logbook)) {
-  if edit @draft is some(unsaved) { make_change(edit unsaved) } else { @saved.change(make_change) }
+  if edit @draft is some(unsaved) { return make_change(edit unsaved) }
+  report_damage()
+  @saved.change(make_change)
+  @known_text = saved_text()
 }
 
 task finish_opening {
@@ -46,9 +52,13 @@ task finish_opening {
 
 // The next save will leave out whatever couldn't be read, so its text is put aside first.
 fn report_damage() {
-  text = Storage.get(:unsent, "logbook") else Storage.get(:local, "logbook") else return
+  text = saved_text() else return
+  if @known_text == text { return }
+  @known_text = text
   if not is_damaged(text) { return }
   _ = Storage.set(:unsent, "logbook.unread", text)
   lost = if Logbook.from_save(text) is none { "Your save" } else { "Part of your save" }
   toasts.show("{lost} couldn't be read.", kind: :warning, duration: 0s)
 }
+
+fn saved_text() -> Text? { Storage.get(:unsent, "logbook") else Storage.get(:local, "logbook") }
