@@ -1,7 +1,7 @@
 import test_tabs { BrowserTab, TabStorageArea, css, open_blank_tab, wait }
 import ../helpers {
-  drawn_crosses, drawn_notes, drawn_skaters, ice, message, open_game, open_on_save, open_saved_game,
-  tap,
+  drawn_crosses, drawn_notes, drawn_skaters, ice, marks_on, message, open_game, open_on_save,
+  open_saved_game, tap,
 }
 
 with test_tabs
@@ -282,6 +282,14 @@ test "of a puzzle's unsolved entries, the first is kept" {
 test "the same number on two rinks is two puzzles" {
   tab = open_on_save(save_of([`{"rink":"cove","number":1,"marks":"S"}`, solved_entry]))
   expect_one_win(tab)
+  expect warnings(tab) == []
+}
+
+test "an unknown symbol of any size leaves just its own spot blank, with no warning" {
+  set_time_limit(120s)
+  unknown = each("×", "é", "\u{fffd}", "\u{1f600}")
+  tab = open_saved_game("pond", 1, "{unknown}S.S. ....S X.... ..... .....")
+  expect marks_on(tab, side: 5) == "B1 skater, D1 skater, E2 skater, A3 cross"
   expect warnings(tab) == []
 }
 
