@@ -223,6 +223,20 @@ fn Entry.resumed(self) -> Play? {
 // The marks are made again one by one, so not even a save that was edited by hand can break a rule.
 fn read_board(rink: Rink, symbols: Str) -> Board {
   claim result.rink == rink and result.hour == :dawn
+
+  // Whatever else is in the text, a spot has the mark of its own character, or else it's blank.
+  // Only a skater can be left out.
+  claim every index, spot in rink.spots() {
+    every mark: Mark {
+      is_written = symbols.char_list().get(index) == Char(symbol_for(mark)[0])
+      (if result.marks.at(spot) == mark {
+        is_written or mark == :blank
+      } else {
+        not is_written or mark == :skater
+      })
+    }
+  }
+
   claim every saved: Board {
     if saved.rink == rink and spells(symbols, saved) { result.marks == saved.marks }
   } by {

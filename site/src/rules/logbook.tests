@@ -310,3 +310,23 @@ test "no slip in a save makes a trial's marks firm, or loses the trial without a
     }
   }
 }
+
+test "any unknown character among an entry's marks is read just as ? is, in a trial too" (
+  drawn: Char,
+  at: u8,
+) {
+  unknown = each(drawn, '×', '\u{301}', '\u{20ac}', '\u{10ffff}')
+  if "SXsx".chars.any(it => it == unknown) { return }
+  sound = each(
+    Entry { rink: :pond, number: 7, marks: ".S.Sx...sS.XXS...S..x...S" },
+    json.decode<Entry>(trial_entry),
+  )
+  index = Int(at) % 25
+  readings = ["{unknown}", "?"].map(symbol => {
+    marks = "{sound.marks[..index]}{symbol}{sound.marks[index + 1..]}"
+    save = save_of([json.encode(Entry { ..sound, marks })])
+    (Logbook.from_save(save)?.play_for(:pond, 7), is_damaged(save))
+  })
+
+  expect readings[0] == readings[1]
+}
