@@ -41,7 +41,7 @@ It's written in Stet, whose web pages are experimental, and it has been tried on
 - **A hint about the whole rink needs no "would be beside a skater" sentence.** A hint's numbers may overlap, and "would stand beside 2 of them, at dawn and midnight" is a total over those hours.
 - **A right click, the S and X keys and "Mark it" each name their own mark,** so they make it even with the pencil in hand.
 - **Choosing a lit sign again puts it out.** But if it was lit with the pencil and another tool is now in hand, it first makes any crosses or skaters that it has to make.
-- **An unknown symbol among an entry's marks leaves just that spot blank,** with no warning. So does a skater who'd meet another.
+- **An unknown symbol among an entry's marks leaves just that spot blank,** with no warning. That goes for any one character, such as ?, × or 😀, and for a skater who'd meet another.
 - **The charts** dim a sign that's met and has no open spot left. A solved puzzle's show no open spots, and their numerals are enlarged on a phone, where the fjord's are large enough.
 
 ## Trials
@@ -84,6 +84,7 @@ These are proved, in site/src/rules:
 - **A trial names the first broken sign,** and names none if none is broken (sign.stet).
 - **The logbook, which holds each puzzle's saved work, gives back every mark, note and trial that was put in it.** Damage to a trial's marks never makes them firm (logbook.stet).
 - **The logbook loses no other work.** Opening or marking one puzzle keeps every other's marks and win, and a solved puzzle stays solved in it. It takes a move just when it still holds the marks and the trial that the move was made on (logbook.stet).
+- **No character among an entry's marks moves another's mark.** Each spot is read from its own, or left blank, and no cross or note is left out. That an unknown character costs no skater elsewhere is only tested (logbook.stet).
 - **A logbook has at most one entry for each puzzle,** as it's read from a save and after any change. Of a puzzle's readable entries it keeps the first that's solved, or else the first, so no win among them is lost. A save that repeats a puzzle counts as damaged. Finding the readable entries is only tested (logbook.stet).
 - **A typed number is taken just when it's all digits and makes 1 to 9999,** apart from any spaces round it. It's read as that number (logbook.stet).
 
@@ -141,6 +142,7 @@ These are only tested:
 - A save in the browser's ordinary storage, where earlier versions kept it, is carried over at the first new save. What such a version saves after that isn't seen.
 - An entry can't be read if its rink or number is missing or doesn't exist, or a field is of the wrong type. Nor can it if part of its trial is missing, or the trial has an unknown symbol, skaters who meet, a changed firm mark or a supposition that couldn't have been made.
 - An entry that gives way to another for its puzzle is left out whole, so the page opens on the last entry that's kept. A save that's damaged while the page is open is reported just before it's saved over.
+- A character in a save is one Unicode code point. So a symbol that's built from several, such as a flag, takes a spot for each.
 - A trial is saved beside the marks from before it. So an earlier version of the page shows just those, and drops every trial when it saves.
 - A save that's cut short, or is otherwise no longer JSON, still gives up the entries that are whole. If a save has none, an earlier version's save stands in, when there is one.
 - If the browser has no room for a second copy of a partly damaged save, which takes over 20,000 marked puzzles, the good entries are saved all the same, and the damaged text is lost.

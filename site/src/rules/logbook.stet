@@ -18,7 +18,7 @@ pub fn parse_number(typed: Str) -> PuzzleNumber? {
   PuzzleNumber.of(try unicode.trim(typed).bytes.parse_digits(10))
 }
 
-// `marks` has a symbol for each spot, row by row. It's empty if the ice is blank, with no trial.
+// `marks` has a character for each spot, row by row. It's empty if the ice is blank, with no trial.
 //
 // A trial leaves `marks` as they were before it, so a reader that misses the trial can't take its
 // marks for firm ones. `trial` has the ice as it is now, and `supposed` is the index of a symbol in
@@ -51,12 +51,12 @@ spec fn has_no_repeats(entries: [Entry]) -> Bool {
   }
 }
 
-table symbol_for(mark: Mark) -> Str {
-  :blank        => "."
-  :skater       => "S"
-  :cross        => "X"
-  :maybe_skater => "s"
-  :maybe_cross  => "x"
+table symbol_for(mark: Mark) -> Char {
+  :blank        => '.'
+  :skater       => 'S'
+  :cross        => 'X'
+  :maybe_skater => 's'
+  :maybe_cross  => 'x'
 }
 
 pub fn Logbook.new() -> Logbook { Logbook {} }
@@ -216,25 +216,23 @@ fn Entry.resumed(self) -> Play? {
 
   (symbols, spot) = (try @trial, try @rink.spots().get(try @supposed))
   board = read_board(@rink, symbols)
-  if symbols_of(board) != symbols or @marks.size != symbols.size { return none }
+  if symbols_of(board).char_list() != symbols.char_list() { return none }
+  if @marks.char_count() != symbols.char_count() { return none }
   Play.resumed(Trial { spot, before: read_board(@rink, @marks) }, board)
+}
+
+// A spot has the mark of its own character, or else it's blank. Only a skater can be left out.
+spec fn may_be_read_as(character: Char?, mark: Mark) -> Bool {
+  character == symbol_for(mark)
+    or (mark == :blank and every other: Mark { character != symbol_for(other) or other == :skater })
 }
 
 // The marks are made again one by one, so not even a save that was edited by hand can break a rule.
 fn read_board(rink: Rink, symbols: Str) -> Board {
   claim result.rink == rink and result.hour == :dawn
 
-  // Whatever else is in the text, a spot has the mark of its own character, or else it's blank.
-  // Only a skater can be left out.
   claim every index, spot in rink.spots() {
-    every mark: Mark {
-      is_written = symbols.char_list().get(index) == Char(symbol_for(mark)[0])
-      (if result.marks.at(spot) == mark {
-        is_written or mark == :blank
-      } else {
-        not is_written or mark == :skater
-      })
-    }
+    may_be_read_as(symbols.char_list().get(index), result.marks.at(spot))
   }
 
   claim every saved: Board {
@@ -245,8 +243,17 @@ fn read_board(rink: Rink, symbols: Str) -> Board {
     }
   }
 
+  characters = symbols.char_list()
   var board = Board(rink)
   for index, spot in rink.spots() {
+    invariant every at, it in rink.spots() {
+      if at < index {
+        may_be_read_as(characters.get(at), board.marks.at(it))
+      } else {
+        board.marks.at(it) == :blank
+      }
+    }
+
     invariant every saved: Board {
       if saved.rink == rink and spells(symbols, saved) {
         every it: Spot {
@@ -256,7 +263,7 @@ fn read_board(rink: Rink, symbols: Str) -> Board {
       }
     }
 
-    mark = Mark.all.first_where(it => symbols.bytes.get(index) == symbol_for(it)[0]) else continue
+    mark = Mark.all.first_where(it => characters.get(index) == symbol_for(it)) else continue
     board.mark(spot, mark) catch _ { continue }
   }
 
@@ -264,11 +271,17 @@ fn read_board(rink: Rink, symbols: Str) -> Board {
 }
 
 fn symbols_of(board: Board) -> Text {
-  claim spells(result, board) and result.size == board.rink.spots().size
+  claim spells(result, board) and result.char_count() == board.rink.spots().size
 
-  symbols = board.rink.spots().map(spot => symbol_for(board.marks.at(spot)))
-  proof joining_keeps_each_symbol(symbols)
-  symbols.join("")
+  var symbols = ""
+  for index, spot in board.rink.spots() {
+    invariant symbols.char_list()
+      == board.rink.spots()[..index].map(it => symbol_for(board.marks.at(it)))
+
+    symbols.push_char(symbol_for(board.marks.at(spot)))
+  }
+
+  symbols
 }
 
 pub fn Logbook.note_opened(edit self, rink: Rink, number: PuzzleNumber) {
@@ -338,10 +351,10 @@ spec fn records(entry: Entry, play: Play) -> Bool {
   trial = play.trial
     else return entry.trial is none and entry.supposed is none and spells(entry.marks, play.board)
   spells(entry.marks, trial.before)
-    and entry.marks.size == spots.size
+    and entry.marks.char_count() == spots.size
     and entry.trial is some(symbols)
     and spells(symbols, play.board)
-    and symbols.size == spots.size
+    and symbols.char_count() == spots.size
     and entry.supposed is some(index)
     and spots.get(index) == trial.spot
 }
@@ -349,7 +362,7 @@ spec fn records(entry: Entry, play: Play) -> Bool {
 // Whether a save's symbols are those of a board's marks.
 pub spec fn spells(symbols: Str, board: Board) -> Bool {
   every index, spot in board.rink.spots() {
-    (symbols.bytes.get(index) else '.') == symbol_for(board.marks.at(spot))[0]
+    (symbols.char_list().get(index) else '.') == symbol_for(board.marks.at(spot))
   }
 }
 
@@ -364,10 +377,4 @@ fn Logbook.put(edit self, take entry: Entry) {
   })
 
   @entries.push(entry)
-}
-
-proof fn joining_keeps_each_symbol(symbols: [Str]) {
-  require every symbol in symbols { symbol.size == 1 }
-  claim symbols.join("").size == symbols.size
-  claim every index, symbol in symbols { symbols.join("")[index] == symbol[0] }
 }

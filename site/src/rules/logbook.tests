@@ -79,7 +79,7 @@ test "nothing else is taken for a number" {
 data Game { rink: Rink, number: PuzzleNumber, marks: List<Mark>, was_solved: Bool }
 
 fn Game.entry(self) -> Entry {
-  marks = @marks.map(mark => symbol_for(mark)).join("")
+  marks = @marks.map(mark => "{symbol_for(mark)}").join("")
   Entry { rink: @rink, number: @number, marks, was_solved: @was_solved }
 }
 
