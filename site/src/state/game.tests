@@ -1,7 +1,7 @@
 import test_tabs { BrowserTab, TabStorageArea, css, open_blank_tab, wait }
 import ../helpers {
   drawn_crosses, drawn_notes, drawn_skaters, ice, marks_on, message, open_game, open_on_save,
-  open_saved_game, tap,
+  open_saved_game, tap, trial_words,
 }
 
 with test_tabs
@@ -291,6 +291,25 @@ test "an unknown symbol of any size leaves just its own spot blank, with no warn
   tab = open_saved_game("pond", 1, "{unknown}S.S. ....S X.... ..... .....")
   expect marks_on(tab, side: 5) == "B1 skater, D1 skater, E2 skater, A3 cross"
   expect warnings(tab) == []
+}
+
+const won_trial_entry =
+  `{"rink":"pond","number":1,"marks":".S.S.....S...S...S.......","was_solved":false,`
+    + `"trial":".S.S.....S...S...S......S","supposed":24}`
+
+test "a saved trial that has the whole answer opens as a win, and stays one" {
+  set_time_limit(120s)
+  tab = open_game()
+  tab.store(:unsent, "logbook", save_of([won_trial_entry]), is_heard: false)
+  tab.reload()
+  for _ in 0..2 {
+    expect_one_win(tab)
+    expect marks_on(tab, side: 5)
+      == "B1 skater, D1 skater, E2 skater, D3 skater, C4 skater, E5 skater"
+    expect trial_words(tab) == [] and warnings(tab) == []
+    expect tab.stored(:unsent, "logbook") == save_of([solved_entry])
+    tab.reload()
+  }
 }
 
 test "the warning covers neither the ice nor its controls" {
