@@ -88,6 +88,10 @@ const acts = {
     leftSave: `{"entries":[7,{"rink":"pond","number":1,"marks":".S"}]}`,
     act: () => untilShown(tab, "1 of 6 skaters seated"),
   },
+  "opening on a win that has yet to be counted": {
+    leftSave: `{"entries":[{"rink":"pond","number":1,"marks":".S.S.....S...S...S......S"}]}`,
+    act: () => untilShown(tab, "You've solved 1 puzzle"),
+  },
 };
 
 for (const [name, { leftSave, act }] of Object.entries(acts)) {

@@ -181,6 +181,10 @@ pub fn Logbook.solved_count(self, rink: Rink) -> Int {
   @entries.count(entry => entry.rink == rink and entry.was_solved)
 }
 
+pub fn Logbook.was_solved(self, rink: Rink, number: PuzzleNumber) -> Bool {
+  @entry_for(rink, number).was_solved
+}
+
 pub fn Logbook.play_for(self, rink: Rink, number: PuzzleNumber) -> Play {
   spec entry = @entry_for(rink, number)
   claim result.board.rink == rink and result.board.hour == :dawn

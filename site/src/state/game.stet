@@ -52,6 +52,11 @@ pub live lit_clues: List<Clue> = match @notice {
   else => []
 }
 
+// However the answer came to be on the ice, it's a win.
+tested claim if @is_solved {
+  @play.trial is none and save.logbook.was_solved(@board.rink, @number)
+}
+
 pub fn go_to_rink(rink: Rink) {
   if rink != @board.rink { open(rink, save.logbook.latest_number(rink)) }
 }

@@ -312,6 +312,31 @@ test "a saved trial that has the whole answer opens as a win, and stays one" {
   }
 }
 
+test "however an answer reaches the ice from a save, it's counted, and no trial is left" {
+  set_time_limit(120s)
+  entry = each(
+    won_trial_entry,
+    won_trial_entry.replace("false", "true"),
+    solved_entry.replace("true", "false"),
+  )
+  tab = open_game()
+  match each("an earlier version", "stepping", "another tab") {
+    "an earlier version" => {
+      tab.store(:local, "logbook", save_of([entry]))
+      tab.reload()
+    }
+    "stepping" => {
+      tab.click("Next puzzle")
+      tab.store(:unsent, "logbook", save_of([entry]))
+      tab.click("Previous puzzle")
+    }
+    else => tab.store(:unsent, "logbook", save_of([entry]))
+  }
+
+  expect message(tab)[1].ends_with("You've solved 1 puzzle on the pond.")
+  expect trial_words(tab) == [] and tab.stored(:unsent, "logbook") == save_of([solved_entry])
+}
+
 test "the warning covers neither the ice nor its controls" {
   tab = open_on_save(save_with("7"))
   tab.click("Hint")
