@@ -59,7 +59,7 @@ The owner's other rules:
 - **The page names the supposition,** at its place for the hour shown, and the first broken sign: from dawn to midnight, then rows from the top, then columns from the left. Hints are off, and nothing else reveals whether the supposition is right.
 - **Ending.** "Keep" makes the trial marks firm. "Go back" restores the ice to just before the supposition. "Rule it out" goes back, and puts the opposite mark firmly on the supposed spot. None turns the disk. A win keeps the trial, and "Clear the ice" ends it.
 - **Undo.** The supposition is one move, and so is each ending. Undoing the supposition ends the trial, and undoing an ending, a win or a clearing brings it back.
-- **Saving.** A trial belongs to its puzzle, and is saved and shared between tabs as marks are. One that can't be read is damage, is reported as such, and is never read as firm marks.
+- **Saving.** A trial belongs to its puzzle, and is saved and shared between tabs as marks are. One that has the whole answer opens as a win: it's kept, and the puzzle is counted. One that can't be read is damage, is reported as such, and is never read as firm marks.
 - It all works by keys alone and by touch alone. On a 390 by 800 phone, the whole ice and the three endings show together.
 
 ## The rules that it keeps
@@ -92,7 +92,7 @@ Where those proofs stop:
 
 - They're about the rules, and not the page. That the page asks the rules the right questions, and shows their answers, is only tested.
 - They don't cover writing the logbook to the browser's storage, reading it back, the warning, or the count of solved puzzles.
-- They don't cover Undo, Redo, "Clear the ice" or another tab's save, each of which replaces the marks and the trial together. Those are only tested, and so is that the page looks for a win after every move.
+- They don't cover Undo, Redo, "Clear the ice" or another tab's save, each of which replaces the marks and the trial together. Those are only tested, and so is that the page looks for a win after every move and in whatever it takes from a save. That an answer on the ice is counted, with no trial left, is tested after every event of every page test.
 - Which marks a sign picks is proved. That the page makes all of them or none, in one move that one Undo takes back along with the notes, is only tested.
 - A sign goes by counting alone. It isn't broken when its open spots are enough in number, but too close together to use.
 - That a puzzle has one answer and needs two positions is checked as each one is made, and it's thrown away if it fails. What's proved is that those checks let no bad puzzle through.
@@ -137,6 +137,7 @@ These are only tested:
 - A trial mark stands on a diamond, and the supposition on a star. The pencil never changes a skater or a cross, so on a locked one it says nothing. A locked spot is reported as locked even if a skater there would be too close.
 - If the supposition itself wins, there's no trial for Undo to bring back.
 - A solved puzzle's charts show its notes as dots, and dim every sign.
+- Firm marks that a save hasn't counted as a win are counted as they open too. Like any solved puzzle, it opens with the disk still and nothing to undo.
 - A solved puzzle takes no more marks until a move is undone or the ice is cleared, and it stays counted as solved.
 - Tabs on the same puzzle share their marks. If a tab has missed another's save, its next move is dropped, and it shows the newer marks.
 - A save in the browser's ordinary storage, where earlier versions kept it, is carried over at the first new save. What such a version saves after that isn't seen.

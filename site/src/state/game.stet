@@ -78,16 +78,32 @@ fn open(rink: Rink, chosen: PuzzleNumber) {
   @is_waiting = false
   turn_to(:dawn)
   save.change(it => it.note_opened(rink, chosen))
+  count_saved_win()
 }
 
 // Shows what another tab has saved, or what a crash had taken. The history has to go, or Undo would
 // erase that work.
 pub fn follow_save() {
   theirs = save.logbook.play_for(@board.rink, @number)
-  if theirs.matches(@play) { return }
-  @history.clear()
-  show_marks_of(theirs)
+  if not theirs.matches(@play) {
+    @history.clear()
+    show_marks_of(theirs)
+  }
+
+  count_saved_win()
 }
+
+// A save can have the answer without the win. Taking that up isn't a move, so it starts no disk.
+fn count_saved_win() {
+  is_counted = @play.trial is none and save.logbook.was_solved(@board.rink, @number)
+  if not @is_solved or is_counted { return }
+  seen = copy @play
+  @play.keep_if_won(@puzzle)
+  (current, won) = (@number, copy @play)
+  save.change(it => it.note_marks(current, seen, won, true))
+}
+
+task open_first_puzzle { count_saved_win() }
 
 pub fn pick_up(chosen: Tool) { @tool = chosen }
 
