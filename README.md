@@ -21,10 +21,6 @@ It's written in Stet, whose web pages are experimental, and it has been tried on
     stet prove               # proves the claims
     stet release             # writes the site to site/dist
 
-## Questions for the owner
-
-1. **What should a sign do when it needs all of its open spots, but two of them would meet at some hour?** Seating them all would break the rule that skaters never share a side. So today it seats nobody and makes no move. It lights up and says "Too close", with the hour and the two places, as tapping them one by one would. It doesn't turn red, and a trial doesn't name it as broken. This only happens when an earlier mark is wrong.
-
 ## What the owner has settled
 
 - **A damaged entry in a save never costs another puzzle's marks or win.** Every entry that can be read is kept, unless its puzzle has another, and one that can't is left out whole, even if only its trial is unreadable. Whenever the page opens on a save that's unreadable, in part or altogether, it says so in a sentence that can be dismissed and doesn't stop play. Once a later move has been saved, the sentence doesn't come back. The original text is kept under `logbook.unread`. All this goes for an earlier version's save too.
@@ -33,6 +29,7 @@ It's written in Stet, whose web pages are experimental, and it has been tried on
 - **Every button can be reached by touch, whichever way a phone is held.** A swipe up or down that begins on the woods scrolls the page, and marks nothing. Dragging the disk turns it without scrolling. A tap changes only what a click would.
 - **With the pencil in hand, choosing a spot or a sign never makes or removes a skater or a cross.** A sign is then only lit and reported on. With Skater or Cross in hand, a met sign crosses out its line's open spots, over any notes on them.
 - **With Skater or Cross in hand, a sign that needs exactly as many more skaters as its line has open spots seats them all,** over any notes. That's one move, and the sign is then lit and reported as met, unless the move wins. In a trial they're trial marks. While Suppose is waiting they're firm, and call the waiting off.
+- **A sign whose skaters would meet seats nobody,** and makes no move. It lights up and says "Too close", with the hour and the two places. It isn't broken, so it doesn't turn red and a trial doesn't name it.
 - **These always hold of a sign.** Choosing it never changes a skater or a cross that's already on the ice. While all the player's marks are right, it never makes a wrong one. One Undo takes back all that it did, and brings back any notes that it covered.
 - **A puzzle's number can be typed.** That opens it on the current rink, just as stepping to it would. Only digits that make 1 to 9999 are taken, with any leading zeros and surrounding spaces. Anything else is refused with a sentence that gives the range. A refusal, Escape and the open puzzle's own number all change nothing, so the hour and Undo stay. While the player types, no key acts on the ice.
 - **However a puzzle is reached, it's the same puzzle,** with the marks that were left on it.
@@ -43,6 +40,27 @@ It's written in Stet, whose web pages are experimental, and it has been tried on
 - **Choosing a lit sign again puts it out.** But if it was lit with the pencil and another tool is now in hand, it first makes any crosses or skaters that it has to make.
 - **An unknown symbol among an entry's marks leaves just that spot blank,** with no warning. That goes for any one character, such as ?, × or 😀, and for a skater who'd meet another.
 - **The charts** dim a sign that's met and has no open spot left. A solved puzzle's show no open spots, and their numerals are enlarged on a phone, where the fjord's are large enough.
+- **A right click on a sign chooses it as a tap does,** so it can seat skaters too. A sign that's chosen as a turn begins is the new hour's, even if the old one is still drawn.
+- **The cursor follows the mouse, and not a scroll.** The letter keys need a Latin layout, and two puzzles may have the same answer.
+
+## Limits
+
+Each of these can cost a player's work:
+
+- **Two entries for one puzzle.** The page can't know which is true, so it may keep the wrong one's marks, or count a win that was another puzzle's. The other entry is then only in the text under `logbook.unread`.
+- **Some damage gets no warning, and no copy is kept.** If an entry's `marks` lose or gain a character, every later mark moves. If the name `marks` or `was_solved` is misspelled, the puzzle opens blank or unsolved.
+- **A stray skater in a save can push out true ones,** with no warning. Of two who'd meet, the first in reading order stays.
+- **An entry whose trial can't be read loses its firm marks and its win too,** though that's reported.
+- **Only one damaged text is kept.** A second damaged save replaces the first one's.
+- **With no room for a second copy, the damaged text is lost,** and the page doesn't say so. The good entries are saved all the same. That takes over 20,000 marked puzzles.
+- **Two tabs that save at the same instant can lose a move,** with no warning, even on different puzzles.
+- **Going back to a version from before trials loses them.** It shows the marks from before each trial, and drops every trial when it saves.
+- **Undo is forgotten at a reload or a change of puzzle,** so "Clear the ice", which doesn't ask first, is then final.
+- **A move made as the page opens can be dropped,** if the save changes or the page is closed before the restore is over. That's usually about a tenth of a second. If the browser's databases never answer, it's 40 seconds.
+
+This one costs none:
+
+- **When the browser restarts its graphics, the charts and the shore go blank.** A move brings back the charts, and a turn brings back the shore.
 
 ## Trials
 
@@ -127,7 +145,7 @@ These are only tested:
 - The number of skaters is given, and counts as known at every hour.
 - A skater who would meet another is refused, with the hour and the places. Spots that a skater rules out shrink to dots by themselves.
 - A sign turns red when it has too many skaters, or too little room left.
-- A right click on a sign chooses it as a tap does, so it can seat skaters too. A sign that says "Too close" goes out when it's chosen again.
+- A sign that says "Too close" goes out when it's chosen again.
 - Pencil notes may go on any spot that has no skater or cross, and no sign or hint takes notice of them.
 - The snow scrolls the page as the woods do, and the fixed ice and the signs don't. While the page is still gliding after a flick, the browser takes any swipe for more scrolling, even on the disk.
 - A refused number stays in its field, to be mended. A number that isn't confirmed is dropped at Cancel, or when the player presses or tabs to anything else.
@@ -144,9 +162,8 @@ These are only tested:
 - An entry can't be read if its rink or number is missing or doesn't exist, or a field is of the wrong type. Nor can it if part of its trial is missing, or the trial has an unknown symbol, skaters who meet, a changed firm mark or a supposition that couldn't have been made.
 - An entry that gives way to another for its puzzle is left out whole, so the page opens on the last entry that's kept. A save that's damaged while the page is open is reported just before it's saved over.
 - A character in a save is one Unicode code point. So a symbol that's built from several, such as a flag, takes a spot for each.
-- A trial is saved beside the marks from before it. So an earlier version of the page shows just those, and drops every trial when it saves.
+- A trial is saved beside the marks from before it.
 - A save that's cut short, or is otherwise no longer JSON, still gives up the entries that are whole. If a save has none, an earlier version's save stands in, when there is one.
-- If the browser has no room for a second copy of a partly damaged save, which takes over 20,000 marked puzzles, the good entries are saved all the same, and the damaged text is lost.
 - Puzzles are made in the page, which pauses for a moment on the 8×8 rink. Saves refer to them by number, so a change to the generator or the solver can spoil saved games. Every puzzle is pinned, so run slow/every_puzzle.sh after such a change. If either script reports a new digest, mend the change and not the digest.
 
 ## The code

@@ -1,5 +1,7 @@
 # Reviews
 
+Each review tells of the page as it was then. Their bugs have since been fixed, apart from the blank charts and shore, and the owner has settled their questions as things stood. README.md has what holds today.
+
 ## 2027-01-08, at 0cc39e9
 
 Three bugs were found. The first two need a damaged save, and the third is only a matter of looks. None was found in the puzzles, the hints, the signs or the trials.

@@ -69,6 +69,15 @@ const acts = {
   "a move": { act: () => mark(tab, "A5") },
   "another puzzle": { act: () => pressAll("Next puzzle") },
   "another rink, and back": { act: () => pressAll("Cove 6×6", "Pond 5×5") },
+  "a typed number": {
+    async act() {
+      await press(tab, "No. 1");
+      await tab.until(() => document.activeElement.id === "typed-number");
+      await tab.send("Input.insertText", { text: "12" });
+      await press(tab, "Go");
+      await untilShown(tab, "No. 12");
+    },
+  },
   "a hint, and clearing": { act: () => pressAll("Hint", "Mark it", "Clear the ice") },
   "a trial": {
     async act() {
