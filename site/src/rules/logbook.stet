@@ -128,7 +128,6 @@ fn repeats_a_puzzle(entries: [Entry]) -> Bool {
 
   var seen = Set<(Rink, PuzzleNumber)>()
   for index, entry in entries {
-    invariant has_no_repeats(entries[..index])
     invariant every puzzle: (Rink, PuzzleNumber) {
       seen.has(puzzle) == any at in 0..index { entries[at].puzzle() == puzzle }
     }
