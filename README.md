@@ -161,7 +161,7 @@ These are only tested:
 - A save in the browser's ordinary storage, where earlier versions kept it, is carried over at the first new save. What such a version saves after that isn't seen.
 - An entry can't be read if its rink or number is missing or doesn't exist, or a field is of the wrong type. Nor can it if part of its trial is missing, or the trial has an unknown symbol, skaters who meet, a changed firm mark or a supposition that couldn't have been made.
 - An entry that gives way to another for its puzzle is left out whole, so the page opens on the last entry that's kept. A save that's damaged while the page is open is reported just before it's saved over.
-- A character in a save is one Unicode code point. So a symbol that's built from several, such as a flag, takes a spot for each.
+- A character in a save is one Unicode code point. So a symbol that's built from several, such as a flag, takes a spot for each. One that breaks the JSON, such as a bare quotation mark, makes its entry unreadable.
 - A trial is saved beside the marks from before it.
 - A save that's cut short, or is otherwise no longer JSON, still gives up the entries that are whole. If a save has none, an earlier version's save stands in, when there is one.
 - Puzzles are made in the page, which pauses for a moment on the 8×8 rink. Saves refer to them by number, so a change to the generator or the solver can spoil saved games. Every puzzle is pinned, so run slow/every_puzzle.sh after such a change. If either script reports a new digest, mend the change and not the digest.
