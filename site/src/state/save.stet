@@ -61,4 +61,6 @@ fn report_damage() {
   toasts.show("{lost} couldn't be read.", kind: :warning, duration: 0s)
 }
 
-fn saved_text() -> Text? { Storage.get(:unsent, "logbook") else Storage.get(:local, "logbook") }
+fn saved_text() -> Text? {
+  Storage.get(:unsent, "logbook") else Storage.get(:local, "logbook")
+}
