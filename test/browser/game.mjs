@@ -1,5 +1,6 @@
 // Steps for the scripts that drive Chromium. They're on the pond, unless they're given another side.
 import assert from "node:assert/strict";
+import { setTimeout as sleep } from "node:timers/promises";
 
 export const saveKey = "stet-account/:unsent/logbook";
 
@@ -61,6 +62,9 @@ export async function winAndGoOn(tab) {
 // That work comes back, and it's all there after a reload.
 export async function expectWorkIsBack(tab, site) {
   await untilSaved(tab, twoCrosses);
+
+  // The page gets time to save over it, if it's going to.
+  await sleep(500);
   await tab.visit(site);
   await untilShown(tab, "No. 2");
   await press(tab, "Previous puzzle");
