@@ -4,8 +4,6 @@ import { Browser, newProfile, serve } from "./browser/chromium.mjs";
 import { openOnPhone, swipeTo, tapButton } from "./browser/phone.mjs";
 
 const site = await serve(process.env.SITE);
-const browser = new Browser(newProfile());
-const tab = await browser.newTab();
 
 const pond = (fields) => JSON.stringify({ entries: [{ rink: "pond", number: 1, ...fields }] });
 
@@ -23,7 +21,9 @@ const states = [
 const sideways = [[568, 240], [800, 280], [915, 330]];
 const upright = [[320, 480], [390, 800]];
 
-for (const [width, height] of [...sideways, ...upright]) {
+async function tryPhone([width, height]) {
+  const browser = new Browser(newProfile());
+  const tab = await browser.newTab();
   for (const [save, pressed, shown, part = "body"] of states) {
     try {
       await openOnPhone(tab, site, width, height, save);
@@ -40,6 +40,9 @@ for (const [width, height] of [...sideways, ...upright]) {
       process.exitCode = 1;
     }
   }
+
+  await browser.kill();
 }
 
-await browser.kill();
+// A swipe is mostly waiting, so the phones are tried side by side.
+await Promise.all([...sideways, ...upright].map(tryPhone));
