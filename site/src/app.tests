@@ -1,7 +1,8 @@
 import test_tabs { BrowserTab, css, wait }
-import ./helpers {
-  color, drawn_crosses, drawn_notes, drawn_open_spots, drawn_rings, drawn_signs, drawn_skaters,
-  hex_at, ice, message, open_game, pixel, pixel_of, places_colored, point_to, sign_middles, tap,
+import ./helpers/steps {
+  click_all, color, drawn_crosses, drawn_notes, drawn_open_spots, drawn_rings, drawn_signs,
+  drawn_skaters, hex_at, hour_shown, ice, message, open_game, pixel_of, pixel_of_sign,
+  places_colored, point_to, tap, touch, turn_to,
 }
 
 with test_tabs
@@ -13,8 +14,8 @@ test "the first screen has the first pond's signs for dawn" {
 }
 
 // Which of some pixels across a sign have ink on them. That tells numerals apart in any font.
-fn numeral(tab: BrowserTab, sign: Int) -> List<Bool> {
-  (x, y) = pixel(tab, sign_middles()[sign].0, sign_middles()[sign].1)
+fn numeral(tab: BrowserTab, line: Str) -> List<Bool> {
+  (x, y) = pixel_of_sign(tab, line)
   offsets = [-12.0, -6.0, 0.0, 6.0, 12.0]
   offsets.flat_map(
     down => offsets.map(across => hex_at(tab, ice(), x + across, y + down) == "#231c3d")
@@ -24,16 +25,15 @@ fn numeral(tab: BrowserTab, sign: Int) -> List<Bool> {
 test "signs have the same numeral just when they have the same count" {
   tab = open_game()
   wait(1s)
-  (one, two) = (numeral(tab, 1), numeral(tab, 9))
-  expect one != two and numeral(tab, 6) == one
+  (one, two) = (numeral(tab, "2"), numeral(tab, "E"))
+  expect one != two and numeral(tab, "B") == one
 }
 
 test "a count of 1 is drawn with a stem, and a count of 0 with a hole" {
   tab = open_game()
   wait(1s)
   expect color(tab, -3.25, -1.0) == "#231c3d"
-  tab.click("Midnight")
-  wait(2s)
+  turn_to(tab, "Midnight")
   expect [0.95, 1.0, 1.05].all(y => color(tab, -3.25, y) == "#f2f7f4")
 }
 
@@ -105,14 +105,12 @@ test "each turn carries the disk's marks to that hour's signs, and four restore 
 test "quick turns all count, in either direction" {
   tab = open_game()
   tap(tab, "B2")
-  for button in ["Turn back", "Turn back", "Turn back", "Turn"] { tab.click(button) }
+  click_all(tab, ["Turn back", "Turn back", "Turn back", "Turn"])
   expect drawn_skaters(tab) == "D4"
   expect tab.name_of(ice()) == "The ice at dusk. Row 1: 2. Row 2: 2. Row 3: 1."
 }
 
 const first_answer = "B1 D1 E2 D3 C4 E5"
-
-fn hour_shown(tab: BrowserTab) -> Text { tab.texts(css(".turning strong"))[0] }
 
 test "the right seating wins, and the disk goes round until it's stopped" {
   set_time_limit(120s)
@@ -158,9 +156,7 @@ test "hints alone solve the largest rink" {
 test "it fits a phone, where a finger seats a skater" {
   tab = open_game()
   tab.resize(360, 740, pixel_ratio: 2.0)
-  (x, y) = pixel_of(tab, "D4")
-  tab.finger_down(ice(), x, y)
-  tab.finger_up()
+  touch(tab, pixel_of(tab, "D4"))
   expect drawn_skaters(tab) == "D4" and not tab.overflows_horizontally(css("html"))
 }
 

@@ -2,7 +2,7 @@
 // here, and not taken from the code that draws them.
 import json
 import test_tabs { BrowserTab, TestColor, css, wait }
-import ../helpers {
+import ../helpers/steps {
   coats, cross_colors, hex_at, ice, open_on_save, open_saved_game, pixel_of, swept_colors, tap,
 }
 import ../rules/board { Board }
@@ -30,8 +30,8 @@ fn sharpened(tab: BrowserTab) -> BrowserTab {
 fn ice_sheet(tab: BrowserTab, rink: Rink, hour: Hour) -> Sheet {
   tab.click(hour.title)
   wait(1s)
-  (left, top) = pixel_of(tab, "A1", side: F64(rink.side))
-  step = pixel_of(tab, "B1", side: F64(rink.side)).0 - left
+  (left, top) = pixel_of(tab, "A1", rink: rink)
+  step = pixel_of(tab, "B1", rink: rink).0 - left
   Sheet { tab, canvas: ice(), side: rink.side, left, top, step }
 }
 

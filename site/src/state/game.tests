@@ -1,5 +1,5 @@
 import test_tabs { BrowserTab, TabStorageArea, css, open_blank_tab, wait }
-import ../helpers {
+import ../helpers/steps {
   drawn_crosses, drawn_notes, drawn_skaters, ice, marks_on, message, open_game, open_on_save,
   open_saved_game, tap, trial_words,
 }
@@ -50,7 +50,7 @@ test "each puzzle keeps its own marks, through a reload too" {
   tab.click("Cove 6×6")
   expect tab.is_disabled("Undo") and message(tab)[0] == "0 of 9 skaters seated"
   tab.click("Next puzzle")
-  tap(tab, "F6", side: 6.0)
+  tap(tab, "F6", rink: :cove)
   tab.reload()
   expect tab.is_visible("No. 2") and message(tab)[0] == "1 of 9 skaters seated"
   expect tab.name_of(ice()) == "The ice at dawn. Row 1: 2. Row 2: 3. Row 3: 2. Column B: 2."
@@ -289,7 +289,7 @@ test "an unknown symbol of any size leaves just its own spot blank, with no warn
   set_time_limit(120s)
   unknown = each("×", "é", "\u{fffd}", "\u{1f600}")
   tab = open_saved_game("pond", 1, "{unknown}S.S. ....S X.... ..... .....")
-  expect marks_on(tab, side: 5) == "B1 skater, D1 skater, E2 skater, A3 cross"
+  expect marks_on(tab) == "B1 skater, D1 skater, E2 skater, A3 cross"
   expect warnings(tab) == []
 }
 
@@ -304,8 +304,7 @@ test "a saved trial that has the whole answer opens as a win, and stays one" {
   tab.reload()
   for _ in 0..2 {
     expect_one_win(tab)
-    expect marks_on(tab, side: 5)
-      == "B1 skater, D1 skater, E2 skater, D3 skater, C4 skater, E5 skater"
+    expect marks_on(tab) == "B1 skater, D1 skater, E2 skater, D3 skater, C4 skater, E5 skater"
     expect trial_words(tab) == [] and warnings(tab) == []
     expect tab.stored(:unsent, "logbook") == save_of([solved_entry])
     tab.reload()

@@ -1,6 +1,7 @@
 import test_tabs { BrowserTab, css, role, wait }
-import ../helpers {
-  drawn_crosses, drawn_skaters, ice, message, open_game, open_saved_game, pixel, press_all,
+import ../helpers/steps {
+  click_all, drawn_crosses, drawn_skaters, ice, message, open_game, open_saved_game, press_all, tap,
+  tap_sign,
 }
 import ../rules/board { Board, Mark }
 import ../rules/generator { generate }
@@ -8,7 +9,7 @@ import ../rules/grid { Spot }
 import ../rules/hour { Hour }
 import ../rules/knowledge { Knowledge }
 import ../rules/logbook { Logbook }
-import ../rules/rink { Rink }
+import ../rules/rink { Line, Rink }
 
 with test_tabs
 
@@ -67,15 +68,6 @@ test "the keys choose the sign of the cursor's row or column, as a tap on it wou
   expect message(tab)[0] == "Column B at dawn" and drawn_crosses(tab) == "B3 B5"
 }
 
-// Taps this many places right of A1 and below it. The signs are at -1.
-fn tap_at(tab: BrowserTab, rink: Rink, column: Int, row: Int) {
-  middle = F64(rink.side - 1) / 2.0
-  (x, y) = pixel(tab, F64(column) - middle, F64(row) - middle, side: F64(rink.side))
-  tab.point_at(ice(), x, y)
-  tab.pointer_down()
-  tab.pointer_up()
-}
-
 // The diagonal has fixed ice and the disk, and meets every row and column.
 test "the keys do all that a tap does, with each tool and on every sign" {
   set_time_limit(120s)
@@ -90,8 +82,14 @@ test "the keys do all that a tap does, with each tool and on every sign" {
   for at in 0..rink.side {
     for tab in [mouse, keyboard] { tab.press_in(Tool.all[at % 3].title, "enter") }
     press_all(keyboard, if at == 0 { "down" } else { "down right" })
-    for (column, row, key) in [(at, at, "space"), (-1, at, "shift+left"), (at, -1, "shift+up")] {
-      tap_at(mouse, rink, column, row)
+    (row, column) = ("{at + 1}", "ABCDEFGH"[at..at + 1])
+    for key in ["space", "shift+left", "shift+up"] {
+      match key {
+        "space" => tap(mouse, "{column}{row}", rink: rink)
+        "shift+left" => tap_sign(mouse, row, rink: rink)
+        else => tap_sign(mouse, column, rink: rink)
+      }
+
       keyboard.press(key)
       expect message(keyboard) == message(mouse)
       expect keyboard.stored(:unsent, "logbook") == mouse.stored(:unsent, "logbook")
@@ -114,21 +112,27 @@ test "with the pencil, no sign or spot changes a skater or a cross, and each rep
   tab = open_saved_game("pond", 1, ".S..x .X..S ..s.. .s... .x..X")
   before = saved_pond(tab)
   (puzzle, known) = (generate(:pond, 1), Knowledge.from_board(before))
-  for button in ["Pencil", hour.title] { tab.click(button) }
+  click_all(tab, ["Pencil", hour.title])
   wait(2s)
   for at in 0..5 {
     if is_by_key {
       press_all(tab, if at == 0 { "down" } else { "down right" })
     }
 
-    for (column, row, key) in [(-1, at, "shift+left"), (at, -1, "shift+up"), (at, at, "space")] {
-      if is_by_key { tab.press(key) } else { tap_at(tab, :pond, column, row) }
+    (row, column) = ("{at + 1}", "{"ABCDE"[at..at + 1]}")
+    for (line, name, key) in [
+      (Line.row(at), row, "shift+left"),
+      (Line.column(at), column, "shift+up"),
+    ] {
+      if is_by_key { tab.press(key) } else { tap_sign(tab, name) }
       expect firm_marks(saved_pond(tab)) == firm_marks(before)
-      if key == "space" { continue }
-      clue = puzzle.sign(hour, if row < 0 { :column(at) } else { :row(at) }) else continue
+      clue = puzzle.sign(hour, line) else continue
       if known.standing_of(clue) != :met { continue }
       open = known.open_in(clue).size
       expect message(tab)[1].contains(if open == 0 { "no spot" } else { " {open} open spot" })
     }
+
+    if is_by_key { tab.press("space") } else { tap(tab, column + row) }
+    expect firm_marks(saved_pond(tab)) == firm_marks(before)
   }
 }

@@ -1,5 +1,6 @@
 import test_tabs { BrowserTab, css, wait }
-import ../helpers { drawn_skaters, ice, open_game, pixel_of, point_to, tap }
+import ../helpers/steps { drawn_skaters, ice, open_game, pixel_of, point_to, side_of, tap, turn_to }
+import ../rules/rink { Rink }
 
 with test_tabs
 
@@ -53,14 +54,18 @@ test "a tap as a turn begins marks the spot that was drawn there" {
 
 test "on every rink, the pointer finds each place of a turned disk" {
   set_time_limit(120s)
-  (button, side) = each(("Pond 5×5", 5), ("Cove 6×6", 6), ("Lake 7×7", 7), ("Fjord 8×8", 8))
+  (rink, button) = each(
+    (Rink.pond, "Pond 5×5"),
+    (Rink.cove, "Cove 6×6"),
+    (Rink.lake, "Lake 7×7"),
+    (Rink.fjord, "Fjord 8×8"),
+  )
   tab = open_game()
   tab.click(button)
-  tab.click("Noon")
-  wait(2s)
-  for letter in "ABCDEFGH"[..side].chars {
-    for row in 1..=side {
-      point_to(tab, "{letter}{row}", side: F64(side))
+  turn_to(tab, "Noon")
+  for letter in "ABCDEFGH"[..side_of(rink)].chars {
+    for row in 1..=side_of(rink) {
+      point_to(tab, "{letter}{row}", rink: rink)
       expect tab.texts(css("#cursor"))[0].starts_with("{letter}{row},")
     }
   }

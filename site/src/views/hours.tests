@@ -1,5 +1,7 @@
 import test_tabs { BrowserTab, css, wait }
-import ../helpers { coats, drawn_skaters, hex_at, open_game, point_to, tap }
+import ../helpers/steps {
+  coats, drawn_skaters, hex_at, hour_shown, open_game, point_to, tap, turn_to,
+}
 
 with test_tabs
 
@@ -35,8 +37,7 @@ test "each chart has the skaters where they are at its hour, and that hour's sig
 
 test "the spot under the pointer is followed through the day" {
   tab = open_game()
-  tab.click("Noon")
-  wait(2s)
+  turn_to(tab, "Noon")
   point_to(tab, "C2")
   expect charted(tab, ["#ffffff"], right: 0.44) == ["B3", "C2", "D3", "C4"]
 }
@@ -45,7 +46,5 @@ test "pressing an hour turns the disk to it" {
   tab = open_game()
   tap(tab, "B2")
   tab.click("Midnight")
-  expect drawn_skaters(tab) == "B4"
-  expect tab.texts(css(".hour[aria-pressed=true] strong, .turning strong"))
-    == ["Midnight", "Midnight"]
+  expect drawn_skaters(tab) == "B4" and hour_shown(tab) == "Midnight"
 }

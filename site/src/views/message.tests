@@ -1,7 +1,7 @@
-import test_tabs { BrowserTab, css, wait }
-import ../helpers {
+import test_tabs { BrowserTab, css }
+import ../helpers/steps {
   drawn_crosses, drawn_notes, drawn_rings, drawn_skaters, ice, message, open_game, open_saved_game,
-  pixel, pixel_of, sign_middles, tap,
+  pixel_of, press_all, tap, tap_sign, turn_to,
 }
 
 with test_tabs
@@ -28,8 +28,7 @@ fn is_in_warm_band(tab: BrowserTab, place: Str) -> Bool {
 test "the disk carries its part of a hint's line to other hours" {
   tab = open_game()
   tab.click("Hint")
-  tab.click("Noon")
-  wait(2s)
+  turn_to(tab, "Noon")
   lit = ["B1", "B2", "C2", "D2", "B3", "D3", "B5"].filter(place => is_in_warm_band(tab, place))
   expect lit == ["B1", "B2", "C2", "D2", "B5"]
 }
@@ -124,34 +123,25 @@ fn expect_whole_message(tab: BrowserTab) {
   }
 }
 
-fn tap_sign(tab: BrowserTab, index: Int) {
-  (x, y) = pixel(tab, sign_middles()[index].0, sign_middles()[index].1)
-  tab.point_at(ice(), x, y)
-  tab.pointer_down()
-  tab.pointer_up()
-}
-
 test "a tapped sign says what it needs, and a met one crosses out the rest of its line" {
   tab = open_game()
   tap(tab, "E1")
-  tap_sign(tab, 9)
+  tap_sign(tab, "E")
   expect message(tab)[..2]
     == ["Column E at dawn", "The sign counts 2 skaters. That leaves 1 to seat, on 3 open spots."]
-  tap_sign(tab, 9)
+  tap_sign(tab, "E")
   expect message(tab)[0] == "1 of 6 skaters seated"
-  tap_sign(tab, 0)
+  tap_sign(tab, "1")
   expect message(tab)[0] == "Smudged out"
 
   tab.click("Turn")
   tap(tab, "A5")
-  tap_sign(tab, 4)
+  tap_sign(tab, "5")
   expect drawn_crosses(tab) == "C5 D5 E5"
   tap(tab, "E5")
-  tap_sign(tab, 4)
+  tap_sign(tab, "5")
   expect message(tab)[1] == "The sign counts 1 skater. You've seated 1 too many."
 }
-
-const column_b_sign = 6
 
 // Column B is met at dawn. B1 rules out B2 and B4, which leaves B3 and B5 open.
 fn open_with_notes_in_column_b() -> BrowserTab {
@@ -165,7 +155,7 @@ fn open_with_notes_in_column_b() -> BrowserTab {
 test "with the pencil in hand, a met sign only lights its line and reports on it" {
   set_time_limit(120s)
   tab = open_with_notes_in_column_b()
-  if each("tap", "key") == "tap" { tap_sign(tab, column_b_sign) } else { tab.press("shift+up") }
+  if each("tap", "key") == "tap" { tap_sign(tab, "B") } else { tab.press("shift+up") }
   expect drawn_crosses(tab) == "" and drawn_notes(tab) == "B4 B5"
   expect ["A3", "B3", "B5", "C5"].filter(place => is_in_warm_band(tab, place)) == ["B3", "B5"]
   expect message(tab)[..2] == [
@@ -180,7 +170,7 @@ test "with Skater or Cross in hand, a met sign crosses out its open spots, over 
   set_time_limit(120s)
   tab = open_with_notes_in_column_b()
   tab.click(each("Skater", "Cross"))
-  tap_sign(tab, column_b_sign)
+  tap_sign(tab, "B")
   expect drawn_crosses(tab) == "B3 B5" and drawn_notes(tab) == "B4"
   expect message(tab)[1]
     == "The sign counts 1 skater. That's met, so no spot in its line is left open."
@@ -189,12 +179,12 @@ test "with Skater or Cross in hand, a met sign crosses out its open spots, over 
 test "a sign that the pencil has lit goes out at a second tap, unless that has spots to cross out" {
   tab = open_with_notes_in_column_b()
   for heading in ["Column B at dawn", "1 of 6 skaters seated", "Column B at dawn"] {
-    tap_sign(tab, column_b_sign)
+    tap_sign(tab, "B")
     expect message(tab)[0] == heading
   }
 
   tab.click("Cross")
-  tap_sign(tab, column_b_sign)
+  tap_sign(tab, "B")
   expect drawn_crosses(tab) == "B3 B5" and message(tab)[0] == "Column B at dawn"
   tab.click("How to play")
   expect tab.has_text(css(".help"), "With the pencil in hand, it marks nothing.")
@@ -203,9 +193,8 @@ test "a sign that the pencil has lit goes out at a second tap, unless that has s
 test "a tapped sign's line stays lit as the disk turns" {
   tab = open_game()
   tab.click("Noon")
-  tap_sign(tab, 1)
-  tab.click("Dusk")
-  wait(2s)
+  tap_sign(tab, "2")
+  turn_to(tab, "Dusk")
   lit = ["A2", "B2", "B3", "D2", "D3", "D4", "E2"].filter(place => is_in_warm_band(tab, place))
   expect lit == ["A2", "D2", "D3", "D4", "E2"]
 }
@@ -213,8 +202,8 @@ test "a tapped sign's line stays lit as the disk turns" {
 test "a solved puzzle takes no marks from a tap, a sign or a key, until it's cleared" {
   tab = open_saved_game("pond", 1, ".S.S. ....S ...S. ..S.. ....S")
   tap(tab, "A5")
-  for key in ["x", "p", "h", "m"] { tab.press(key) }
-  tap_sign(tab, 6)
+  press_all(tab, "x p h m")
+  tap_sign(tab, "B")
   expect message(tab)[0] == "Solved! Light the lanterns" and tab.is_disabled("Undo")
   tab.click("Clear the ice")
   tap(tab, "A5")

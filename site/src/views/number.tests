@@ -1,5 +1,7 @@
-import test_tabs { BrowserTab, css, open_blank_tab, role }
-import ../helpers { drawn_skaters, ice, message, open_game, point_to, tap }
+import test_tabs { BrowserTab, css, role }
+import ../helpers/steps {
+  click_all, drawn_skaters, ice, message, open_game, open_phone, point_to, press_all, tap,
+}
 
 with test_tabs
 
@@ -20,15 +22,15 @@ fn refusals(tab: BrowserTab) -> List<Text> { tab.texts(css(".masthead [role=aler
 test "a typed number opens that puzzle on this rink, with the marks that were left on it" {
   set_time_limit(120s)
   tab = open_game()
-  for button in ["Lake 7×7", "Noon"] { tab.click(button) }
+  click_all(tab, ["Lake 7×7", "Noon"])
   enter(tab, "5000")
   expect tab.is_visible("No. 5000") and message(tab)[0] == "0 of 12 skaters seated"
   expect tab.name_of(ice()) == "The ice at dawn. Row 1: 2. Column A: 2. Column B: 1. Column G: 2."
-  tap(tab, "A1", side: 7.0)
+  tap(tab, "A1", rink: :lake)
   enter(tab, "9999")
   expect tab.is_disabled("Next puzzle") and tab.is_disabled("Undo")
   enter(tab, " 05000 ")
-  point_to(tab, "A1", side: 7.0)
+  point_to(tab, "A1", rink: :lake)
   expect tab.texts(css("#cursor")) == ["A1, on fixed ice: skater"]
   tab.reload()
   expect tab.is_visible("No. 5000") and message(tab)[0] == "1 of 12 skaters seated"
@@ -48,11 +50,11 @@ test "typing a number does just what stepping to it does" {
   ] {
     stepper.click(arrow)
     enter(typist, number)
-    for tab in [stepper, typist] { point_to(tab, "A1", side: 6.0) }
+    for tab in [stepper, typist] { point_to(tab, "A1", rink: :cove) }
     expect state_of(typist) == state_of(stepper)
     for tab in [stepper, typist] {
-      tap(tab, place, side: 6.0)
-      for button in ["Turn", "Hint"] { tab.click(button) }
+      tap(tab, place, rink: :cove)
+      click_all(tab, ["Turn", "Hint"])
     }
   }
 }
@@ -61,7 +63,7 @@ test "a refusal, the open puzzle's own number, Escape and Cancel all change noth
   set_time_limit(120s)
   tab = open_game()
   tap(tab, "A1")
-  for button in ["Hint", "Noon"] { tab.click(button) }
+  click_all(tab, ["Hint", "Noon"])
   before = state_of(tab)
   for typed in ["0", "10000", "-3", "2.5", "1e3", "sxth", ""] {
     enter(tab, typed)
@@ -89,13 +91,13 @@ test "a refusal, the open puzzle's own number, Escape and Cancel all change noth
 test "the keys alone can mend a refused number, and then play on" {
   tab = open_game()
   tab.press_in("Fjord 8×8", "tab")
-  for key in ["enter", "0", "enter"] { tab.press(key) }
+  press_all(tab, "enter 0 enter")
   expect refusals(tab).size == 1
   tab.press("7")
   expect refusals(tab) == []
   tab.press("enter")
   expect tab.is_focused("No. 7")
-  for key in ["down", "s"] { tab.press(key) }
+  press_all(tab, "down s")
   expect drawn_skaters(tab) == "A1"
 }
 
@@ -103,7 +105,7 @@ test "no key acts on the ice while a number is being typed" {
   set_time_limit(120s)
   tab = open_game()
   tap(tab, "A1 E5")
-  for button in ["Undo", "Hint", "No. 1"] { tab.click(button) }
+  click_all(tab, ["Undo", "Hint", "No. 1"])
   point_to(tab, "C3")
   (said, saved, signs) = (message(tab), tab.stored(:unsent, "logbook"), tab.name_of(ice()))
   for control in [field, "Go"] {
@@ -137,11 +139,7 @@ test "a number that's left unconfirmed opens nothing, and the press that left it
 test "a finger alone can go to a number, and it all fits a phone" {
   set_time_limit(120s)
   width = each(320, 390, 650)
-  tab = open_blank_tab()
-  tab.add_touch_screen()
-  tab.visit("/")
-  tab.set_frame_rate(2)
-  tab.resize(width, 640)
+  tab = open_phone(width, 640)
   arrow = tab.bounding_box("Previous puzzle")
   tab.tap("No. 1")
   tab.tap("Go")

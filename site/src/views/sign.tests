@@ -1,32 +1,12 @@
 // A sign that seats its last skaters. Places are those of the hour that's showing.
 import test_tabs { BrowserTab, css, wait }
-import ../helpers {
+import ../helpers/steps {
   click_all, drawn_notes, drawn_rings, drawn_signs, drawn_skaters, hour_shown, ice, is_waiting,
-  marks_on, message, open_game, open_saved_game, pixel, pixel_of, point_to, press_all, tap,
-  tool_in_hand, trial_words,
+  marks_on, message, open_game, open_saved_game, pixel_of, point_to, press_all, tap, tap_sign,
+  tool_in_hand, trial_words, turn_to,
 }
 
 with test_tabs
-
-// Taps the sign of a row, such as "2", or of a column, such as "D".
-fn choose(tab: BrowserTab, line: Str, side: F64 = 5.0) {
-  wait(2s)
-  (is_row, middle) = (line[0].is_digit(), (side - 1.0) / 2.0)
-  along = F64(line[0] - if is_row { '1' } else { 'A' }) - middle
-  shore = -1.25 - middle
-  (x, y) = if is_row { (shore, along) } else { (along, shore) }
-  (left, top) = pixel(tab, x, y, side: side)
-  tab.point_at(ice(), left, top)
-  tab.pointer_down()
-  tab.pointer_up()
-}
-
-fn turn_to(tab: BrowserTab, hour: Str) {
-  tab.click(hour)
-  wait(2s)
-}
-
-fn pond_marks(tab: BrowserTab) -> Text { marks_on(tab, side: 5) }
 
 // The save has one puzzle, whose marks are given row by row as they lie at dawn.
 fn saved_marks(tab: BrowserTab) -> Text {
@@ -60,31 +40,31 @@ fn open_start() -> BrowserTab {
 test "a sign seats its last skaters over their notes, in one move" {
   set_time_limit(120s)
   tab = open_start()
-  expect pond_marks(tab) == the_start and not is_lit_at_dusk(tab, "C1")
-  choose(tab, "1")
+  expect marks_on(tab) == the_start and not is_lit_at_dusk(tab, "C1")
+  tap_sign(tab, "1")
   expect drawn_skaters(tab) == "B1 D1" and drawn_notes(tab) == "" and hour_shown(tab) == "Dusk"
-  expect pond_marks(tab) == row_1_seated and message(tab)[..2] == row_1_met
+  expect marks_on(tab) == row_1_seated and message(tab)[..2] == row_1_met
   expect is_lit_at_dusk(tab, "C1") and drawn_signs(tab) == "+uu-- -----"
   tab.click("Undo")
-  expect pond_marks(tab) == the_start and tab.is_disabled("Undo")
+  expect marks_on(tab) == the_start and tab.is_disabled("Undo")
   tab.click("Redo")
-  expect pond_marks(tab) == row_1_seated and tab.is_disabled("Redo")
+  expect marks_on(tab) == row_1_seated and tab.is_disabled("Redo")
 }
 
 test "the pencil only lights such a sign, Cross then seats its skaters, and then it goes out" {
   set_time_limit(120s)
   tab = open_start()
   tab.click("Pencil")
-  choose(tab, "1")
+  tap_sign(tab, "1")
   expect message(tab)[1] == "The sign counts 2 skaters. That leaves 2 to seat, on 2 open spots."
-  expect is_lit_at_dusk(tab, "C1") and pond_marks(tab) == the_start and tab.is_disabled("Undo")
+  expect is_lit_at_dusk(tab, "C1") and marks_on(tab) == the_start and tab.is_disabled("Undo")
   tab.click("Cross")
-  choose(tab, "1")
-  expect pond_marks(tab) == row_1_seated and message(tab)[..2] == row_1_met
-  choose(tab, "1")
+  tap_sign(tab, "1")
+  expect marks_on(tab) == row_1_seated and message(tab)[..2] == row_1_met
+  tap_sign(tab, "1")
   expect message(tab)[0] == "2 of 6 skaters seated" and not is_lit_at_dusk(tab, "C1")
   tab.click("Undo")
-  expect pond_marks(tab) == the_start and tab.is_disabled("Undo")
+  expect marks_on(tab) == the_start and tab.is_disabled("Undo")
 }
 
 test "a sign with a spot to spare marks nothing, and nor does a broken one" {
@@ -93,15 +73,15 @@ test "a sign with a spot to spare marks nothing, and nor does a broken one" {
   tab.click("Cross")
   tap(tab, "E1")
   tab.click("Skater")
-  choose(tab, "1")
+  tap_sign(tab, "1")
   expect message(tab)[1] == "The sign counts 2 skaters. That leaves 2 to seat, on 3 open spots."
-  expect pond_marks(tab) == "A1 cross, B1 pencilled skater, C1 cross, D1 pencilled cross"
+  expect marks_on(tab) == "A1 cross, B1 pencilled skater, C1 cross, D1 pencilled cross"
   tab.click("Cross")
   tap(tab, "D1 E1")
-  choose(tab, "1")
+  tap_sign(tab, "1")
   expect message(tab)[1] == "The sign counts 2 skaters. That leaves 2 to seat, on 1 open spot."
   expect drawn_signs(tab) == "!uu-- -----"
-  expect pond_marks(tab) == "A1 cross, B1 pencilled skater, C1 cross, D1 cross, E1 cross"
+  expect marks_on(tab) == "A1 cross, B1 pencilled skater, C1 cross, D1 cross, E1 cross"
 }
 
 test "while Suppose is waiting, a sign's skaters are firm, and call it off" {
@@ -109,8 +89,8 @@ test "while Suppose is waiting, a sign's skaters are firm, and call it off" {
   tab = open_start()
   click_all(tab, ["Pencil", "Suppose"])
   expect tool_in_hand(tab) == "Skater" and is_waiting(tab)
-  choose(tab, "1")
-  expect pond_marks(tab) == row_1_seated and trial_words(tab) == []
+  tap_sign(tab, "1")
+  expect marks_on(tab) == row_1_seated and trial_words(tab) == []
   expect tab.attribute("Suppose", "aria-pressed") == "false"
 }
 
@@ -119,7 +99,7 @@ test "a sign's key seats skaters on a turned disk, and they're saved" {
   tab = open_game()
   tap(tab, "B1 D1")
   turn_to(tab, "Midnight")
-  for line in ["4", "A"] { choose(tab, line) }
+  for line in ["4", "A"] { tap_sign(tab, line) }
   point_to(tab, "B2")
   tab.press("shift+left")
   expect drawn_skaters(tab) == "B1 D1 C2 E2"
@@ -137,45 +117,45 @@ test "a sign that completes the answer shows the win, which keeps any trial, and
   tap(tab, "C4")
   point_to(tab, "E4")
   tab.press("x")
-  before = pond_marks(tab)
-  if is_by_key { tab.press("shift+up") } else { choose(tab, "E") }
+  before = marks_on(tab)
+  if is_by_key { tab.press("shift+up") } else { tap_sign(tab, "E") }
   expect message(tab)[0] == "Solved! Light the lanterns" and trial_words(tab) == []
   expect message(tab)[1].ends_with("You've solved 1 puzzle on the pond.")
-  expect pond_marks(tab)
+  expect marks_on(tab)
     == "B1 skater, D1 skater, E2 skater, D3 skater, C4 skater, E4 cross, E5 skater"
   tab.click("Undo")
-  expect pond_marks(tab) == before and before.contains("C4 supposed skater") == is_in_trial
+  expect marks_on(tab) == before and before.contains("C4 supposed skater") == is_in_trial
 }
 
 test "in a trial, a sign's skaters are trial marks" {
   set_time_limit(120s)
   tab = open_game()
   tab.click("Cove 6×6")
-  choose(tab, "D", side: 6.0)
+  tap_sign(tab, "D", rink: :cove)
   tab.click("Suppose")
-  tap(tab, "C2", side: 6.0)
+  tap(tab, "C2", rink: :cove)
   turn_to(tab, "Dusk")
-  choose(tab, "2", side: 6.0)
-  expect marks_on(tab).split_text(", ").list().filter(it => it.contains("trial"))
+  tap_sign(tab, "2", rink: :cove)
+  expect marks_on(tab, rink: :cove).split_text(", ").list().filter(it => it.contains("trial"))
     == ["A2 trial skater", "D2 trial skater", "F2 trial skater"]
   expect trial_words(tab)[1] == "Row 2 at dawn is broken."
   click_all(tab, ["Go back", "Dawn"])
-  expect marks_on(tab) == "D1 cross, D2 cross, D3 cross, D4 cross, D5 cross, D6 cross"
+  expect marks_on(tab, rink: :cove) == "D1 cross, D2 cross, D3 cross, D4 cross, D5 cross, D6 cross"
 }
 
 test "a sign seats nobody if two of its skaters would meet" {
   set_time_limit(120s)
   tab = open_saved_game("pond", 1, "sxXXX")
   turn_to(tab, "Dusk")
-  choose(tab, "1")
-  expect pond_marks(tab) == "A1 pencilled skater, B1 pencilled cross, C1 cross, D1 cross, E1 cross"
+  tap_sign(tab, "1")
+  expect marks_on(tab) == "A1 pencilled skater, B1 pencilled cross, C1 cross, D1 cross, E1 cross"
   expect tab.is_disabled("Undo") and drawn_signs(tab) == "uuu-- -----"
   expect message(tab) == [
     "Too close",
     "Row 1 at dusk seats nobody, since two of its skaters would meet at dusk, on A1 and B1.",
   ]
   expect is_lit_at_dusk(tab, "C1") and drawn_rings(tab, "#c81e3a") == "A1 B1"
-  choose(tab, "1")
+  tap_sign(tab, "1")
   expect message(tab)[0] == "0 of 6 skaters seated" and not is_lit_at_dusk(tab, "C1")
 }
 
@@ -190,10 +170,10 @@ test "a sign's skaters are refused for a meeting at another hour, which leaves S
   set_time_limit(120s)
   tab = open_with_row_2_crowded()
   tab.click("Pencil")
-  choose(tab, "2")
+  tap_sign(tab, "2")
   expect message(tab)[1] == "The sign counts 2 skaters. That leaves 2 to seat, on 2 open spots."
   click_all(tab, ["Cross", "Suppose"])
-  choose(tab, "2")
+  tap_sign(tab, "2")
   expect message(tab)[1].ends_with("would meet at midnight, on E2 and D2.")
   expect is_waiting(tab) and tab.is_disabled("Undo") and drawn_skaters(tab) == ""
   tab.click("See midnight")
@@ -226,7 +206,7 @@ test "signs alone finish the largest rink, each in one move that changes only no
   ] {
     tab.click(hour)
     for line in lines.words() {
-      choose(tab, line, side: 8.0)
+      tap_sign(tab, line, rink: :fjord)
       marks = saved_marks(tab)
       expect marks.replace("S", "s") == start.replace("S", "s")
       if positions.last() != marks { positions.push(marks) }
@@ -246,7 +226,7 @@ test "a sign in a tab that missed another's save changes none of that tab's mark
   tab = open_start()
   theirs = `{"entries":[{"rink":"pond","number":1,"marks":"XXXxX"}]}`
   tab.store(:unsent, "logbook", theirs, is_heard: false)
-  choose(tab, "1")
+  tap_sign(tab, "1")
   expect message(tab)[1] == "The sign counts 2 skaters. That leaves 2 to seat, on 1 open spot."
   expect saved_marks(tab).starts_with("XXXxX") and tab.is_disabled("Undo")
 }

@@ -1,22 +1,14 @@
 // The ticket's cases. Places are those of the hour that's showing.
-import test_tabs { BoundingBox, BrowserTab, css, open_blank_tab, wait }
-import ../helpers {
-  click_all, hour_shown, ice, is_waiting, marks_on, message, open_game, open_on_save, pixel,
-  pixel_of, point_to, press_all, tap, tool_in_hand, trial_words,
+import test_tabs { BoundingBox, BrowserTab, css, wait }
+import ../helpers/steps {
+  click_all, hour_shown, ice, is_waiting, marks_on, message, open_game, open_on_save, open_phone,
+  pixel_of, pixel_of_sign, point_to, press_all, tap, tap_sign, tool_in_hand, touch, trial_words,
+  turn_to,
 }
 
 with test_tabs
 
 fn endings(tab: BrowserTab) -> List<Text> { tab.texts(css(".endings button")) }
-
-fn tap_cove(tab: BrowserTab, places: Str) { tap(tab, places, side: 6.0) }
-
-fn tap_point(tab: BrowserTab, x: F64, y: F64, side: F64 = 6.0) {
-  (left, top) = pixel(tab, x, y, side: side)
-  tab.point_at(ice(), left, top)
-  tab.pointer_down()
-  tab.pointer_up()
-}
 
 const the_start = "D1 cross, A2 pencilled skater, D2 cross, D3 cross, D4 cross, D5 cross, "
   + "D6 cross, F6 pencilled cross"
@@ -31,24 +23,24 @@ const the_trial_kept = "D1 cross, A2 skater, C2 skater, D2 cross, F2 cross, D3 c
 fn open_start() -> BrowserTab {
   tab = open_game()
   tab.click("Cove 6×6")
-  tap_point(tab, 0.5, -3.75)
+  tap_sign(tab, "D", rink: :cove)
   tab.click("Pencil")
-  tap_cove(tab, "A2 F6 F6")
+  tap(tab, "A2 F6 F6", rink: :cove)
   tab.click("Skater")
   tab
 }
 
 fn follow_c2(tab: BrowserTab) {
-  tap_cove(tab, "A2")
-  tap_point(tab, -3.75, -1.5)
+  tap(tab, "A2", rink: :cove)
+  tap_sign(tab, "2", rink: :cove)
   tab.click("Pencil")
-  tap_cove(tab, "B6")
+  tap(tab, "B6", rink: :cove)
 }
 
 fn open_trial() -> BrowserTab {
   tab = open_start()
   tab.click("Suppose")
-  tap_cove(tab, "C2")
+  tap(tab, "C2", rink: :cove)
   follow_c2(tab)
   tab.click("Noon")
   tab
@@ -57,15 +49,15 @@ fn open_trial() -> BrowserTab {
 test "a supposition starts a trial, and is named at its place for the hour" {
   set_time_limit(120s)
   tab = open_start()
-  expect marks_on(tab) == the_start and trial_words(tab) == []
+  expect marks_on(tab, rink: :cove) == the_start and trial_words(tab) == []
   tab.click("Suppose")
   expect is_waiting(tab) and endings(tab) == []
-  tap_cove(tab, "C2")
+  tap(tab, "C2", rink: :cove)
   expect trial_words(tab) == ["Supposing a skater on C2", "No sign is broken so far."]
   expect tab.is_disabled("Hint") and tab.is_disabled("Suppose")
   expect endings(tab) == ["Keep", "Go back", "Rule it out"]
   follow_c2(tab)
-  expect marks_on(tab) == the_trial and message(tab)[0] == "2 of 9 skaters seated"
+  expect marks_on(tab, rink: :cove) == the_trial and message(tab)[0] == "2 of 9 skaters seated"
   tab.click("Noon")
   expect trial_words(tab) == ["Supposing a skater on E3", "Row 2 at dusk is broken."]
   tab.click("See dusk")
@@ -102,18 +94,18 @@ test "each ending leaves the disk where it is, and one Undo brings back the tria
   tab.click(ending)
   expect hour_shown(tab) == "Noon" and trial_words(tab) == [] and tab.is_enabled("Suppose")
   tab.click("Dawn")
-  expect marks_on(tab) == left
+  expect marks_on(tab, rink: :cove) == left
   tab.click("Undo")
-  expect marks_on(tab) == the_trial
+  expect marks_on(tab, rink: :cove) == the_trial
   tab.click("Redo")
-  expect marks_on(tab) == left
+  expect marks_on(tab, rink: :cove) == left
 }
 
 test "one ending can be undone for another, and Hint finds the mistake in a kept trial" {
   set_time_limit(120s)
   tab = open_trial()
   click_all(tab, ["Go back", "Undo", "Rule it out"])
-  expect marks_on(tab).contains("E3 cross")
+  expect marks_on(tab, rink: :cove).contains("E3 cross")
   click_all(tab, ["Undo", "Keep", "Hint"])
   expect message(tab)[0] == "Something's amiss"
 
@@ -126,45 +118,44 @@ test "one ending can be undone for another, and Hint finds the mistake in a kept
 test "locks and refusals aren't moves, and Undo and Redo step out of a trial and back in" {
   set_time_limit(240s)
   tab = open_trial()
-  tab.click("Dawn")
-  wait(2s)
+  turn_to(tab, "Dawn")
   for tool in ["Cross", "Skater"] {
     tab.click(tool)
-    tap_cove(tab, "D1")
+    tap(tab, "D1", rink: :cove)
     expect message(tab)
       == ["Locked", "The cross on D1 is a firm mark, so it's locked until the trial ends."]
-    tap_cove(tab, "C2")
+    tap(tab, "C2", rink: :cove)
     expect message(tab)
       == ["Locked", "The skater on C2 is the supposition, so it's locked until the trial ends."]
   }
 
-  tap_cove(tab, "A1")
+  tap(tab, "A1", rink: :cove)
   expect message(tab)[0] == "Too close" and endings(tab).size == 3
   tab.click("Undo")
-  expect marks_on(tab) == the_trial.replace("B6 pencilled skater, ", "")
+  expect marks_on(tab, rink: :cove) == the_trial.replace("B6 pencilled skater, ", "")
   click_all(tab, ["Undo", "Undo", "Undo"])
-  expect marks_on(tab) == the_start and trial_words(tab) == []
+  expect marks_on(tab, rink: :cove) == the_start and trial_words(tab) == []
   click_all(tab, ["Redo", "Redo", "Redo", "Redo"])
-  expect marks_on(tab) == the_trial
+  expect marks_on(tab, rink: :cove) == the_trial
   tab.click("Clear the ice")
-  expect marks_on(tab) == "" and trial_words(tab) == []
+  expect marks_on(tab, rink: :cove) == "" and trial_words(tab) == []
   tab.click("Undo")
-  expect marks_on(tab) == the_trial
+  expect marks_on(tab, rink: :cove) == the_trial
 }
 
 test "a right click supposes a cross, and ruling that out seats a skater" {
   set_time_limit(120s)
   tab = open_start()
   tab.click("Suppose")
-  point_to(tab, "C5", side: 6.0)
+  point_to(tab, "C5", rink: :cove)
   tab.right_click(ice())
-  tap_cove(tab, "A2 F2")
+  tap(tab, "A2 F2", rink: :cove)
   tab.click("Dusk")
   expect trial_words(tab) == ["Supposing a cross on D2", "Row 2 at dusk is broken."]
   tab.click("Rule it out")
-  expect marks_on(tab).contains("D2 skater")
+  expect marks_on(tab, rink: :cove).contains("D2 skater")
   tab.click("Dawn")
-  expect marks_on(tab) == the_start.replace("D5 cross", "C5 skater, D5 cross")
+  expect marks_on(tab, rink: :cove) == the_start.replace("D5 cross", "C5 skater, D5 cross")
 }
 
 test "a trial stays with its puzzle, through a visit to another and a reload" {
@@ -174,19 +165,23 @@ test "a trial stays with its puzzle, through a visit to another and a reload" {
   expect tab.is_disabled("Clear the ice") and trial_words(tab) == []
   tab.click("Previous puzzle")
   tab.reload()
-  expect marks_on(tab) == the_trial and hour_shown(tab) == "Dawn" and tab.is_disabled("Undo")
+  expect marks_on(tab, rink: :cove) == the_trial
+    and hour_shown(tab) == "Dawn"
+    and tab.is_disabled("Undo")
   tab.click("Go back")
-  expect marks_on(tab) == the_start
+  expect marks_on(tab, rink: :cove) == the_start
 }
 
 test "two tabs share a trial, and its ending" {
   set_time_limit(120s)
   first = open_trial()
   second = open_game()
-  expect marks_on(second) == the_trial
+  expect marks_on(second, rink: :cove) == the_trial
   second.click("Keep")
   first.click("Dawn")
-  expect marks_on(first) == the_trial_kept and endings(first) == [] and first.is_disabled("Undo")
+  expect marks_on(first, rink: :cove) == the_trial_kept
+    and endings(first) == []
+    and first.is_disabled("Undo")
 }
 
 test "a tab that missed another's Keep can't go back, and catches up" {
@@ -196,7 +191,7 @@ test "a tab that missed another's Keep can't go back, and catches up" {
   theirs = `{"entries":[{"rink":"pond","number":1,"marks":"S"}]}`
   tab.store(:unsent, "logbook", theirs, is_heard: false)
   tab.click(each("Go back", "Rule it out"))
-  expect marks_on(tab, side: 5) == "A1 skater" and endings(tab) == []
+  expect marks_on(tab) == "A1 skater" and endings(tab) == []
 }
 
 test "a refused skater leaves the page waiting, and a cross on a dot is an ordinary move" {
@@ -211,7 +206,7 @@ test "a refused skater leaves the page waiting, and a cross on a dot is an ordin
   tab.click("Suppose")
   tab.press("escape")
   tap(tab, "D1")
-  expect marks_on(tab, side: 5) == "B1 skater, C1 cross, D1 skater" and trial_words(tab) == []
+  expect marks_on(tab) == "B1 skater, C1 cross, D1 skater" and trial_words(tab) == []
 }
 
 test "any other move calls the waiting off, and what isn't a move doesn't" {
@@ -266,7 +261,7 @@ test "another tab's move on the same puzzle calls the waiting off" {
   tap(second, "A1")
   wait(1s)
   tap(first, "E5")
-  expect marks_on(second, side: 5) == "A1 supposed skater, E5 trial skater"
+  expect marks_on(second) == "A1 supposed skater, E5 trial skater"
 }
 
 test "a win keeps the trial, and ruling out a cross can win too" {
@@ -277,12 +272,11 @@ test "a win keeps the trial, and ruling out a cross can win too" {
   tab.click("Suppose")
   tap(tab, "C4 E5")
   expect message(tab)[1].ends_with("You've solved 1 puzzle on the pond.")
-  expect marks_on(tab, side: 5)
-    == "B1 skater, D1 skater, E2 skater, D3 skater, C4 skater, E5 skater"
+  expect marks_on(tab) == "B1 skater, D1 skater, E2 skater, D3 skater, C4 skater, E5 skater"
   tab.press("u")
   expect tab.is_disabled("Suppose") and trial_words(tab) == []
   tab.click("Undo")
-  expect marks_on(tab, side: 5)
+  expect marks_on(tab)
     == "B1 firm skater, D1 firm skater, E2 firm skater, D3 firm skater, C4 supposed skater"
   click_all(tab, ["Keep", "Suppose", "Cross"])
   tap(tab, "E5")
@@ -312,10 +306,10 @@ test "the keys alone start a trial and end it, by a shortcut or by a button" {
   )
   tab = open_game()
   press_all(tab, "u down space right right x {key}")
-  expect marks_on(tab, side: 5) == left
+  expect marks_on(tab) == left
   tab.press("ctrl+z")
   tab.press_in(button, "enter")
-  expect marks_on(tab, side: 5) == left
+  expect marks_on(tab) == left
 
   // The button has gone, and the keys still work.
   tab.press("ctrl+z")
@@ -332,11 +326,6 @@ test "a trial that can't be read is reported, and none of its marks is shown" {
   expect tab.is_disabled("Clear the ice") and tab.stored(:unsent, "logbook.unread") == text
 }
 
-fn touch(tab: BrowserTab, at: (F64, F64)) {
-  tab.finger_down(ice(), at.0, at.1)
-  tab.finger_up()
-}
-
 // The ice hasn't moved, and the whole of it and of the message are inside the window.
 fn expect_all_in_sight(tab: BrowserTab, stage: BoundingBox, heading: Str) {
   expect message(tab)[0] == heading and tab.bounding_box(ice()) == stage
@@ -348,18 +337,14 @@ fn expect_all_in_sight(tab: BrowserTab, stage: BoundingBox, heading: Str) {
 
 test "a finger alone plays a trial on a phone, with the ice, the endings and each message in sight" {
   set_time_limit(120s)
-  tab = open_blank_tab()
-  tab.add_touch_screen()
-  tab.visit("/")
-  tab.set_frame_rate(2)
-  tab.resize(390, 800)
+  tab = open_phone(390, 800)
   stage = tab.bounding_box(ice())
   tab.tap("Suppose")
   expect_all_in_sight(tab, stage, "0 of 6 skaters seated")
   for (at, heading) in [
     (pixel_of(tab, "A4"), "1 of 6 skaters seated"),
-    (pixel(tab, 2.0, -3.25), "Column E at dawn"),
-    (pixel(tab, 0.0, -3.25), "Smudged out"),
+    (pixel_of_sign(tab, "E"), "Column E at dawn"),
+    (pixel_of_sign(tab, "C"), "Smudged out"),
     (pixel_of(tab, "B2"), "Too close"),
     (pixel_of(tab, "A4"), "Locked"),
   ] {
@@ -370,7 +355,7 @@ test "a finger alone plays a trial on a phone, with the ice, the endings and eac
 
   for (ending, left) in [("Keep", "A4 skater"), ("Go back", ""), ("Rule it out", "A4 cross")] {
     tab.tap(ending)
-    expect marks_on(tab, side: 5) == left
+    expect marks_on(tab) == left
     tab.tap("Undo")
   }
 }

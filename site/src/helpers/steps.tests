@@ -1,11 +1,24 @@
 // Steps for page tests. They work out for themselves where things should be on the canvas.
-import test_tabs { BrowserTab, TabStorageArea, css, open_tab, wait }
+//
+// A place is named as on the page, such as "B3", and a sign for its line, such as "3" or "B". Each
+// step is on the pond, unless it's given another rink.
+import test_tabs { BrowserTab, TabStorageArea, css, open_blank_tab, open_tab, wait }
+import ../rules/rink { Rink }
 
 pub fn ice() -> Text { css("#ice") }
 
 pub fn open_game(browser: Str = "tab") -> BrowserTab {
   tab = open_tab("/", browser: browser)
   tab.set_frame_rate(2)
+  tab
+}
+
+pub fn open_phone(width: Int, height: Int) -> BrowserTab {
+  tab = open_blank_tab()
+  tab.add_touch_screen()
+  tab.visit("/")
+  tab.set_frame_rate(2)
+  tab.resize(width, height)
   tab
 }
 
@@ -23,11 +36,70 @@ pub fn open_saved_game(rink: Str, number: Int, rows: Str) -> BrowserTab {
   open_on_save("\{\"entries\":[{entry}]\}")
 }
 
+pub table side_of(rink: Rink) -> Int {
+  :pond  => 5
+  :cove  => 6
+  :lake  => 7
+  :fjord => 8
+}
+
 // The pixel that's this many spots right of the disk's middle, and below it.
-pub fn pixel(tab: BrowserTab, x: F64, y: F64, side: F64 = 5.0) -> (F64, F64) {
+fn pixel(tab: BrowserTab, x: F64, y: F64, rink: Rink = :pond) -> (F64, F64) {
   box = tab.bounding_box(ice())
-  scale = (min(box.width, box.height) / (side + 2.4)).floor()
+  scale = (min(box.width, box.height) / (F64(side_of(rink)) + 2.4)).floor()
   (box.width / 2.0 + (x + 0.2) * scale, box.height / 2.0 + (y + 0.2) * scale)
+}
+
+pub fn pixel_of(tab: BrowserTab, place: Str, rink: Rink = :pond) -> (F64, F64) {
+  middle = F64(side_of(rink) - 1) / 2.0
+  pixel(tab, F64(place[0] - 'A') - middle, F64(place[1] - '1') - middle, rink: rink)
+}
+
+pub fn pixel_of_sign(tab: BrowserTab, line: Str, rink: Rink = :pond) -> (F64, F64) {
+  (is_row, middle) = (line[0].is_digit(), F64(side_of(rink) - 1) / 2.0)
+  along = F64(line[0] - if is_row { '1' } else { 'A' }) - middle
+  shore = -1.25 - middle
+  (x, y) = if is_row { (shore, along) } else { (along, shore) }
+  pixel(tab, x, y, rink: rink)
+}
+
+pub fn point_to(tab: BrowserTab, place: Str, rink: Rink = :pond) {
+  (x, y) = pixel_of(tab, place, rink: rink)
+  tab.point_at(ice(), x, y)
+}
+
+fn tap_pixel(tab: BrowserTab, at: (F64, F64)) {
+  tab.point_at(ice(), at.0, at.1)
+  tab.pointer_down()
+  tab.pointer_up()
+}
+
+pub fn tap(tab: BrowserTab, places: Str, rink: Rink = :pond) {
+  for place in places.words() { tap_pixel(tab, pixel_of(tab, place, rink: rink)) }
+}
+
+pub fn tap_sign(tab: BrowserTab, line: Str, rink: Rink = :pond) {
+  tap_pixel(tab, pixel_of_sign(tab, line, rink: rink))
+}
+
+// A tap by a finger, where the steps above use the mouse.
+pub fn touch(tab: BrowserTab, at: (F64, F64)) {
+  tab.finger_down(ice(), at.0, at.1)
+  tab.finger_up()
+}
+
+pub fn click_all(tab: BrowserTab, buttons: [Str]) {
+  for button in buttons { tab.click(button) }
+}
+
+pub fn press_all(tab: BrowserTab, keys: Str) {
+  for key in keys.words() { tab.press(key) }
+}
+
+// This waits for the disk to stop.
+pub fn turn_to(tab: BrowserTab, hour: Str) {
+  tab.click(hour)
+  wait(2s)
 }
 
 pub fn hex_at(tab: BrowserTab, canvas: Str, x: F64, y: F64) -> Text {
@@ -41,7 +113,7 @@ pub fn color(tab: BrowserTab, x: F64, y: F64) -> Text {
 }
 
 // The middles of the pond's signs: the rows', and then the columns'.
-pub fn sign_middles() -> List<(F64, F64)> {
+fn sign_middles() -> List<(F64, F64)> {
   offsets = [-2.0, -1.0, 0.0, 1.0, 2.0]
   offsets.map(y => (-3.25, y)) + offsets.map(x => (x, -3.25))
 }
@@ -62,29 +134,6 @@ pub fn drawn_signs(tab: BrowserTab) -> Text {
   wait(2s)
   symbols = sign_middles().map(((x, y)) => sign_symbol(color(tab, x - 0.24, y)))
   symbols.chunks(5).map(half => half.join("")).join(" ")
-}
-
-// Where a place such as "B3" is, from the middle of a rink.
-fn offset_of(place: Str, side: F64) -> (F64, F64) {
-  (F64(place[0] - 'A') - (side - 1.0) / 2.0, F64(place[1] - '1') - (side - 1.0) / 2.0)
-}
-
-pub fn pixel_of(tab: BrowserTab, place: Str, side: F64 = 5.0) -> (F64, F64) {
-  (x, y) = offset_of(place, side)
-  pixel(tab, x, y, side: side)
-}
-
-pub fn point_to(tab: BrowserTab, place: Str, side: F64 = 5.0) {
-  (x, y) = pixel_of(tab, place, side: side)
-  tab.point_at(ice(), x, y)
-}
-
-pub fn tap(tab: BrowserTab, places: Str, side: F64 = 5.0) {
-  for place in places.words() {
-    point_to(tab, place, side: side)
-    tab.pointer_down()
-    tab.pointer_up()
-  }
 }
 
 pub fn message(tab: BrowserTab) -> List<Text> { tab.texts(css(".message h2, .message > p")) }
@@ -122,12 +171,13 @@ pub fn drawn_rings(tab: BrowserTab, ring_color: Str) -> Text {
 }
 
 // What the cursor says of each place that has a mark or a note, in reading order.
-pub fn marks_on(tab: BrowserTab, side: Int = 6) -> Text {
+pub fn marks_on(tab: BrowserTab, rink: Rink = :pond) -> Text {
   wait(2s)
+  side = side_of(rink)
   var found = List<Text>()
   for row in 1..=side {
-    for letter in "ABCDEF"[..side].chars {
-      point_to(tab, "{letter}{row}", side: F64(side))
+    for letter in "ABCDEFGH"[..side].chars {
+      point_to(tab, "{letter}{row}", rink: rink)
       said = tab.texts(css("#cursor"))[0].cut_text(": ").1 else panic("it has a colon")
       if said == "open" or said == "ruled out" { continue }
       found.push("{letter}{row} {said.replace("open, ", "").replace("ruled out, ", "")}")
@@ -141,14 +191,11 @@ pub fn trial_words(tab: BrowserTab) -> List<Text> { tab.texts(css(".trial h3, .t
 
 pub fn is_waiting(tab: BrowserTab) -> Bool { trial_words(tab).has("Suppose what?") }
 
-pub fn hour_shown(tab: BrowserTab) -> Text { tab.texts(css(".hour[aria-pressed=true] strong"))[0] }
+// The toolbar names the hour, and its chart is pressed. The two have to agree.
+pub fn hour_shown(tab: BrowserTab) -> Text {
+  named = tab.texts(css(".turning strong"))
+  expect tab.texts(css(".hour[aria-pressed=true] strong")) == named
+  named[0]
+}
 
 pub fn tool_in_hand(tab: BrowserTab) -> Text { tab.texts(css(".tools [aria-pressed=true]"))[0] }
-
-pub fn click_all(tab: BrowserTab, buttons: [Str]) {
-  for button in buttons { tab.click(button) }
-}
-
-pub fn press_all(tab: BrowserTab, keys: Str) {
-  for key in keys.words() { tab.press(key) }
-}
