@@ -1,9 +1,9 @@
 // Reads each rink's ice and charts back from their pixels. Positions and colors are written out
 // here, and not taken from the code that draws them.
-import json
 import test_tabs { BrowserTab, TestColor, css, wait }
+import ../helpers/saves { entry_of, save_of, save_of_marks }
 import ../helpers/steps {
-  coats, cross_colors, hex_at, ice, open_on_save, open_saved_game, pixel_of, swept_colors, tap,
+  coats, cross_colors, hex_at, ice, open_on_save, pixel_of, swept_colors, tap,
 }
 import ../rules/board { Board }
 import ../rules/generator { generate }
@@ -18,7 +18,7 @@ data Sheet { tab: BrowserTab, canvas: Text, side: Int, left: F64, top: F64, step
 
 // A sharp screen gives the thinnest strokes some pixels of their very own color.
 fn open_sharp(rink: Rink, marks: Str) -> BrowserTab {
-  sharpened(open_saved_game(rink.name, 9999, marks))
+  sharpened(open_on_save(save_of_marks(rink.name, 9999, marks)))
 }
 
 fn sharpened(tab: BrowserTab) -> BrowserTab {
@@ -177,13 +177,9 @@ test "the ice and the charts show trial marks and the supposition by shape, unti
   (day, supposed) =
     each((trial_day, 7), (trial_day.replace("*", "K").replace("Zo..S", "+o..S"), 20))
   kept = day.replace("*", "S").replace("K", "S").replace("+", "X").replace("Z", "X")
-  symbols = rows_at(kept, :dawn).replace("o", ".").replace(" ", "")
-  entry = json.fill(
-    `{"rink":"pond","number":1,"marks":"X.......................S","trial":?,"supposed":?}`,
-    symbols,
-    supposed,
-  )
-  tab = sharpened(open_on_save(`{"entries":[` + entry + "]}"))
+  (firm, trial) = ("X.... ..... ..... ..... ....S", rows_at(kept, :dawn).replace("o", "."))
+  entry = entry_of("pond", 1, marks: firm, trial: trial, supposed: supposed)
+  tab = sharpened(open_on_save(save_of([entry])))
   for hour in Hour.all {
     expect ice_sheet(tab, :pond, hour).rows(any_mark_on_ice) == rows_at(day, hour)
     expect chart_sheet(tab, :pond, hour).rows(any_mark_on_chart) == rows_at(day, hour)
@@ -351,7 +347,7 @@ test "a chart dims a sign that has nothing more to tell, and keeps its numeral" 
 
 test "a solved puzzle's charts show no open spot and dim every sign, until the win is undone" {
   set_time_limit(120s)
-  tab = sharpened(open_saved_game("pond", 1, ".S.S. ....S s..S. ..S.. xX..."))
+  tab = sharpened(open_on_save(save_of_marks("pond", 1, ".S.S. ....S s..S. ..S.. xX...")))
   tab.click("Suppose")
   tap(tab, "E5")
   wait(1s)

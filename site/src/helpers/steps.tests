@@ -29,11 +29,11 @@ pub fn open_on_save(text: Str, area: TabStorageArea = :unsent) -> BrowserTab {
   tab
 }
 
-// Opens the page on a save of one puzzle. Its marks are given row by row, with spaces between.
-pub fn open_saved_game(rink: Str, number: Int, rows: Str) -> BrowserTab {
-  marks = rows.replace(" ", "")
-  entry = "\{\"rink\":\"{rink}\",\"number\":{number},\"marks\":\"{marks}\"\}"
-  open_on_save("\{\"entries\":[{entry}]\}")
+pub fn saved_text(tab: BrowserTab) -> Text? { tab.stored(:unsent, "logbook") }
+
+// Replaces the save without the page's hearing of it, as when its tab is frozen.
+pub fn save_unheard(tab: BrowserTab, text: Str) {
+  tab.store(:unsent, "logbook", text, is_heard: false)
 }
 
 pub table side_of(rink: Rink) -> Int {

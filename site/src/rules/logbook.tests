@@ -1,3 +1,4 @@
+import ../helpers/saves { save_of }
 import ./grid { Spot }
 import ./helpers { spot, spots }
 import ./hour { Hour }
@@ -82,8 +83,6 @@ fn Game.entry(self) -> Entry {
   marks = @marks.map(mark => "{symbol_for(mark)}").join("")
   Entry { rink: @rink, number: @number, marks, was_solved: @was_solved }
 }
-
-fn save_of(entries: [Text]) -> Text { `{"entries":[` + entries.join(",") + "]}" }
 
 fn entries_in(save: Str) -> List<Entry> { Logbook.from_save(save)?.entries else [] }
 

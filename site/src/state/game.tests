@@ -1,7 +1,8 @@
 import test_tabs { BrowserTab, TabStorageArea, css, open_blank_tab, wait }
+import ../helpers/saves { entry_of, save_of, save_of_marks }
 import ../helpers/steps {
   drawn_crosses, drawn_notes, drawn_skaters, ice, marks_on, message, open_game, open_on_save,
-  open_saved_game, tap, trial_words,
+  save_unheard, saved_text, tap, trial_words,
 }
 
 with test_tabs
@@ -66,7 +67,7 @@ test "a saved answer to a rink's last puzzle still solves it, and no puzzle foll
     ("lake", "...S.S. ....... .S.S.S. ......S .S...S. S...S.S .....S."),
     ("fjord", "S.S....S ....S... ..S..S.S ....S... ..S..... .....S.. S.S.S..S .S....S."),
   )
-  tab = open_saved_game(rink, 9999, answer)
+  tab = open_on_save(save_of_marks(rink, 9999, answer))
   expect tab.is_visible("No. 9999") and message(tab)[0] == "Solved! Light the lanterns"
   expect tab.is_disabled("Next puzzle") and not tab.is_visible("Play another")
 }
@@ -107,8 +108,7 @@ test "a tab that missed another's save catches up at its next move, and erases n
   set_time_limit(120s)
   tab = open_game()
   tap(tab, "A1")
-  theirs = `{"entries":[{"rink":"pond","number":1,"marks":"S.S.S"}]}`
-  tab.store(:unsent, "logbook", theirs, is_heard: false)
+  save_unheard(tab, save_of_marks("pond", 1, "S.S.S"))
   tab.click(each(ice(), "Undo", "Clear the ice"))
   expect message(tab)[0] == "3 of 6 skaters seated" and tab.is_disabled("Undo")
   tab.reload()
@@ -117,7 +117,7 @@ test "a tab that missed another's save catches up at its next move, and erases n
 
 test "a first move erases nothing that an earlier version's tab has just saved" {
   tab = open_game()
-  tab.store(:local, "logbook", `{"entries":[{"rink":"pond","number":1,"marks":"S"}]}`)
+  tab.store(:local, "logbook", save_of_marks("pond", 1, "S"))
   wait(1s)
   tap(tab, "E5")
   expect drawn_skaters(tab) == "A1"
@@ -146,14 +146,16 @@ test "the game goes on when nothing can be saved, or what was saved is nonsense"
 test "marks are saved where they outlast a crash" {
   tab = open_game()
   tap(tab, "A1 C1")
-  expect (tab.stored(:unsent, "logbook") else "").contains(`"marks":"S.S......................"`)
+  expect (saved_text(tab) else "").contains(`"marks":"S.S......................"`)
 }
 
 test "an earlier version's save is carried over whole, and left as it was" {
   set_time_limit(120s)
-  old_text = `{"entries":[{"rink":"cove","number":3,"marks":"S.S"},`
-    + `{"rink":"pond","number":2,"was_solved":true},`
-    + `{"rink":"pond","number":1,"marks":".S.S.....S...S...S"}]}`
+  old_text = save_of([
+    entry_of("cove", 3, marks: "S.S"),
+    entry_of("pond", 2, was_solved: true),
+    entry_of("pond", 1, marks: ".S.S.....S...S...S"),
+  ])
   tab = open_blank_tab()
   tab.store(:local, "logbook", old_text)
   tab.visit("/")
@@ -172,16 +174,19 @@ fn warnings(tab: BrowserTab) -> List<Str> {
   [partly_read, not_read].filter(sentence => tab.screen().contains(sentence))
 }
 
-fn save_with(second_entry: Str) -> Text {
-  `{"entries":[{"rink":"cove","number":3,"marks":"S.S"},`
-    + second_entry
-    + `,{"rink":"pond","number":2,"was_solved":true},{"rink":"pond","number":1,"marks":"S"}]}`
+fn among_sound_entries(second: Str) -> List<Text> {
+  [
+    entry_of("cove", 3, marks: "S.S"),
+    second,
+    entry_of("pond", 2, was_solved: true),
+    entry_of("pond", 1, marks: "S"),
+  ]
 }
 
 test "a damaged entry costs no other puzzle its marks or its win, and the page says so" {
   set_time_limit(120s)
-  text =
-    save_with(each(`{"rink":"pond","number":10000,"marks":"S"}`, `{"rink":"sea","number":1}`, "7"))
+  damaged = each(entry_of("pond", 10000, marks: "S"), entry_of("sea", 1), "7")
+  text = save_of(among_sound_entries(damaged))
   area = each(TabStorageArea.unsent, TabStorageArea.local)
   tab = open_on_save(text, area: area)
   expect tab.is_visible("No. 1") and drawn_skaters(tab) == "A1"
@@ -217,23 +222,19 @@ test "the page says that a save is nonsense each time it opens on it, until a mo
 test "the page gives no warning when there's no save, or a sound one" {
   set_time_limit(120s)
   expect warnings(open_game()) == []
-  text = each(`{"entries":[]}`, save_with(`{"rink":"lake","number":9999}`))
+  text = save_of(each([], among_sound_entries(entry_of("lake", 9999))))
   tab = open_on_save(text, area: each(TabStorageArea.unsent, TabStorageArea.local))
   expect warnings(tab) == [] and tab.stored(:unsent, "logbook.unread") is none
 }
 
 test "a save whose list has lost its name isn't taken for an empty one" {
-  tab = open_on_save(`{"entriez":[{"rink":"pond","number":1,"marks":"S"}]}`)
+  tab = open_on_save(save_of_marks("pond", 1, "S").replace("entries", "entriez"))
   expect drawn_skaters(tab) == "A1" and warnings(tab) == [partly_read]
 }
 
-const crossed_entry =
-  `{"rink":"pond","number":1,"marks":"X...X....................","was_solved":false}`
+const crossed_entry = entry_of("pond", 1, marks: "X...X ..... ..... ..... .....", was_solved: false)
 
-const solved_entry =
-  `{"rink":"pond","number":1,"marks":".S.S.....S...S...S......S","was_solved":true}`
-
-fn save_of(entries: [Str]) -> Text { `{"entries":[` + entries.join(",") + "]}" }
+const solved_entry = entry_of("pond", 1, marks: ".S.S. ....S ...S. ..S.. ....S", was_solved: true)
 
 fn expect_one_win(tab: BrowserTab) {
   expect tab.is_visible("No. 1") and drawn_skaters(tab) == "B1 D1 E2 D3 C4 E5"
@@ -268,9 +269,9 @@ test "a second entry that turns up while the page is open is reported before it'
 
 test "of a puzzle's unsolved entries, the first is kept" {
   tab = open_on_save(save_of([
-    `{"rink":"pond","number":1,"marks":"X"}`,
-    `{"rink":"pond","number":3,"marks":"..X"}`,
-    `{"rink":"pond","number":1,"marks":"....X"}`,
+    entry_of("pond", 1, marks: "X"),
+    entry_of("pond", 3, marks: "..X"),
+    entry_of("pond", 1, marks: "....X"),
   ]))
   expect warnings(tab) == [partly_read]
   expect tab.is_visible("No. 3") and drawn_crosses(tab) == "C1"
@@ -280,7 +281,7 @@ test "of a puzzle's unsolved entries, the first is kept" {
 }
 
 test "the same number on two rinks is two puzzles" {
-  tab = open_on_save(save_of([`{"rink":"cove","number":1,"marks":"S"}`, solved_entry]))
+  tab = open_on_save(save_of([entry_of("cove", 1, marks: "S"), solved_entry]))
   expect_one_win(tab)
   expect warnings(tab) == []
 }
@@ -288,25 +289,30 @@ test "the same number on two rinks is two puzzles" {
 test "an unknown symbol of any size leaves just its own spot blank, with no warning" {
   set_time_limit(120s)
   unknown = each("×", "é", "\u{fffd}", "\u{1f600}")
-  tab = open_saved_game("pond", 1, "{unknown}S.S. ....S X.... ..... .....")
+  tab = open_on_save(save_of_marks("pond", 1, "{unknown}S.S. ....S X.... ..... ....."))
   expect marks_on(tab) == "B1 skater, D1 skater, E2 skater, A3 cross"
   expect warnings(tab) == []
 }
 
-const won_trial_entry =
-  `{"rink":"pond","number":1,"marks":".S.S.....S...S...S.......","was_solved":false,`
-    + `"trial":".S.S.....S...S...S......S","supposed":24}`
+const won_trial_entry = entry_of(
+  "pond",
+  1,
+  marks: ".S.S. ....S ...S. ..S.. .....",
+  was_solved: false,
+  trial: ".S.S. ....S ...S. ..S.. ....S",
+  supposed: 24,
+)
 
 test "a saved trial that has the whole answer opens as a win, and stays one" {
   set_time_limit(120s)
   tab = open_game()
-  tab.store(:unsent, "logbook", save_of([won_trial_entry]), is_heard: false)
+  save_unheard(tab, save_of([won_trial_entry]))
   tab.reload()
   for _ in 0..2 {
     expect_one_win(tab)
     expect marks_on(tab) == "B1 skater, D1 skater, E2 skater, D3 skater, C4 skater, E5 skater"
     expect trial_words(tab) == [] and warnings(tab) == []
-    expect tab.stored(:unsent, "logbook") == save_of([solved_entry])
+    expect saved_text(tab) == save_of([solved_entry])
     tab.reload()
   }
 }
@@ -333,11 +339,11 @@ test "however an answer reaches the ice from a save, it's counted, and no trial 
   }
 
   expect message(tab)[1].ends_with("You've solved 1 puzzle on the pond.")
-  expect trial_words(tab) == [] and tab.stored(:unsent, "logbook") == save_of([solved_entry])
+  expect trial_words(tab) == [] and saved_text(tab) == save_of([solved_entry])
 }
 
 test "the warning covers neither the ice nor its controls" {
-  tab = open_on_save(save_with("7"))
+  tab = open_on_save(save_of(among_sound_entries("7")))
   tab.click("Hint")
   for (width, height) in [(320, 640), (390, 800), (861, 600), (1280, 600)] {
     tab.resize(width, height)

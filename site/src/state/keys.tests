@@ -1,7 +1,8 @@
 import test_tabs { BrowserTab, css, role, wait }
+import ../helpers/saves { save_of_marks }
 import ../helpers/steps {
-  click_all, drawn_crosses, drawn_skaters, ice, message, open_game, open_saved_game, press_all, tap,
-  tap_sign,
+  click_all, drawn_crosses, drawn_skaters, ice, message, open_game, open_on_save, press_all,
+  saved_text, tap, tap_sign,
 }
 import ../rules/board { Board, Mark }
 import ../rules/generator { generate }
@@ -92,13 +93,13 @@ test "the keys do all that a tap does, with each tool and on every sign" {
 
       keyboard.press(key)
       expect message(keyboard) == message(mouse)
-      expect keyboard.stored(:unsent, "logbook") == mouse.stored(:unsent, "logbook")
+      expect saved_text(keyboard) == saved_text(mouse)
     }
   }
 }
 
 fn saved_pond(tab: BrowserTab) -> Board {
-  logbook = Logbook.from_save(tab.stored(:unsent, "logbook") else "") else panic("nothing is saved")
+  logbook = Logbook.from_save(saved_text(tab) else "") else panic("nothing is saved")
   logbook.play_for(:pond, 1).board
 }
 
@@ -109,7 +110,7 @@ fn firm_marks(board: Board) -> List<(Spot, Mark)> {
 test "with the pencil, no sign or spot changes a skater or a cross, and each report is true" {
   set_time_limit(120s)
   (hour, is_by_key) = (each(Hour.all), each(false, true))
-  tab = open_saved_game("pond", 1, ".S..x .X..S ..s.. .s... .x..X")
+  tab = open_on_save(save_of_marks("pond", 1, ".S..x .X..S ..s.. .s... .x..X"))
   before = saved_pond(tab)
   (puzzle, known) = (generate(:pond, 1), Knowledge.from_board(before))
   click_all(tab, ["Pencil", hour.title])

@@ -1,6 +1,7 @@
 import test_tabs { BrowserTab, css }
+import ../helpers/saves { save_of_marks }
 import ../helpers/steps {
-  drawn_crosses, drawn_notes, drawn_rings, drawn_skaters, ice, message, open_game, open_saved_game,
+  drawn_crosses, drawn_notes, drawn_rings, drawn_skaters, ice, message, open_game, open_on_save,
   pixel_of, press_all, tap, tap_sign, turn_to,
 }
 
@@ -100,7 +101,7 @@ test "a hint's buttons fit a small laptop's window" {
 test "the largest hints show whole, along with the charts, in windows of every shape" {
   set_time_limit(120s)
   (rink, number, hint) = each(("lake", 1285, 7), ("fjord", 3459, 11), ("fjord", 7803, 14))
-  tab = open_saved_game(rink, number, "")
+  tab = open_on_save(save_of_marks(rink, number, ""))
   go_to_hint(tab, hint)
   for width in [320, 861, 1280, 1920] {
     for height in [400, 650, 761, 1000] {
@@ -200,7 +201,7 @@ test "a tapped sign's line stays lit as the disk turns" {
 }
 
 test "a solved puzzle takes no marks from a tap, a sign or a key, until it's cleared" {
-  tab = open_saved_game("pond", 1, ".S.S. ....S ...S. ..S.. ....S")
+  tab = open_on_save(save_of_marks("pond", 1, ".S.S. ....S ...S. ..S.. ....S"))
   tap(tab, "A5")
   press_all(tab, "x p h m")
   tap_sign(tab, "B")

@@ -1,16 +1,17 @@
 // A sign that seats its last skaters. Places are those of the hour that's showing.
 import test_tabs { BrowserTab, css, wait }
+import ../helpers/saves { save_of_marks }
 import ../helpers/steps {
   click_all, drawn_notes, drawn_rings, drawn_signs, drawn_skaters, hour_shown, ice, is_waiting,
-  marks_on, message, open_game, open_saved_game, pixel_of, point_to, press_all, tap, tap_sign,
-  tool_in_hand, trial_words, turn_to,
+  marks_on, message, open_game, open_on_save, pixel_of, point_to, press_all, save_unheard,
+  saved_text, tap, tap_sign, tool_in_hand, trial_words, turn_to,
 }
 
 with test_tabs
 
 // The save has one puzzle, whose marks are given row by row as they lie at dawn.
 fn saved_marks(tab: BrowserTab) -> Text {
-  text = tab.stored(:unsent, "logbook") else panic("nothing is saved")
+  text = saved_text(tab) else panic("nothing is saved")
   (text.cut_text(`"marks":"`).1 else panic("it has marks")).cut('"').0
 }
 
@@ -32,7 +33,7 @@ const row_1_met: List<Text> = [
 
 // It's loaded from a save, so there's nothing to undo yet.
 fn open_start() -> BrowserTab {
-  tab = open_saved_game("pond", 1, "XsXxX")
+  tab = open_on_save(save_of_marks("pond", 1, "XsXxX"))
   turn_to(tab, "Dusk")
   tab
 }
@@ -145,7 +146,7 @@ test "in a trial, a sign's skaters are trial marks" {
 
 test "a sign seats nobody if two of its skaters would meet" {
   set_time_limit(120s)
-  tab = open_saved_game("pond", 1, "sxXXX")
+  tab = open_on_save(save_of_marks("pond", 1, "sxXXX"))
   turn_to(tab, "Dusk")
   tap_sign(tab, "1")
   expect marks_on(tab) == "A1 pencilled skater, B1 pencilled cross, C1 cross, D1 cross, E1 cross"
@@ -161,7 +162,7 @@ test "a sign seats nobody if two of its skaters would meet" {
 
 // At dusk, row 2 has B2 and E2 open. The disk carries the first to D2 by midnight.
 fn open_with_row_2_crowded() -> BrowserTab {
-  tab = open_saved_game("pond", 1, "..... X.... ..... .XX..")
+  tab = open_on_save(save_of_marks("pond", 1, "..... X.... ..... .XX.."))
   turn_to(tab, "Dusk")
   tab
 }
@@ -198,7 +199,7 @@ test "signs alone finish the largest rink, each in one move that changes only no
   set_time_limit(120s)
   rows = "s.s....s ....s... ..s..s.s ....s... ..s..... .....s.. s.s.s..s .S....S."
   start = rows.replace(".", "X").replace(" ", "")
-  tab = open_saved_game("fjord", 9999, start)
+  tab = open_on_save(save_of_marks("fjord", 9999, start))
   tab.set_reduced_motion(true)
   var positions: List<Text> = [start]
   for (hour, lines) in [
@@ -224,8 +225,7 @@ test "signs alone finish the largest rink, each in one move that changes only no
 
 test "a sign in a tab that missed another's save changes none of that tab's marks" {
   tab = open_start()
-  theirs = `{"entries":[{"rink":"pond","number":1,"marks":"XXXxX"}]}`
-  tab.store(:unsent, "logbook", theirs, is_heard: false)
+  save_unheard(tab, save_of_marks("pond", 1, "XXXxX"))
   tap_sign(tab, "1")
   expect message(tab)[1] == "The sign counts 2 skaters. That leaves 2 to seat, on 1 open spot."
   expect saved_marks(tab).starts_with("XXXxX") and tab.is_disabled("Undo")

@@ -1,9 +1,10 @@
 // The ticket's cases. Places are those of the hour that's showing.
 import test_tabs { BoundingBox, BrowserTab, css, wait }
+import ../helpers/saves { entry_of, save_of, save_of_marks }
 import ../helpers/steps {
   click_all, hour_shown, ice, is_waiting, marks_on, message, open_game, open_on_save, open_phone,
-  pixel_of, pixel_of_sign, point_to, press_all, tap, tap_sign, tool_in_hand, touch, trial_words,
-  turn_to,
+  pixel_of, pixel_of_sign, point_to, press_all, save_unheard, tap, tap_sign, tool_in_hand, touch,
+  trial_words, turn_to,
 }
 
 with test_tabs
@@ -188,8 +189,7 @@ test "a tab that missed another's Keep can't go back, and catches up" {
   tab = open_game()
   tab.click("Suppose")
   tap(tab, "A1")
-  theirs = `{"entries":[{"rink":"pond","number":1,"marks":"S"}]}`
-  tab.store(:unsent, "logbook", theirs, is_heard: false)
+  save_unheard(tab, save_of_marks("pond", 1, "S"))
   tab.click(each("Go back", "Rule it out"))
   expect marks_on(tab) == "A1 skater" and endings(tab) == []
 }
@@ -317,8 +317,10 @@ test "the keys alone start a trial and end it, by a shortcut or by a button" {
 }
 
 test "a trial that can't be read is reported, and none of its marks is shown" {
-  text = `{"entries":[{"rink":"cove","number":3,"marks":"S.S"},{"rink":"pond","number":1,`
-    + `"marks":".........................","trial":"S.S......................","supposed":1}]}`
+  text = save_of([
+    entry_of("cove", 3, marks: "S.S"),
+    entry_of("pond", 1, marks: ".".repeat(25), trial: "S.S.. ..... ..... ..... .....", supposed: 1),
+  ])
   tab = open_on_save(text)
   expect tab.screen().contains("Part of your save couldn't be read.")
   expect message(tab)[0] == "2 of 9 skaters seated"
