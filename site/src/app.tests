@@ -1,4 +1,5 @@
 import test_tabs { BrowserTab, css, wait }
+import ./helpers/colors
 import ./helpers/steps {
   click_all, color, drawn_crosses, drawn_notes, drawn_open_spots, drawn_rings, drawn_signs,
   drawn_skaters, hex_at, hour_shown, ice, message, open_game, pixel_of, pixel_of_sign,
@@ -18,7 +19,7 @@ fn numeral(tab: BrowserTab, line: Str) -> List<Bool> {
   (x, y) = pixel_of_sign(tab, line)
   offsets = [-12.0, -6.0, 0.0, 6.0, 12.0]
   offsets.flat_map(
-    down => offsets.map(across => hex_at(tab, ice(), x + across, y + down) == "#231c3d")
+    down => offsets.map(across => hex_at(tab, ice(), x + across, y + down) == colors.unmet_numeral)
   )
 }
 
@@ -32,9 +33,9 @@ test "signs have the same numeral just when they have the same count" {
 test "a count of 1 is drawn with a stem, and a count of 0 with a hole" {
   tab = open_game()
   wait(1s)
-  expect color(tab, -3.25, -1.0) == "#231c3d"
+  expect color(tab, -3.25, -1.0) == colors.unmet_numeral
   turn_to(tab, "Midnight")
-  expect [0.95, 1.0, 1.05].all(y => color(tab, -3.25, y) == "#f2f7f4")
+  expect [0.95, 1.0, 1.05].all(y => color(tab, -3.25, y) == colors.met_sign)
 }
 
 test "a tap seats a skater and closes the spots that they'll meet, and another takes them off" {
@@ -56,7 +57,7 @@ test "a skater who would meet another is refused, with the hour and the places" 
   expect message(tab)
     == ["Too close", "At noon, that skater would be on E3, right beside the one on D3."]
   tab.click("See noon")
-  expect drawn_skaters(tab) == "D3" and drawn_rings(tab, "#c81e3a") == "D3 E3"
+  expect drawn_skaters(tab) == "D3" and drawn_rings(tab, colors.warning_ring) == "D3 E3"
   tap(tab, "A1")
   expect message(tab)[0] == "2 of 6 skaters seated"
 }
@@ -72,7 +73,7 @@ test "crosses come from their tool or the right button, and a pencil doesn't wri
   expect drawn_crosses(tab) == "A2 C3" and drawn_notes(tab) == "A5 B5"
 
   // Only a pencilled cross has pencil in its very middle.
-  expect places_colored(tab, ["#8a5a14"]) == "B5"
+  expect places_colored(tab, [colors.note_pencil]) == "B5"
 }
 
 test "it says when everyone is seated wrongly, and when there are too many" {

@@ -1,10 +1,9 @@
 // Reads each rink's ice and charts back from their pixels. Positions and colors are written out
 // here, and not taken from the code that draws them.
 import test_tabs { BrowserTab, TestColor, css, wait }
+import ../helpers/colors
 import ../helpers/saves { entry_of, save_of, save_of_marks }
-import ../helpers/steps {
-  coats, cross_colors, hex_at, ice, open_on_save, pixel_of, swept_colors, tap,
-}
+import ../helpers/steps { hex_at, ice, open_on_save, pixel_of, tap }
 import ../rules/board { Board }
 import ../rules/generator { generate }
 import ../rules/hint { hint_for }
@@ -60,11 +59,11 @@ fn Sheet.rows(self, symbol_at: fn(Sheet, F64, F64) -> Text) -> Text {
 
 fn mark_on_ice(sheet: Sheet, x: F64, y: F64) -> Text {
   middle = sheet.hex(x, y)
-  if coats.has(middle) { return "S" }
-  if cross_colors.has(middle) { return "X" }
-  if swept_colors.has(middle) { return "o" }
-  if sheet.hex(x + 0.11, y) == "#fff0b8" {
-    return if middle == "#8a5a14" { "x" } else { "s" }
+  if colors.coats.has(middle) { return "S" }
+  if colors.crosses.has(middle) { return "X" }
+  if colors.open_spots.has(middle) { return "o" }
+  if sheet.hex(x + 0.11, y) == colors.note_paper {
+    return if middle == colors.note_pencil { "x" } else { "s" }
   }
 
   // A dot lets the ice show through, so it's found by its edge, between the lines that cross it.
@@ -77,14 +76,14 @@ fn mark_on_ice(sheet: Sheet, x: F64, y: F64) -> Text {
 
 fn mark_on_chart(sheet: Sheet, x: F64, y: F64) -> Text {
   middle = sheet.hex(x, y)
-  if coats.has(middle) { return "S" }
-  if middle == "#dbe7ff" { return "o" }
-  if middle == "#fff0b8" { return "x" }
-  if middle == "#8497cc" {
+  if colors.coats.has(middle) { return "S" }
+  if middle == colors.chart_open_spot { return "o" }
+  if middle == colors.note_paper { return "x" }
+  if middle == colors.chart_cross_or_dot {
     return if sheet.hex(x + 0.09, y + 0.09) == middle { "X" } else { "." }
   }
 
-  if sheet.hex(x + 0.2, y) == "#fff0b8" { "s" } else { "?" }
+  if sheet.hex(x + 0.2, y) == colors.note_paper { "s" } else { "?" }
 }
 
 // A game on each rink, at dawn, noon, dusk and midnight. S is a skater, X is a cross, and s and x
@@ -146,12 +145,15 @@ test "the ice and the charts show every mark, open spot and dot where it is at e
 fn Sheet.trial_mark(self, x: F64, y: F64, below: F64) -> Text? {
   face = @hex(x, y + below)
   is_star = @hex(x + 0.27, y - 0.27) == face
-  if face != if is_star { "#ffc21a" } else { "#3a2a7a" } { return none }
-  if coats.has(@hex(x, y)) {
+  if face != if is_star { colors.star } else { colors.diamond } { return none }
+  if colors.coats.has(@hex(x, y)) {
     return if is_star { "*" } else { "K" }
   }
 
-  if @hex(x, y) != if is_star { "#3a2a7a" } else { "#ffffff" } { return "?" }
+  if @hex(x, y) != if is_star { colors.cross_on_star } else { colors.cross_on_diamond } {
+    return "?"
+  }
+
   if is_star { "+" } else { "Z" }
 }
 
@@ -200,7 +202,8 @@ test "the disk is drawn under just the spots that it carries" {
   carried = rink.spots().filter(it => rink.is_on_disk(it))
   expect rink.spots().filter(it => lake.color(F64(it.column) + 0.14, F64(it.row) + 0.04).r > 0xb8)
     == carried
-  expect rink.spots().filter(it => chart.hex(F64(it.column) + 0.14, F64(it.row)) == "#3b5492")
+  expect rink.spots()
+      .filter(it => chart.hex(F64(it.column) + 0.14, F64(it.row)) == colors.chart_disk)
     == carried
 }
 
@@ -253,12 +256,9 @@ fn unlikeness(ink: [(Int, Int)], shape: [Str]) -> Int {
 }
 
 fn standing_shown(face: Str, hour: Hour) -> Text {
-  if face == ["#ffab9e", "#ffd95e", "#cfa6ff", "#7fe6c8"][Int(hour)] { return "o" }
-  match face {
-    "#f2f7f4" | "#222e5c" => "+"
-    "#c81e3a" => "!"
-    else => "-"
-  }
+  if face == colors.unmet_signs[Int(hour)] { return "o" }
+  if face == colors.met_sign or face == colors.dimmed_sign { return "+" }
+  if face == colors.broken_sign { "!" } else { "-" }
 }
 
 // The numerals and the standings of signs that are this far from the first row or column.
@@ -340,7 +340,7 @@ test "a chart dims a sign that has nothing more to tell, and keeps its numeral" 
   tab = open_sharp(:pond, "S..S.")
   wait(1s)
   chart = chart_sheet(tab, :pond, :dawn)
-  expect chart.hex(-1.45, 0.0) == "#222e5c" and chart.numeral(-1.12, 0.0, 0.7) == "2"
+  expect chart.hex(-1.45, 0.0) == colors.dimmed_sign and chart.numeral(-1.12, 0.0, 0.7) == "2"
   tab.click("How to play")
   expect tab.has_text(css(".help"), "a dimmed sign is met and has no open spot left")
 }
@@ -357,7 +357,7 @@ test "a solved puzzle's charts show no open spot and dim every sign, until the w
     expect chart.rows(mark_on_chart).bytes.all(symbol => "SX. ".has(symbol))
     faces =
       [0.0, 1.0, 2.0, 3.0, 4.0].flat_map(at => [chart.hex(-1.45, at), chart.hex(at - 0.33, -1.12)])
-    expect faces.count(face => face == "#222e5c") == 3
+    expect faces.count(face => face == colors.dimmed_sign) == 3
   }
 
   tab.click("Undo")
@@ -383,7 +383,7 @@ test "at each hour, a hint's rings are on the spots that it marks, and its bands
     lit = sheet.tints(rink, hour)
     for index, spot in rink.spots() {
       place = rink.place_of(spot, hour)
-      is_ringed = sheet.hex(F64(place.column) + 0.42, F64(place.row)) == "#1d5fe0"
+      is_ringed = sheet.hex(F64(place.column) + 0.42, F64(place.row)) == colors.hint_ring
       is_in_band = contrast(lit[index], unlit[Int(hour)][index]) > 20
       expect is_ringed == hint.changes.any(change => change.0 == spot)
       expect is_in_band == hint.clues.any(clue => clue.spots.has(spot))

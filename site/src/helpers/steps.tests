@@ -4,6 +4,7 @@
 // step is on the pond, unless it's given another rink.
 import test_tabs { BrowserTab, TabStorageArea, css, open_blank_tab, open_tab, wait }
 import ../rules/rink { Rink }
+import ./colors
 
 pub fn ice() -> Text { css("#ice") }
 
@@ -118,14 +119,9 @@ fn sign_middles() -> List<(F64, F64)> {
   offsets.map(y => (-3.25, y)) + offsets.map(x => (x, -3.25))
 }
 
-table sign_symbol(face: Str) -> Text {
-  "#ffab9e" => "a"
-  "#ffd95e" => "n"
-  "#cfa6ff" => "u"
-  "#7fe6c8" => "m"
-  "#f2f7f4" => "+"
-  "#c81e3a" => "!"
-  else      => "-"
+fn sign_symbol(face: Str) -> Text {
+  if colors.unmet_signs.find(face) is some(hour) { return ["a", "n", "u", "m"][hour] }
+  if face == colors.met_sign { "+" } else if face == colors.broken_sign { "!" } else { "-" }
 }
 
 // Reads the pond's signs by their colors. One that's met is "+", broken "!" and smudged "-". The
@@ -138,12 +134,8 @@ pub fn drawn_signs(tab: BrowserTab) -> Text {
 
 pub fn message(tab: BrowserTab) -> List<Text> { tab.texts(css(".message h2, .message > p")) }
 
-pub const coats = ["#e2484d", "#14a08a", "#f29a1f", "#8f55e0", "#e8559f", "#2f7df0", "#5fa828"]
-pub const cross_colors = ["#2c3c6c", "#17446c", "#2b2460", "#cfe2ff"]
-pub const swept_colors = ["#fffbf8", "#ffffff", "#fff0ee", "#7ba3d6"]
-
 // The places on the pond that have one of these colors, at a pixel this far right of their middle.
-pub fn places_colored(tab: BrowserTab, colors: [Str], right: F64 = 0.0) -> Text {
+pub fn places_colored(tab: BrowserTab, wanted: [Str], right: F64 = 0.0) -> Text {
   wait(2s)
   (left, top) = pixel_of(tab, "A1")
   step = pixel_of(tab, "B1").0 - left
@@ -151,20 +143,22 @@ pub fn places_colored(tab: BrowserTab, colors: [Str], right: F64 = 0.0) -> Text 
   for row in 0..5 {
     for column, letter in ["A", "B", "C", "D", "E"] {
       seen = hex_at(tab, ice(), left + (F64(column) + right) * step, top + F64(row) * step)
-      if colors.has(seen) { found.push("{letter}{row + 1}") }
+      if wanted.has(seen) { found.push("{letter}{row + 1}") }
     }
   }
 
   found.join(" ")
 }
 
-pub fn drawn_skaters(tab: BrowserTab) -> Text { places_colored(tab, coats) }
+pub fn drawn_skaters(tab: BrowserTab) -> Text { places_colored(tab, colors.coats) }
 
-pub fn drawn_crosses(tab: BrowserTab) -> Text { places_colored(tab, cross_colors) }
+pub fn drawn_crosses(tab: BrowserTab) -> Text { places_colored(tab, colors.crosses) }
 
-pub fn drawn_notes(tab: BrowserTab) -> Text { places_colored(tab, ["#fff0b8"], right: 0.11) }
+pub fn drawn_notes(tab: BrowserTab) -> Text {
+  places_colored(tab, [colors.note_paper], right: 0.11)
+}
 
-pub fn drawn_open_spots(tab: BrowserTab) -> Text { places_colored(tab, swept_colors) }
+pub fn drawn_open_spots(tab: BrowserTab) -> Text { places_colored(tab, colors.open_spots) }
 
 pub fn drawn_rings(tab: BrowserTab, ring_color: Str) -> Text {
   places_colored(tab, [ring_color], right: 0.42)

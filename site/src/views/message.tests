@@ -1,4 +1,5 @@
 import test_tabs { BrowserTab, css }
+import ../helpers/colors
 import ../helpers/saves { save_of_marks }
 import ../helpers/steps {
   drawn_crosses, drawn_notes, drawn_rings, drawn_skaters, ice, message, open_game, open_on_save,
@@ -13,10 +14,10 @@ test "a hint turns to its hour, rings its spots, and marks them only when asked"
   tab.click("Hint")
   expect message(tab)[1].starts_with("Row 4 at midnight has no skaters")
   expect tab.name_of(ice()).starts_with("The ice at midnight.")
-  expect drawn_rings(tab, "#1d5fe0") == "A4 B4 C4 D4 E4" and drawn_crosses(tab) == ""
+  expect drawn_rings(tab, colors.hint_ring) == "A4 B4 C4 D4 E4" and drawn_crosses(tab) == ""
   tab.click("See dawn")
   tab.click("Mark it")
-  expect drawn_crosses(tab) == "B2 B3 A4 B4 E4" and drawn_rings(tab, "#1d5fe0") == ""
+  expect drawn_crosses(tab) == "B2 B3 A4 B4 E4" and drawn_rings(tab, colors.hint_ring) == ""
 }
 
 // The bands of dawn and noon are all of the ice that's more red than blue.
@@ -40,7 +41,7 @@ test "a hint goes away at the next mark, and the next one finds the mistake" {
   tap(tab, "A1")
   expect not tab.is_visible("Mark it")
   tab.click("Hint")
-  expect message(tab)[0] == "Something's amiss" and drawn_rings(tab, "#c81e3a") == "A1"
+  expect message(tab)[0] == "Something's amiss" and drawn_rings(tab, colors.warning_ring) == "A1"
   tab.click("Take it off")
   expect drawn_skaters(tab) == ""
 }

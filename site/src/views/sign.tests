@@ -1,5 +1,6 @@
 // A sign that seats its last skaters. Places are those of the hour that's showing.
 import test_tabs { BrowserTab, css, wait }
+import ../helpers/colors
 import ../helpers/saves { save_of_marks }
 import ../helpers/steps {
   click_all, drawn_notes, drawn_rings, drawn_signs, drawn_skaters, hour_shown, ice, is_waiting,
@@ -155,7 +156,7 @@ test "a sign seats nobody if two of its skaters would meet" {
     "Too close",
     "Row 1 at dusk seats nobody, since two of its skaters would meet at dusk, on A1 and B1.",
   ]
-  expect is_lit_at_dusk(tab, "C1") and drawn_rings(tab, "#c81e3a") == "A1 B1"
+  expect is_lit_at_dusk(tab, "C1") and drawn_rings(tab, colors.warning_ring) == "A1 B1"
   tap_sign(tab, "1")
   expect message(tab)[0] == "0 of 6 skaters seated" and not is_lit_at_dusk(tab, "C1")
 }
@@ -178,7 +179,7 @@ test "a sign's skaters are refused for a meeting at another hour, which leaves S
   expect message(tab)[1].ends_with("would meet at midnight, on E2 and D2.")
   expect is_waiting(tab) and tab.is_disabled("Undo") and drawn_skaters(tab) == ""
   tab.click("See midnight")
-  expect drawn_rings(tab, "#c81e3a") == "D2 E2"
+  expect drawn_rings(tab, colors.warning_ring) == "D2 E2"
 }
 
 test "in a trial on a phone, a refused sign isn't named as broken, and its message is in sight" {
