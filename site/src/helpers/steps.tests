@@ -30,7 +30,7 @@ pub fn open_on_save(text: Str, area: TabStorageArea = :unsent) -> BrowserTab {
   tab
 }
 
-pub fn saved_text(tab: BrowserTab) -> Text? { tab.stored(:unsent, "logbook") }
+pub fn stored_save(tab: BrowserTab) -> Text? { tab.stored(:unsent, "logbook") }
 
 // Replaces the save without the page's hearing of it, as when its tab is frozen.
 pub fn save_unheard(tab: BrowserTab, text: Str) {

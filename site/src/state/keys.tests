@@ -2,7 +2,7 @@ import test_tabs { BrowserTab, css, role, wait }
 import ../helpers/saves { save_of_marks }
 import ../helpers/steps {
   click_all, drawn_crosses, drawn_skaters, ice, message, open_game, open_on_save, press_all,
-  saved_text, tap, tap_sign,
+  stored_save, tap, tap_sign,
 }
 import ../rules/board { Board, Mark }
 import ../rules/generator { generate }
@@ -93,13 +93,13 @@ test "the keys do all that a tap does, with each tool and on every sign" {
 
       keyboard.press(key)
       expect message(keyboard) == message(mouse)
-      expect saved_text(keyboard) == saved_text(mouse)
+      expect stored_save(keyboard) == stored_save(mouse)
     }
   }
 }
 
 fn saved_pond(tab: BrowserTab) -> Board {
-  logbook = Logbook.from_save(saved_text(tab) else "") else panic("nothing is saved")
+  logbook = Logbook.from_save(stored_save(tab) else "") else panic("nothing is saved")
   logbook.play_for(:pond, 1).board
 }
 

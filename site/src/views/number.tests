@@ -1,6 +1,6 @@
 import test_tabs { BrowserTab, css, role }
 import ../helpers/steps {
-  click_all, drawn_skaters, ice, message, open_game, open_phone, point_to, press_all, saved_text,
+  click_all, drawn_skaters, ice, message, open_game, open_phone, point_to, press_all, stored_save,
   tap,
 }
 
@@ -39,7 +39,7 @@ test "a typed number opens that puzzle on this rink, with the marks that were le
 
 // All that the page says, what it has saved, and the signs that its canvases stand for.
 fn state_of(tab: BrowserTab) -> (Text, Text?, Text) {
-  (tab.screen(), saved_text(tab), tab.name_of(ice()))
+  (tab.screen(), stored_save(tab), tab.name_of(ice()))
 }
 
 test "typing a number does just what stepping to it does" {
@@ -108,12 +108,12 @@ test "no key acts on the ice while a number is being typed" {
   tap(tab, "A1 E5")
   click_all(tab, ["Undo", "Hint", "No. 1"])
   point_to(tab, "C3")
-  (said, saved, signs) = (message(tab), saved_text(tab), tab.name_of(ice()))
+  (said, saved, signs) = (message(tab), stored_save(tab), tab.name_of(ice()))
   for control in [field, "Go"] {
     for key in "s x p t r h m left down shift+left shift+up ctrl+z ctrl+shift+z".words() {
       tab.press_in(control, key)
       expect message(tab) == said and tab.name_of(ice()) == signs
-      expect saved_text(tab) == saved
+      expect stored_save(tab) == saved
 
       // The browser's own Undo takes the focus from the button back to the field.
       expect tab.is_focused(control) or (key.starts_with("ctrl") and tab.is_focused(field))

@@ -5,14 +5,14 @@ import ../helpers/saves { save_of_marks }
 import ../helpers/steps {
   click_all, drawn_notes, drawn_rings, drawn_signs, drawn_skaters, hour_shown, ice, is_waiting,
   marks_on, message, open_game, open_on_save, pixel_of, point_to, press_all, save_unheard,
-  saved_text, tap, tap_sign, tool_in_hand, trial_words, turn_to,
+  stored_save, tap, tap_sign, tool_in_hand, trial_words, turn_to,
 }
 
 with test_tabs
 
 // The save has one puzzle, whose marks are given row by row as they lie at dawn.
 fn saved_marks(tab: BrowserTab) -> Text {
-  text = saved_text(tab) else panic("nothing is saved")
+  text = stored_save(tab) else panic("nothing is saved")
   (text.cut_text(`"marks":"`).1 else panic("it has marks")).cut('"').0
 }
 

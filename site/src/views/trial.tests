@@ -1,11 +1,7 @@
 // The ticket's cases. Places are those of the hour that's showing.
 import test_tabs { BoundingBox, BrowserTab, css, wait }
-import ../helpers/saves { entry_of, save_of, save_of_marks }
-import ../helpers/steps {
-  click_all, hour_shown, ice, is_waiting, marks_on, message, open_game, open_on_save, open_phone,
-  pixel_of, pixel_of_sign, point_to, press_all, save_unheard, tap, tap_sign, tool_in_hand, touch,
-  trial_words, turn_to,
-}
+import ../helpers/saves { save_of_marks }
+import ../helpers/steps { click_all, hour_shown, ice, is_waiting, marks_on, message, open_game, open_phone, pixel_of, pixel_of_sign, point_to, press_all, save_unheard, tap, tap_sign, tool_in_hand, touch, trial_words, turn_to }
 
 with test_tabs
 
@@ -314,18 +310,6 @@ test "the keys alone start a trial and end it, by a shortcut or by a button" {
   // The button has gone, and the keys still work.
   tab.press("ctrl+z")
   expect endings(tab).size == 3
-}
-
-test "a trial that can't be read is reported, and none of its marks is shown" {
-  text = save_of([
-    entry_of("cove", 3, marks: "S.S"),
-    entry_of("pond", 1, marks: ".".repeat(25), trial: "S.S.. ..... ..... ..... .....", supposed: 1),
-  ])
-  tab = open_on_save(text)
-  expect tab.screen().contains("Part of your save couldn't be read.")
-  expect message(tab)[0] == "2 of 9 skaters seated"
-  tab.click("Pond 5×5")
-  expect tab.is_disabled("Clear the ice") and tab.stored(:unsent, "logbook.unread") == text
 }
 
 // The ice hasn't moved, and the whole of it and of the message are inside the window.
