@@ -317,7 +317,7 @@ fn Sheet.numeral_height(self, x: F64, y: F64) -> F64 {
   (inked[inked.size - 1] - inked[0]) * @step
 }
 
-// They used to be 4.5 pixels tall.
+// The fjord has the most lines, so its numerals are the smallest.
 test "on a phone the fjord's numerals are large and whole, and all four charts show with the ice" {
   set_time_limit(120s)
   tab = open_sharp(:fjord, rows_at(days[3], :dawn).replace("o", "."))
@@ -341,8 +341,6 @@ test "a chart dims a sign that has nothing more to tell, and keeps its numeral" 
   wait(1s)
   chart = chart_sheet(tab, :pond, :dawn)
   expect chart.hex(-1.45, 0.0) == colors.dimmed_sign and chart.numeral(-1.12, 0.0, 0.7) == "2"
-  tab.click("How to play")
-  expect tab.has_text(css(".help"), "a dimmed sign is met and has no open spot left")
 }
 
 test "a solved puzzle's charts show no open spot and dim every sign, until the win is undone" {

@@ -1,7 +1,9 @@
 // Moves, Undo and Redo, and going from one puzzle to another.
 import test_tabs
 import ../helpers/saves { save_of_marks }
-import ../helpers/steps { drawn_notes, drawn_skaters, ice, message, open_game, open_on_save, tap }
+import ../helpers/steps {
+  drawn_notes, drawn_skaters, ice, message, open_game, open_on_save, press_all, tap, tap_sign,
+}
 
 with test_tabs
 
@@ -32,6 +34,17 @@ test "clearing the ice takes the notes too, and can be undone" {
   expect drawn_notes(tab) == "" and tab.is_disabled("Clear the ice")
   tab.click("Undo")
   expect drawn_skaters(tab) == "A1" and drawn_notes(tab) == "C3"
+}
+
+test "a solved puzzle takes no marks from a tap, a sign or a key, until it's cleared" {
+  tab = open_on_save(save_of_marks("pond", 1, ".S.S. ....S ...S. ..S.. ....S"))
+  tap(tab, "A5")
+  press_all(tab, "x p h m")
+  tap_sign(tab, "B")
+  expect message(tab)[0] == "Solved! Light the lanterns" and tab.is_disabled("Undo")
+  tab.click("Clear the ice")
+  tap(tab, "A5")
+  expect drawn_skaters(tab) == "A5"
 }
 
 test "each puzzle keeps its own marks, through a reload too" {

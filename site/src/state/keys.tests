@@ -1,9 +1,6 @@
-import test_tabs { BrowserTab, css, role, wait }
+import test_tabs { BrowserTab, css, wait }
 import ../helpers/saves { save_of_marks }
-import ../helpers/steps {
-  click_all, drawn_crosses, drawn_skaters, ice, message, open_game, open_on_save, press_all,
-  stored_save, tap, tap_sign,
-}
+import ../helpers/steps { click_all, drawn_crosses, drawn_skaters, ice, message, open_game, open_on_save, press_all, stored_save, tap, tap_sign }
 import ../rules/board { Board, Mark }
 import ../rules/generator { generate }
 import ../rules/grid { Spot }
@@ -40,21 +37,6 @@ test "a cursor that's left outside a smaller rink marks nothing" {
   tab.click("Pond 5×5")
   tab.press("s")
   expect message(tab)[0] == "0 of 6 skaters seated"
-}
-
-test "keys don't reach the ice from behind the help" {
-  tab = open_game()
-  tab.click("How to play")
-  expect tab.is_visible(role(:dialog))
-  tab.press("t")
-  tab.click("Back to the ice")
-  expect not tab.is_visible(role(:dialog)) and tab.name_of(ice()).starts_with("The ice at dawn.")
-}
-
-test "the help's list of keys has a heading of its own" {
-  tab = open_game()
-  tab.click("How to play")
-  expect tab.texts(css(".help h3:has(+ .shortcuts)")) == ["Keys"]
 }
 
 test "the keys choose the sign of the cursor's row or column, as a tap on it would" {

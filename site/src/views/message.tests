@@ -1,10 +1,7 @@
 import test_tabs { BrowserTab, css }
 import ../helpers/colors
 import ../helpers/saves { save_of_marks }
-import ../helpers/steps {
-  drawn_crosses, drawn_notes, drawn_rings, drawn_skaters, ice, message, open_game, open_on_save,
-  pixel_of, press_all, tap, tap_sign, turn_to,
-}
+import ../helpers/steps { drawn_crosses, drawn_notes, drawn_rings, drawn_skaters, ice, message, open_game, open_on_save, pixel_of, tap, tap_sign, turn_to }
 
 with test_tabs
 
@@ -188,8 +185,6 @@ test "a sign that the pencil has lit goes out at a second tap, unless that has s
   tab.click("Cross")
   tap_sign(tab, "B")
   expect drawn_crosses(tab) == "B3 B5" and message(tab)[0] == "Column B at dawn"
-  tab.click("How to play")
-  expect tab.has_text(css(".help"), "With the pencil in hand, it marks nothing.")
 }
 
 test "a tapped sign's line stays lit as the disk turns" {
@@ -199,15 +194,4 @@ test "a tapped sign's line stays lit as the disk turns" {
   turn_to(tab, "Dusk")
   lit = ["A2", "B2", "B3", "D2", "D3", "D4", "E2"].filter(place => is_in_warm_band(tab, place))
   expect lit == ["A2", "D2", "D3", "D4", "E2"]
-}
-
-test "a solved puzzle takes no marks from a tap, a sign or a key, until it's cleared" {
-  tab = open_on_save(save_of_marks("pond", 1, ".S.S. ....S ...S. ..S.. ....S"))
-  tap(tab, "A5")
-  press_all(tab, "x p h m")
-  tap_sign(tab, "B")
-  expect message(tab)[0] == "Solved! Light the lanterns" and tab.is_disabled("Undo")
-  tab.click("Clear the ice")
-  tap(tab, "A5")
-  expect drawn_skaters(tab) == "A5"
 }

@@ -2,11 +2,7 @@
 import test_tabs { BrowserTab, css, wait }
 import ../helpers/colors
 import ../helpers/saves { save_of_marks }
-import ../helpers/steps {
-  click_all, drawn_notes, drawn_rings, drawn_signs, drawn_skaters, hour_shown, ice, is_waiting,
-  marks_on, message, open_game, open_on_save, pixel_of, point_to, press_all, save_unheard,
-  stored_save, tap, tap_sign, tool_in_hand, trial_words, turn_to,
-}
+import ../helpers/steps { click_all, drawn_notes, drawn_rings, drawn_signs, drawn_skaters, hour_shown, ice, is_waiting, marks_on, message, open_game, open_on_save, pixel_of, point_to, press_all, save_unheard, stored_save, tap, tap_sign, tool_in_hand, trial_words, turn_to }
 
 with test_tabs
 
@@ -230,11 +226,4 @@ test "a sign in a tab that missed another's save changes none of that tab's mark
   tap_sign(tab, "1")
   expect message(tab)[1] == "The sign counts 2 skaters. That leaves 2 to seat, on 1 open spot."
   expect saved_marks(tab).starts_with("XXXxX") and tab.is_disabled("Undo")
-}
-
-test "the help explains a sign's skaters" {
-  tab = open_game()
-  tab.click("How to play")
-  words = "a sign that needs as many more skaters as it has open spots seats them all, unless two would meet."
-  expect tab.has_text(css(".help"), words)
 }

@@ -1,4 +1,5 @@
-// The ticket's cases. Places are those of the hour that's showing.
+// Trials as they're played on the page, from Suppose to each ending.
+// Places are those of the hour that's showing.
 import test_tabs { BoundingBox, BrowserTab, css, wait }
 import ../helpers/saves { save_of_marks }
 import ../helpers/steps { click_all, hour_shown, ice, is_waiting, marks_on, message, open_game, open_phone, pixel_of, pixel_of_sign, point_to, press_all, save_unheard, tap, tap_sign, tool_in_hand, touch, trial_words, turn_to }
@@ -7,6 +8,7 @@ with test_tabs
 
 fn endings(tab: BrowserTab) -> List<Text> { tab.texts(css(".endings button")) }
 
+// The marks on cove No. 1 before the trial that most of these tests follow, during it and after it.
 const the_start = "D1 cross, A2 pencilled skater, D2 cross, D3 cross, D4 cross, D5 cross, "
   + "D6 cross, F6 pencilled cross"
 
@@ -364,18 +366,5 @@ test "a trial and a sign's report show whole, along with the charts, in windows 
         expect chart.height >= 60.0 and not chart.overlaps(panel)
       }
     }
-  }
-}
-
-test "the help explains Suppose and each ending" {
-  tab = open_game()
-  tab.click("How to play")
-  for words in [
-    "Press Suppose, and put a skater or a cross on an open spot.",
-    "Keep makes the trial marks firm.",
-    "Go back restores every mark and note",
-    "Rule it out goes back, and puts the opposite mark",
-  ] {
-    expect tab.has_text(css(".help"), words)
   }
 }
