@@ -3,7 +3,7 @@ import ./helpers/colors
 import ./helpers/steps {
   click_all, color, drawn_crosses, drawn_notes, drawn_open_spots, drawn_rings, drawn_signs,
   drawn_skaters, hex_at, hour_shown, ice, message, open_game, pixel_of, pixel_of_sign,
-  places_colored, point_to, tap, touch, turn_to,
+  places_colored, right_click, tap, touch, turn_disk_to,
 }
 
 with test_tabs
@@ -34,7 +34,7 @@ test "a count of 1 is drawn with a stem, and a count of 0 with a hole" {
   tab = open_game()
   wait(1s)
   expect color(tab, -3.25, -1.0) == colors.unmet_numeral
-  turn_to(tab, "Midnight")
+  turn_disk_to(tab, "Midnight")
   expect [0.95, 1.0, 1.05].all(y => color(tab, -3.25, y) == colors.met_sign)
 }
 
@@ -64,8 +64,7 @@ test "a skater who would meet another is refused, with the hour and the places" 
 
 test "crosses come from their tool or the right button, and a pencil doesn't write over them" {
   tab = open_game()
-  point_to(tab, "A2")
-  tab.right_click(ice())
+  right_click(tab, pixel_of(tab, "A2"))
   tab.click("Cross")
   tap(tab, "C3")
   tab.click("Pencil")

@@ -83,6 +83,11 @@ pub fn tap_sign(tab: BrowserTab, line: Str, rink: Rink = :pond) {
   tap_pixel(tab, pixel_of_sign(tab, line, rink: rink))
 }
 
+pub fn right_click(tab: BrowserTab, at: (F64, F64)) {
+  tab.point_at(ice(), at.0, at.1)
+  tab.right_click(ice())
+}
+
 // A tap by a finger, where the steps above use the mouse.
 pub fn touch(tab: BrowserTab, at: (F64, F64)) {
   tab.finger_down(ice(), at.0, at.1)
@@ -98,7 +103,7 @@ pub fn press_all(tab: BrowserTab, keys: Str) {
 }
 
 // This waits for the disk to stop.
-pub fn turn_to(tab: BrowserTab, hour: Str) {
+pub fn turn_disk_to(tab: BrowserTab, hour: Str) {
   tab.click(hour)
   wait(2s)
 }
@@ -172,7 +177,7 @@ pub fn marks_on(tab: BrowserTab, rink: Rink = :pond) -> Text {
   for row in 1..=side {
     for letter in "ABCDEFGH"[..side].chars {
       point_to(tab, "{letter}{row}", rink: rink)
-      said = tab.texts(css("#cursor"))[0].cut_text(": ").1 else panic("it has a colon")
+      said = cursor_words(tab).cut_text(": ").1 else panic("it has a colon")
       if said == "open" or said == "ruled out" { continue }
       found.push("{letter}{row} {said.replace("open, ", "").replace("ruled out, ", "")}")
     }
@@ -180,6 +185,8 @@ pub fn marks_on(tab: BrowserTab, rink: Rink = :pond) -> Text {
 
   found.join(", ")
 }
+
+pub fn cursor_words(tab: BrowserTab) -> Text { tab.texts(css("#cursor"))[0] }
 
 pub fn trial_words(tab: BrowserTab) -> List<Text> { tab.texts(css(".trial h3, .trial p")) }
 

@@ -2,10 +2,29 @@
 import test_tabs
 import ../helpers/saves { save_of_marks }
 import ../helpers/steps {
-  drawn_notes, drawn_skaters, ice, message, open_game, open_on_save, press_all, tap, tap_sign,
+  click_all, drawn_notes, drawn_skaters, hour_shown, ice, marks_on, message, open_game,
+  open_on_save, pixel_of, point_to, press_all, right_click, tap, tap_sign, tool_in_hand,
+  turn_disk_to,
 }
 
 with test_tabs
+
+test "a right click, the S and X keys and Mark it each make their own mark, even with the pencil" {
+  set_time_limit(120s)
+  tab = open_game()
+  tab.click("Pencil")
+  right_click(tab, pixel_of(tab, "A1"))
+  for (place, key) in [("B1", "s"), ("A2", "x")] {
+    point_to(tab, place)
+    tab.press(key)
+  }
+
+  tab.click("Hint")
+  expect message(tab)[1].starts_with("Row 2 at dusk needs 2 skaters.")
+  click_all(tab, ["Mark it", "Dawn"])
+  expect marks_on(tab) == "A1 cross, B1 skater, A2 cross, E2 skater, C4 skater"
+  expect tool_in_hand(tab) == "Pencil"
+}
 
 test "undo and redo change the marks, and leave the disk where it is" {
   tab = open_game()
@@ -60,6 +79,17 @@ test "each puzzle keeps its own marks, through a reload too" {
   expect tab.name_of(ice()) == "The ice at dawn. Row 1: 2. Row 2: 3. Row 3: 2. Column B: 2."
   tab.click("Pond 5×5")
   expect tab.is_visible("No. 1") and drawn_skaters(tab) == "A1 C3"
+}
+
+// A page test has no middle button, so test/middle_button.mjs goes on from here.
+test "pressing the open puzzle's own rink changes nothing" {
+  tab = open_game()
+  tap(tab, "B2")
+  turn_disk_to(tab, "Noon")
+  tap_sign(tab, "5")
+  tab.click("Pond 5×5")
+  expect hour_shown(tab) == "Noon" and marks_on(tab) == "D2 skater"
+  expect message(tab)[0] == "Row 5 at noon" and tab.is_enabled("Undo")
 }
 
 // The other tests that pin puzzles run native code. This one runs the page's own JavaScript.

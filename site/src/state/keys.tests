@@ -1,6 +1,9 @@
-import test_tabs { BrowserTab, css, wait }
+import test_tabs { BrowserTab, wait }
 import ../helpers/saves { save_of_marks }
-import ../helpers/steps { click_all, drawn_crosses, drawn_skaters, ice, message, open_game, open_on_save, press_all, stored_save, tap, tap_sign }
+import ../helpers/steps {
+  click_all, cursor_words, drawn_crosses, drawn_skaters, hour_shown, ice, message, open_game,
+  open_on_save, point_to, press_all, stored_save, tap, tap_sign,
+}
 import ../rules/board { Board, Mark }
 import ../rules/generator { generate }
 import ../rules/grid { Spot }
@@ -14,9 +17,9 @@ with test_tabs
 test "the cursor rides with the disk, and the arrows go by what's seen" {
   tab = open_game()
   press_all(tab, "up up left space right down s t")
-  expect tab.texts(css("#cursor")) == ["D2, on the disk: skater"]
+  expect cursor_words(tab) == "D2, on the disk: skater"
   press_all(tab, "down down x right p")
-  expect tab.texts(css("#cursor")) == ["E4, on fixed ice: ruled out, pencilled skater"]
+  expect cursor_words(tab) == "E4, on fixed ice: ruled out, pencilled skater"
   expect drawn_skaters(tab) == "A1 D2" and drawn_crosses(tab) == "D4"
 }
 
@@ -28,6 +31,18 @@ test "the other keys do what the help says" {
   expect tab.is_disabled("Undo") and tab.is_enabled("Redo")
   press_all(tab, "ctrl+shift+z r")
   expect tab.is_enabled("Undo") and tab.name_of(ice()).starts_with("The ice at dusk.")
+}
+
+test "a key that's held marks or turns just once" {
+  tab = open_game()
+  point_to(tab, "A1")
+  for key in ["s", "t"] {
+    tab.key_down(key)
+    for _ in 0..5 { tab.key_repeat(key) }
+    tab.key_up(key)
+  }
+
+  expect drawn_skaters(tab) == "A1" and hour_shown(tab) == "Noon"
 }
 
 test "a cursor that's left outside a smaller rink marks nothing" {

@@ -1,5 +1,8 @@
-import test_tabs { BrowserTab, css, wait }
-import ../helpers/steps { drawn_skaters, ice, open_game, pixel_of, point_to, side_of, tap, turn_to }
+import test_tabs { BrowserTab, wait }
+import ../helpers/steps {
+  cursor_words, drawn_skaters, ice, marks_on, open_game, pixel_of, point_to, side_of, tap,
+  turn_disk_to,
+}
 import ../rules/rink { Rink }
 
 with test_tabs
@@ -52,6 +55,17 @@ test "a tap as a turn begins marks the spot that was drawn there" {
   expect drawn_skaters(tab) == "D2"
 }
 
+test "the disk turns under a resting mouse, and a key marks the spot that has come there" {
+  tab = open_game()
+  tap(tab, "B2")
+  tab.press("t")
+  wait(2s)
+  expect cursor_words(tab) == "B2, on the disk: open"
+  tab.press("x")
+  tab.click("Dawn")
+  expect marks_on(tab) == "B2 skater, B4 cross"
+}
+
 test "on every rink, the pointer finds each place of a turned disk" {
   set_time_limit(120s)
   (rink, button) = each(
@@ -62,11 +76,11 @@ test "on every rink, the pointer finds each place of a turned disk" {
   )
   tab = open_game()
   tab.click(button)
-  turn_to(tab, "Noon")
+  turn_disk_to(tab, "Noon")
   for letter in "ABCDEFGH"[..side_of(rink)].chars {
     for row in 1..=side_of(rink) {
       point_to(tab, "{letter}{row}", rink: rink)
-      expect tab.texts(css("#cursor"))[0].starts_with("{letter}{row},")
+      expect cursor_words(tab).starts_with("{letter}{row},")
     }
   }
 }

@@ -50,6 +50,13 @@ test "a tab that missed another's save catches up at its next move, and erases n
   expect drawn_skaters(tab) == "A1 C1 E1"
 }
 
+test "a tab that missed another's save catches up as it opens that puzzle" {
+  tab = open_game()
+  save_unheard(tab, save_of_marks("pond", 2, "S.S"))
+  tab.click("Next puzzle")
+  expect drawn_skaters(tab) == "A1 C1" and tab.is_disabled("Undo")
+}
+
 test "a first move erases nothing that an earlier version's tab has just saved" {
   tab = open_game()
   tab.store(:local, "logbook", save_of_marks("pond", 1, "S"))
@@ -152,6 +159,16 @@ test "the page says that a save is nonsense each time it opens on it, until a mo
   tap(tab, "E5")
   tab.reload()
   expect warnings(tab) == [] and tab.stored(:unsent, "logbook.unread") == "nonsense"
+}
+
+test "a second damaged save is reported too, and its text replaces the first one's" {
+  tab = open_on_save("first nonsense")
+  expect warnings(tab) == [not_read]
+  tap(tab, "A1")
+  expect tab.stored(:unsent, "logbook.unread") == "first nonsense"
+  save_unheard(tab, "second nonsense")
+  tab.reload()
+  expect warnings(tab) == [not_read] and tab.stored(:unsent, "logbook.unread") == "second nonsense"
 }
 
 test "the page gives no warning when there's no save, or a sound one" {

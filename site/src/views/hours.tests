@@ -1,6 +1,8 @@
 import test_tabs { BrowserTab, css, wait }
 import ../helpers/colors
-import ../helpers/steps { drawn_skaters, hex_at, hour_shown, open_game, point_to, tap, turn_to }
+import ../helpers/steps {
+  drawn_skaters, hex_at, hour_shown, open_game, point_to, tap, turn_disk_to,
+}
 
 with test_tabs
 
@@ -36,7 +38,7 @@ test "each chart has the skaters where they are at its hour, and that hour's sig
 
 test "the spot under the pointer is followed through the day" {
   tab = open_game()
-  turn_to(tab, "Noon")
+  turn_disk_to(tab, "Noon")
   point_to(tab, "C2")
   expect charted(tab, [colors.chart_cursor], right: 0.44) == ["B3", "C2", "D3", "C4"]
 }

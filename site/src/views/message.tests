@@ -1,7 +1,10 @@
 import test_tabs { BrowserTab, css }
 import ../helpers/colors
 import ../helpers/saves { save_of_marks }
-import ../helpers/steps { drawn_crosses, drawn_notes, drawn_rings, drawn_skaters, ice, message, open_game, open_on_save, pixel_of, tap, tap_sign, turn_to }
+import ../helpers/steps {
+  drawn_crosses, drawn_notes, drawn_rings, drawn_skaters, ice, message, open_game, open_on_save,
+  pixel_of, tap, tap_sign, turn_disk_to,
+}
 
 with test_tabs
 
@@ -27,7 +30,7 @@ fn is_in_warm_band(tab: BrowserTab, place: Str) -> Bool {
 test "the disk carries its part of a hint's line to other hours" {
   tab = open_game()
   tab.click("Hint")
-  turn_to(tab, "Noon")
+  turn_disk_to(tab, "Noon")
   lit = ["B1", "B2", "C2", "D2", "B3", "D3", "B5"].filter(place => is_in_warm_band(tab, place))
   expect lit == ["B1", "B2", "C2", "D2", "B5"]
 }
@@ -191,7 +194,14 @@ test "a tapped sign's line stays lit as the disk turns" {
   tab = open_game()
   tab.click("Noon")
   tap_sign(tab, "2")
-  turn_to(tab, "Dusk")
+  turn_disk_to(tab, "Dusk")
   lit = ["A2", "B2", "B3", "D2", "D3", "D4", "E2"].filter(place => is_in_warm_band(tab, place))
   expect lit == ["A2", "D2", "D3", "D4", "E2"]
+}
+
+test "a saved win on the largest rink offers no larger one, and its disk is still" {
+  answer = ".S.S.S.. ....S..S S..S..S. .....S.. ..S.S.S. ........ ...S.... ..S.S.S."
+  tab = open_on_save(save_of_marks("fjord", 1, answer))
+  expect message(tab)[1].ends_with("You've solved 1 puzzle on the fjord.")
+  expect tab.texts(css(".message button")) == ["Play another", "Start the disk"]
 }

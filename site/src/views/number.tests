@@ -1,7 +1,7 @@
 import test_tabs { BrowserTab, css, role }
 import ../helpers/steps {
-  click_all, drawn_skaters, ice, message, open_game, open_phone, point_to, press_all, stored_save,
-  tap,
+  click_all, cursor_words, drawn_skaters, ice, message, open_game, open_phone, point_to, press_all,
+  stored_save, tap,
 }
 
 with test_tabs
@@ -32,7 +32,7 @@ test "a typed number opens that puzzle on this rink, with the marks that were le
   expect tab.is_disabled("Next puzzle") and tab.is_disabled("Undo")
   enter(tab, " 05000 ")
   point_to(tab, "A1", rink: :lake)
-  expect tab.texts(css("#cursor")) == ["A1, on fixed ice: skater"]
+  expect cursor_words(tab) == "A1, on fixed ice: skater"
   tab.reload()
   expect tab.is_visible("No. 5000") and message(tab)[0] == "1 of 12 skaters seated"
 }

@@ -2,7 +2,12 @@
 import test_tabs { BrowserTab, css, wait }
 import ../helpers/colors
 import ../helpers/saves { save_of_marks }
-import ../helpers/steps { click_all, drawn_notes, drawn_rings, drawn_signs, drawn_skaters, hour_shown, ice, is_waiting, marks_on, message, open_game, open_on_save, pixel_of, point_to, press_all, save_unheard, stored_save, tap, tap_sign, tool_in_hand, trial_words, turn_to }
+import ../helpers/steps {
+  click_all, drawn_crosses, drawn_notes, drawn_rings, drawn_signs, drawn_skaters, hex_at,
+  hour_shown, ice, is_waiting, marks_on, message, open_game, open_on_save, pixel_of, pixel_of_sign,
+  point_to, press_all, right_click, save_unheard, stored_save, tap, tap_sign, tool_in_hand,
+  trial_words, turn_disk_to,
+}
 
 with test_tabs
 
@@ -31,7 +36,7 @@ const row_1_met: List<Text> = [
 // It's loaded from a save, so there's nothing to undo yet.
 fn open_start() -> BrowserTab {
   tab = open_on_save(save_of_marks("pond", 1, "XsXxX"))
-  turn_to(tab, "Dusk")
+  turn_disk_to(tab, "Dusk")
   tab
 }
 
@@ -65,6 +70,33 @@ test "the pencil only lights such a sign, Cross then seats its skaters, and then
   expect marks_on(tab) == the_start and tab.is_disabled("Undo")
 }
 
+test "a right click chooses a sign as a tap does, with the tool that's in hand" {
+  set_time_limit(120s)
+  tab = open_game()
+  tab.click("Cross")
+  tap(tab, "A1 C1 E1")
+  tab.click("Pencil")
+  turn_disk_to(tab, "Dusk")
+  right_click(tab, pixel_of_sign(tab, "1"))
+  expect marks_on(tab) == "A1 cross, C1 cross, E1 cross"
+  expect message(tab)[1] == "The sign counts 2 skaters. That leaves 2 to seat, on 2 open spots."
+  tab.click("Cross")
+  right_click(tab, pixel_of_sign(tab, "1"))
+  expect marks_on(tab) == row_1_seated
+}
+
+test "a sign that's tapped as a turn begins is the new hour's, though the old one is still drawn" {
+  tab = open_game()
+  wait(1s)
+  (x, y) = pixel_of_sign(tab, "4")
+  smudge = hex_at(tab, ice(), x, y)
+  tab.press("r")
+  tap_sign(tab, "4")
+  expect hex_at(tab, ice(), x, y) == smudge and message(tab)[0] == "Row 4 at midnight"
+  expect drawn_crosses(tab) == "A4 B4 C4 D4 E4" and hour_shown(tab) == "Midnight"
+  expect hex_at(tab, ice(), x, y) != smudge
+}
+
 test "a sign with a spot to spare marks nothing, and nor does a broken one" {
   set_time_limit(120s)
   tab = open_start()
@@ -96,7 +128,7 @@ test "a sign's key seats skaters on a turned disk, and they're saved" {
   set_time_limit(120s)
   tab = open_game()
   tap(tab, "B1 D1")
-  turn_to(tab, "Midnight")
+  turn_disk_to(tab, "Midnight")
   for line in ["4", "A"] { tap_sign(tab, line) }
   point_to(tab, "B2")
   tab.press("shift+left")
@@ -132,7 +164,7 @@ test "in a trial, a sign's skaters are trial marks" {
   tap_sign(tab, "D", rink: :cove)
   tab.click("Suppose")
   tap(tab, "C2", rink: :cove)
-  turn_to(tab, "Dusk")
+  turn_disk_to(tab, "Dusk")
   tap_sign(tab, "2", rink: :cove)
   expect marks_on(tab, rink: :cove).split_text(", ").list().filter(it => it.contains("trial"))
     == ["A2 trial skater", "D2 trial skater", "F2 trial skater"]
@@ -144,7 +176,7 @@ test "in a trial, a sign's skaters are trial marks" {
 test "a sign seats nobody if two of its skaters would meet" {
   set_time_limit(120s)
   tab = open_on_save(save_of_marks("pond", 1, "sxXXX"))
-  turn_to(tab, "Dusk")
+  turn_disk_to(tab, "Dusk")
   tap_sign(tab, "1")
   expect marks_on(tab) == "A1 pencilled skater, B1 pencilled cross, C1 cross, D1 cross, E1 cross"
   expect tab.is_disabled("Undo") and drawn_signs(tab) == "uuu-- -----"
@@ -157,10 +189,26 @@ test "a sign seats nobody if two of its skaters would meet" {
   expect message(tab)[0] == "0 of 6 skaters seated" and not is_lit_at_dusk(tab, "C1")
 }
 
+test "a sign that says Too close goes out when it's chosen again, even with the pencil" {
+  tab = open_on_save(save_of_marks("pond", 1, "..XXX"))
+  turn_disk_to(tab, "Dusk")
+  tap_sign(tab, "1")
+  expect message(tab)[0] == "Too close"
+  for (tool, heading) in [
+    ("Pencil", "0 of 6 skaters seated"),
+    ("Pencil", "Row 1 at dusk"),
+    ("Skater", "Too close"),
+  ] {
+    tab.click(tool)
+    tap_sign(tab, "1")
+    expect message(tab)[0] == heading
+  }
+}
+
 // At dusk, row 2 has B2 and E2 open. The disk carries the first to D2 by midnight.
 fn open_with_row_2_crowded() -> BrowserTab {
   tab = open_on_save(save_of_marks("pond", 1, "..... X.... ..... .XX.."))
-  turn_to(tab, "Dusk")
+  turn_disk_to(tab, "Dusk")
   tab
 }
 

@@ -2,7 +2,11 @@
 // Places are those of the hour that's showing.
 import test_tabs { BoundingBox, BrowserTab, css, wait }
 import ../helpers/saves { save_of_marks }
-import ../helpers/steps { click_all, hour_shown, ice, is_waiting, marks_on, message, open_game, open_phone, pixel_of, pixel_of_sign, point_to, press_all, save_unheard, tap, tap_sign, tool_in_hand, touch, trial_words, turn_to }
+import ../helpers/steps {
+  click_all, hour_shown, ice, is_waiting, marks_on, message, open_game, open_phone, pixel_of,
+  pixel_of_sign, point_to, press_all, right_click, save_unheard, tap, tap_sign, tool_in_hand, touch,
+  trial_words, turn_disk_to,
+}
 
 with test_tabs
 
@@ -117,7 +121,7 @@ test "one ending can be undone for another, and Hint finds the mistake in a kept
 test "locks and refusals aren't moves, and Undo and Redo step out of a trial and back in" {
   set_time_limit(240s)
   tab = open_trial()
-  turn_to(tab, "Dawn")
+  turn_disk_to(tab, "Dawn")
   for tool in ["Cross", "Skater"] {
     tab.click(tool)
     tap(tab, "D1", rink: :cove)
@@ -146,8 +150,7 @@ test "a right click supposes a cross, and ruling that out seats a skater" {
   set_time_limit(120s)
   tab = open_start()
   tab.click("Suppose")
-  point_to(tab, "C5", rink: :cove)
-  tab.right_click(ice())
+  right_click(tab, pixel_of(tab, "C5", rink: :cove))
   tap(tab, "A2 F2", rink: :cove)
   tab.click("Dusk")
   expect trial_words(tab) == ["Supposing a cross on D2", "Row 2 at dusk is broken."]
