@@ -8,8 +8,8 @@ import /site/src/rules/board { Board }
 import /site/src/rules/generator { generate }
 import /site/src/rules/hint { Hint, hint_for }
 import /site/src/rules/hour { Hour }
-import /site/src/rules/logbook { PuzzleNumber }
 import /site/src/rules/puzzle { Puzzle }
+import /site/src/rules/puzzle_id { PuzzleNumber }
 import /site/src/rules/rink { Rink }
 import /site/src/rules/solver { Solver }
 

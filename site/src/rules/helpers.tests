@@ -1,6 +1,7 @@
 import ./clue { Clue, Seating }
 import ./grid { Grid, Spot }
 import ./hour { Hour }
+import ./puzzle_id { PuzzleId, PuzzleNumber }
 import ./rink { Line, Rink }
 
 // Reads a name such as "B3", which is the second column of the third row.
@@ -17,3 +18,5 @@ pub fn seating(names: Str) -> Seating {
 pub fn pond_sign(hour: Hour, line: Line, count: Int) -> Clue {
   Clue { source: :sign(hour, line), spots: Rink.pond.spots_in(line, hour), count }
 }
+
+pub fn id(rink: Rink, number: PuzzleNumber) -> PuzzleId { PuzzleId { rink, number } }

@@ -1,6 +1,6 @@
 import ./generator { generate }
 import ./helpers { spot }
-import ./logbook { PuzzleNumber }
+import ./puzzle_id { PuzzleNumber }
 import ./rink { Rink }
 
 // Takes hints until there are none, and returns them.

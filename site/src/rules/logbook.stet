@@ -1,22 +1,10 @@
 // What's kept between visits: the marks and any trial on each puzzle, and which have been solved.
 import json { Json }
-import unicode
 import ./board { Board, Mark }
 import ./grid { Spot, equal_spot_by_spot }
+import ./puzzle_id { PuzzleId, PuzzleNumber }
 import ./rink { Rink }
 import ./trial { Play, Trial }
-
-pub type PuzzleNumber = Int where 1 <= it <= 9999
-
-// Reads a number that the player has typed or pasted.
-pub fn parse_number(typed: Str) -> PuzzleNumber? {
-  spec digits = unicode.trim(typed).bytes
-  spec value = value_of_digits(digits, 10)
-  claim (result is not none) == (digits.all(it => '0' <= it <= '9') and 1 <= value <= 9999)
-  claim if result is some(number) { number == value }
-
-  PuzzleNumber.of(try unicode.trim(typed).bytes.parse_digits(10))
-}
 
 // `marks` has a character for each spot, row by row. It's empty if the ice is blank, with no trial.
 //
@@ -43,7 +31,14 @@ pub type Logbook { entries: List<Entry> = [] }
 Entry is Json
 pub Logbook is Json
 
-fn Entry.puzzle(self) -> (Rink, PuzzleNumber) { (@rink, @number) }
+fn Entry.puzzle(self) -> PuzzleId { PuzzleId { rink: @rink, number: @number } }
+
+// A move searches the whole logbook, which is quicker if no PuzzleId is made for each entry.
+fn Entry.is_for(self, puzzle: PuzzleId) -> Bool {
+  claim result == (@puzzle() == puzzle)
+
+  @rink == puzzle.rink and @number == puzzle.number
+}
 
 spec fn has_no_repeats(entries: [Entry]) -> Bool {
   every later in 0..entries.size {
@@ -74,7 +69,7 @@ pub fn Logbook.from_save(text: Str) -> Logbook? {
 }
 
 // There's no telling which entry is true, so it's the first that's solved, or else the first.
-spec fn index_to_keep(entries: [Entry], puzzle: (Rink, PuzzleNumber)) -> Int? {
+spec fn index_to_keep(entries: [Entry], puzzle: PuzzleId) -> Int? {
   entries.find_where(it => it.puzzle() == puzzle and it.was_solved)
     else entries.find_where(it => it.puzzle() == puzzle)
 }
@@ -92,9 +87,9 @@ fn one_for_each_puzzle(entries: [Entry]) -> List<Entry> {
     }
   }
 
-  var chosen = Map<(Rink, PuzzleNumber), Int>()
+  var chosen = Map<PuzzleId, Int>()
   for index, entry in entries {
-    invariant every puzzle: (Rink, PuzzleNumber) {
+    invariant every puzzle: PuzzleId {
       chosen.get(puzzle) == index_to_keep(entries[..index], puzzle)
     }
 
@@ -126,9 +121,9 @@ fn one_for_each_puzzle(entries: [Entry]) -> List<Entry> {
 fn repeats_a_puzzle(entries: [Entry]) -> Bool {
   claim result == not has_no_repeats(entries)
 
-  var seen = Set<(Rink, PuzzleNumber)>()
+  var seen = Set<PuzzleId>()
   for index, entry in entries {
-    invariant every puzzle: (Rink, PuzzleNumber) {
+    invariant every puzzle: PuzzleId {
       seen.has(puzzle) == any at in 0..index { entries[at].puzzle() == puzzle }
     }
 
@@ -172,20 +167,19 @@ fn entry_texts(save: Str) -> List<Text> {
 
 pub fn Logbook.latest_rink(self) -> Rink { @entries.last()?.rink else :pond }
 
-pub fn Logbook.latest_number(self, rink: Rink) -> PuzzleNumber {
-  @entries.last_where(entry => entry.rink == rink)?.number else 1
+pub fn Logbook.latest_on(self, rink: Rink) -> PuzzleId {
+  PuzzleId { rink, number: @entries.last_where(entry => entry.rink == rink)?.number else 1 }
 }
 
 pub fn Logbook.solved_count(self, rink: Rink) -> Int {
   @entries.count(entry => entry.rink == rink and entry.was_solved)
 }
 
-pub fn Logbook.was_solved(self, rink: Rink, number: PuzzleNumber) -> Bool {
-  @entry_for(rink, number).was_solved
-}
+pub fn Logbook.was_solved(self, puzzle: PuzzleId) -> Bool { @entry_for(puzzle).was_solved }
 
-pub fn Logbook.play_for(self, rink: Rink, number: PuzzleNumber) -> Play {
-  spec entry = @entry_for(rink, number)
+pub fn Logbook.play_for(self, puzzle: PuzzleId) -> Play {
+  spec rink = puzzle.rink
+  spec entry = @entry_for(puzzle)
   claim result.board.rink == rink and result.board.hour == :dawn
   claim every saved: Play {
     if saved.board.rink == rink and records(entry, saved) { result.matches(saved) }
@@ -194,8 +188,8 @@ pub fn Logbook.play_for(self, rink: Rink, number: PuzzleNumber) -> Play {
   // Whatever has become of a trial's text, none of it is read as firm marks.
   claim result.way_back() == read_board(rink, entry.marks)
 
-  found = @entry_for(rink, number)
-  found.resumed() else Play(read_board(rink, found.marks))
+  found = @entry_for(puzzle)
+  found.resumed() else Play(read_board(puzzle.rink, found.marks))
 }
 
 // A trial is read exactly or not at all, and only along with the whole of its way back.
@@ -287,15 +281,16 @@ fn symbols_of(board: Board) -> Text {
   symbols
 }
 
-pub fn Logbook.note_opened(edit self, rink: Rink, number: PuzzleNumber) {
-  claim @latest_rink() == rink and @latest_number(rink) == number
-  claim @entry_for(rink, number) == old @entry_for(rink, number)
-  claim @keeps_other_work(old self, rink, number)
+pub fn Logbook.note_opened(edit self, puzzle: PuzzleId) {
+  claim @latest_rink() == puzzle.rink and @latest_on(puzzle.rink) == puzzle
+  claim @entry_for(puzzle) == old @entry_for(puzzle)
+  claim @keeps_other_work(old self, puzzle)
 
-  @put(@entry_for(rink, number))
+  @put(@entry_for(puzzle))
 }
 
-// Notes a move from `seen` to `play`. It's dropped if it would replace anything that wasn't seen.
+// Notes a move from `seen` to `play`, on the puzzle of that number on the play's own rink. It's
+// dropped if it would replace anything that wasn't seen.
 pub fn Logbook.note_marks(
   edit self,
   number: PuzzleNumber,
@@ -303,20 +298,20 @@ pub fn Logbook.note_marks(
   play: Play,
   is_solved: Bool,
 ) {
-  spec rink = play.board.rink
-  claim if (old self).play_for(rink, number).matches(seen) {
-    records(@entry_for(rink, number), play)
-      and @entry_for(rink, number).was_solved
-        == (is_solved or old @entry_for(rink, number).was_solved)
+  spec noted = PuzzleId { rink: play.board.rink, number }
+  claim if (old self).play_for(noted).matches(seen) {
+    records(@entry_for(noted), play)
+      and @entry_for(noted).was_solved == (is_solved or old @entry_for(noted).was_solved)
   } else {
     identical(self, old self)
   }
 
-  claim @keeps_other_work(old self, rink, number)
+  claim @keeps_other_work(old self, noted)
 
   board = play.board
-  if not @play_for(board.rink, number).matches(seen) { return }
-  was_solved = is_solved or @entry_for(board.rink, number).was_solved
+  puzzle = PuzzleId { rink: board.rink, number }
+  if not @play_for(puzzle).matches(seen) { return }
+  was_solved = is_solved or @was_solved(puzzle)
   var entry = Entry { rink: board.rink, number, was_solved }
   if not board.is_blank() { entry.marks = symbols_of(play.way_back()) }
   if play.trial is some(trial) {
@@ -327,24 +322,16 @@ pub fn Logbook.note_marks(
   @put(entry)
 }
 
-fn Logbook.entry_for(self, rink: Rink, number: PuzzleNumber) -> Entry {
-  @entries.first_where(it => it.rink == rink and it.number == number) else Entry { rink, number }
+fn Logbook.entry_for(self, puzzle: PuzzleId) -> Entry {
+  @entries.first_where(it => it.is_for(puzzle))
+    else Entry { rink: puzzle.rink, number: puzzle.number }
 }
 
 // Whether every other puzzle that had marks, or had been solved, is just as it was.
-pub spec fn Logbook.keeps_other_work(
-  self,
-  before: Logbook,
-  rink: Rink,
-  number: PuzzleNumber,
-) -> Bool {
-  every other_rink: Rink {
-    every other_number: PuzzleNumber {
-      entry = before.entry_for(other_rink, other_number)
-      if (other_rink, other_number) != (rink, number) and (entry.was_solved or entry.marks != "") {
-        @entry_for(other_rink, other_number) == entry
-      }
-    }
+pub spec fn Logbook.keeps_other_work(self, before: Logbook, puzzle: PuzzleId) -> Bool {
+  every other: PuzzleId {
+    entry = before.entry_for(other)
+    if other != puzzle and (entry.was_solved or entry.marks != "") { @entry_for(other) == entry }
   }
 }
 
@@ -371,12 +358,13 @@ pub spec fn spells(symbols: Str, board: Board) -> Bool {
 
 // This also drops the rink's untouched puzzles, so that leafing through them doesn't fill the book.
 fn Logbook.put(edit self, take entry: Entry) {
-  claim @entry_for(entry.rink, entry.number) == entry
-  claim @keeps_other_work(old self, entry.rink, entry.number)
+  claim @entry_for(entry.puzzle()) == entry
+  claim @keeps_other_work(old self, entry.puzzle())
 
+  puzzle = entry.puzzle()
   @entries.retain(it => {
     is_worth_keeping = it.was_solved or not it.marks.is_empty()
-    it.rink != entry.rink or (it.number != entry.number and is_worth_keeping)
+    not it.is_for(puzzle) and (is_worth_keeping or it.rink != puzzle.rink)
   })
 
   @entries.push(entry)

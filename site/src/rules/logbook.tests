@@ -1,6 +1,6 @@
 import ../helpers/saves { save_of }
 import ./grid { Spot }
-import ./helpers { spot, spots }
+import ./helpers { id, spot, spots }
 import ./hour { Hour }
 import ./knowledge { Knowledge }
 
@@ -13,8 +13,8 @@ test "every mark and note comes back from a save" (rink: Rink, marks: List<(Spot
   }
 
   logbook.note_marks(7, Play(Board(rink)), Play(board.turned(1)), false)
-  logbook.note_opened(rink, 8)
-  expect json.decode<Logbook>(json.encode(logbook)).play_for(rink, 7) == Play(board)
+  logbook.note_opened(id(rink, 8))
+  expect json.decode<Logbook>(json.encode(logbook)).play_for(id(rink, 7)) == Play(board)
 }
 
 // A round trip would still pass if the symbols or their order changed, but old saves would be lost.
@@ -28,12 +28,12 @@ test "a save's text doesn't change" {
   board.mark(spot("E5"), :maybe_cross)
   logbook.note_marks(7, Play(Board(:pond)), Play(board), true)
   expect json.encode(logbook) == text
-  expect json.decode<Logbook>(text).play_for(:pond, 7) == Play(board)
+  expect json.decode<Logbook>(text).play_for(id(:pond, 7)) == Play(board)
 }
 
 test "a save that has been tampered with gives a lawful board" {
   logbook = Logbook { entries: [Entry { rink: :pond, number: 1, marks: "SS?S" }] }
-  expect logbook.play_for(:pond, 1).board.skaters() == spots("A1 D1")
+  expect logbook.play_for(id(:pond, 1)).board.skaters() == spots("A1 D1")
 }
 
 test "a puzzle counts as solved once, and stays so after it's cleared" {
@@ -42,39 +42,9 @@ test "a puzzle counts as solved once, and stays so after it's cleared" {
   logbook.note_marks(1, Play(Board(:cove)), Play(board), true)
   logbook.note_marks(1, Play(board), Play(board), true)
   logbook.note_marks(1, Play(board), Play(Board(:cove)), false)
-  for number in 2..=20 { logbook.note_opened(:cove, number) }
+  for number in 2..=20 { logbook.note_opened(id(:cove, number)) }
   expect Rink.all.map(rink => logbook.solved_count(rink)) == [0, 1, 0, 0]
   expect logbook.entries.size == 2
-}
-
-test "every puzzle's number can be typed, with or without zeros before it and spaces round it" {
-  for number in 1..=9999 {
-    for typed in ["{number}", " 0{number} ", "{"0".repeat(30)}{number}", "\u{a0}{number}\t"] {
-      expect parse_number(typed) == number
-    }
-  }
-}
-
-test "nothing else is taken for a number" {
-  typed = each(
-    "0",
-    "000",
-    "10000",
-    "-3",
-    "+3",
-    "2.5",
-    "1e3",
-    "0x10",
-    "1,000",
-    "1 2",
-    "7th",
-    "sxth",
-    "٣",
-    " ",
-    "",
-    "18446744073709551617",
-  )
-  expect parse_number(typed) is none
 }
 
 data Game { rink: Rink, number: PuzzleNumber, marks: List<Mark>, was_solved: Bool }
@@ -156,7 +126,7 @@ test "however a save repeats its puzzles, each win counts once, and a repeat is 
     for number in [1, 12] {
       rivals = entries.filter(it => it.rink == rink and it.number == number)
       kept = rivals.first_where(it => it.was_solved) else rivals.first() else continue
-      expect logbook.entry_for(rink, number) == kept
+      expect logbook.entry_for(id(rink, number)) == kept
       if rivals.any(it => it.was_solved) { wins += 1 }
       if rivals.size > 1 { has_repeat = true }
     }
@@ -230,11 +200,11 @@ test "through any moves, turns, visits and reloads, a trial goes back to just wh
   for (marks, hour) in visits {
     play = play.turned_to(hour)
     try_marks(edit play, marks)
-    logbook.note_marks(7, logbook.play_for(rink, 7), play, false)
-    logbook.note_opened(rink, 8)
+    logbook.note_marks(7, logbook.play_for(id(rink, 7)), play, false)
+    logbook.note_opened(id(rink, 8))
     logbook = reloaded(logbook)
-    expect logbook.play_for(rink, 7) == play.turned_to(:dawn)
-    play = logbook.play_for(rink, 7)
+    expect logbook.play_for(id(rink, 7)) == play.turned_to(:dawn)
+    play = logbook.play_for(id(rink, 7))
   }
 
   play.end_trial(:go_back)
@@ -258,14 +228,15 @@ test "a trial's text doesn't change, and it's found even in a save that's cut sh
   logbook.note_marks(7, Play(Board(:pond)), saved_trial(), false)
   text = save_of([trial_entry])
   expect json.encode(logbook) == text
-  expect Logbook.from_save(each(text, text[..text.size - 2]))?.play_for(:pond, 7) == saved_trial()
+  expect Logbook.from_save(each(text, text[..text.size - 2]))?.play_for(id(:pond, 7))
+    == saved_trial()
 }
 
 test "a move is dropped if the marks are those that were seen, but the trial isn't" {
   var logbook = Logbook()
   logbook.note_marks(7, Play(Board(:pond)), saved_trial(), false)
   logbook.note_marks(7, Play(saved_trial().board), Play(Board(:pond)), false)
-  expect logbook.play_for(:pond, 7) == saved_trial()
+  expect logbook.play_for(id(:pond, 7)) == saved_trial()
 }
 
 test "a trial that can't be read is damage, which costs no other entry" {
@@ -300,7 +271,7 @@ test "no slip in a save makes a trial's marks firm, or loses the trial without a
       for rest in [save[at..], save[at + 1..]] {
         text = save[..at] + slip + rest
         for entry in entries_in(text) {
-          play = Logbook { entries: [entry] }.play_for(entry.rink, entry.number)
+          play = Logbook { entries: [entry] }.play_for(entry.puzzle())
           expect play.way_back().rink.spots().count(it => play.way_back().marks.at(it).counts())
             <= 1
           expect play.trial is not none or is_damaged(text)
@@ -324,7 +295,7 @@ test "any unknown character among an entry's marks is read just as ? is, in a tr
   readings = ["{unknown}", "?"].map(symbol => {
     marks = "{sound.marks[..index]}{symbol}{sound.marks[index + 1..]}"
     save = save_of([json.encode(Entry { ..sound, marks })])
-    (Logbook.from_save(save)?.play_for(:pond, 7), is_damaged(save))
+    (Logbook.from_save(save)?.play_for(id(:pond, 7)), is_damaged(save))
   })
 
   expect readings[0] == readings[1]

@@ -7,7 +7,7 @@ import ../rules/grid { Spot }
 import ../rules/hint { Hint, hint_for }
 import ../rules/hour { Hour }
 import ../rules/knowledge { Knowledge }
-import ../rules/logbook { PuzzleNumber }
+import ../rules/puzzle_id { PuzzleId, PuzzleNumber }
 import ../rules/rink { Line, Rink }
 import ../rules/tool { Tool, mark_after, marks_from_sign }
 import ../rules/trial { Ending, Locked, Play }
@@ -24,9 +24,9 @@ pub type Notice =
   | crowded_sign(Clue, Spot, Collision)
   | smudge
 
-pub var number = save.logbook.latest_number(save.logbook.latest_rink())
-pub var puzzle = generate(save.logbook.latest_rink(), @number)
-pub var play = save.logbook.play_for(@puzzle.rink, @number)
+var id = save.logbook.latest_on(save.logbook.latest_rink())
+pub var puzzle = generate(@id.rink, @id.number)
+pub var play = save.logbook.play_for(@id)
 pub var history = undo.History<Play>.new()
 pub var tool = Tool.skater
 pub var notice = Notice.progress
@@ -37,6 +37,7 @@ pub var is_waiting = false
 // Once a puzzle is solved, the disk goes round by itself until it's turned to an hour.
 pub var is_running = false
 
+pub live number = @id.number
 pub live board = @play.board
 pub live known = Knowledge.from_board(@board)
 pub live is_solved = @puzzle.is_solved_by(@board)
@@ -53,38 +54,36 @@ pub live lit_clues: List<Clue> = match @notice {
 }
 
 // However the answer came to be on the ice, it's a win.
-tested claim if @is_solved {
-  @play.trial is none and save.logbook.was_solved(@board.rink, @number)
-}
+tested claim if @is_solved { @play.trial is none and save.logbook.was_solved(@id) }
 
 pub fn go_to_rink(rink: Rink) {
-  if rink != @board.rink { open(rink, save.logbook.latest_number(rink)) }
+  if rink != @board.rink { open(save.logbook.latest_on(rink)) }
 }
 
 pub fn go_to_number(chosen: PuzzleNumber) {
-  if chosen != @number { open(@board.rink, chosen) }
+  if chosen != @number { open(PuzzleId { ..@id, number: chosen }) }
 }
 
 pub fn leaf(step: Int) {
   if PuzzleNumber.of(@number + step) is some(next) { go_to_number(next) }
 }
 
-fn open(rink: Rink, chosen: PuzzleNumber) {
-  @number = chosen
-  @puzzle = generate(rink, chosen)
-  @play = save.logbook.play_for(rink, chosen).turned_to(@board.hour)
+fn open(chosen: PuzzleId) {
+  @id = chosen
+  @puzzle = generate(chosen.rink, chosen.number)
+  @play = save.logbook.play_for(chosen).turned_to(@board.hour)
   @history.clear()
   @notice = :progress
   @is_waiting = false
   turn_to(:dawn)
-  save.change(it => it.note_opened(rink, chosen))
+  save.change(it => it.note_opened(chosen))
   count_saved_win()
 }
 
 // Shows what another tab has saved, or what a crash had taken. The history has to go, or Undo would
 // erase that work.
 pub fn follow_save() {
-  theirs = save.logbook.play_for(@board.rink, @number)
+  theirs = save.logbook.play_for(@id)
   if not theirs.matches(@play) {
     @history.clear()
     show_marks_of(theirs)
@@ -95,7 +94,7 @@ pub fn follow_save() {
 
 // A save can have the answer without the win. Taking that up isn't a move, so it starts no disk.
 fn count_saved_win() {
-  is_counted = @play.trial is none and save.logbook.was_solved(@board.rink, @number)
+  is_counted = @play.trial is none and save.logbook.was_solved(@id)
   if not @is_solved or is_counted { return }
   seen = copy @play
   @play.keep_if_won(@puzzle)

@@ -10,6 +10,7 @@ import ../rules/grid { Spot }
 import ../rules/hour { Hour }
 import ../rules/knowledge { Knowledge }
 import ../rules/logbook { Logbook }
+import ../rules/puzzle_id { PuzzleId }
 import ../rules/rink { Line, Rink }
 
 with test_tabs
@@ -97,7 +98,7 @@ test "the keys do all that a tap does, with each tool and on every sign" {
 
 fn saved_pond(tab: BrowserTab) -> Board {
   logbook = Logbook.from_save(stored_save(tab) else "") else panic("nothing is saved")
-  logbook.play_for(:pond, 1).board
+  logbook.play_for(PuzzleId { rink: :pond, number: 1 }).board
 }
 
 fn firm_marks(board: Board) -> List<(Spot, Mark)> {

@@ -1,6 +1,6 @@
 // The title, and the choice of puzzle.
 import icons { Icon }
-import ../rules/logbook { PuzzleNumber }
+import ../rules/puzzle_id { PuzzleNumber }
 import ../rules/rink { Rink }
 import ../state/game
 import ./buttons { IconButton }

@@ -3,7 +3,7 @@ import ../rules/board { Collision }
 import ../rules/clue { Clue }
 import ../rules/grid { Spot }
 import ../rules/hint { Hint }
-import ../rules/logbook { PuzzleNumber }
+import ../rules/puzzle_id { PuzzleNumber }
 import ../rules/rink { Rink }
 import ../rules/wording { capitalized, clue_name, mark_name, place_name }
 import ../state/game

@@ -1,6 +1,6 @@
 // The open puzzle's number, which can be typed over to go to another.
 import browser
-import ../rules/logbook { parse_number }
+import ../rules/puzzle_id { parse_number }
 import ../state/game
 
 pub view Number() {
