@@ -1,24 +1,9 @@
 // What's kept between visits: the marks and any trial on each puzzle, and which have been solved.
 import json { Json }
-import ./board { Board, Mark }
-import ./grid { Spot, equal_spot_by_spot }
+import ./entry { Entry, read_board, records }
 import ./puzzle_id { PuzzleId, PuzzleNumber }
 import ./rink { Rink }
-import ./trial { Play, Trial }
-
-// `marks` has a character for each spot, row by row. It's empty if the ice is blank, with no trial.
-//
-// A trial leaves `marks` as they were before it, so a reader that misses the trial can't take its
-// marks for firm ones. `trial` has the ice as it is now, and `supposed` is the index of a symbol in
-// that. They aren't a record of their own, since `entry_texts` needs an entry to hold no braces.
-data Entry {
-  rink: Rink,
-  number: PuzzleNumber,
-  marks: Text = "",
-  was_solved: Bool = false,
-  trial: Text? = none,
-  supposed: Int? = none,
-}
+import ./trial { Play }
 
 // The puzzle that was opened last is at the end.
 pub type Logbook { entries: List<Entry> = [] }
@@ -28,30 +13,12 @@ pub type Logbook { entries: List<Entry> = [] }
     if has_no_repeats(old @entries) { has_no_repeats(@entries) }
   }
 
-Entry is Json
 pub Logbook is Json
-
-fn Entry.puzzle(self) -> PuzzleId { PuzzleId { rink: @rink, number: @number } }
-
-// A move searches the whole logbook, which is quicker if no PuzzleId is made for each entry.
-fn Entry.is_for(self, puzzle: PuzzleId) -> Bool {
-  claim result == (@puzzle() == puzzle)
-
-  @rink == puzzle.rink and @number == puzzle.number
-}
 
 spec fn has_no_repeats(entries: [Entry]) -> Bool {
   every later in 0..entries.size {
     every earlier in 0..later { entries[earlier].puzzle() != entries[later].puzzle() }
   }
-}
-
-table symbol_for(mark: Mark) -> Char {
-  :blank        => '.'
-  :skater       => 'S'
-  :cross        => 'X'
-  :maybe_skater => 's'
-  :maybe_cross  => 'x'
 }
 
 pub fn Logbook.new() -> Logbook { Logbook {} }
@@ -64,7 +31,7 @@ pub fn Logbook.from_save(text: Str) -> Logbook? {
   claim if result is some(logbook) { has_no_repeats(logbook.entries) }
 
   if read_whole(text) is some(whole) { return whole }
-  entries = entry_texts(text).filter_map(it => json.try_decode<Entry>(it)).filter(is_sound)
+  entries = entry_texts(text).filter_map(it => json.try_decode<Entry>(it)).filter(Entry.is_sound)
   if entries.is_empty() { none } else { Logbook { entries: one_for_each_puzzle(entries) } }
 }
 
@@ -146,16 +113,11 @@ pub fn is_damaged(save: Str) -> Bool {
 fn read_whole(save: Str) -> Logbook? {
   if not save.contains(`"entries"`) { return none }
   logbook = try json.try_decode<Logbook>(save)
-  if logbook.entries.all(is_sound) and not repeats_a_puzzle(logbook.entries) {
+  if logbook.entries.all(Entry.is_sound) and not repeats_a_puzzle(logbook.entries) {
     logbook
   } else {
     none
   }
-}
-
-// Half of a trial is damage too.
-fn is_sound(entry: Entry) -> Bool {
-  (entry.trial is none and entry.supposed is none) or entry.resumed() is not none
 }
 
 fn entry_texts(save: Str) -> List<Text> {
@@ -188,97 +150,7 @@ pub fn Logbook.play_for(self, puzzle: PuzzleId) -> Play {
   // Whatever has become of a trial's text, none of it is read as firm marks.
   claim result.way_back() == read_board(rink, entry.marks)
 
-  found = @entry_for(puzzle)
-  found.resumed() else Play(read_board(puzzle.rink, found.marks))
-}
-
-// A trial is read exactly or not at all, and only along with the whole of its way back.
-fn Entry.resumed(self) -> Play? {
-  claim if result is some(play) {
-    play.trial is some(trial)
-      and trial.before == read_board(@rink, @marks)
-      and play.board.rink == @rink
-      and play.board.hour == :dawn
-  }
-
-  claim every saved: Play {
-    if saved.board.rink == @rink and records(self, saved) {
-      if saved.trial is none {
-        result is none
-      } else {
-        result is some(play) and play.matches(saved)
-      }
-    }
-  }
-
-  (symbols, spot) = (try @trial, try @rink.spots().get(try @supposed))
-  board = read_board(@rink, symbols)
-  if symbols_of(board).char_list() != symbols.char_list() { return none }
-  if @marks.char_count() != symbols.char_count() { return none }
-  Play.resumed(Trial { spot, before: read_board(@rink, @marks) }, board)
-}
-
-// A spot has the mark of its own character, or else it's blank. Only a skater can be left out.
-spec fn may_be_read_as(character: Char?, mark: Mark) -> Bool {
-  character == symbol_for(mark)
-    or (mark == :blank and every other: Mark { character != symbol_for(other) or other == :skater })
-}
-
-// The marks are made again one by one, so not even a save that was edited by hand can break a rule.
-fn read_board(rink: Rink, symbols: Str) -> Board {
-  claim result.rink == rink and result.hour == :dawn
-
-  claim every index, spot in rink.spots() {
-    may_be_read_as(symbols.char_list().get(index), result.marks.at(spot))
-  }
-
-  claim every saved: Board {
-    if saved.rink == rink and spells(symbols, saved) { result.marks == saved.marks }
-  } by {
-    if saved.rink == rink and spells(symbols, saved) {
-      equal_spot_by_spot(result.marks, saved.marks)
-    }
-  }
-
-  characters = symbols.char_list()
-  var board = Board(rink)
-  for index, spot in rink.spots() {
-    invariant every at, it in rink.spots() {
-      if at < index {
-        may_be_read_as(characters.get(at), board.marks.at(it))
-      } else {
-        board.marks.at(it) == :blank
-      }
-    }
-
-    invariant every saved: Board {
-      if saved.rink == rink and spells(symbols, saved) {
-        every it: Spot {
-          board.marks.at(it)
-            == if rink.spots()[..index].has(it) { saved.marks.at(it) } else { Mark.blank }
-        }
-      }
-    }
-
-    mark = Mark.all.first_where(it => characters.get(index) == symbol_for(it)) else continue
-    board.mark(spot, mark) catch _ { continue }
-  }
-
-  board
-}
-
-fn symbols_of(board: Board) -> Text {
-  claim spells(result, board) and result.char_count() == board.rink.spots().size
-
-  var symbols = ""
-  for index, spot in board.rink.spots() {
-    invariant symbols.char_list()
-      == board.rink.spots()[..index].map(it => symbol_for(board.marks.at(it)))
-
-    symbols.push_char(symbol_for(board.marks.at(spot)))
-  }
-
-  symbols
+  @entry_for(puzzle).play()
 }
 
 pub fn Logbook.note_opened(edit self, puzzle: PuzzleId) {
@@ -308,18 +180,9 @@ pub fn Logbook.note_marks(
 
   claim @keeps_other_work(old self, noted)
 
-  board = play.board
-  puzzle = PuzzleId { rink: board.rink, number }
+  puzzle = PuzzleId { rink: play.board.rink, number }
   if not @play_for(puzzle).matches(seen) { return }
-  was_solved = is_solved or @was_solved(puzzle)
-  var entry = Entry { rink: board.rink, number, was_solved }
-  if not board.is_blank() { entry.marks = symbols_of(play.way_back()) }
-  if play.trial is some(trial) {
-    entry.trial = symbols_of(board)
-    entry.supposed = board.rink.spots().find(trial.spot)
-  }
-
-  @put(entry)
+  @put(Entry.of(number, play, is_solved or @was_solved(puzzle)))
 }
 
 fn Logbook.entry_for(self, puzzle: PuzzleId) -> Entry {
@@ -332,27 +195,6 @@ pub spec fn Logbook.keeps_other_work(self, before: Logbook, puzzle: PuzzleId) ->
   every other: PuzzleId {
     entry = before.entry_for(other)
     if other != puzzle and (entry.was_solved or entry.marks != "") { @entry_for(other) == entry }
-  }
-}
-
-// Whether an entry has just these marks, and just this trial or none.
-spec fn records(entry: Entry, play: Play) -> Bool {
-  spots = play.board.rink.spots()
-  trial = play.trial
-    else return entry.trial is none and entry.supposed is none and spells(entry.marks, play.board)
-  spells(entry.marks, trial.before)
-    and entry.marks.char_count() == spots.size
-    and entry.trial is some(symbols)
-    and spells(symbols, play.board)
-    and symbols.char_count() == spots.size
-    and entry.supposed is some(index)
-    and spots.get(index) == trial.spot
-}
-
-// Whether a save's symbols are those of a board's marks.
-pub spec fn spells(symbols: Str, board: Board) -> Bool {
-  every index, spot in board.rink.spots() {
-    (symbols.char_list().get(index) else '.') == symbol_for(board.marks.at(spot))
   }
 }
 

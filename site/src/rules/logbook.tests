@@ -1,6 +1,8 @@
 import ../helpers/saves { save_of }
+import ./board { Board, Mark }
+import ./entry { symbol_for }
 import ./grid { Spot }
-import ./helpers { id, spot, spots }
+import ./helpers { id, saved_trial, spot, trial_entry, try_marks }
 import ./hour { Hour }
 import ./knowledge { Knowledge }
 
@@ -15,25 +17,6 @@ test "every mark and note comes back from a save" (rink: Rink, marks: List<(Spot
   logbook.note_marks(7, Play(Board(rink)), Play(board.turned(1)), false)
   logbook.note_opened(id(rink, 8))
   expect json.decode<Logbook>(json.encode(logbook)).play_for(id(rink, 7)) == Play(board)
-}
-
-// A round trip would still pass if the symbols or their order changed, but old saves would be lost.
-test "a save's text doesn't change" {
-  text =
-    `{"entries":[{"rink":"pond","number":7,"marks":".S...X.......s..........x","was_solved":true}]}`
-  var board = Board(:pond), logbook = Logbook()
-  board.mark(spot("B1"), :skater)
-  board.mark(spot("A2"), :cross)
-  board.mark(spot("D3"), :maybe_skater)
-  board.mark(spot("E5"), :maybe_cross)
-  logbook.note_marks(7, Play(Board(:pond)), Play(board), true)
-  expect json.encode(logbook) == text
-  expect json.decode<Logbook>(text).play_for(id(:pond, 7)) == Play(board)
-}
-
-test "a save that has been tampered with gives a lawful board" {
-  logbook = Logbook { entries: [Entry { rink: :pond, number: 1, marks: "SS?S" }] }
-  expect logbook.play_for(id(:pond, 1)).board.skaters() == spots("A1 D1")
 }
 
 test "a puzzle counts as solved once, and stays so after it's cleared" {
@@ -177,14 +160,6 @@ fn reloaded(logbook: Logbook) -> Logbook {
   Logbook.from_save(json.encode(logbook)) else panic("the save is sound")
 }
 
-fn try_marks(edit play: Play, marks: [(Spot, Mark)]) {
-  for (each, mark) in marks {
-    if play.board.rink.has(each) {
-      play.mark(each, mark) catch _ {}
-    }
-  }
-}
-
 test "through any moves, turns, visits and reloads, a trial goes back to just where it began" (
   rink: Rink,
   firm: List<(Spot, Mark)>,
@@ -209,27 +184,6 @@ test "through any moves, turns, visits and reloads, a trial goes back to just wh
 
   play.end_trial(:go_back)
   expect play == Play(start)
-}
-
-// B1 is firm and A2 has a note. D1 is supposed, and a trial cross has covered the note.
-const trial_entry = `{"rink":"pond","number":7,"marks":".S...s...................",`
-  + `"was_solved":false,"trial":".S.S.X...................","supposed":3}`
-
-fn saved_trial() -> Play {
-  var play = Play(Board(:pond))
-  try_marks(edit play, [(spot("B1"), :skater), (spot("A2"), :maybe_skater)])
-  play.suppose(spot("D1"), :skater) catch _ { panic("D1 is open") }
-  try_marks(edit play, [(spot("A2"), :cross)])
-  play
-}
-
-test "a trial's text doesn't change, and it's found even in a save that's cut short" {
-  var logbook = Logbook()
-  logbook.note_marks(7, Play(Board(:pond)), saved_trial(), false)
-  text = save_of([trial_entry])
-  expect json.encode(logbook) == text
-  expect Logbook.from_save(each(text, text[..text.size - 2]))?.play_for(id(:pond, 7))
-    == saved_trial()
 }
 
 test "a move is dropped if the marks are those that were seen, but the trial isn't" {
@@ -279,24 +233,4 @@ test "no slip in a save makes a trial's marks firm, or loses the trial without a
       }
     }
   }
-}
-
-test "any unknown character among an entry's marks is read just as ? is, in a trial too" (
-  drawn: Char,
-  at: u8,
-) {
-  unknown = each(drawn, '×', '\u{301}', '\u{20ac}', '\u{10ffff}')
-  if "SXsx".chars.any(it => it == unknown) { return }
-  sound = each(
-    Entry { rink: :pond, number: 7, marks: ".S.Sx...sS.XXS...S..x...S" },
-    json.decode<Entry>(trial_entry),
-  )
-  index = Int(at) % 25
-  readings = ["{unknown}", "?"].map(symbol => {
-    marks = "{sound.marks[..index]}{symbol}{sound.marks[index + 1..]}"
-    save = save_of([json.encode(Entry { ..sound, marks })])
-    (Logbook.from_save(save)?.play_for(id(:pond, 7)), is_damaged(save))
-  })
-
-  expect readings[0] == readings[1]
 }
