@@ -1,4 +1,6 @@
 // The puzzle that's being played, and the player's work on it.
+//
+// A tap goes from `use_tool` to `save_over`, through the functions between them, in their order.
 import extra/undo
 import ../rules/board { Board, Collision, Mark }
 import ../rules/clue { Clue }
@@ -77,42 +79,20 @@ fn open(chosen: PuzzleId) {
   @is_waiting = false
   turn_to(:dawn)
   save.change(it => it.note_opened(chosen))
-  count_saved_win()
+  follow_save()
 }
 
-// Shows what another tab has saved, or what a crash had taken. The history has to go, or Undo would
-// erase that work.
-pub fn follow_save() {
-  theirs = save.logbook.play_for(@id)
-  if not theirs.matches(@play) {
-    @history.clear()
-    show_marks_of(theirs)
-  }
-
-  count_saved_win()
-}
-
-// A save can have the answer without the win. Taking that up isn't a move, so it starts no disk.
-fn count_saved_win() {
-  is_counted = @play.trial is none and save.logbook.was_solved(@id)
-  if not @is_solved or is_counted { return }
-  seen = copy @play
-  @play.keep_if_won(@puzzle)
-  (current, won) = (@number, copy @play)
-  save.change(it => it.note_marks(current, seen, won, true))
-}
-
-task open_first_puzzle { count_saved_win() }
+task open_first_puzzle { follow_save() }
 
 pub fn pick_up(chosen: Tool) { @tool = chosen }
 
 pub fn use_tool(used: Tool, spot: Spot) {
   if @is_solved { return }
-  make_marks([(spot, mark_after(used, @board.marks.at(spot)))], is_supposed: @is_waiting)
+  mark_spots([(spot, mark_after(used, @board.marks.at(spot)))], is_supposed: @is_waiting)
 }
 
 // Makes all of these marks, or none of them if one is refused.
-fn make_marks(changes: [(Spot, Mark)], is_supposed: Bool = false) {
+fn mark_spots(changes: [(Spot, Mark)], is_supposed: Bool = false) {
   var marked = copy @play
   for (spot, mark) in changes {
     (if is_supposed { marked.suppose(spot, mark) } else { marked.mark(spot, mark) }) catch refusal {
@@ -128,39 +108,61 @@ fn make_marks(changes: [(Spot, Mark)], is_supposed: Bool = false) {
   make_move(marked)
 }
 
-fn make_move(made: Play) {
-  var next = copy made
-  next.keep_if_won(@puzzle)
+// A move is one step for Undo.
+fn make_move(next: Play) {
   if next != @play { @history.record(@play) }
-  keep_marks_of(next)
+  show_and_save(next)
 }
 
-fn keep_marks_of(other: Play) {
+fn show_and_save(next: Play) {
   seen = copy @play
-  show_marks_of(other)
-  (current, has_won) = (@number, @is_solved)
-  save.change(it => it.note_marks(current, seen, other, has_won))
+  put_on_ice(next)
+  save_over(seen)
 
   // If the move was dropped, this shows the marks that it would have erased.
   follow_save()
 }
 
 // Changing the marks never turns the disk.
-fn show_marks_of(other: Play) {
-  if not other.matches(@play) { @is_waiting = false }
-  @play = other.turned_to(@board.hour)
+fn put_on_ice(next: Play) {
+  if not next.matches(@play) { @is_waiting = false }
+  @play = next.turned_to(@board.hour)
   @notice = :progress
   @is_running = @is_solved and not motion.is_reduced()
 }
 
+// Saves what's on the ice, unless the logbook has moved on from `seen`. Every win passes through
+// here, where it keeps its trial and is counted.
+fn save_over(seen: Play) {
+  @play.keep_if_won(@puzzle)
+  (current, shown, has_won) = (@number, copy @play, @is_solved)
+  save.change(it => it.note_marks(current, seen, shown, has_won))
+}
+
+// Brings the ice and the logbook into agreement, whenever either may have changed.
+pub fn follow_save() {
+  saved = save.logbook.play_for(@id)
+
+  // This is another tab's work, or what a crash had taken, and Undo mustn't erase it.
+  if not saved.matches(@play) {
+    @history.clear()
+    put_on_ice(saved)
+  }
+
+  // A save can have the answer without the win.
+  if @is_solved and (saved.trial is not none or not save.logbook.was_solved(@id)) {
+    save_over(saved)
+  }
+}
+
 pub fn undo_move() {
   var earlier = copy @play
-  if @history.undo(edit earlier) { keep_marks_of(earlier) }
+  if @history.undo(edit earlier) { show_and_save(earlier) }
 }
 
 pub fn redo_move() {
   var later = copy @play
-  if @history.redo(edit later) { keep_marks_of(later) }
+  if @history.redo(edit later) { show_and_save(later) }
 }
 
 pub fn clear() { make_move(Play(Board(@board.rink).turned_to(@board.hour))) }
@@ -195,7 +197,7 @@ pub fn choose_sign(line: Line) {
   @notice = :sign(clue)
   if changes.is_empty() { return }
 
-  make_marks(changes)
+  mark_spots(changes)
   @notice = match @notice {
     :refusal(spot, collision) => :crowded_sign(clue, spot, collision)
     _ if @is_solved => :progress
@@ -213,7 +215,7 @@ pub fn ask_for_hint() {
 }
 
 pub fn follow_hint() {
-  if @notice is :hint(hint) { make_marks(hint.changes) }
+  if @notice is :hint(hint) { mark_spots(hint.changes) }
 }
 
 pub fn set_running(is_on: Bool) { @is_running = is_on }
