@@ -10,20 +10,24 @@ import ../rules/hint { Hint, hint_for }
 import ../rules/hour { Hour }
 import ../rules/knowledge { Knowledge }
 import ../rules/puzzle_id { PuzzleId, PuzzleNumber }
-import ../rules/rink { Line, Rink }
-import ../rules/tool { Tool, mark_after, marks_from_sign }
+import ../rules/rink { Rink }
+import ../rules/tool { Tool, mark_after }
 import ../rules/trial { Ending, Locked, Play }
 import ./motion
 import ./save
 
-// What the page has to say. It goes back to the progress whenever a mark changes.
+// Why a spot couldn't be marked.
+pub type Refusal = too_close(Spot, Collision) | locked(Spot)
+
+// What the page has to say. Whatever changes the marks puts it back to the progress, but a sign
+// that made them then lights itself again.
 pub type Notice =
   | progress
-  | refusal(Spot, Collision)
-  | locked(Spot)
+  | refusal(Refusal)
   | hint(Hint)
   | sign(Clue)
-  | crowded_sign(Clue, Spot, Collision)
+  // Two of the skaters that the sign asks for would meet.
+  | refused_sign(Clue, Spot, Collision)
   | smudge
 
 var id = save.logbook.latest_on(save.logbook.latest_rink())
@@ -51,7 +55,7 @@ pub live is_in_plain_play = not @is_solved and @play.trial is none
 
 pub live lit_clues: List<Clue> = match @notice {
   :hint(hint) => hint.clues
-  :sign(clue) | :crowded_sign(clue, _, _) => [clue]
+  :sign(clue) | :refused_sign(clue, _, _) => [clue]
   else => []
 }
 
@@ -88,20 +92,19 @@ pub fn pick_up(chosen: Tool) { @tool = chosen }
 
 pub fn use_tool(used: Tool, spot: Spot) {
   if @is_solved { return }
-  mark_spots([(spot, mark_after(used, @board.marks.at(spot)))], is_supposed: @is_waiting)
+  mark = mark_after(used, @board.marks.at(spot))
+  mark_spots([(spot, mark)], is_supposed: @is_waiting) catch refusal { @notice = :refusal(refusal) }
 }
 
-// Makes all of these marks, or none of them if one is refused.
-fn mark_spots(changes: [(Spot, Mark)], is_supposed: Bool = false) {
+// Makes all of these marks in one move, or else fails with a Refusal and makes none.
+pub fn mark_spots(changes: [(Spot, Mark)], is_supposed: Bool = false) {
   var marked = copy @play
   for (spot, mark) in changes {
-    (if is_supposed { marked.suppose(spot, mark) } else { marked.mark(spot, mark) }) catch refusal {
-      @notice = match refusal {
-        Collision(collision) => :refusal(spot, collision)
-        Locked(_) => :locked(spot)
+    (if is_supposed { marked.suppose(spot, mark) } else { marked.mark(spot, mark) }) catch reason {
+      match reason {
+        Collision(collision) => fail Refusal.too_close(spot, collision)
+        Locked(_) => fail Refusal.locked(spot)
       }
-
-      return
     }
   }
 
@@ -183,27 +186,7 @@ pub fn end_trial(ending: Ending) {
   make_move(ended)
 }
 
-// Lights up a sign's line, or puts it out again if there's nothing that it can mark.
-pub fn choose_sign(line: Line) {
-  if @is_solved { return }
-  clue = @puzzle.sign(@board.hour, line) else {
-    @notice = :smudge
-    return
-  }
-
-  changes = marks_from_sign(@tool, @known, clue)
-  if changes.is_empty() and @notice == :sign(clue) { return dismiss_notice() }
-  if @notice is :crowded_sign(lit, _, _) and lit == clue { return dismiss_notice() }
-  @notice = :sign(clue)
-  if changes.is_empty() { return }
-
-  mark_spots(changes)
-  @notice = match @notice {
-    :refusal(spot, collision) => :crowded_sign(clue, spot, collision)
-    _ if @is_solved => :progress
-    else => :sign(clue)
-  }
-}
+pub fn show_notice(shown: Notice) { @notice = shown }
 
 pub fn dismiss_notice() { @notice = :progress }
 
@@ -215,7 +198,8 @@ pub fn ask_for_hint() {
 }
 
 pub fn follow_hint() {
-  if @notice is :hint(hint) { mark_spots(hint.changes) }
+  :hint(hint) = @notice else return
+  mark_spots(hint.changes) catch refusal { @notice = :refusal(refusal) }
 }
 
 pub fn set_running(is_on: Bool) { @is_running = is_on }

@@ -4,6 +4,7 @@ import ../rules/tool { Tool }
 import ../rules/trial { Ending }
 import ./cursor
 import ./game
+import ./sign
 
 pub type Action =
   | step(right: Int, down: Int)
@@ -56,8 +57,8 @@ pub fn press(event: KeyEvent) {
   match chosen {
     :step(right, down) => cursor.step(right, down)
     :mark(tool) => cursor.use_tool(tool)
-    :row_sign => if cursor.place is some(place) { game.choose_sign(:row(place.row)) }
-    :column_sign => if cursor.place is some(place) { game.choose_sign(:column(place.column)) }
+    :row_sign => if cursor.place is some(place) { sign.choose(:row(place.row)) }
+    :column_sign => if cursor.place is some(place) { sign.choose(:column(place.column)) }
     :turn(quarters) => game.turn(quarters)
     :hint => game.ask_for_hint()
     :follow_hint => game.follow_hint()

@@ -3,6 +3,7 @@ import extra/gestures
 import ../draw/layout { Camera, Point, disk_radius, sign_near, spot_near }
 import ./cursor
 import ./game
+import ./sign
 
 const main_button = 0
 const right_button = 2
@@ -67,6 +68,6 @@ fn act_on_tap(event: PointerEvent) {
   if spot_near(game.board.rink, point_of(event), game.quarters) is some(spot) {
     game.use_tool(if event.button == right_button { :cross } else { game.tool }, spot)
   } else if sign_near(game.board.rink, point_of(event)) is some(line) {
-    game.choose_sign(line)
+    sign.choose(line)
   }
 }

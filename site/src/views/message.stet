@@ -17,15 +17,15 @@ pub view Message() {
       :progress if game.is_solved => <Triumph/>
       :progress => <Progress/>
       :sign(clue) => <SignReport clue={clue}/>
-      :crowded_sign(clue, spot, collision) => <Crowding
-        clue={clue}
-        spot={spot}
-        collision={collision}
-      />
       :smudge => <Smudge/>
       :hint(hint) => <Advice hint={hint}/>
-      :refusal(spot, collision) => <Refusal spot={spot} collision={collision}/>
-      :locked(spot) => <Lock spot={spot}/>
+      :refusal(:locked(spot)) => <Lock spot={spot}/>
+      :refusal(:too_close(spot, collision)) => <TooClose spot={spot} collision={collision}/>
+      :refused_sign(clue, spot, collision) => <TooClose
+        spot={spot}
+        collision={collision}
+        sign={clue}
+      />
     }
   </section>
 }
@@ -80,26 +80,19 @@ view Triumph() {
   </div>
 }
 
-view Refusal(spot: Spot, collision: Collision) {
+// If a sign asked for both skaters, neither of them is on the ice.
+view TooClose(spot: Spot, collision: Collision, sign: Clue? = none) {
   live here = place_name(game.board.rink.place_of(spot, collision.hour))
   live there = place_name(game.board.rink.place_of(collision.other, collision.hour))
 
   <h2>"Too close"</h2>
   <p>
-    "At {collision.hour.name}, that skater would be on {@here}, right beside the one on {@there}."
-  </p>
-  <div class="choices"><HourButton hour={collision.hour}/></div>
-}
-
-// Unlike in a refusal, neither of the two skaters is on the ice.
-view Crowding(clue: Clue, spot: Spot, collision: Collision) {
-  live first = place_name(game.board.rink.place_of(collision.other, collision.hour))
-  live second = place_name(game.board.rink.place_of(spot, collision.hour))
-
-  <h2>"Too close"</h2>
-  <p>
-    "{capitalized(clue_name(clue))} seats nobody, since two of its skaters would meet at"
-    " {collision.hour.name}, on {@first} and {@second}."
+    if sign is some(clue) {
+      "{capitalized(clue_name(clue))} seats nobody, since two of its skaters would meet at"
+      " {collision.hour.name}, on {@there} and {@here}."
+    } else {
+      "At {collision.hour.name}, that skater would be on {@here}, right beside the one on {@there}."
+    }
   </p>
   <div class="choices"><HourButton hour={collision.hour}/></div>
 }

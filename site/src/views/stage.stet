@@ -91,7 +91,7 @@ fn paint(canvas: HTMLCanvasElement) {
   }
 
   if game.notice is :hint(hint) { draw_hint(pen, scene, hint) }
-  if game.notice is :refusal(spot, collision) | :crowded_sign(_, spot, collision) {
+  if game.notice is :refusal(:too_close(spot, collision)) | :refused_sign(_, spot, collision) {
     draw_refusal(pen, scene, spot, collision)
   }
 }

@@ -206,7 +206,7 @@ test "a sign that says Too close goes out when it's chosen again, even with the 
 }
 
 // At dusk, row 2 has B2 and E2 open. The disk carries the first to D2 by midnight.
-fn open_with_row_2_crowded() -> BrowserTab {
+fn open_with_row_2_too_close() -> BrowserTab {
   tab = open_on_save(save_of_marks("pond", 1, "..... X.... ..... .XX.."))
   turn_disk_to(tab, "Dusk")
   tab
@@ -214,7 +214,7 @@ fn open_with_row_2_crowded() -> BrowserTab {
 
 test "a sign's skaters are refused for a meeting at another hour, which leaves Suppose waiting" {
   set_time_limit(120s)
-  tab = open_with_row_2_crowded()
+  tab = open_with_row_2_too_close()
   tab.click("Pencil")
   tap_sign(tab, "2")
   expect message(tab)[1] == "The sign counts 2 skaters. That leaves 2 to seat, on 2 open spots."
@@ -228,7 +228,7 @@ test "a sign's skaters are refused for a meeting at another hour, which leaves S
 
 test "in a trial on a phone, a refused sign isn't named as broken, and its message is in sight" {
   set_time_limit(120s)
-  tab = open_with_row_2_crowded()
+  tab = open_with_row_2_too_close()
   tab.resize(390, 800)
   press_all(tab, "u down down down down down x up up up shift+left")
   expect trial_words(tab) == ["Supposing a cross on A5", "No sign is broken so far."]
