@@ -200,3 +200,10 @@ pub fn hour_shown(tab: BrowserTab) -> Text {
 }
 
 pub fn tool_in_hand(tab: BrowserTab) -> Text { tab.texts(css(".tools [aria-pressed=true]"))[0] }
+
+// The bands of dawn and noon are all of the ice that's more red than blue.
+pub fn is_in_warm_band(tab: BrowserTab, place: Str) -> Bool {
+  (x, y) = pixel_of(tab, place)
+  seen = tab.color_at(ice(), x + 18.0, y + 18.0)
+  seen.r > seen.b
+}

@@ -1,17 +1,10 @@
-import test_tabs { BrowserTab, wait }
-import ../helpers/saves { save_of_marks }
+import test_tabs { wait }
 import ../helpers/steps {
-  click_all, cursor_words, drawn_crosses, drawn_skaters, hour_shown, ice, message, open_game,
-  open_on_save, point_to, press_all, stored_save, tap, tap_sign,
+  cursor_words, drawn_crosses, drawn_skaters, hour_shown, ice, message, open_game, point_to,
+  press_all, stored_save, tap, tap_sign,
 }
-import ../rules/board { Board, Mark }
-import ../rules/generator { generate }
-import ../rules/grid { Spot }
 import ../rules/hour { Hour }
-import ../rules/knowledge { Knowledge }
-import ../rules/logbook { Logbook }
-import ../rules/puzzle_id { PuzzleId }
-import ../rules/rink { Line, Rink }
+import ../rules/rink { Rink }
 
 with test_tabs
 
@@ -55,18 +48,6 @@ test "a cursor that's left outside a smaller rink marks nothing" {
   expect message(tab)[0] == "0 of 6 skaters seated"
 }
 
-test "the keys choose the sign of the cursor's row or column, as a tap on it would" {
-  tab = open_game()
-  press_all(tab, "shift+left shift+up")
-  expect message(tab)[0] == "0 of 6 skaters seated"
-  press_all(tab, "down down shift+left")
-  expect message(tab)[0] == "Row 2 at dawn"
-  press_all(tab, "shift+up")
-  expect message(tab)[0] == "Smudged out"
-  press_all(tab, "up right s shift+up")
-  expect message(tab)[0] == "Column B at dawn" and drawn_crosses(tab) == "B3 B5"
-}
-
 // The diagonal has fixed ice and the disk, and meets every row and column.
 test "the keys do all that a tap does, with each tool and on every sign" {
   set_time_limit(120s)
@@ -93,45 +74,5 @@ test "the keys do all that a tap does, with each tool and on every sign" {
       expect message(keyboard) == message(mouse)
       expect stored_save(keyboard) == stored_save(mouse)
     }
-  }
-}
-
-fn saved_pond(tab: BrowserTab) -> Board {
-  logbook = Logbook.from_save(stored_save(tab) else "") else panic("nothing is saved")
-  logbook.play_for(PuzzleId { rink: :pond, number: 1 }).board
-}
-
-fn firm_marks(board: Board) -> List<(Spot, Mark)> {
-  board.rink.spots().map(it => (it, board.marks.at(it))).filter(it => it.1 is :skater | :cross)
-}
-
-test "with the pencil, no sign or spot changes a skater or a cross, and each report is true" {
-  set_time_limit(120s)
-  (hour, is_by_key) = (each(Hour.all), each(false, true))
-  tab = open_on_save(save_of_marks("pond", 1, ".S..x .X..S ..s.. .s... .x..X"))
-  before = saved_pond(tab)
-  (puzzle, known) = (generate(:pond, 1), Knowledge.from_board(before))
-  click_all(tab, ["Pencil", hour.title])
-  wait(2s)
-  for at in 0..5 {
-    if is_by_key {
-      press_all(tab, if at == 0 { "down" } else { "down right" })
-    }
-
-    (row, column) = ("{at + 1}", "{"ABCDE"[at..at + 1]}")
-    for (line, name, key) in [
-      (Line.row(at), row, "shift+left"),
-      (Line.column(at), column, "shift+up"),
-    ] {
-      if is_by_key { tab.press(key) } else { tap_sign(tab, name) }
-      expect firm_marks(saved_pond(tab)) == firm_marks(before)
-      clue = puzzle.sign(hour, line) else continue
-      if known.standing_of(clue) != :met { continue }
-      open = known.open_in(clue).size
-      expect message(tab)[1].contains(if open == 0 { "no spot" } else { " {open} open spot" })
-    }
-
-    if is_by_key { tab.press("space") } else { tap(tab, column + row) }
-    expect firm_marks(saved_pond(tab)) == firm_marks(before)
   }
 }

@@ -1,20 +1,160 @@
-// A sign that seats its last skaters. Places are those of the hour that's showing.
+// Choosing a sign: what it says, what it crosses out and whom it seats.
+// Places are those of the hour that's showing.
 import test_tabs { BrowserTab, css, wait }
 import ../helpers/colors
 import ../helpers/saves { save_of_marks }
 import ../helpers/steps {
   click_all, drawn_crosses, drawn_notes, drawn_rings, drawn_signs, drawn_skaters, hex_at,
-  hour_shown, ice, is_waiting, marks_on, message, open_game, open_on_save, pixel_of, pixel_of_sign,
-  point_to, press_all, right_click, save_unheard, stored_save, tap, tap_sign, tool_in_hand,
-  trial_words, turn_disk_to,
+  hour_shown, ice, is_in_warm_band, is_waiting, marks_on, message, open_game, open_on_save,
+  pixel_of, pixel_of_sign, point_to, press_all, right_click, save_unheard, stored_save, tap,
+  tap_sign, tool_in_hand, trial_words, turn_disk_to,
 }
+import ../rules/board { Board, Mark }
+import ../rules/generator { generate }
+import ../rules/grid { Spot }
+import ../rules/hour { Hour }
+import ../rules/knowledge { Knowledge }
+import ../rules/logbook { Logbook }
+import ../rules/puzzle_id { PuzzleId }
 
 with test_tabs
 
-// The save has one puzzle, whose marks are given row by row as they lie at dawn.
-fn saved_marks(tab: BrowserTab) -> Text {
-  text = stored_save(tab) else panic("nothing is saved")
-  (text.cut_text(`"marks":"`).1 else panic("it has marks")).cut('"').0
+test "a tapped sign says what it needs, and a met one crosses out the rest of its line" {
+  tab = open_game()
+  tap(tab, "E1")
+  tap_sign(tab, "E")
+  expect message(tab)[..2]
+    == ["Column E at dawn", "The sign counts 2 skaters. That leaves 1 to seat, on 3 open spots."]
+  tap_sign(tab, "E")
+  expect message(tab)[0] == "1 of 6 skaters seated"
+  tap_sign(tab, "1")
+  expect message(tab)[0] == "Smudged out"
+
+  tab.click("Turn")
+  tap(tab, "A5")
+  tap_sign(tab, "5")
+  expect drawn_crosses(tab) == "C5 D5 E5"
+  tap(tab, "E5")
+  tap_sign(tab, "5")
+  expect message(tab)[1] == "The sign counts 1 skater. You've seated 1 too many."
+}
+
+test "a tapped sign's line stays lit as the disk turns" {
+  tab = open_game()
+  tab.click("Noon")
+  tap_sign(tab, "2")
+  turn_disk_to(tab, "Dusk")
+  lit = ["A2", "B2", "B3", "D2", "D3", "D4", "E2"].filter(place => is_in_warm_band(tab, place))
+  expect lit == ["A2", "D2", "D3", "D4", "E2"]
+}
+
+test "the keys choose the sign of the cursor's row or column, as a tap on it would" {
+  tab = open_game()
+  press_all(tab, "shift+left shift+up")
+  expect message(tab)[0] == "0 of 6 skaters seated"
+  press_all(tab, "down down shift+left")
+  expect message(tab)[0] == "Row 2 at dawn"
+  press_all(tab, "shift+up")
+  expect message(tab)[0] == "Smudged out"
+  press_all(tab, "up right s shift+up")
+  expect message(tab)[0] == "Column B at dawn" and drawn_crosses(tab) == "B3 B5"
+}
+
+test "a sign that's tapped as a turn begins is the new hour's, though the old one is still drawn" {
+  tab = open_game()
+  wait(1s)
+  (x, y) = pixel_of_sign(tab, "4")
+  smudge = hex_at(tab, ice(), x, y)
+  tab.press("r")
+  tap_sign(tab, "4")
+  expect hex_at(tab, ice(), x, y) == smudge and message(tab)[0] == "Row 4 at midnight"
+  expect drawn_crosses(tab) == "A4 B4 C4 D4 E4" and hour_shown(tab) == "Midnight"
+  expect hex_at(tab, ice(), x, y) != smudge
+}
+
+// Column B is met at dawn. B1 rules out B2 and B4, which leaves B3 and B5 open.
+fn open_with_notes_in_column_b() -> BrowserTab {
+  tab = open_game()
+  tap(tab, "B1")
+  tab.click("Pencil")
+  tap(tab, "B4 B5")
+  tab
+}
+
+test "with the pencil in hand, a met sign only lights its line and reports on it" {
+  set_time_limit(120s)
+  tab = open_with_notes_in_column_b()
+  if each("tap", "key") == "tap" { tap_sign(tab, "B") } else { tab.press("shift+up") }
+  expect drawn_crosses(tab) == "" and drawn_notes(tab) == "B4 B5"
+  expect ["A3", "B3", "B5", "C5"].filter(place => is_in_warm_band(tab, place)) == ["B3", "B5"]
+  expect message(tab)[..2] == [
+    "Column B at dawn",
+    "The sign counts 1 skater. That's met, but its line still has 2 open spots.",
+  ]
+  tab.click("Undo")
+  expect drawn_notes(tab) == "B4" and drawn_skaters(tab) == "B1"
+}
+
+test "with Skater or Cross in hand, a met sign crosses out its open spots, over their notes" {
+  set_time_limit(120s)
+  tab = open_with_notes_in_column_b()
+  tab.click(each("Skater", "Cross"))
+  tap_sign(tab, "B")
+  expect drawn_crosses(tab) == "B3 B5" and drawn_notes(tab) == "B4"
+  expect message(tab)[1]
+    == "The sign counts 1 skater. That's met, so no spot in its line is left open."
+}
+
+test "a sign that the pencil has lit goes out at a second tap, unless that has spots to cross out" {
+  tab = open_with_notes_in_column_b()
+  for heading in ["Column B at dawn", "1 of 6 skaters seated", "Column B at dawn"] {
+    tap_sign(tab, "B")
+    expect message(tab)[0] == heading
+  }
+
+  tab.click("Cross")
+  tap_sign(tab, "B")
+  expect drawn_crosses(tab) == "B3 B5" and message(tab)[0] == "Column B at dawn"
+}
+
+fn saved_pond(tab: BrowserTab) -> Board {
+  logbook = Logbook.from_save(stored_save(tab) else "") else panic("nothing is saved")
+  logbook.play_for(PuzzleId { rink: :pond, number: 1 }).board
+}
+
+fn firm_marks(board: Board) -> List<(Spot, Mark)> {
+  board.rink.spots().map(it => (it, board.marks.at(it))).filter(it => it.1 is :skater | :cross)
+}
+
+test "with the pencil, no sign or spot changes a skater or a cross, and each report is true" {
+  set_time_limit(120s)
+  (hour, is_by_key) = (each(Hour.all), each(false, true))
+  tab = open_on_save(save_of_marks("pond", 1, ".S..x .X..S ..s.. .s... .x..X"))
+  before = saved_pond(tab)
+  (puzzle, known) = (generate(:pond, 1), Knowledge.from_board(before))
+  click_all(tab, ["Pencil", hour.title])
+  wait(2s)
+  for at in 0..5 {
+    if is_by_key {
+      press_all(tab, if at == 0 { "down" } else { "down right" })
+    }
+
+    (row, column) = ("{at + 1}", "{"ABCDE"[at..at + 1]}")
+    for (line, name, key) in [
+      (Line.row(at), row, "shift+left"),
+      (Line.column(at), column, "shift+up"),
+    ] {
+      if is_by_key { tab.press(key) } else { tap_sign(tab, name) }
+      expect firm_marks(saved_pond(tab)) == firm_marks(before)
+      clue = puzzle.sign(hour, line) else continue
+      if known.standing_of(clue) != :met { continue }
+      open = known.open_in(clue).size
+      expect message(tab)[1].contains(if open == 0 { "no spot" } else { " {open} open spot" })
+    }
+
+    if is_by_key { tab.press("space") } else { tap(tab, column + row) }
+    expect firm_marks(saved_pond(tab)) == firm_marks(before)
+  }
 }
 
 // Dusk's band is violet, and its bare ice has about as much green as red.
@@ -83,18 +223,6 @@ test "a right click chooses a sign as a tap does, with the tool that's in hand" 
   tab.click("Cross")
   right_click(tab, pixel_of_sign(tab, "1"))
   expect marks_on(tab) == row_1_seated
-}
-
-test "a sign that's tapped as a turn begins is the new hour's, though the old one is still drawn" {
-  tab = open_game()
-  wait(1s)
-  (x, y) = pixel_of_sign(tab, "4")
-  smudge = hex_at(tab, ice(), x, y)
-  tab.press("r")
-  tap_sign(tab, "4")
-  expect hex_at(tab, ice(), x, y) == smudge and message(tab)[0] == "Row 4 at midnight"
-  expect drawn_crosses(tab) == "A4 B4 C4 D4 E4" and hour_shown(tab) == "Midnight"
-  expect hex_at(tab, ice(), x, y) != smudge
 }
 
 test "a sign with a spot to spare marks nothing, and nor does a broken one" {
@@ -237,6 +365,12 @@ test "in a trial on a phone, a refused sign isn't named as broken, and its messa
     expect 0.0 <= part.x and part.x + part.width <= 390.0
     expect 0.0 <= part.y and part.y + part.height <= 800.0
   }
+}
+
+// The save has one puzzle, whose marks are given row by row as they lie at dawn.
+fn saved_marks(tab: BrowserTab) -> Text {
+  text = stored_save(tab) else panic("nothing is saved")
+  (text.cut_text(`"marks":"`).1 else panic("it has marks")).cut('"').0
 }
 
 // Every wrong spot is crossed out, and the right ones have notes. No sign counts B8 or G8.

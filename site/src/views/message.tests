@@ -2,8 +2,8 @@ import test_tabs { BrowserTab, css }
 import ../helpers/colors
 import ../helpers/saves { save_of_marks }
 import ../helpers/steps {
-  drawn_crosses, drawn_notes, drawn_rings, drawn_skaters, ice, message, open_game, open_on_save,
-  pixel_of, tap, tap_sign, turn_disk_to,
+  drawn_crosses, drawn_rings, drawn_skaters, ice, is_in_warm_band, message, open_game, open_on_save,
+  tap, turn_disk_to,
 }
 
 with test_tabs
@@ -18,13 +18,6 @@ test "a hint turns to its hour, rings its spots, and marks them only when asked"
   tab.click("See dawn")
   tab.click("Mark it")
   expect drawn_crosses(tab) == "B2 B3 A4 B4 E4" and drawn_rings(tab, colors.hint_ring) == ""
-}
-
-// The bands of dawn and noon are all of the ice that's more red than blue.
-fn is_in_warm_band(tab: BrowserTab, place: Str) -> Bool {
-  (x, y) = pixel_of(tab, place)
-  seen = tab.color_at(ice(), x + 18.0, y + 18.0)
-  seen.r > seen.b
 }
 
 test "the disk carries its part of a hint's line to other hours" {
@@ -123,80 +116,6 @@ fn expect_whole_message(tab: BrowserTab) {
     expect panel.x <= part.x and part.x + part.width <= panel.x + panel.width
     expect panel.y <= part.y and part.y + part.height <= panel.y + panel.height
   }
-}
-
-test "a tapped sign says what it needs, and a met one crosses out the rest of its line" {
-  tab = open_game()
-  tap(tab, "E1")
-  tap_sign(tab, "E")
-  expect message(tab)[..2]
-    == ["Column E at dawn", "The sign counts 2 skaters. That leaves 1 to seat, on 3 open spots."]
-  tap_sign(tab, "E")
-  expect message(tab)[0] == "1 of 6 skaters seated"
-  tap_sign(tab, "1")
-  expect message(tab)[0] == "Smudged out"
-
-  tab.click("Turn")
-  tap(tab, "A5")
-  tap_sign(tab, "5")
-  expect drawn_crosses(tab) == "C5 D5 E5"
-  tap(tab, "E5")
-  tap_sign(tab, "5")
-  expect message(tab)[1] == "The sign counts 1 skater. You've seated 1 too many."
-}
-
-// Column B is met at dawn. B1 rules out B2 and B4, which leaves B3 and B5 open.
-fn open_with_notes_in_column_b() -> BrowserTab {
-  tab = open_game()
-  tap(tab, "B1")
-  tab.click("Pencil")
-  tap(tab, "B4 B5")
-  tab
-}
-
-test "with the pencil in hand, a met sign only lights its line and reports on it" {
-  set_time_limit(120s)
-  tab = open_with_notes_in_column_b()
-  if each("tap", "key") == "tap" { tap_sign(tab, "B") } else { tab.press("shift+up") }
-  expect drawn_crosses(tab) == "" and drawn_notes(tab) == "B4 B5"
-  expect ["A3", "B3", "B5", "C5"].filter(place => is_in_warm_band(tab, place)) == ["B3", "B5"]
-  expect message(tab)[..2] == [
-    "Column B at dawn",
-    "The sign counts 1 skater. That's met, but its line still has 2 open spots.",
-  ]
-  tab.click("Undo")
-  expect drawn_notes(tab) == "B4" and drawn_skaters(tab) == "B1"
-}
-
-test "with Skater or Cross in hand, a met sign crosses out its open spots, over their notes" {
-  set_time_limit(120s)
-  tab = open_with_notes_in_column_b()
-  tab.click(each("Skater", "Cross"))
-  tap_sign(tab, "B")
-  expect drawn_crosses(tab) == "B3 B5" and drawn_notes(tab) == "B4"
-  expect message(tab)[1]
-    == "The sign counts 1 skater. That's met, so no spot in its line is left open."
-}
-
-test "a sign that the pencil has lit goes out at a second tap, unless that has spots to cross out" {
-  tab = open_with_notes_in_column_b()
-  for heading in ["Column B at dawn", "1 of 6 skaters seated", "Column B at dawn"] {
-    tap_sign(tab, "B")
-    expect message(tab)[0] == heading
-  }
-
-  tab.click("Cross")
-  tap_sign(tab, "B")
-  expect drawn_crosses(tab) == "B3 B5" and message(tab)[0] == "Column B at dawn"
-}
-
-test "a tapped sign's line stays lit as the disk turns" {
-  tab = open_game()
-  tab.click("Noon")
-  tap_sign(tab, "2")
-  turn_disk_to(tab, "Dusk")
-  lit = ["A2", "B2", "B3", "D2", "D3", "D4", "E2"].filter(place => is_in_warm_band(tab, place))
-  expect lit == ["A2", "D2", "D3", "D4", "E2"]
 }
 
 test "a saved win on the largest rink offers no larger one, and its disk is still" {
