@@ -21,7 +21,7 @@ pub fn chart_camera(rink: Rink, width: F64) -> Camera {
 }
 
 pub fn draw_chart(pen: Pen, scene: Scene, camera: Camera) {
-  rink = scene.board.rink
+  rink = scene.play.board.rink
   hour = scene.light().nearest_hour()
 
   // In a small chart, a numeral grows until it's as tall as its sign has room for.
@@ -42,7 +42,7 @@ pub fn draw_chart(pen: Pen, scene: Scene, camera: Camera) {
   })
 
   for spot in rink.spots() {
-    pen.at(scene.point_of(spot), () => draw_dot(pen, scene, spot))
+    pen.at(scene.point_of(spot), () => draw_chart_spot(pen, scene, spot))
   }
 }
 
@@ -61,8 +61,8 @@ fn draw_chip(pen: Pen, scene: Scene, sign: Sign, hour: Hour, size: F64) {
   pen.write("{count}", Point {}, size, numeral)
 }
 
-fn draw_dot(pen: Pen, scene: Scene, spot: Spot) {
-  mark = scene.board.marks.at(spot)
+fn draw_chart_spot(pen: Pen, scene: Scene, spot: Spot) {
+  mark = scene.play.board.marks.at(spot)
   if scene.play.footing_of(spot) is some(footing) and footing != :firm {
     draw_trial_spot(pen, mark, footing == :supposed, edge: 0.08)
     if mark == :skater {
@@ -81,12 +81,12 @@ fn draw_dot(pen: Pen, scene: Scene, spot: Spot) {
     }
     :cross => draw_cross(pen, 0.13, "#8497cc")
     // A win settles every spot, so none is open, and no note is in question.
-    _ if scene.is_solved => draw_closed_spot(pen)
+    _ if scene.is_solved => draw_dot(pen)
     :maybe_skater => pen.circle(Point {}, 0.2).stroke(paper_color, 0.07)
     :maybe_cross => draw_cross(pen, 0.15, paper_color)
     :blank if scene.known.at(spot) == :open => pen.circle(Point {}, 0.16).fill("#dbe7ff")
-    :blank => draw_closed_spot(pen)
+    :blank => draw_dot(pen)
   }
 }
 
-fn draw_closed_spot(pen: Pen) { pen.circle(Point {}, 0.06).fill("#8497cc") }
+fn draw_dot(pen: Pen) { pen.circle(Point {}, 0.06).fill("#8497cc") }

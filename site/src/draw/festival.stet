@@ -7,7 +7,7 @@ import ./scene { Scene }
 const colors = ["#ffd24d", "#ff6f91", "#5ff0c8", "#b98cff", "#ff9d4d"]
 
 pub fn draw_lanterns(pen: Pen, scene: Scene) {
-  rink = scene.board.rink
+  rink = scene.play.board.rink
   count = colors.size * rink.side
   for lantern in 0..count {
     angle = tau * F64(lantern) / F64(count) + scene.quarters * quarter_turn
@@ -21,7 +21,7 @@ pub fn draw_lanterns(pen: Pen, scene: Scene) {
 }
 
 pub fn draw_fireworks(pen: Pen, scene: Scene) {
-  half = half_side(scene.board.rink)
+  half = half_side(scene.play.board.rink)
   for rocket, color in colors {
     launches = scene.seconds / 2.6 + F64(rocket) / F64(colors.size)
     launch = launches.floor().to_int_clamped(0, 1_000_000)

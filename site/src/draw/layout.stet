@@ -33,7 +33,7 @@ pub fn disk_radius(rink: Rink) -> F64 { F64(rink.diameter_squared).sqrt() / 2.0 
 
 fn from_middle(rink: Rink, coordinate: Int) -> F64 { F64(coordinate) + 0.5 - half_side(rink) }
 
-pub fn place_point(rink: Rink, place: Spot) -> Point {
+fn place_point(rink: Rink, place: Spot) -> Point {
   Point(from_middle(rink, place.column), from_middle(rink, place.row))
 }
 

@@ -1,6 +1,6 @@
 // The colors of each hour, which blend into one another as the disk turns.
 import ../rules/hour { Hour }
-import ./layout { Point, fraction, quarter_turn }
+import ./layout { fraction, quarter_turn }
 
 pub table Surface | dawn: u32 | noon: u32 | dusk: u32 | midnight: u32 {
   snow            | 0xfff0ea  | 0xfbfdff  | 0xf0c2b8  | 0x3b4d82

@@ -3,8 +3,8 @@ import ../rules/board { Collision }
 import ../rules/clue { Clue }
 import ../rules/grid { Spot }
 import ../rules/hint { Hint }
-import ./layout { Point, disk_radius, half_side, line_point, quarter_turn }
-import ./light { Light, hour_color }
+import ./layout { Point, disk_radius, line_point, quarter_turn }
+import ./light { hour_color }
 import ./marks { draw_cross }
 import ./pen { Pen }
 import ./scene { Scene }
@@ -24,7 +24,7 @@ pub fn draw_bands(pen: Pen, scene: Scene) {
 // piece only at the sign's own hour.
 fn draw_band(pen: Pen, scene: Scene, clue: Clue, breadth: F64) {
   :sign(hour, line) = clue.source else return
-  rink = scene.board.rink
+  rink = scene.play.board.rink
   length = F64(rink.side - 1) + breadth
   (width, height) = if line is :row(_) { (length, breadth) } else { (breadth, length) }
   for is_on_disk in [false, true] {
@@ -60,7 +60,10 @@ pub fn draw_hint(pen: Pen, scene: Scene, hint: Hint) {
 // asked for both skaters, the other is a ghost too.
 pub fn draw_refusal(pen: Pen, scene: Scene, spot: Spot, collision: Collision) {
   draw_ghost(pen, scene, spot)
-  if scene.board.marks.at(collision.other) != :skater { draw_ghost(pen, scene, collision.other) }
+  if scene.play.board.marks.at(collision.other) != :skater {
+    draw_ghost(pen, scene, collision.other)
+  }
+
   for each in [spot, collision.other] { draw_ring(pen, scene, each, broken_color) }
 }
 

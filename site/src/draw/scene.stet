@@ -1,6 +1,5 @@
 // Draws the whole picture, from back to front.
 import math { pi }
-import ../rules/board { Board }
 import ../rules/clue { Clue }
 import ../rules/grid { Spot }
 import ../rules/knowledge { Knowledge }
@@ -9,7 +8,7 @@ import ../rules/sign { signs_at }
 import ../rules/trial { Play }
 import ./festival { draw_fireworks, draw_lanterns }
 import ./ice { draw_disk, draw_lake }
-import ./layout { Camera, Point, half_side, place_point, sign_point, spot_point }
+import ./layout { Camera, Point, sign_point, spot_point }
 import ./light { Light }
 import ./marks { draw_spot, draw_trial_spot }
 import ./overlays { draw_bands }
@@ -22,7 +21,6 @@ import ./skater { draw_skater }
 pub data Scene {
   puzzle: Puzzle,
   play: Play,
-  board: Board,
   known: Knowledge,
   quarters: F64,
   seconds: F64,
@@ -33,10 +31,10 @@ pub data Scene {
 
 pub fn Scene.light(self) -> Light { Light { quarters: @quarters } }
 
-pub fn Scene.point_of(self, spot: Spot) -> Point { spot_point(@board.rink, spot, @quarters) }
+pub fn Scene.point_of(self, spot: Spot) -> Point { spot_point(@play.board.rink, spot, @quarters) }
 
 pub fn draw_scene(pen: Pen, scene: Scene, camera: Camera) {
-  rink = scene.board.rink
+  rink = scene.play.board.rink
   light = scene.light()
 
   // No snow falls in front of the ice, where a flake could be taken for a mark.
@@ -51,8 +49,8 @@ pub fn draw_scene(pen: Pen, scene: Scene, camera: Camera) {
 }
 
 fn draw_spots(pen: Pen, scene: Scene, light: Light) {
-  for spot in scene.board.rink.spots() {
-    mark = scene.board.marks.at(spot)
+  for spot in scene.play.board.rink.spots() {
+    mark = scene.play.board.marks.at(spot)
     pen.at(scene.point_of(spot), () => match scene.play.footing_of(spot) {
       none | some(:firm) => draw_spot(pen, mark, scene.known.at(spot), light)
       some(footing) => draw_trial_spot(pen, mark, footing == :supposed)
@@ -61,7 +59,7 @@ fn draw_spots(pen: Pen, scene: Scene, light: Light) {
 }
 
 fn draw_skaters(pen: Pen, scene: Scene, light: Light) {
-  for spot in scene.board.skaters().sorted_by(it => scene.point_of(it).y) {
+  for spot in scene.play.board.skaters().sorted_by(it => scene.point_of(it).y) {
     pen.at(
       scene.point_of(spot),
       () => draw_skater(pen, spot, light, scene.seconds, is_leaping: scene.is_running),
@@ -73,6 +71,9 @@ fn draw_signs(pen: Pen, scene: Scene, light: Light) {
   hour = light.nearest_hour()
   facing = (scene.quarters * pi).cos().abs()
   for sign in signs_at(scene.puzzle, scene.known, hour) {
-    pen.at(sign_point(scene.board.rink, sign.line), () => draw_sign(pen, sign, hour, light, facing))
+    pen.at(
+      sign_point(scene.play.board.rink, sign.line),
+      () => draw_sign(pen, sign, hour, light, facing),
+    )
   }
 }

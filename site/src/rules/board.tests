@@ -44,7 +44,7 @@ fn turn_paper(rink: Rink, paper: Grid<Mark>) -> Grid<Mark> {
   turned
 }
 
-fn is_ever_crowded(rink: Rink, take paper: Grid<Mark>) -> Bool {
+fn skaters_ever_meet(rink: Rink, take paper: Grid<Mark>) -> Bool {
   for _ in 0..4 {
     skaters = rink.spots().filter(place => paper.at(place) == :skater)
     if skaters.any(a => skaters.any(b => a.shares_side(b))) { return true }
@@ -66,7 +66,7 @@ test "a board agrees with a sheet of paper" (rink: Rink, steps: List<Step>) {
         place = Spot { row: anywhere.row % rink.side, column: anywhere.column % rink.side }
         before = copy paper.at(place)
         paper.set(place, mark)
-        if is_ever_crowded(rink, paper) { paper.set(place, before) }
+        if skaters_ever_meet(rink, paper) { paper.set(place, before) }
         board.mark(rink.spot_at(place, board.hour), mark) catch _ {}
       }
     }

@@ -1,5 +1,3 @@
-import ./rink { Line }
-
 fn picture(puzzle: Puzzle) -> Text {
   symbols = puzzle.rink.spots().map(spot => if puzzle.answer.at(spot) { "S" } else { "." })
   symbols.chunks(puzzle.rink.side).map(row => row.join("")).join(" ")

@@ -42,7 +42,7 @@ data Desk { rink: Rink, sheet: Grid<Mark>, tracing: Map<Spot, Mark> = Map() }
 
 fn Desk.at(self, it: Spot) -> Mark { @tracing.get(it) else @sheet.at(it) }
 
-fn Desk.is_crowded(self, it: Spot) -> Bool {
+fn Desk.would_meet_a_skater(self, it: Spot) -> Bool {
   @rink.spots().any(other => @at(other) == :skater and @rink.ever_meet(it, other))
 }
 
@@ -53,9 +53,9 @@ fn Desk.footing(self, it: Spot) -> Footing? {
 }
 
 fn Desk.write(edit self, it: Spot, mark: Mark, is_supposed: Bool) {
-  if mark == :skater and @is_crowded(it) { return }
+  if mark == :skater and @would_meet_a_skater(it) { return }
   if @footing(it) is some(:firm | :supposed) { return }
-  was_open = @at(it) is not (:skater | :cross) and not @is_crowded(it)
+  was_open = @at(it) is not (:skater | :cross) and not @would_meet_a_skater(it)
   if not @tracing.is_empty() or (is_supposed and was_open and mark is :skater | :cross) {
     @tracing[it] = mark
   } else {

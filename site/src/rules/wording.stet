@@ -1,7 +1,7 @@
 // What things on the ice are called.
 import ./board { Board }
 import ./clue { Clue }
-import ./grid { Coordinate, Spot }
+import ./grid { Spot }
 import ./rink { Line }
 import ./trial { Play }
 

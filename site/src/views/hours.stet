@@ -8,7 +8,6 @@ import ../rules/hour { Hour }
 import ../rules/sign { read_aloud, signs_at }
 import ../state/cursor
 import ../state/game
-import ../state/pointer
 import ../state/screen
 import ./stage { scene_at }
 

@@ -100,7 +100,6 @@ pub fn scene_at(quarters: F64) -> Scene {
   Scene {
     puzzle: game.puzzle,
     play: game.play,
-    board: game.board,
     known: game.known,
     quarters,
     seconds: motion.seconds,
