@@ -1,177 +1,169 @@
 # The Ice Carousel
 
-A logic puzzle on a frozen lake. A disk has been cut in the ice, and it goes round once a day: dawn, noon, dusk, midnight. Signs on the shore count the skaters in each row and column at each of those hours, but many are smudged out. Find the one seating that fits them all, with nobody ever directly beside anyone else.
+The Ice Carousel is a logic puzzle on a frozen lake. A disk has been cut in the ice, and it goes round once a day, through dawn, noon, dusk and midnight. Signs on the shore count the skaters in each row and column at each of those hours, but many are smudged out. You win by finding the one seating that fits them all, with nobody ever directly beside anyone else.
 
-- **Tap a spot** to mark a skater, a cross or a pencil note. A right click crosses it out.
-- **Drag the disk,** or press Turn, to reach another hour. Four small charts show every hour at once.
-- **Tap a sign** to light up its line, and watch the disk carry part of that line away. Unless the pencil is in hand, a met sign crosses out the rest of its line, and a sign that needs all of its open spots seats a skater on each. The keys for the cursor's row and column are Shift+← and Shift+↑.
-- **Tap the puzzle's number** to type another, and confirm it with Enter or Go.
-- **Hint** gives the next step, and shows which hours' evidence it comes from.
-- **Suppose** starts a trial with your next skater or cross. Follow it, and then choose Keep, Go back or Rule it out. The keys are U, K, B and O.
+There are four rinks, from the 5×5 pond to the 8×8 fjord, with 9,999 numbered puzzles each. The game is a web page with no server, and it keeps your marks in the browser.
 
-There are four rinks, from 5×5 to 8×8, with 9,999 numbered puzzles each. The pond takes nothing but counting. Marks are kept in the browser. The ? button has the rules and the keys.
+## Your first game
 
-It's written in Stet, whose web pages are experimental, and it has been tried only in Chromium. It needs Node 22.15 or later, and its page tests need Chromium.
+You need Stet, and Node 22.15 or later. Stet's web pages are experimental, and this one has been tried only in Chromium. In this folder, run:
 
-    stet run --watch         # serves the page
-    stet test                # runs the tests
-    stet test --scripts      # also checks 26,248 of the puzzles, and drives the built page
-    sh slow/every_puzzle.sh  # makes and checks all 39,996 puzzles, which the gate doesn't
-    node slow/crash.mjs      # kills a real browser and reopens the game, which it doesn't either
-    stet prove               # proves the claims
-    stet release             # writes the site to site/dist
+    stet run --watch
 
-## What the owner has settled
+Open http://127.0.0.1:8080. On a first visit it shows pond No. 1, which has six skaters to seat. Columns have letters and rows have numbers, so A1 is at the top left. The four small charts show every hour at once, and pressing one turns the disk to that hour.
 
-- **A damaged entry in a save never costs another puzzle's marks or win.** Every entry that can be read is kept, unless its puzzle has another, and one that can't is left out whole, even if only its trial is unreadable. Whenever the page opens on a save that's unreadable, in part or altogether, it says so in a sentence that can be dismissed and doesn't stop play. Once a later move has been saved, the sentence doesn't come back. The original text is kept under `logbook.unread`. All this goes for an earlier version's save too.
-- **A second entry for a puzzle never costs its win, counts it twice or passes without a warning.** The first that's marked as solved is kept, or else the first. Such a save is damaged, so it gets that sentence, and its text is kept.
-- **Nothing that's done while the page opens costs work that it would have restored.** The game can be played at once, but nothing is saved until whatever a crash took has come back. If the save has changed by then, all the early moves are dropped, and otherwise they're saved. It still plays when storage is blocked.
-- **Every button can be reached by touch, whichever way a phone is held.** A swipe up or down that begins on the woods scrolls the page, and marks nothing. Dragging the disk turns it without scrolling. A tap changes only what a click would.
-- **With the pencil in hand, choosing a spot or a sign never makes or removes a skater or a cross.** A sign is then only lit and reported on. With Skater or Cross in hand, a met sign crosses out its line's open spots, over any notes on them.
-- **With Skater or Cross in hand, a sign that needs exactly as many more skaters as its line has open spots seats them all,** over any notes. That's one move, and the sign is then lit and reported as met, unless the move wins. In a trial they're trial marks. While Suppose is waiting they're firm, and call the waiting off.
-- **A sign whose skaters would meet seats nobody,** and makes no move. It lights up and says "Too close", with the hour and the two places. It isn't broken, so it doesn't turn red and a trial doesn't name it.
-- **These always hold of a sign.** Choosing it never changes a skater or a cross that's already on the ice. While all the player's marks are right, it never makes a wrong one. One Undo takes back all that it did, and brings back any notes that it covered.
-- **A puzzle's number can be typed.** That opens it on the current rink, just as stepping to it would. Only digits that make 1 to 9999 are taken, with any leading zeros and surrounding spaces. Anything else is refused with a sentence that gives the range. A refusal, Escape and the open puzzle's own number all change nothing, so the hour and Undo stay. While the player types, no key acts on the ice.
-- **However a puzzle is reached, it's the same puzzle,** with the marks that were left on it.
-- **Undo is forgotten** at a reload or a change of puzzle, and "Clear the ice" doesn't ask first.
-- **A sign turns red by counting alone.** Seeing that its spots are too close together is the player's work.
-- **A hint about the whole rink needs no "would be beside a skater" sentence.** A hint's numbers may overlap, and "would stand beside 2 of them, at dawn and midnight" is a total over those hours.
-- **A right click, the S and X keys and "Mark it" each name their own mark,** so they make it even with the pencil in hand.
-- **Choosing a lit sign again puts it out.** But if it was lit with the pencil and another tool is now in hand, it first makes any crosses or skaters that it has to make.
-- **An unknown symbol among an entry's marks leaves just that spot blank,** with no warning. That goes for any one character, such as ?, × or 😀, and for a skater who'd meet another.
-- **The charts** dim a sign that's met and has no open spot left. A solved puzzle's show no open spots, and their numerals are enlarged on a phone, where the fjord's are large enough.
-- **A right click on a sign chooses it as a tap does,** so it can seat skaters too. A sign that's chosen as a turn begins is the new hour's, even if the old one is still drawn.
-- **The cursor follows the mouse, and not a scroll.** The letter keys need a Latin layout, and two puzzles may have the same answer.
+1. Press **Midnight**. The signs of row 4 and column A both say 0. Tap each sign, and it crosses out its line.
+2. Press **Noon**. The disk has carried three of those crosses into row 2, which needs one skater and has just one spot left. Tap its sign to seat a skater on E2.
+3. Press **Dawn**. Column E needs one more skater, and only E5 is open. Tap its sign.
+4. Press **Dusk**. Tap row 2's sign to seat C2, and then row 1's to seat B1 and D1.
+5. Row 3 needs the last skater, and only B3 is open. Tap B3, and the page says "Solved! Light the lanterns".
+
+You can also turn the disk by dragging it. If you're stuck, **Hint** gives the next step, and **Suppose** lets you try out a guess. The ? button explains the controls and lists the keys.
+
+## Rules that must always hold
+
+A *spot* is a piece of ice. It's *open* if it has no skater or cross, and a skater there would meet nobody. A skater or a cross is *right* if it agrees with the answer.
+
+1. **No puzzle ever changes.** A rink and a number give the same puzzle, however it's reached.
+2. **Each puzzle has exactly one answer, which takes evidence from at least two hours.**
+3. **Skaters never share a side at any hour,** in the answer or on the ice, however a trial starts or ends.
+4. **A turn carries every mark and note on the disk, and four quarter turns restore them exactly.**
+5. **Right marks never lead you astray.** While all of yours are right, no sign is broken, no sign or hint makes a wrong mark, and no skater of the answer is refused.
+6. **The pencil never makes or removes a skater or a cross,** on a spot or through a sign.
+7. **Choosing a sign never changes a skater or a cross that's already on the ice.** One Undo takes back all that it did, and brings back any notes that it covered.
+8. **"Go back" restores every mark and note exactly,** whatever was done in the trial, through any turns and reloads.
+9. **No firm mark changes during a trial,** and a trial mark becomes firm only by "Keep" or a win.
+10. **A damaged entry in a save never costs another puzzle its marks or its win.** A second entry for a puzzle never costs its win, counts it twice or passes without a warning.
+11. **Nothing that's done while the page opens costs work that it would have restored.**
+
+## The other rules
+
+### Puzzles
+
+- The number of skaters is given, and counts as known at every hour. No puzzle needs a guess, and the pond takes nothing but counting. Two puzzles may have the same answer.
+- A puzzle opens at dawn, with the marks that were left on it. The disk turns clockwise, and the fixed ice stays put.
+- You can tap a puzzle's number to type another on the same rink, and confirm it with Enter or Go. Only digits that make 1 to 9999 are taken, with any leading zeros and surrounding spaces. Anything else stays in the field, with a sentence that gives the range. No key acts on the ice while you type.
+- Escape, Cancel, or pressing or tabbing to anything else drops a typed number. A number that's dropped or refused changes nothing, and nor does choosing the open puzzle's own number or rink.
+- A puzzle is solved just when your skaters fit every clue. It then takes no marks until a move is undone or the ice is cleared, and it stays counted as solved.
+
+### Marks
+
+- A tap on a spot uses the tool in hand, which is Skater, Cross or Pencil. Skater and Cross take their own mark off again, and the pencil goes from a possible skater to a possible cross to nothing. A right click and the X key make a cross, the S key seats a skater, and "Mark it" makes a hint's marks, even with the pencil in hand. The middle button does nothing.
+- A skater who would meet another is refused, with the hour and the places, and nothing changes. A blank spot that a skater rules out shrinks to a dot.
+- A pencil note may go on any spot with no skater or cross. No dot, sign or hint takes notice of it.
+- Turning isn't a move, so Undo leaves the disk where it is.
+
+### Signs
+
+- A sign is *met* when its line has just as many skaters as it counts. It's *broken*, and turns red, when the line has too many, or too few open spots are left. That goes by counting alone, so seeing that the spots are too close together is your work.
+- You choose a sign by a tap or a right click, or by Shift+← and Shift+↑ for the cursor's row and column. That lights up its line, and the page reports on it. As a turn begins you get the new hour's sign, even if the old one is still drawn.
+- With the pencil in hand, that's all. With Skater or Cross, a met sign also crosses out its open spots, and a sign that needs all of its open spots seats a skater on each. Those marks cover any notes, and the sign stays lit unless they win.
+- If two of those skaters would meet, the sign makes no move. It lights up and says "Too close", with the hour and the two places, but it isn't broken.
+- Choosing a lit sign again puts it out, unless it has marks that it hasn't yet tried to make, as when the pencil lit it and another tool is now in hand.
+
+### Hints
+
+- If a skater or a cross is wrong, the hint takes a wrong one off. Any other hint marks one or more open spots, and shows which hours its evidence comes from.
+- "At noon, 3 of its spots (A3, C3 and E3) would be beside a skater" counts each spot of the line that shares a side with a skater at that hour, once. It counts even if it has a cross or a note, or is ruled out in another way too, so a hint's numbers can overlap. The places are those of the hour named, in reading order. No hint about the whole rink has this sentence.
+- "Would stand beside 2 of them, at dawn and midnight" counts the open spots over those hours together, each once.
+
+### Trials
+
+- Suppose makes the page wait for a skater or a cross on an open spot, by tap, right click or key. That mark is the *supposition*, and it starts a trial. Suppose is off during a trial and on a solved puzzle. When it starts the waiting, it swaps the pencil for Skater, and doesn't hand it back.
+- Any other move calls the waiting off and is made as usual, so the marks of a sign or a hint are firm. A second press, Escape, Undo, Redo, leaving the puzzle, a reload and another tab's move on the puzzle call it off too. A refused mark doesn't, and nor does turning, changing tools, lighting a sign or asking for a hint.
+- During a trial, new skaters and crosses are *trial marks*, earlier ones are *firm*, and both count alike. On the ice and in the charts, a trial mark stands on a diamond and the supposition on a star. The cursor's description tells them apart too.
+- Firm marks and the supposition are locked. Trying to change one says so, even if a skater there would also be too close. The pencil on one says nothing.
+- The page names the supposition, at its place for the hour shown. It also names the first broken sign, going from dawn to midnight, and at each hour through the rows and then the columns. Hints are off, and nothing else reveals whether the supposition is right.
+- "Keep" makes the trial marks firm, and so does a win. "Go back" returns to just before the supposition. "Rule it out" goes back, and puts the opposite mark firmly on the supposed spot. None of them turns the disk. "Clear the ice" ends a trial too.
+- The supposition is one move, and so is each ending. Undoing the supposition ends the trial. Undoing an ending, a win or a clearing brings it back, unless the supposition itself was the win.
+
+### The screen, the keys and touch
+
+- The charts dim a sign that's met and has no open spot left. On a solved puzzle they dim every sign, and show blank spots and notes as dots. Their numerals are enlarged on a phone.
+- The cursor follows the mouse, but not a scroll. The letter keys need a Latin layout, and holding one marks or turns just once.
+- A whole trial can be played by keys alone or by touch alone. On a 390 by 800 phone, the whole ice and the three endings show together.
+- Every button can be reached by touch, whichever way a phone is held, and a tap changes only what a click would.
+- A swipe up or down on the woods or the snow scrolls the page, and marks nothing. One on the ice or a sign doesn't scroll, unless the page is still gliding after a flick.
+
+### Saving
+
+- A save has an *entry* for each puzzle, with its marks, its win and any trial. The trial is saved beside the marks from before it. The game still plays when storage is blocked.
+- Tabs on the same puzzle share its marks and its trial. If a tab has missed another's save, its next move is dropped, and it shows the newer marks.
+- The game can be played as soon as it appears, but nothing is saved until whatever a crash took has come back. If the save has changed by then, all the early moves are dropped, and otherwise they're saved.
+- A save that has the whole answer, in firm marks or in a trial, opens as a counted win. Like any solved puzzle, it opens with the disk still and nothing to undo.
+- Earlier versions saved in the browser's ordinary storage. Such a save is read by the same rules, and is carried over at the first new save. What those versions save after that isn't seen.
+
+### Damaged saves
+
+- An entry can't be read if its rink or number is missing or doesn't exist, a field has the wrong type, or its JSON is broken, as by a bare quotation mark. Nor can it if part of its trial is missing, or the trial has an unknown symbol, skaters who meet, a changed firm mark or a supposition that couldn't have been made. Such an entry is left out whole, so its trial is never read as firm marks.
+- Of a puzzle's readable entries, the first that's marked as solved is kept, or else the first, and the rest are left out whole. The page opens on the last entry that's kept.
+- A save that's cut short, or is otherwise no longer JSON, still gives up the entries that are whole. If a damaged save has none, any earlier version's save stands in.
+- In each of those cases, the page keeps the original text under `logbook.unread`, and shows a warning that can be dismissed and doesn't stop play. It does so each time that it opens, until a later move has been saved. A save that's damaged while the page is open is reported just before it's saved over.
+- An unknown symbol among an entry's marks, such as ?, × or 😀, leaves just that spot blank, with no warning. Each Unicode code point takes one spot, so a symbol that's built from several, such as a flag, takes several.
 
 ## Limits
 
 Each of these can cost a player's work:
 
-- **Two entries for one puzzle.** The page can't know which is true, so it may keep the wrong one's marks, or count a win that was another puzzle's. The other entry is then only in the text under `logbook.unread`.
+- **Undo is forgotten at a reload or a change of puzzle.** "Clear the ice" doesn't ask first, and is then final.
+- **Two tabs that save at the same instant can lose a move,** with no warning, even on different puzzles.
+- **A move made as the page opens can be dropped,** if the save changes or the page is closed before the restore is over. That's usually about a tenth of a second. If the browser's databases never answer, it's 40 seconds.
+- **Going back to a version from before trials loses them.** It shows the marks from before each trial, and drops every trial when it saves.
+- **Of two entries for one puzzle, the wrong one may be kept.** The page may then show another puzzle's marks, or count its win.
 - **Some damage gets no warning, and no copy is kept.** If an entry's `marks` lose or gain a character, every later mark moves. If the name `marks` or `was_solved` is misspelled, the puzzle opens blank or unsolved.
-- **A stray skater in a save can push out true ones,** with no warning. Of two who'd meet, the first in reading order stays.
-- **An entry whose trial can't be read loses its firm marks and its win too,** though that's reported.
+- **A stray skater in a save can push out true ones,** with no warning. Of two who'd meet, the first in reading order stays, and the other's spot is left blank.
+- **An entry whose trial can't be read loses its firm marks and its win too.**
 - **Only one damaged text is kept.** A second damaged save replaces the first one's.
 - **With no room for a second copy, the damaged text is lost,** and the page doesn't say so. The good entries are saved all the same. That takes over 20,000 marked puzzles.
-- **Two tabs that save at the same instant can lose a move,** with no warning, even on different puzzles.
-- **Going back to a version from before trials loses them.** It shows the marks from before each trial, and drops every trial when it saves.
-- **Undo is forgotten at a reload or a change of puzzle,** so "Clear the ice", which doesn't ask first, is then final.
-- **A move made as the page opens can be dropped,** if the save changes or the page is closed before the restore is over. That's usually about a tenth of a second. If the browser's databases never answer, it's 40 seconds.
+- **A save with a raw half of an emoji (a lone surrogate) opens, but later moves can't be saved.** The page says so.
 
-This one costs none:
+Two others cost no work. The page pauses for a moment to make an 8×8 puzzle. And when the browser restarts its graphics, the charts go blank until the next move, and the shore until the next turn.
 
-- **When the browser restarts its graphics, the charts and the shore go blank.** A move brings back the charts, and a turn brings back the shore.
+## What's proved, and what's only tested
 
-## Trials
+The proofs are about the plain functions in site/src/rules, and not the page. That the page asks them the right questions, and shows their answers, is only tested. The numbers here are those of the rules that must always hold.
 
-These always hold:
+These are proved:
 
-- Whatever is done in a trial, through any turns and reloads, "Go back" restores every mark and note exactly.
-- No firm mark changes while a trial is on, and a trial mark becomes firm only by "Keep" or a win.
-- Skaters never share a side at any hour, however a trial starts or ends.
+- **Puzzles.** No puzzle that breaks rule 2 gets past the checks that run as each one is made. For each hour, some wrong seating with the right number of skaters, all apart, fits that hour's signs. A win is just a seating that fits every clue, and it meets every sign.
+- **Marks.** Rules 3 to 6 hold, and the disk turns clockwise. A mark is refused only for a meeting or a lock, a refusal changes nothing, and a dot is just where a skater would be refused. Notes change no dot or sign.
+- **Signs.** A legible sign counts the answer's skaters, and is met or broken just as described. It picks just the marks described, all on open spots, which is the first half of rule 7.
+- **Hints.** There's a hint whenever a mark is wrong, and it takes a wrong one off. Any other hint puts right marks on open spots.
+- **Trials.** A trial starts just when a skater or a cross is supposed on an open spot. No mark or turn changes its way back, its firm marks or its supposition, and only a winning mark ends it. Each ending leaves just the marks described, and doesn't turn the disk. The sign that's named is the first broken one, if there is any.
+- **The logbook,** which holds the entries, gives back every mark, note and trial that was put in it. It takes a move just when it still holds the marks and the trial that the move was made on. Opening or marking one puzzle keeps every other's marks and win, and a solved puzzle stays solved.
+- **Reading entries.** A logbook keeps at most one entry for each puzzle, chosen as described from those that were found readable, and a repeat counts as damage. Each spot is read from its own character or left blank, no cross or note is left out, and damage never makes a trial's marks firm.
+- **A typed number** is taken just when it makes 1 to 9999 as described, and is read as that number.
 
-The owner's other rules:
-
-- **Starting.** Suppose is off during a trial and on a solved puzzle. Pressing it with the pencil in hand picks up Skater. Once it's pressed, the page waits for a skater or a cross on an open spot, by tap, right click or key. That's the *supposition*. A refused skater leaves it waiting. A second press, Escape, leaving the puzzle or any other move calls it off. "Mark it" is such a move, and its marks are firm.
-- **During a trial,** new skaters and crosses are *trial marks*, and earlier ones are *firm*. Both count alike. Firm marks and the supposition are locked, and trying to change one says why. The three kinds differ in shape, on the ice and in the charts, and in the cursor's description.
-- **The page names the supposition,** at its place for the hour shown, and the first broken sign: from dawn to midnight, then rows from the top, then columns from the left. Hints are off, and nothing else reveals whether the supposition is right.
-- **Ending.** "Keep" makes the trial marks firm. "Go back" restores the ice to just before the supposition. "Rule it out" goes back, and puts the opposite mark firmly on the supposed spot. None turns the disk. A win keeps the trial, and "Clear the ice" ends it.
-- **Undo.** The supposition is one move, and so is each ending. Undoing the supposition ends the trial, and undoing an ending, a win or a clearing brings it back.
-- **Saving.** A trial belongs to its puzzle, and is saved and shared between tabs as marks are. One that has the whole answer opens as a win: it's kept, and the puzzle is counted. One that can't be read is damage, is reported as such, and is never read as firm marks.
-- It all works by keys alone and by touch alone. On a 390 by 800 phone, the whole ice and the three endings show together.
-
-## The rules that it keeps
-
-A skater or a cross is *right* if it agrees with the answer. A spot is *open* if it has neither, and a skater there would meet nobody.
-
-These are proved, in site/src/rules:
-
-- **A turn carries every mark and pencil note, and four quarter turns restore them exactly.** The disk turns clockwise, and the fixed ice stays put (board.stet, rink.stet).
-- **Skaters never share a side, in any of the four positions.** That holds for the answer and for the player's marks, in a trial too. A skater is refused if they'd meet another at some hour, and a refusal changes nothing (board.stet, puzzle.stet).
-- **The clues need evidence from at least two positions.** For each hour, there's a wrong seating that has the right number of skaters, keeps them apart all day, and fits every sign of that hour (puzzle.stet).
-- **Each puzzle has exactly one answer,** and it counts as solved just when the player's skaters fit every clue (uniqueness.stet, puzzle.stet).
-- **A blank spot shrinks to a dot just when a skater there would meet another.** Pencil notes make no difference to that, or to any sign (knowledge.stet).
-- **A legible sign counts the answer's skaters in its line at its hour.** It's met just when the player has that many there. It's broken just when they have more, or too few open spots are left. A win meets every sign (sign.stet, clue.stet).
-- **Right marks never lead the player astray.** As long as every skater and cross is right, no sign is broken, no sign makes a wrong mark, and no skater of the answer is refused (sign.stet, tool.stet, hint.stet).
-- **A hint's marks are right.** If any skater or cross is wrong, there's a hint, and it takes a wrong one off. Any other hint puts right marks on one or more open spots. That there always is such a hint, and that its words are true, is only tested (hint.stet, solver.stet).
-- **The pencil never makes or removes a skater or a cross.** On a sign it changes no note either (tool.stet).
-- **A sign marks only the open spots of its line,** so it never changes a skater or a cross. With Skater or Cross in hand, it picks crosses for them just when it's met, and skaters just when it needs them all (tool.stet).
-- **"Go back" restores every mark and note exactly,** whatever was marked or turned in the trial. "Rule it out" does the same, and then puts the opposite mark on the supposed spot, which is never refused. "Keep" leaves every mark as it is, and no ending turns the disk (trial.stet).
-- **No firm mark changes while a trial is on,** and nor does the supposition. A mark is refused only for that, or because two skaters would meet (trial.stet).
-- **Supposing starts a trial just when it puts a skater or a cross on an open spot.** A win ends the trial, and no other mark or turn does (trial.stet).
-- **A trial names the first broken sign,** and names none if none is broken (sign.stet).
-- **The logbook, which holds each puzzle's saved work, gives back every mark, note and trial that was put in it.** Damage to a trial's marks never makes them firm (logbook.stet).
-- **The logbook loses no other work.** Opening or marking one puzzle keeps every other's marks and win, and a solved puzzle stays solved in it. It takes a move just when it still holds the marks and the trial that the move was made on (logbook.stet).
-- **No character among an entry's marks moves another's mark.** Each spot is read from its own, or left blank, and no cross or note is left out. That an unknown character costs no skater elsewhere is only tested (logbook.stet).
-- **A logbook has at most one entry for each puzzle,** as it's read from a save and after any change. Of a puzzle's readable entries it keeps the first that's solved, or else the first, so no win among them is lost. A save that repeats a puzzle counts as damaged. Finding the readable entries is only tested (logbook.stet).
-- **A typed number is taken just when it's all digits and makes 1 to 9999,** apart from any spaces round it. It's read as that number (logbook.stet).
-
-Where those proofs stop:
-
-- They're about the rules, and not the page. That the page asks the rules the right questions, and shows their answers, is only tested.
-- They don't cover writing the logbook to the browser's storage, reading it back, the warning, or the count of solved puzzles.
-- They don't cover Undo, Redo, "Clear the ice" or another tab's save, each of which replaces the marks and the trial together. Those are only tested, and so is that the page looks for a win after every move and in whatever it takes from a save. That an answer on the ice is counted, with no trial left, is tested after every event of every page test.
-- Which marks a sign picks is proved. That the page makes all of them or none, in one move that one Undo takes back along with the notes, is only tested.
-- A sign goes by counting alone. It isn't broken when its open spots are enough in number, but too close together to use.
-- That a puzzle has one answer and needs two positions is checked as each one is made, and it's thrown away if it fails. What's proved is that those checks let no bad puzzle through.
-- Three things are checked as the page runs: that a mark is inside its rink, that a trial isn't started during another, and that a hint is asked for with the puzzle's own rink.
+The compiler checks that every write to storage goes through state/save.stet. Four things are checked as the page runs: that a mark is inside its rink, that a trial isn't started during another, that a hint is asked for with the puzzle's own rink, and that a sign's marks never hit a lock.
 
 These are only tested:
 
-- Every number gives a puzzle, and its answer and signs never change. slow/every_puzzle.sh makes all 39,996 as native code, and compares each rink's with a digest. At every change, test/most_puzzles.sh does the same for 26,248: every pond and cove, every second lake and every eighth fjord. Page tests check the answer to No. 9999 of each rink in the browser too.
-- There's always a next hint, so no guessing is needed. That's tried on every puzzle from blank ice, and on a sample from other right marks. From blank ice, every puzzle has a hint that connects two hours. Every pond takes nothing but counting, and on a sample, pencil notes change no hint.
-- Every number and place in a hint's words is what a player finds by counting on the ice, at the hour that it's said of. That's tried on a sample.
-- The disk covers the spots that it should.
-- A damaged entry costs no other, and the page says so and keeps the text. The reading is tried on drawn saves with nine kinds of damage, and on a slip or a cut at every character of one save. Drawn saves that repeat their puzzles are counted too.
-- That a sign's skaters leave it lit and met, or show the win, and what it says when two would meet.
-- Waiting for a supposition, that Suppose picks up Skater, that hints are off in a trial, and which marks are shown as firm, trial or supposed. The rules of trials are also compared with a model that uses tracing paper.
-- A trial that can't be read is reported. That's tried with sixteen kinds of damage, and a slip at every character of one save.
-- A whole trial by keys alone, and by touch alone at 390 by 800, in Chromium's emulation of a phone.
-- That swipes scroll and drags don't (test/swiping.mjs), and that they reach every button at three sideways sizes and two upright ones (test/reach.mjs). Pictures of the screen show that a tap looks like a click (test/tapping.mjs). A real phone hasn't been tried.
-- A save's text and the browser's storage, undo, two tabs at once, and the mouse, touch and keys.
-- That early acts cost no restored work. test/opening.mjs holds the restore back and tries each kind, and tries blocked storage too. slow/crash.mjs kills a real browser. The page tells that the restore is over by asking for a file, whose turn comes after it. Stet doesn't promise that order, so those scripts are all that check it. The compiler does check that every write goes through state/save.stet.
-- A typed number opens what stepping to it would, a refusal changes nothing, no key reaches the ice meanwhile, and it fits a phone. A real phone's keyboard hasn't been tried.
-- The largest hints fit windows of sixteen sizes, and every canvas stays sharp when the screen changes.
-- What's drawn. For one game on each rink, page tests read the pixels of the ice and of the charts: the disk, and at all four hours every skater, cross, note, open spot and dot, and each sign's numeral and color. One hint's rings and bands are read from each rink's ice. So are each row's number and each column's letter, at dawn and at noon. So are two trials on the pond, along with their charts, a solved pond's charts, and the fjord's numerals on a phone. The scenery has only been looked at.
+- **Rule 1,** and that every number gives a puzzle. Scripts compare the puzzles with digests, and page tests check No. 9999 of each rink in the browser.
+- **That no guess is needed, and that a hint's words are true.** Every puzzle is solved by hints from blank ice, one of which connects two hours, and every pond by counting. Hints from other right marks, their numbers and places, and that notes don't change them are tried on a sample.
+- **Undo, Redo, "Clear the ice" and other tabs,** each of which replaces the marks and the trial together. So is the second half of rule 7, and that a sign makes all of its marks or none. After every event of every page test, an answer on the ice has to be a counted win with no trial left.
+- **The rest of a trial,** such as the waiting, that hints are off, and which marks are shown as firm, trial or supposed. Trials are also compared with a separate model.
+- **The browser's storage, a save's text and the count of solved puzzles.** So are finding a damaged save's readable entries, the warning, the kept text, and that an unknown symbol costs no skater elsewhere. Saves are tried with many kinds of damage, and with a slip or a cut at every character.
+- **Rule 11.** The page tells that a restore is over by asking for a file, whose turn comes after it. Stet doesn't promise that order, so test/opening.mjs and slow/crash.mjs are all that check it.
+- **The mouse, the keys, touch and the layout.** Phones are only emulated, so no real phone or phone keyboard has been tried.
+- **What's drawn.** Page tests read back the pixels of the ice and the charts, for one game on each rink, and check that the disk covers the right spots. The scenery has only been looked at.
 
-## How hints count
+## Working on the code
 
-- "At noon, 3 of its spots (A3, C3 and E3) would be beside a skater" counts each spot of the line that shares a side with a seated skater at that hour, once. It counts even if it has a cross or a pencil note, or is ruled out in another way too, so a hint's numbers can overlap. The places are those of the hour named, from the top row down and then from left to right.
-- For the whole rink, that sentence has the number alone. No hint shows that form today, since the sentence is only said of an hour at which the count isn't known, and the total is known at all four.
-- "Would stand beside 2 of them, at dawn and midnight" counts the open spots over those hours together, each once.
+**No puzzle may change.** Puzzles are made in the page, and saves refer to them only by rink and number, so a change to the generator or the solver can spoil saved games. Run slow/every_puzzle.sh after any such change. If a script reports a new digest, mend the change and not the digest.
 
-## Choices where the brief is silent
+    stet test                # runs the tests, which need Chromium
+    stet test --scripts      # also checks 26,248 of the puzzles, and drives the built page
+    stet prove               # proves the claims
+    sh slow/every_puzzle.sh  # checks all 39,996 puzzles
+    node slow/crash.mjs      # kills a real browser, and reopens the game
+    stet release             # writes the site to site/dist
 
-- The number of skaters is given, and counts as known at every hour.
-- A skater who would meet another is refused, with the hour and the places. Spots that a skater rules out shrink to dots by themselves.
-- A sign turns red when it has too many skaters, or too little room left.
-- A sign that says "Too close" goes out when it's chosen again.
-- Pencil notes may go on any spot that has no skater or cross, and no sign or hint takes notice of them.
-- The snow scrolls the page as the woods do, and the fixed ice and the signs don't. While the page is still gliding after a flick, the browser takes any swipe for more scrolling, even on the disk.
-- A refused number stays in its field, to be mended. A number that isn't confirmed is dropped at Cancel, or when the player presses or tabs to anything else.
-- Turning isn't a move, so Undo leaves the disk where it is. A puzzle opens at dawn.
-- Turning, changing tools, lighting a sign and asking for a hint aren't moves, so they leave the page waiting for a supposition. Undo, Redo, a pencil note, a sign's crosses or skaters, another tab's move on the same puzzle and a reload all call it off.
-- Suppose only swaps the pencil for Skater when it starts the waiting, so a press that calls it off leaves the tool alone. The pencil isn't handed back afterward.
-- A trial mark stands on a diamond, and the supposition on a star. The pencil never changes a skater or a cross, so on a locked one it says nothing. A locked spot is reported as locked even if a skater there would be too close.
-- If the supposition itself wins, there's no trial for Undo to bring back.
-- A solved puzzle's charts show its notes as dots, and dim every sign.
-- Firm marks that a save hasn't counted as a win are counted as they open too. Like any solved puzzle, it opens with the disk still and nothing to undo.
-- A solved puzzle takes no more marks until a move is undone or the ice is cleared, and it stays counted as solved.
-- Tabs on the same puzzle share their marks. If a tab has missed another's save, its next move is dropped, and it shows the newer marks.
-- A save in the browser's ordinary storage, where earlier versions kept it, is carried over at the first new save. What such a version saves after that isn't seen.
-- An entry can't be read if its rink or number is missing or doesn't exist, or a field is of the wrong type. Nor can it if part of its trial is missing, or the trial has an unknown symbol, skaters who meet, a changed firm mark or a supposition that couldn't have been made.
-- An entry that gives way to another for its puzzle is left out whole, so the page opens on the last entry that's kept. A save that's damaged while the page is open is reported just before it's saved over.
-- A character in a save is one Unicode code point. So a symbol that's built from several, such as a flag, takes a spot for each. One that breaks the JSON, such as a bare quotation mark, makes its entry unreadable.
-- A trial is saved beside the marks from before it.
-- A save that's cut short, or is otherwise no longer JSON, still gives up the entries that are whole. If a save has none, an earlier version's save stands in, when there is one.
-- Puzzles are made in the page, which pauses for a moment on the 8×8 rink. Saves refer to them by number, so a change to the generator or the solver can spoil saved games. Every puzzle is pinned, so run slow/every_puzzle.sh after such a change. If either script reports a new digest, mend the change and not the digest.
+The page starts in site/src/app.stet, and a file's tests are beside it.
 
-## The code
+- **site/src/rules** has the game as plain values and functions, with their claims. board.stet has the marks, trial.stet the trials, and generator.stet, solver.stet and hint.stet make and explain puzzles. logbook.stet keeps the entries, entry.stet spells one as text, and rescue.stet reads a save that may be damaged.
+- **site/src/state** has the vars and the input. A tap goes from pointer.stet to game.stet, by way of sign.stet if it's on a sign, and ends in save.stet.
+- **site/src/draw** paints the canvases, and **site/src/views** has the markup.
+- **site/src/helpers** has the steps, saves and colors that the tests share. They work out positions and colors for themselves. Keep them, the tests' models and the spec functions separate from the code that they check, however alike they look.
+- **test** and **slow** have the scripts. Those that check the puzzles run checks/every_puzzle.stet, and the rest drive Chromium by the steps in test/browser.
 
-In site/src, `rules/` has the puzzle as plain values and functions, `state/` has the vars and the input, `draw/` paints the canvases, and `views/` has the markup. checks/every_puzzle.stet is the program that test/most_puzzles.sh and slow/every_puzzle.sh build and run. test/browser/ has the steps for the scripts that drive Chromium.
-
-It uses Stet's look, icons, dialog, toasts, tooltips, shortcuts, extra/gestures and extra/undo. It leaves out these parts, which might have fitted:
-
-- toasts for a refusal, a hint or a trial, since those have to stay in sight while the player turns the disk to look at it;
-- tabs, since all four hours show at once, and the arrow keys belong to the ice;
-- menus, since the four rinks fit in one row of buttons, and a number is typed where it stands, not in a popover below it.
+The page uses Stet's look, icons, dialog, toasts, tooltips, shortcuts, extra/gestures and extra/undo. Refusals, hints and trials aren't toasts, since they have to stay in sight while the disk turns. The hours aren't tabs, since all four show at once and the arrow keys belong to the ice. There are no menus, since the rinks fit in one row and a number is typed where it stands.

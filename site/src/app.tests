@@ -3,7 +3,7 @@ import ./helpers/colors
 import ./helpers/steps {
   click_all, color, drawn_crosses, drawn_notes, drawn_open_spots, drawn_rings, drawn_signs,
   drawn_skaters, hex_at, hour_shown, ice, message, open_game, pixel_of, pixel_of_sign,
-  places_colored, right_click, tap, touch, turn_disk_to,
+  places_colored, right_click, tap, tap_sign, touch, turn_disk_to,
 }
 
 with test_tabs
@@ -139,6 +139,28 @@ test "undoing the winning move stops the disk, and winning again doesn't count t
   expect message(tab)[1].ends_with("You've solved 1 puzzle on the pond.")
   tab.click("Try the cove")
   expect message(tab)[0] == "0 of 9 skaters seated"
+}
+
+test "the first game in README.md goes as it says" {
+  set_time_limit(120s)
+  tab = open_game()
+  expect tab.is_visible("No. 1") and message(tab)[0] == "0 of 6 skaters seated"
+  turn_disk_to(tab, "Midnight")
+  for line in ["4", "A"] { tap_sign(tab, line) }
+  expect drawn_crosses(tab) == "A1 A2 A3 A4 B4 C4 D4 E4 A5"
+  for (hour, line, skaters) in [
+    ("Noon", "2", "E2"),
+    ("Dawn", "E", "E2 E5"),
+    ("Dusk", "2", "C2 E2 E5"),
+    ("Dusk", "1", "B1 D1 C2 E2 E5"),
+  ] {
+    turn_disk_to(tab, hour)
+    tap_sign(tab, line)
+    expect drawn_skaters(tab) == skaters
+  }
+
+  tap(tab, "B3")
+  expect message(tab)[0] == "Solved! Light the lanterns"
 }
 
 test "hints alone solve the largest rink" {
